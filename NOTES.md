@@ -1,0 +1,16 @@
+# Notes
+
+## Open questions about the spec
+1. **Rounding down can break the ten percent rule.** Ten percent below 95 minutes is 85.5, and 85 would be a fall of 10.5%. So the lower cap is the first whole minute that's inside the limit, here 86. Both rules then hold.
+2. **A pump that runs under ten minutes a day can't be moved,** since one minute is more than ten percent, and a stopped pump stays stopped. The spec has no exception, so the plan stays where it is and says why. Should there be a way to start up? For now the operator chooses the minutes, and enters them as that day's.
+3. **What is "today's wasting rate"?** It's taken to be today's pump minutes times today's pump flow, both as entered, and not what was planned for today. The plan assumes the same pump flow tomorrow.
+4. **Which units and flows?** Metric ones: m³, mg/L, effluent flow in m³ a day, and waste pump flow in m³ an hour. Sludge is wasted from the return line, and the clarifier's solids don't count toward the age.
+
+## Rules that must always hold
+1. Tomorrow's wasting is never more than ten percent above or below today's.
+2. Pump minutes are whole, from 0 to 1440, and never waste more than the capped rate.
+3. A plan moves the pump toward the rate that gives my target age, and if it's held back, it says why.
+4. A day with a missing, zero or negative concentration never counts in the average, and every other day of the last seven does.
+5. The weekly average is the sum of the days used, divided by how many were used.
+6. A capped plan isn't accepted unless I say yes.
+7. What I've saved isn't lost to a crash, or to someone at another console.
