@@ -1,0 +1,63 @@
+// Limits how fast the wasting rate may change.
+//
+// The pump's flow is the same tomorrow as today, so the volume that it wastes is in proportion to
+// the time that it runs. Rates are therefore measured here in minutes of pumping a day.
+
+pub const minutes_per_day = 1440
+
+pub type Minutes = Int where 0 <= it <= minutes_per_day
+
+// A rate before it's rounded. It may be far more than a day holds.
+pub type Rate = F64 where it >= 0.0
+
+// The limit that kept a plan from the rate that was wanted.
+pub type Cap = rise | fall | whole_day
+
+pub data Setting { capped_rate: F64, minutes: Minutes, cap: Cap? }
+
+pub fn is_within_ten_percent(today: Minutes, tomorrow: Minutes) -> Bool {
+  claim result == (90 * today <= 100 * tomorrow <= 110 * today)
+
+  10 * (tomorrow - today).abs() <= today
+}
+
+// Returns the setting for tomorrow that comes as close to the wanted rate as the limits allow.
+pub fn step_toward(wanted: Rate, today: Minutes) -> Setting {
+  claim never panics
+
+  // The rate never changes by more than ten percent, even after rounding.
+  claim 90 * today <= 100 * result.minutes <= 110 * today
+
+  // Rounding never wastes more than the capped rate, and gives up less than a minute.
+  claim F64(result.minutes) <= result.capped_rate < F64(result.minutes + 1)
+
+  // The pump never moves away from the wanted rate, or a whole minute past it.
+  claim if wanted >= F64(today) { today <= result.minutes and F64(result.minutes) <= wanted }
+  claim if wanted <= F64(today) { result.minutes <= today and wanted < F64(result.minutes + 1) }
+
+  // There's a cap just when the rate isn't the wanted one, and its reason is true: one more minute
+  // toward the wanted rate would break that limit.
+  claim match result.cap {
+    none => result.capped_rate == wanted
+    some(:rise) => result.capped_rate < wanted and 100 * (result.minutes + 1) > 110 * today
+    some(:fall) => result.capped_rate > wanted and 100 * (result.minutes - 1) < 90 * today
+    some(:whole_day) => result.capped_rate < wanted and result.minutes == 1440
+  }
+
+  // The limits are whole minutes, so that rounding a rate down can't take it outside them.
+  step = today / 10
+  fewest = today - step
+  most = min(today + step, minutes_per_day)
+
+  if wanted < F64(fewest) { return capped(fewest, :fall) }
+  if wanted > F64(most) {
+    return capped(most, if most == minutes_per_day { :whole_day } else { :rise })
+  }
+
+  minutes = wanted.to_int(fewest, most) else panic("the rate is between the limits")
+  Setting { capped_rate: wanted, minutes, cap: none }
+}
+
+fn capped(minutes: Minutes, cap: Cap) -> Setting {
+  Setting { capped_rate: F64(minutes), minutes, cap }
+}
