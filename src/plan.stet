@@ -1,0 +1,50 @@
+// Works out the sludge age, and the pump minutes that move it toward its target.
+//
+// Solids are in grams throughout, since a m³ at 1 mg/L holds one gram.
+import ./pump { Rate, Setting }
+import ./readings { Average, Entry, Positive, Readings }
+
+pub type Plan {
+  pub readonly today: Entry,
+  pub readonly average: Average,
+  pub readonly target_age: Positive,  // in days
+  pub readonly wanted: Rate,
+  pub readonly setting: Setting,
+}
+  // No plan changes the wasting by more than ten percent, or wastes more than its capped rate.
+  claim 90 * @today.pump_minutes <= 100 * @setting.minutes <= 110 * @today.pump_minutes
+  claim F64(@setting.minutes) <= @setting.capped_rate
+
+// Plans tomorrow from the week's entries, or returns none if none of them can be averaged. Today's
+// entry gives the rate to start from, even if it's left out of the average.
+pub fn for_tomorrow(week: [Entry], today: Entry, target_age: Positive) -> Plan? {
+  claim if result is some(plan) {
+    plan.today == today
+      and identical(plan.setting, pump.step_toward(plan.wanted, today.pump_minutes))
+  }
+
+  average = try readings.average(week)
+  waste_flow = max(waste_flow_for(target_age, average.readings), 0.0)
+
+  // Float error mustn't turn 120 minutes into 119.99999999999999, which would round down to 119.
+  wanted = (waste_flow / today.pumped_in(1.0)).round_to(9)
+  Plan { today, average, target_age, wanted, setting: pump.step_toward(wanted, today.pump_minutes) }
+}
+
+// Returns the sludge age in days, or none if no solids leave the basin.
+pub fn Plan.sludge_age(self) -> F64? {
+  mean = @average.readings
+  leaving = mean.waste_flow * mean.return_solids + lost_in_effluent(mean)
+  if leaving == 0.0 { none } else { held_in_basin(mean) / leaving }
+}
+
+// Whether the effluent alone carries off too much for the sludge to reach its target age.
+pub fn Plan.is_out_of_reach(self) -> Bool { waste_flow_for(@target_age, @average.readings) < 0.0 }
+
+// Returns the m³ a day of wasting at which the sludge would have this age.
+fn waste_flow_for(age: Positive, mean: Readings) -> F64 {
+  (held_in_basin(mean) / F64(age) - lost_in_effluent(mean)) / mean.return_solids
+}
+
+fn held_in_basin(mean: Readings) -> F64 { mean.volume * mean.mixed_liquor }
+fn lost_in_effluent(mean: Readings) -> F64 { mean.effluent_flow * mean.effluent_solids }
