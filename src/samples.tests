@@ -1,4 +1,6 @@
 // Values that several modules' tests start from.
+import time { Date }
+import ./calendar { Today }
 import ./readings { Entry }
 
 // The basin holds 12,000 kg of solids. Each day 100 kg leave in the effluent and 900 kg are wasted,
@@ -12,3 +14,7 @@ pub const typical = Entry {
   pump_flow: 60,
   pump_minutes: 120,
 }
+
+pub const today: Today = Date { year: 2027, month: 1, day: 4 }
+
+pub fn days_ago(days: Int) -> Date { today.plus_days(-days) else panic("that's a date") }

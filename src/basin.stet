@@ -1,0 +1,38 @@
+// One basin's target and daily entries.
+import time { Date }
+import ./calendar { Today }
+import ./plan { Plan }
+import ./readings { Entry, Positive }
+
+pub type Basin {
+  pub readonly name: Text,
+  pub readonly target_age: Positive,  // in days
+  entries: Map<Date, Entry> = Map(),
+}
+
+// Why tomorrow can't be planned.
+pub type NoPlan = today_not_entered | no_usable_day
+
+pub fn Basin.new(name: Str, target_age: Positive) -> Basin { Basin { name, target_age } }
+
+pub fn Basin.entry_on(self, date: Date) -> Entry? { @entries.get(date) }
+
+// Enters a day's readings, or corrects them.
+pub fn Basin.record(edit self, date: Date, entry: Entry) {
+  claim every day: Date {
+    @entry_on(day) == if day == date { entry } else { (old self).entry_on(day) }
+  }
+
+  @entries[date] = entry
+}
+
+pub fn Basin.set_target(edit self, age: Positive) { @target_age = age }
+
+pub fn Basin.plan_tomorrow(self, today: Today) -> Plan fails NoPlan {
+  // The ten percent is measured from what was entered for today, and from no other day.
+  claim if succeeds { @entry_on(today) == result.today }
+
+  entry = @entry_on(today) else fail NoPlan.today_not_entered
+  week = calendar.week_ending(today).filter_map(date => @entry_on(date))
+  plan.for_tomorrow(week, entry, @target_age) else fail NoPlan.no_usable_day
+}

@@ -1,0 +1,103 @@
+import ./readings { Amount }
+import ./samples { days_ago, today, typical }
+
+test "the week is today and the six dates before it" {
+  var basin = Basin("North", 12)
+  for ago in [-1, 7, 30] {
+    basin.record(days_ago(ago), Entry { ..typical, volume: 99_000 })
+  }
+
+  basin.record(days_ago(6), Entry { ..typical, volume: 2000 })
+  basin.record(today, typical)
+
+  average = basin.plan_tomorrow(today).average
+  expect average.days_used == 2 and average.readings.volume == 3000.0
+}
+
+test "a plan needs today's entry, and one day with all its concentrations" {
+  var basin = Basin("North", 12)
+  basin.record(days_ago(7), typical)
+  expect basin.plan_tomorrow(today) fails :today_not_entered
+
+  basin.record(today, Entry { ..typical, return_solids: none })
+  expect basin.plan_tomorrow(today) fails :no_usable_day
+}
+
+test "a correction or a new target changes the plan" {
+  var basin = Basin("North", 12)
+  basin.record(days_ago(1), Entry { ..typical, mixed_liquor: 30_000 })
+  basin.record(today, typical)
+  expect basin.plan_tomorrow(today).setting.minutes == 132
+
+  basin.record(days_ago(1), typical)
+  expect basin.plan_tomorrow(today).setting.minutes == 120
+
+  basin.set_target(12.5)
+  expect basin.plan_tomorrow(today).setting.minutes == 114
+}
+
+// The model works in exact integers, and tries every number of minutes. Its readings are near the
+// typical ones, so that many of its plans aren't capped.
+type Percent = Int where 85 <= it <= 115
+type Age = Int where 8 <= it <= 16
+type DaysAgo = Int where -1 <= it <= 8
+type Running = Int where 90 <= it <= 150
+type Effluent = Int where -1 <= it <= 20
+
+data Sample {
+  volume: Percent,
+  mixed: Percent,
+  returned: Percent,
+  effluent: Effluent,
+  flow: Percent,
+  pump: Percent,
+  minutes: Running,
+}
+
+fn Sample.entry(self) -> Entry {
+  Entry {
+    volume: Amount(40 * @volume),
+    mixed_liquor: Amount(30 * @mixed),
+    return_solids: Amount(75 * @returned),
+    effluent_solids: Amount(@effluent),
+    effluent_flow: Amount(100 * @flow),
+    pump_flow: Amount.units(600 * @pump),
+    pump_minutes: @minutes,
+  }
+}
+
+// Returns the most minutes within ten percent that leave the sludge no younger than the target, or
+// else the fewest.
+fn model_minutes(used: [Sample], now: Sample, target: Int) -> Int {
+  n = used.size
+  held = used.sum(day => 40 * day.volume) * used.sum(day => 30 * day.mixed)
+  lost = used.sum(day => 100 * day.flow) * used.sum(day => day.effluent)
+  returned = used.sum(day => 75 * day.returned)
+
+  var allowed = List<Int>()
+  for minutes in 0..=1440 {
+    if 9 * now.minutes <= 10 * minutes <= 11 * now.minutes { allowed.push(minutes) }
+  }
+
+  // Both sides are multiplied by 100 n², and the pump moves `now.pump` hundredths of a m³ a minute.
+  allowed.last_where(
+    minutes => target * (minutes * now.pump * returned * n + 100 * lost) <= 100 * held
+  ) else allowed[0]
+}
+
+test "plans match an exact model" (earlier: List<(DaysAgo, Sample)>, now: Sample, target: Age) {
+  var basin = Basin("North", Amount(target)), latest = Map<Int, Sample>()
+  for (ago, sample) in earlier + [(0, now)] {
+    basin.record(days_ago(ago), sample.entry())
+    latest[ago] = sample
+  }
+
+  used = [0, 1, 2, 3, 4, 5, 6].filter_map(ago => latest.get(ago)).filter(day => day.effluent > 0)
+  if used.is_empty() {
+    expect basin.plan_tomorrow(today) fails :no_usable_day
+  } else {
+    planned = basin.plan_tomorrow(today)
+    expect planned.average.days_used == used.size
+    expect planned.setting.minutes == model_minutes(used, now, target)
+  }
+}

@@ -1,0 +1,15 @@
+// The days around the one that the console is working on.
+import time { Date }
+
+// A date that has a week before it and a day after it.
+pub type Today = Date where 1 <= it.year <= 9998, "must be in the years 1 to 9998"
+
+pub fn yesterday(today: Today) -> Date { shift(today, -1) }
+pub fn tomorrow(today: Today) -> Date { shift(today, 1) }
+
+// Returns the seven dates that end with today, oldest first.
+pub fn week_ending(today: Today) -> List<Date> { shift(today, -6).through(today) }
+
+fn shift(today: Today, days: Int) -> Date {
+  today.plus_days(days) else panic("the calendar has a year to spare at each end")
+}
