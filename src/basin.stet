@@ -17,6 +17,10 @@ pub fn Basin.new(name: Str, target_age: Positive) -> Basin { Basin { name, targe
 
 pub fn Basin.entry_on(self, date: Date) -> Entry? { @entries.get(date) }
 
+pub fn Basin.week_ending(self, today: Today) -> List<Entry> {
+  calendar.week_ending(today).filter_map(date => @entry_on(date))
+}
+
 // Enters a day's readings, or corrects them.
 pub fn Basin.record(edit self, date: Date, entry: Entry) {
   claim every day: Date {
@@ -33,6 +37,5 @@ pub fn Basin.plan_tomorrow(self, today: Today) -> Plan fails NoPlan {
   claim if succeeds { @entry_on(today) == result.today }
 
   entry = @entry_on(today) else fail NoPlan.today_not_entered
-  week = calendar.week_ending(today).filter_map(date => @entry_on(date))
-  plan.for_tomorrow(week, entry, @target_age) else fail NoPlan.no_usable_day
+  plan.for_tomorrow(@week_ending(today), entry, @target_age) else fail NoPlan.no_usable_day
 }

@@ -1,0 +1,130 @@
+// Puts plans and readings into words. Each function returns whole lines.
+import unicode
+import ./basin { Basin }
+import ./calendar { Today }
+import ./plan { Plan }
+import ./pump { Cap }
+import ./readings { Amount, Entry }
+
+// How a missing concentration is shown, and typed.
+pub const missing = "-"
+
+pub fn amount(number: Amount?) -> Text {
+  if number is some(known) { known.text().without_trailing_zeros() } else { missing }
+}
+
+pub fn days(age: Amount) -> Text {
+  if age == 1 { "1 day" } else { "{amount(age)} days" }
+}
+
+pub fn minutes(count: Int) -> Text { "{count} {if count == 1 { "minute" } else { "minutes" }}" }
+
+pub fn of_plan(plan: Plan) -> Text {
+  age = if plan.sludge_age() is some(known) {
+    "{known.to_fixed(1)} days"
+  } else {
+    "unlimited, as no solids leave"
+  }
+
+  // This is rounded down as the plan is, or a plan of 119 minutes could appear beside 120.0.
+  wanted = (plan.wanted * 10.0).floor() / 10.0
+  now = plan.today.pump_minutes
+  next = plan.setting.minutes
+  var text = unicode.format_table(
+    [
+      ["  Sludge age", "{age}, from {plan.average.days_used} of the last 7 days"],
+      ["  Target age", days(plan.target_age)],
+      ["  Target needs", "{wanted.to_fixed(1)} minutes, {volume(plan, wanted)}"],
+      ["  Today", "{minutes(now)}, {volume(plan, F64(now))}"],
+      ["  Tomorrow", "{minutes(next)}, {volume(plan, F64(next))} ({change(now, next)})"],
+    ],
+    [],
+  )
+
+  if plan.setting.cap is some(cap) { text.add(reason(cap, now, next)) }
+  if plan.is_out_of_reach() {
+    text.add(
+      "The effluent carries off too many solids to reach the target, even with no wasting.\n"
+    )
+  }
+
+  text
+}
+
+fn volume(plan: Plan, pump_time: F64) -> Text { "{plan.today.pumped_in(pump_time).to_fixed(1)} m³" }
+
+fn change(now: Int, next: Int) -> Text {
+  if next == now { return "no change" }
+  percent = F64(100 * (next - now).abs()) / F64(now)
+  "{if next > now { "up" } else { "down" }} {percent.to_fixed(1)}%"
+}
+
+fn reason(cap: Cap, now: Int, next: Int) -> Text {
+  why = match cap {
+    :rise => "{minutes(next + 1)} would be more than 10% above today's {now}"
+    :fall => "{minutes(next - 1)} would be more than 10% below today's {now}"
+    :whole_day => "the pump can't run for more than {pump.minutes_per_day} minutes a day"
+  }
+
+  if now >= 10 { return "Capped: {why}.\n" }
+  "Capped: {why}.\nBelow 10 minutes a day, any change is over 10%, so no plan can move the pump.\n"
+}
+
+// Returns a table of the last seven days, with their average.
+pub fn of_week(basin: Basin, today: Today) -> Text {
+  var rows: List<List<Text>> = [
+    ["", "Volume", "Mixed", "Return", "Effl.", "Effl.", "Pump", "Pump", "Waste"],
+    ["Date", "m³", "mg/L", "mg/L", "mg/L", "m³/d", "m³/h", "min", "m³/d"],
+  ]
+
+  for date in calendar.week_ending(today) {
+    cells: List<Text> = if basin.entry_on(date) is some(entry) { day_cells(entry) } else { [] }
+    rows.push(["{date}"] + cells)
+  }
+
+  if readings.average(basin.week_ending(today)) is some(average) {
+    mean = average.readings
+    rows.push([
+      "Average",
+      rounded(mean.volume),
+      rounded(mean.mixed_liquor),
+      rounded(mean.return_solids),
+      rounded(mean.effluent_solids),
+      rounded(mean.effluent_flow),
+      "",
+      "",
+      rounded(mean.waste_flow),
+      "{average.days_used} used",
+    ])
+  }
+
+  unicode.format_table(rows, [
+    :left,
+    :right,
+    :right,
+    :right,
+    :right,
+    :right,
+    :right,
+    :right,
+    :right,
+  ])
+}
+
+fn day_cells(entry: Entry) -> List<Text> {
+  var cells: List<Text> = [
+    amount(entry.volume),
+    amount(entry.mixed_liquor),
+    amount(entry.return_solids),
+    amount(entry.effluent_solids),
+    amount(entry.effluent_flow),
+    amount(entry.pump_flow),
+    "{entry.pump_minutes}",
+    rounded(entry.pumped_in(F64(entry.pump_minutes))),
+  ]
+
+  if entry.readings() is none { cells.push("left out") }
+  cells
+}
+
+fn rounded(number: F64) -> Text { number.to_fixed(1).without_trailing_zeros() }

@@ -1,0 +1,66 @@
+import ./readings { Positive }
+import ./samples { days_ago, today, typical }
+
+fn shown(entry: Entry, target_age: Positive) -> Text {
+  of_plan(plan.for_tomorrow([entry], entry, target_age) else panic("the day is complete"))
+}
+
+fn running(pump_minutes: pump.Minutes) -> Entry { Entry { ..typical, pump_minutes } }
+
+test "a plan that isn't capped gives no reason" {
+  expect shown(Entry { ..typical, pump_flow: 30, pump_minutes: 240 }, 12.5) == """
+      Sludge age    12.0 days, from 1 of the last 7 days
+      Target age    12.5 days
+      Target needs  229.3 minutes, 114.7 m³
+      Today         240 minutes, 120.0 m³
+      Tomorrow      229 minutes, 114.5 m³ (down 4.6%)
+
+    """
+}
+
+test "each cap has its reason" {
+  expect shown(running(95), 5)
+    .ends_with("104.0 m³ (up 9.5%)\nCapped: 105 minutes would be more than 10% above today's 95.\n")
+  expect shown(running(95), 30)
+    .ends_with("86.0 m³ (down 9.5%)\nCapped: 85 minutes would be more than 10% below today's 95.\n")
+  expect shown(running(1400), 1)
+    .ends_with("(up 2.9%)\nCapped: the pump can't run for more than 1440 minutes a day.\n")
+}
+
+test "a stopped pump stays stopped, and the plan says why" {
+  expect shown(Entry { ..running(0), effluent_flow: 0 }, 1) == """
+      Sludge age    unlimited, as no solids leave, from 1 of the last 7 days
+      Target age    1 day
+      Target needs  1600.0 minutes, 1600.0 m³
+      Today         0 minutes, 0.0 m³
+      Tomorrow      0 minutes, 0.0 m³ (no change)
+    Capped: 1 minute would be more than 10% above today's 0.
+    Below 10 minutes a day, any change is over 10%, so no plan can move the pump.
+
+    """
+}
+
+test "a target that can't be reached is pointed out" {
+  expect shown(typical, 121).ends_with("to reach the target, even with no wasting.\n")
+}
+
+test "the week shows which days are used" {
+  var basin = Basin("North", 12)
+  basin.record(days_ago(4), Entry { ..typical, mixed_liquor: 3105, effluent_solids: 7.2 })
+  basin.record(days_ago(2), Entry { ..typical, return_solids: none })
+  basin.record(days_ago(1), Entry { ..typical, effluent_solids: 0 })
+  basin.record(today, running(125))
+  expect of_week(basin, today) == """
+                Volume   Mixed  Return  Effl.  Effl.  Pump  Pump  Waste
+    Date            m³    mg/L    mg/L   mg/L   m³/d  m³/h   min   m³/d
+    2026-12-29
+    2026-12-30
+    2026-12-31    4000    3105    7500    7.2  10000    60   120    120
+    2027-01-01
+    2027-01-02    4000    3000       -     10  10000    60   120    120  left out
+    2027-01-03    4000    3000    7500      0  10000    60   120    120  left out
+    2027-01-04    4000    3000    7500     10  10000    60   125    125
+    Average       4000  3052.5    7500    8.6  10000              122.5  2 used
+
+    """
+}
