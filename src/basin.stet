@@ -1,19 +1,28 @@
 // One basin's target and daily entries.
+import json { Json }
 import time { Date }
 import ./calendar { Today }
 import ./plan { Plan }
 import ./readings { Entry, Positive }
 
+pub type Name = Text where is_name(it), "must be printable, and not blank"
+
 pub type Basin {
-  pub readonly name: Text,
+  pub readonly name: Name,
   pub readonly target_age: Positive,  // in days
   entries: Map<Date, Entry> = Map(),
 }
 
+pub Basin is Json
+
 // Why tomorrow can't be planned.
 pub type NoPlan = today_not_entered | no_usable_day
 
-pub fn Basin.new(name: Str, target_age: Positive) -> Basin { Basin { name, target_age } }
+fn is_name(text: Str) -> Bool {
+  not text.is_blank() and not text.chars.any(char => char.is_unsafe_to_print())
+}
+
+pub fn Basin.new(take name: Name, target_age: Positive) -> Basin { Basin { name, target_age } }
 
 pub fn Basin.entry_on(self, date: Date) -> Entry? { @entries.get(date) }
 
