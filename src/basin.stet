@@ -16,7 +16,10 @@ pub type Basin {
 pub Basin is Json
 
 // Why tomorrow can't be planned.
-pub type NoPlan = today_not_entered | no_usable_day
+pub table NoPlan    | message: Str {
+  today_not_entered | "Today's readings haven't been entered."
+  no_usable_day     | "None of the last seven days has all three concentrations above 0."
+}
 
 fn is_name(text: Str) -> Bool {
   not text.is_blank() and not text.chars.any(char => char.is_unsafe_to_print())
@@ -28,6 +31,11 @@ pub fn Basin.entry_on(self, date: Date) -> Entry? { @entries.get(date) }
 
 pub fn Basin.week_ending(self, today: Today) -> List<Entry> {
   calendar.week_ending(today).filter_map(date => @entry_on(date))
+}
+
+// Returns all the entries before this date, oldest first.
+pub fn Basin.entries_before(self, date: Date) -> List<Entry> {
+  @entries.keys().filter(day => day < date).sorted().filter_map(day => @entry_on(day))
 }
 
 // Enters a day's readings, or corrects them.

@@ -1,5 +1,6 @@
 // The menus, and what each of their choices does.
 import io
+import time { Date }
 import zone { Zone }
 import ./basin { Basin }
 import ./calendar { Today }
@@ -13,10 +14,13 @@ pub type Dates = fixed(Today) | local(Zone)
 
 pub data Session { file: Path, dates: Dates }
 
-table Action | label: Str {
-  show_week  | "Show the last seven days"
-  set_target | "Set the target sludge age"
-  back       | "Back to the basins"
+table Action        | label: Str {
+  enter_today       | "Enter or correct today's readings"
+  correct_yesterday | "Recall and correct yesterday's readings"
+  plan              | "Plan tomorrow's wasting"
+  show_week         | "Show the last seven days"
+  set_target        | "Set the target sludge age"
+  back              | "Back to the basins"
 }
 
 pub fn Session.run(self) {
@@ -43,8 +47,11 @@ fn Session.visit(self, name: Str) {
     basin = plant.load(@file).find(name) else return
     today = @today()
     match action {
+      :enter_today => attempt(() => @enter(basin, today, today))
+      :correct_yesterday => attempt(() => @enter(basin, calendar.yesterday(today), today))
+      :plan => @plan(basin, today)
       :show_week => dialog.show(report.of_week(basin, today))
-      :set_target => attempt(() => @set_target(basin))
+      :set_target => attempt(() => @set_target(basin, today))
       :back => return
     }
   }
@@ -62,11 +69,39 @@ fn Session.add_basin(self) {
   Console.print("Added {name}.")
 }
 
-fn Session.set_target(self, seen: Basin) {
+fn Session.enter(self, seen: Basin, date: Date, today: Today) {
+  Console.print("Readings for {seen.name} on {date}")
+  Console.print("A blank line keeps a value in brackets. Type - for a missing concentration.")
+  entry =
+    form.entry(form.Known { existing: seen.entry_on(date), earlier: seen.entries_before(date) })
+
+  var basin = seen
+  basin.record(date, entry)
+  @save(seen, basin)
+  Console.print("Saved the readings for {date}.")
+  if entry.readings() is none {
+    Console.print("That day is left out of the average: a concentration is missing or not above 0.")
+  }
+
+  @plan(basin, today)
+}
+
+fn Session.plan(self, basin: Basin, today: Today) {
+  tomorrow = calendar.tomorrow(today)
+  plan = basin.plan_tomorrow(today) catch why {
+    return Console.print("There's no plan for {tomorrow}. {why.message}")
+  }
+
+  Console.print("Plan for {basin.name} on {tomorrow}")
+  dialog.show(report.of_plan(plan))
+}
+
+fn Session.set_target(self, seen: Basin, today: Today) {
   var basin = seen
   basin.set_target(form.target_age(seen.target_age))
   @save(seen, basin)
   Console.print("The target for {basin.name} is {report.days(basin.target_age)}.")
+  @plan(basin, today)
 }
 
 fn Session.save(self, seen: Basin, changed: Basin) {

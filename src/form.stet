@@ -2,7 +2,8 @@
 import ./basin { Name }
 import ./dialog
 import ./plant { Plant, Refusal }
-import ./readings { Amount, Positive }
+import ./pump { Minutes }
+import ./readings { Amount, Entry, NotNegative, Positive }
 import ./report
 
 // Returns none if the operator leaves it blank.
@@ -22,20 +23,91 @@ pub fn new_name(existing: Plant) -> Name? {
 }
 
 pub fn target_age(current: Positive?) -> Positive {
-  ask("Target sludge age, days", current.map(age => report.amount(age)), positive_hint, positive)
+  ask("Target sludge age, days", current.map(age => report.amount(age)), positive)
 }
 
-const positive_hint = "Enter a number above 0, with at most 3 decimals."
+// The readings, in the order that they're asked for. One that `carries_over` seldom changes, so a
+// new day starts with its last value. The others never do, or a stale lab result could be averaged.
+table Field       | label: Str                    | carries_over: Bool {
+  volume          | "Aeration volume, m³"         | true
+  mixed_liquor    | "Mixed-liquor solids, mg/L"   | false
+  return_solids   | "Return solids, mg/L"         | false
+  effluent_solids | "Effluent solids, mg/L"       | false
+  effluent_flow   | "Effluent flow, m³ a day"     | false
+  pump_flow       | "Waste pump flow, m³ an hour" | true
+  pump_minutes    | "Waste pump minutes that day" | false
+}
 
-fn positive(typed: Str) -> Positive? { Positive.of(try Amount.read(typed)) }
+fn Field.text_in(self, entry: Entry) -> Text {
+  match self {
+    :volume => report.amount(entry.volume)
+    :mixed_liquor => report.amount(entry.mixed_liquor)
+    :return_solids => report.amount(entry.return_solids)
+    :effluent_solids => report.amount(entry.effluent_solids)
+    :effluent_flow => report.amount(entry.effluent_flow)
+    :pump_flow => report.amount(entry.pump_flow)
+    :pump_minutes => "{entry.pump_minutes}"
+  }
+}
+
+// What's known of a day before its readings are asked for. `earlier` is oldest first.
+pub data Known { existing: Entry?, earlier: List<Entry> }
+
+pub fn entry(known: Known) -> Entry {
+  Entry {
+    volume: known.ask(:volume, positive),
+    mixed_liquor: known.ask(:mixed_liquor, concentration),
+    return_solids: known.ask(:return_solids, concentration),
+    effluent_solids: known.ask(:effluent_solids, concentration),
+    effluent_flow: known.ask(:effluent_flow, not_negative),
+    pump_flow: known.ask(:pump_flow, positive),
+    pump_minutes: known.ask(:pump_minutes, minutes),
+  }
+}
+
+fn Known.ask<T: Owned>(self, field: Field, parse: fn(Str) -> T fails Invalid) -> T {
+  ask(field.label, @default(field), parse)
+}
+
+fn Known.default(self, field: Field) -> Text? {
+  if @existing is some(entry) { return field.text_in(entry) }
+  if field.carries_over { field.text_in(try @earlier.last()) } else { none }
+}
 
 // A blank answer stands for `default`, which is shown in brackets.
-fn ask<T: Owned>(label: Str, default: Text?, hint: Str, parse: fn(Str) -> T?) -> T {
+fn ask<T: Owned>(label: Str, default: Text?, parse: fn(Str) -> T fails Invalid) -> T {
   question: Text = if default is some(value) { "{label} [{value}]" } else { label }
   loop {
     typed = dialog.ask(question)
     answer = if typed.is_empty() and default is some(value) { value } else { typed }
-    if parse(answer) is some(value) { return value }
-    Console.print(hint)
+    return parse(answer) catch invalid {
+      Console.print(invalid.hint)
+      continue
+    }
   }
+}
+
+table Invalid   | hint: Str {
+  positive      | "Enter a number above 0, with at most 3 decimals."
+  not_negative  | "Enter a number that's 0 or more, with at most 3 decimals."
+  concentration | "Enter a number with at most 3 decimals, or - if it's missing."
+  minutes       | "Enter a whole number from 0 to 1440."
+}
+
+fn positive(typed: Str) -> Positive {
+  Positive.of(Amount.read(typed) else fail Invalid.positive) else fail Invalid.positive
+}
+
+fn not_negative(typed: Str) -> NotNegative {
+  NotNegative.of(Amount.read(typed) else fail Invalid.not_negative) else fail Invalid.not_negative
+}
+
+fn concentration(typed: Str) -> Amount? {
+  if typed.is_empty() or typed == report.missing { return none }
+  amount = Amount.read(typed) else fail Invalid.concentration
+  amount
+}
+
+fn minutes(typed: Str) -> Minutes {
+  Minutes.of(typed.to_int() else fail Invalid.minutes) else fail Invalid.minutes
 }

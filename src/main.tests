@@ -4,6 +4,10 @@ import server/scenarios {
 }
 
 const on_monday = "--date 2027-01-04"
+const on_tuesday = "--date 2027-01-05"
+
+// The answers for a day whose sludge is 12 days old.
+const typical = "4000,3000,7500,10,10000,60,120"
 
 // Turns answers that are separated by commas into lines.
 fn lines(answers: Str) -> Text { "{answers.replace(",", "\n")}\n" }
@@ -54,16 +58,16 @@ test "a basin is added, after its mistakes are corrected" with scenarios {
 
 test "the target is changed, or kept by a blank line" with scenarios {
   with_north(() => {
-    expect session("1,2,9")
+    expect session("1,5,9")
       .contains("Target sludge age, days [12]:\nThe target for North is 9 days.")
-    expect session("1,2,").contains("Target sludge age, days [9]:\nThe target for North is 9 days.")
+    expect session("1,5,").contains("Target sludge age, days [9]:\nThe target for North is 9 days.")
   })
 }
 
 test "input that ends at a question saves nothing" with scenarios {
   with_north(() => {
     before = read_file("wasting.json")
-    outcome = run_command("", input: lines("2,South"))
+    outcome = run_command("", input: lines(each("2,South", "1,1,4000,3000")))
     expect outcome.exit_code == 1 and outcome.stderr.contains("the input ended")
     expect read_file("wasting.json") == before
   })
@@ -76,5 +80,79 @@ test "a damaged file or a wrong option exits with 2" with scenarios {
     expect outcome.exit_code == 2 and outcome.stderr.contains("other.json can't be read")
     expect run_command("--date 9999-12-31").exit_code == 2
     expect run_command("TZ=Nowhere/Land").exit_code == 2
+  })
+}
+
+test "today's readings are entered, and the plan is printed" with scenarios {
+  with_north(() => {
+    expect session("1,1,4000,2900,7500,10,10000,60,120").contains("""
+      Readings for North on 2027-01-04
+      A blank line keeps a value in brackets. Type - for a missing concentration.
+      Aeration volume, m³:
+      Mixed-liquor solids, mg/L:
+      Return solids, mg/L:
+      Effluent solids, mg/L:
+      Effluent flow, m³ a day:
+      Waste pump flow, m³ an hour:
+      Waste pump minutes that day:
+      Saved the readings for 2027-01-04.
+      Plan for North on 2027-01-05
+        Sludge age    11.6 days, from 1 of the last 7 days
+        Target age    12 days
+        Target needs  115.5 minutes, 115.5 m³
+        Today         120 minutes, 120.0 m³
+        Tomorrow      115 minutes, 115.0 m³ (down 4.2%)
+      """)
+  })
+}
+
+test "a reading that's out of range is asked for again" with scenarios {
+  with_north(() => {
+    printed = session("1,1,,0,4000,lots,NaN,1e99,3000,7500,10,-1,10000,-60,60,1441,-1,1.5,120")
+    expect printed.count("Enter a number above 0") == 3
+    expect printed.count("or - if it's missing") == 3
+    expect printed.count("Enter a number that's 0 or more") == 1
+    expect printed.count("Enter a whole number from 0 to 1440") == 3
+    expect printed.contains("Sludge age    12.0 days")
+  })
+}
+
+test "a new day keeps the volume and the pump's flow, but no lab result" with scenarios {
+  with_north(() => {
+    _ = session("1,1,{typical}")
+    printed = session("1,1,,{each("", "-", "0", "-3")},9000,10,10000,,125", on_tuesday)
+    expect printed.contains("Aeration volume, m³ [4000]:\nMixed-liquor solids, mg/L:\n")
+    expect printed.contains("Waste pump flow, m³ an hour [60]:")
+    expect printed.contains("That day is left out of the average")
+    expect printed.contains("12.0 days, from 1 of the last 7 days")
+    expect printed.contains("Today         125 minutes")
+  })
+}
+
+test "yesterday's readings are recalled and corrected" with scenarios {
+  with_north(() => {
+    _ = session("1,1,4000,-,7500,10,10000,60,120")
+    _ = session("1,1,{typical}", on_tuesday)
+    printed = session("1,2,,2800,,,,,,4", on_tuesday)
+    expect printed.contains("""
+      Aeration volume, m³ [4000]:
+      Mixed-liquor solids, mg/L [-]:
+      Return solids, mg/L [7500]:
+      Effluent solids, mg/L [10]:
+      Effluent flow, m³ a day [10000]:
+      Waste pump flow, m³ an hour [60]:
+      Waste pump minutes that day [120]:
+      Saved the readings for 2027-01-04.
+      Plan for North on 2027-01-06
+        Sludge age    11.6 days, from 2 of the last 7 days
+      """)
+    expect printed.contains("2027-01-04    4000   2800    7500     10  10000    60   120    120\n")
+  })
+}
+
+test "when there's no plan, it says why" with scenarios {
+  with_north(() => {
+    expect session("1,3").contains("no plan for 2027-01-05. Today's readings haven't been entered.")
+    expect session("1,1,4000,,,,10000,60,120").contains("no plan for 2027-01-05. None of the last")
   })
 }
