@@ -1,8 +1,9 @@
-// One basin's target and daily entries.
+// One basin's target, daily entries and accepted plans.
 import json { Json }
 import time { Date }
 import ./calendar { Today }
 import ./plan { Plan }
+import ./pump { Minutes }
 import ./readings { Entry, Positive }
 
 pub type Name = Text where is_name(it), "must be printable, and not blank"
@@ -10,10 +11,18 @@ pub type Name = Text where is_name(it), "must be printable, and not blank"
 pub type Basin {
   pub readonly name: Name,
   pub readonly target_age: Positive,  // in days
-  entries: Map<Date, Entry> = Map(),
+  days: Map<Date, Day> = Map(),
 }
 
+// `next_minutes` is the plan that was accepted for the day after.
+type Day { entry: Entry, next_minutes: Minutes? = none }
+  // An accepted plan stays within ten percent of the day before it, whatever is corrected later.
+  claim if @next_minutes is some(next) {
+    90 * @entry.pump_minutes <= 100 * next <= 110 * @entry.pump_minutes
+  }
+
 pub Basin is Json
+pub Day is Json
 
 // Why tomorrow can't be planned.
 pub table NoPlan    | message: Str {
@@ -27,24 +36,31 @@ fn is_name(text: Str) -> Bool {
 
 pub fn Basin.new(take name: Name, target_age: Positive) -> Basin { Basin { name, target_age } }
 
-pub fn Basin.entry_on(self, date: Date) -> Entry? { @entries.get(date) }
+pub fn Basin.entry_on(self, date: Date) -> Entry? { @days.get(date)?.entry }
+
+// Returns the minutes that were accepted for the day after this date.
+pub fn Basin.planned_after(self, date: Date) -> Minutes? { (try @days.get(date)).next_minutes }
 
 pub fn Basin.week_ending(self, today: Today) -> List<Entry> {
   calendar.week_ending(today).filter_map(date => @entry_on(date))
 }
 
+pub fn Basin.planned_for(self, date: Date) -> Minutes? { @planned_after(try date.plus_days(-1)) }
+
 // Returns all the entries before this date, oldest first.
 pub fn Basin.entries_before(self, date: Date) -> List<Entry> {
-  @entries.keys().filter(day => day < date).sorted().filter_map(day => @entry_on(day))
+  @days.keys().filter(day => day < date).sorted().filter_map(day => @entry_on(day))
 }
 
-// Enters a day's readings, or corrects them.
+// Enters a day's readings, or corrects them. The plan for the day after may already be running, so
+// it's kept, unless the minutes that it started from were wrong.
 pub fn Basin.record(edit self, date: Date, entry: Entry) {
   claim every day: Date {
     @entry_on(day) == if day == date { entry } else { (old self).entry_on(day) }
   }
 
-  @entries[date] = entry
+  is_same_start = @entry_on(date)?.pump_minutes == entry.pump_minutes
+  @days[date] = Day { entry, next_minutes: if is_same_start { @planned_after(date) } else { none } }
 }
 
 pub fn Basin.set_target(edit self, age: Positive) { @target_age = age }
@@ -55,4 +71,17 @@ pub fn Basin.plan_tomorrow(self, today: Today) -> Plan fails NoPlan {
 
   entry = @entry_on(today) else fail NoPlan.today_not_entered
   plan.for_tomorrow(@week_ending(today), entry, @target_age) else fail NoPlan.no_usable_day
+}
+
+pub fn Basin.accept(edit self, today: Today, accepted: Plan) {
+  proved require @entry_on(today) == accepted.today
+  claim @planned_after(today) == accepted.setting.minutes
+
+  @days[today] = Day { entry: accepted.today, next_minutes: accepted.setting.minutes }
+}
+
+pub fn Basin.withdraw_plan(edit self, today: Today) {
+  claim @planned_after(today) is none
+
+  if edit @days.get(today) is some(day) { day.next_minutes = none }
 }

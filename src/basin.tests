@@ -36,6 +36,17 @@ test "a correction or a new target changes the plan" {
   expect basin.plan_tomorrow(today).setting.minutes == 114
 }
 
+test "an accepted plan outlasts a correction, unless that's to the pump's minutes" {
+  var basin = Basin("North", 5)
+  basin.record(today, typical)
+  basin.accept(today, basin.plan_tomorrow(today))
+  basin.record(today, Entry { ..typical, mixed_liquor: 2900 })
+  expect basin.planned_for(days_ago(-1)) == 132
+
+  basin.record(today, Entry { ..typical, pump_minutes: 12 })
+  expect basin.planned_for(days_ago(-1)) is none
+}
+
 // The model works in exact integers, and tries every number of minutes. Its readings are near the
 // typical ones, so that many of its plans aren't capped.
 type Percent = Int where 85 <= it <= 115

@@ -49,8 +49,8 @@ fn Session.visit(self, name: Str) {
     match action {
       :enter_today => attempt(() => @enter(basin, today, today))
       :correct_yesterday => attempt(() => @enter(basin, calendar.yesterday(today), today))
-      :plan => @plan(basin, today)
-      :show_week => dialog.show(report.of_week(basin, today))
+      :plan => attempt(() => @plan(basin, today))
+      :show_week => dialog.show(report.of_week(basin, today) + report.of_accepted(basin, today))
       :set_target => attempt(() => @set_target(basin, today))
       :back => return
     }
@@ -72,11 +72,15 @@ fn Session.add_basin(self) {
 fn Session.enter(self, seen: Basin, date: Date, today: Today) {
   Console.print("Readings for {seen.name} on {date}")
   Console.print("A blank line keeps a value in brackets. Type - for a missing concentration.")
-  entry =
-    form.entry(form.Known { existing: seen.entry_on(date), earlier: seen.entries_before(date) })
+  entry = form.entry(form.Known {
+    existing: seen.entry_on(date),
+    earlier: seen.entries_before(date),
+    planned: seen.planned_for(date),
+  })
 
   var basin = seen
   basin.record(date, entry)
+  basin.withdraw_plan(today)
   @save(seen, basin)
   Console.print("Saved the readings for {date}.")
   if entry.readings() is none {
@@ -86,19 +90,38 @@ fn Session.enter(self, seen: Basin, date: Date, today: Today) {
   @plan(basin, today)
 }
 
-fn Session.plan(self, basin: Basin, today: Today) {
+fn Session.plan(self, seen: Basin, today: Today) {
+  // A capped plan is accepted only if the operator has just said yes.
+  claim before Basin.accept(_, _, accepted) {
+    accepted.setting.cap is none or last dialog.confirm returned true
+  }
+
   tomorrow = calendar.tomorrow(today)
-  plan = basin.plan_tomorrow(today) catch why {
+  plan = seen.plan_tomorrow(today) catch why {
     return Console.print("There's no plan for {tomorrow}. {why.message}")
   }
 
-  Console.print("Plan for {basin.name} on {tomorrow}")
+  Console.print("Plan for {seen.name} on {tomorrow}")
   dialog.show(report.of_plan(plan))
+
+  var basin = seen
+  if plan.setting.cap is none or dialog.confirm("Accept this capped plan?") {
+    basin.accept(today, plan)
+    @save(seen, basin)
+    Console.print(
+      "Accepted: run the pump for {report.minutes(plan.setting.minutes)} on {tomorrow}."
+    )
+  } else {
+    basin.withdraw_plan(today)
+    @save(seen, basin)
+    Console.print("Declined: there's no plan for {tomorrow}.")
+  }
 }
 
 fn Session.set_target(self, seen: Basin, today: Today) {
   var basin = seen
   basin.set_target(form.target_age(seen.target_age))
+  basin.withdraw_plan(today)
   @save(seen, basin)
   Console.print("The target for {basin.name} is {report.days(basin.target_age)}.")
   @plan(basin, today)

@@ -29,6 +29,19 @@ pub fn ask(question: Str) -> Text {
   read_line() else fail NoAnswer.input_ended
 }
 
+// There's no default, so a stray blank line can't answer it.
+pub fn confirm(question: Str) -> Bool {
+  loop {
+    Console.print("{question} [y/n]")
+    typed = read_line() else fail NoAnswer.input_ended
+    match typed.lower_ascii() {
+      "y" | "yes" => return true
+      "n" | "no" => return false
+      else => Console.print("Enter y or n.")
+    }
+  }
+}
+
 // Prints lines that each end with a newline.
 pub fn show(lines: Str) { Console.print(lines.trim_suffix("\n")) }
 

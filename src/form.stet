@@ -51,7 +51,7 @@ fn Field.text_in(self, entry: Entry) -> Text {
 }
 
 // What's known of a day before its readings are asked for. `earlier` is oldest first.
-pub data Known { existing: Entry?, earlier: List<Entry> }
+pub data Known { existing: Entry?, earlier: List<Entry>, planned: Minutes? }
 
 pub fn entry(known: Known) -> Entry {
   Entry {
@@ -71,6 +71,7 @@ fn Known.ask<T: Owned>(self, field: Field, parse: fn(Str) -> T fails Invalid) ->
 
 fn Known.default(self, field: Field) -> Text? {
   if @existing is some(entry) { return field.text_in(entry) }
+  if field == :pump_minutes { return @planned.map(count => "{count}") }
   if field.carries_over { field.text_in(try @earlier.last()) } else { none }
 }
 

@@ -156,3 +156,57 @@ test "when there's no plan, it says why" with scenarios {
     expect session("1,1,4000,,,,10000,60,120").contains("no plan for 2027-01-05. None of the last")
   })
 }
+
+// The answers for a day whose sludge is 20 days old, so that its plan is capped at 132 minutes.
+const too_old = "4000,5000,7500,10,10000,60,120"
+
+fn accepted_for_tuesday() -> Text? {
+  (_, rest) = session("1,4").cut_text("The accepted plan for 2027-01-05 is ")
+  (try rest).cut('.').0
+}
+
+test "a plan that isn't capped is accepted without a question" with scenarios {
+  with_north(() => {
+    expect session("1,1,{typical}")
+      .contains("(no change)\nAccepted: run the pump for 120 minutes on 2027-01-05.\n")
+    expect accepted_for_tuesday() == "120 minutes"
+  })
+}
+
+test "a capped plan needs a yes, and is the next day's default" with scenarios {
+  with_north(() => {
+    expect session("1,1,{too_old},,ok,Y").contains("""
+      Capped: 133 minutes would be more than 10% above today's 120.
+      Accept this capped plan? [y/n]
+      Enter y or n.
+      Accept this capped plan? [y/n]
+      Enter y or n.
+      Accept this capped plan? [y/n]
+      Accepted: run the pump for 132 minutes on 2027-01-05.
+      """)
+
+    // Correcting yesterday's lab result doesn't lose the plan that's running.
+    printed = session("1,2,,4900,,,,,,1,,5000,7500,10,10000,,,y", on_tuesday)
+    expect printed.contains("Waste pump minutes that day [132]:")
+    expect printed.contains("Accepted: run the pump for 145 minutes on 2027-01-06.")
+  })
+}
+
+test "declining a capped plan keeps the readings, and leaves no plan" with scenarios {
+  with_north(() => {
+    _ = session("1,1,{too_old},y")
+    expect session("1,3,n").contains("Declined: there's no plan for 2027-01-05.")
+    expect accepted_for_tuesday() is none
+    _ = session("1,3,y")
+    expect accepted_for_tuesday() == "132 minutes"
+  })
+}
+
+test "a change withdraws tomorrow's plan, even if the new one is never answered" with scenarios {
+  with_north(() => {
+    _ = session("1,1,{typical}")
+    change = each("1,1,{too_old}", "1,2,{too_old}", "1,5,3")
+    expect run_command(on_monday, input: lines(change)).exit_code == 1
+    expect accepted_for_tuesday() is none
+  })
+}

@@ -70,6 +70,17 @@ fn reason(cap: Cap, now: Int, next: Int) -> Text {
   "Capped: {why}.\nBelow 10 minutes a day, any change is over 10%, so no plan can move the pump.\n"
 }
 
+// Lists the plans that have been accepted for today and tomorrow.
+pub fn of_accepted(basin: Basin, today: Today) -> Text {
+  var text = ""
+  for date in [today, calendar.tomorrow(today)] {
+    count = basin.planned_for(date) else continue
+    text.add("The accepted plan for {date} is {minutes(count)}.\n")
+  }
+
+  text
+}
+
 // Returns a table of the last seven days, with their average.
 pub fn of_week(basin: Basin, today: Today) -> Text {
   var rows: List<List<Text>> = [
