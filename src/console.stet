@@ -1,12 +1,13 @@
 // The menus, and what each of their choices does.
 import io
+import system
 import time { Date }
 import zone { Zone }
 import ./basin { Basin }
 import ./calendar { Today }
-import ./dialog { NoAnswer }
+import ./dialog { NoAnswer, Quit }
 import ./form
-import ./plant { Refusal }
+import ./plant { Damaged, Refusal }
 import ./report
 
 // Where today's date comes from.
@@ -27,7 +28,7 @@ pub fn Session.run(self) {
   loop {
     basins = plant.load(@file).basins
     labels = basins.map(basin => heading(basin)) + ["Add a basin", "Quit"]
-    choice = dialog.choose("Basin", labels)
+    choice = dialog.choose("Basin", labels) else return
     if basins.get(choice) is some(basin) {
       @visit(basin.name)
     } else if choice == basins.size {
@@ -41,7 +42,7 @@ pub fn Session.run(self) {
 fn Session.visit(self, name: Str) {
   loop {
     labels: List<Text> = Action.all.map(action => action.label)
-    action = Action.all[dialog.choose(name, labels)]
+    action = Action.all[dialog.choose(name, labels) else return]
 
     // The menu may have been open all night, so the basin and the date are read after it.
     basin = plant.load(@file).find(name) else return
@@ -57,9 +58,11 @@ fn Session.visit(self, name: Str) {
   }
 }
 
-// Runs a task that saves, and tells the operator if it didn't.
-fn attempt(task: fn() fails Refusal | NoAnswer | plant.Damaged | io.Error) {
-  task() catch Refusal(refusal) { Console.print("Not saved. {refusal.message}") }
+// Runs a task. If it's canceled or its change is refused, the operator is told and can carry on.
+fn attempt(task: fn() fails Refusal | NoAnswer | Quit | Damaged | io.Error | system.FsError) {
+  (task() catch NoAnswer.canceled { Console.print("Canceled.") }) catch Refusal(refusal) {
+    Console.print("Not saved. {refusal.message}")
+  }
 }
 
 fn Session.add_basin(self) {

@@ -23,7 +23,7 @@ pub fn new_name(existing: Plant) -> Name? {
 }
 
 pub fn target_age(current: Positive?) -> Positive {
-  ask("Target sludge age, days", current.map(age => report.amount(age)), positive)
+  ask("Target sludge age, days", current.map(age => report.amount(age)), [], positive)
 }
 
 // The readings, in the order that they're asked for. One that `carries_over` seldom changes, so a
@@ -66,7 +66,7 @@ pub fn entry(known: Known) -> Entry {
 }
 
 fn Known.ask<T: Owned>(self, field: Field, parse: fn(Str) -> T fails Invalid) -> T {
-  ask(field.label, @default(field), parse)
+  ask(field.label, @default(field), @history(field), parse)
 }
 
 fn Known.default(self, field: Field) -> Text? {
@@ -75,11 +75,23 @@ fn Known.default(self, field: Field) -> Text? {
   if field.carries_over { field.text_in(try @earlier.last()) } else { none }
 }
 
+// What the Up key recalls: this day's value if it has one, and then the earlier days'.
+fn Known.history(self, field: Field) -> List<Text> {
+  var values = @earlier.map(entry => field.text_in(entry))
+  if @existing is some(entry) { values.push(field.text_in(entry)) }
+  values
+}
+
 // A blank answer stands for `default`, which is shown in brackets.
-fn ask<T: Owned>(label: Str, default: Text?, parse: fn(Str) -> T fails Invalid) -> T {
+fn ask<T: Owned>(
+  label: Str,
+  default: Text?,
+  history: [Text],
+  parse: fn(Str) -> T fails Invalid,
+) -> T {
   question: Text = if default is some(value) { "{label} [{value}]" } else { label }
   loop {
-    typed = dialog.ask(question)
+    typed = dialog.ask(question, history)
     answer = if typed.is_empty() and default is some(value) { value } else { typed }
     return parse(answer) catch invalid {
       Console.print(invalid.hint)

@@ -31,6 +31,7 @@ fn main() -> u8 {
       NoAnswer(_) => io.report(1, "wasting: the input ended, and the last question wasn't answered")
       Damaged(damaged) =>
         io.report(2, "wasting: {file} can't be read: {system.unquoted_line(damaged.problem)}")
+      system.FsError(error) => io.report(2, "wasting: the terminal failed: {error}")
       io.Error(error) => io.report(2, "wasting: {error}")
     }
   }

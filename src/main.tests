@@ -1,6 +1,8 @@
 // These tests run the real main on a simulated machine.
+import extra/tui
 import server/scenarios {
-  CommandResult, check_all_or_nothing, check_concurrent, read_file, run_command, write_file,
+  HostProcess, becomes_true, start_command, CommandResult, check_all_or_nothing, check_concurrent,
+  read_file, run_command, write_file,
 }
 
 const on_monday = "--date 2027-01-04"
@@ -208,5 +210,67 @@ test "a change withdraws tomorrow's plan, even if the new one is never answered"
     change = each("1,1,{too_old}", "1,2,{too_old}", "1,5,3")
     expect run_command(on_monday, input: lines(change)).exit_code == 1
     expect accepted_for_tuesday() is none
+  })
+}
+
+const up = "\u{1b}[A"
+const down = "\u{1b}[B"
+const escape = "\u{1b}"
+const ctrl_c = "\u{3}"
+
+fn screen(app: HostProcess) -> Text {
+  var pane = tui.Pane.new(80, 24, 0)
+  _ = pane.push(app.terminal_output().bytes)
+  pane.frame(0).text()
+}
+
+// Types the keys, and waits for the screen to show the text.
+fn press(app: HostProcess, keys: Str, expected: Str) {
+  app.type_text(keys)
+  _ = becomes_true(2s, () => screen(app).contains(expected))
+  expect screen(app).contains(expected)
+}
+
+fn open_north(arguments: Str) -> HostProcess {
+  app = start_command(arguments, has_terminal: true)
+  press(app, "", "Add a basin")
+  press(app, "\r", "Back to the basins")
+  app
+}
+
+test "on a terminal, Up recalls yesterday's reading, and a capped plan is confirmed"
+    with scenarios {
+  with_north(() => {
+    _ = session("1,1,{too_old},y")
+    app = open_north(on_tuesday)
+    press(app, "\r", "Aeration volume, m³ [4000]:")
+    press(app, "\r{up}", "Mixed-liquor solids, mg/L: 5000")
+    press(app, "\r{up}\r{up}\r{up}\r\r\r", "Accept this capped plan?")
+    press(app, "y\r", "Accepted: run the pump for 145 minutes on 2027-01-06.")
+    press(app, escape, "Add a basin")
+    press(app, "{down}{down}\r", "Quit")
+    expect app.wait_for_exit(1s) == 0
+  })
+}
+
+test "Ctrl-C cancels a question, and quits at a menu" with scenarios {
+  with_north(() => {
+    _ = session("1,1,{too_old},n")
+    before = read_file("wasting.json")
+    app = open_north(on_monday)
+    (keys, question) = each(("\r9000\r", "Mixed-liquor"), ("{down}{down}\r", "Accept this capped"))
+    press(app, keys, question)
+    press(app, ctrl_c, "Canceled.")
+    app.type_text(ctrl_c)
+    expect app.wait_for_exit(1s) == 0
+    expect read_file("wasting.json") == before
+  })
+}
+
+test "a dumb terminal gets numbered menus" with scenarios {
+  with_north(() => {
+    app = start_command("TERM=dumb {on_monday}", has_terminal: true)
+    press(app, "", "3. Quit")
+    press(app, "1\r1\r{too_old.replace(",", "\r")}\ry\r", "Accepted: run the pump for 132")
   })
 }
