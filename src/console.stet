@@ -86,9 +86,7 @@ fn Session.enter(self, seen: Basin, date: Date, today: Today) {
   basin.withdraw_plan(today)
   @save(seen, basin)
   Console.print("Saved the readings for {date}.")
-  if entry.readings() is none {
-    Console.print("That day is left out of the average: a concentration is missing or not above 0.")
-  }
+  for line in report.warnings(entry, basin.entry_on_day_before(date)) { Console.print(line) }
 
   @plan(basin, today)
 }

@@ -213,6 +213,17 @@ test "a change withdraws tomorrow's plan, even if the new one is never answered"
   })
 }
 
+test "a day that's more than ten percent from the one before is pointed out" with scenarios {
+  with_north(() => {
+    _ = session("1,1,{typical}")
+    expect not session("1,1,,3000,7500,10,10000,30,264", on_tuesday).contains("Check the pump")
+    expect session("1,1,,,,,,60,12,n", on_tuesday).contains("""
+      Check the pump's flow and minutes. They waste 12 m³, which is more than
+      10% away from the 120 m³ of the day before.
+      """)
+  })
+}
+
 const up = "\u{1b}[A"
 const down = "\u{1b}[B"
 const escape = "\u{1b}"

@@ -15,12 +15,6 @@ pub type Cap = rise | fall | whole_day
 
 pub data Setting { capped_rate: F64, minutes: Minutes, cap: Cap? }
 
-pub fn is_within_ten_percent(today: Minutes, tomorrow: Minutes) -> Bool {
-  claim result == (90 * today <= 100 * tomorrow <= 110 * today)
-
-  10 * (tomorrow - today).abs() <= today
-}
-
 // Returns the setting for tomorrow that comes as close to the wanted rate as the limits allow.
 pub fn step_toward(wanted: Rate, today: Minutes) -> Setting {
   claim never panics

@@ -43,6 +43,17 @@ const zero = Readings {
 // Returns the m³ that this day's pump wastes in that many minutes.
 pub fn Entry.pumped_in(self, minutes: F64) -> F64 { F64(@pump_flow) * minutes / 60.0 }
 
+// Whether this day wastes over ten percent more, or less, than the other.
+pub fn Entry.is_far_from(self, other: Entry) -> Bool {
+  spec mine = @pump_flow.units * @pump_minutes
+  spec theirs = other.pump_flow.units * other.pump_minutes
+  claim result == (100 * mine < 90 * theirs or 100 * mine > 110 * theirs)
+
+  now = i128(@pump_flow.units) * @pump_minutes
+  before = i128(other.pump_flow.units) * other.pump_minutes
+  10 * now < 9 * before or 10 * now > 11 * before
+}
+
 spec fn is_complete(entry: Entry) -> Bool {
   entry.mixed_liquor is some(mixed)
     and mixed > 0

@@ -70,6 +70,24 @@ fn reason(cap: Cap, now: Int, next: Int) -> Text {
   "Capped: {why}.\nBelow 10 minutes a day, any change is over 10%, so no plan can move the pump.\n"
 }
 
+// Returns what the operator should know about a day that they've just entered. A slip in the pump's
+// minutes or flow matters most, since the next plan's ten percent is measured from them.
+pub fn warnings(entry: Entry, day_before: Entry?) -> List<Text> {
+  var lines = List<Text>()
+  if entry.readings() is none {
+    lines.push("That day is left out of the average: a concentration is missing or not above 0.")
+  }
+
+  if day_before is some(before) and entry.is_far_from(before) {
+    lines.push(
+      "Check the pump's flow and minutes. They waste {wasted(entry)} m³, which is more than"
+    )
+    lines.push("10% away from the {wasted(before)} m³ of the day before.")
+  }
+
+  lines
+}
+
 // Lists the plans that have been accepted for today and tomorrow.
 pub fn of_accepted(basin: Basin, today: Today) -> Text {
   var text = ""
@@ -131,11 +149,13 @@ fn day_cells(entry: Entry) -> List<Text> {
     amount(entry.effluent_flow),
     amount(entry.pump_flow),
     "{entry.pump_minutes}",
-    rounded(entry.pumped_in(F64(entry.pump_minutes))),
+    wasted(entry),
   ]
 
   if entry.readings() is none { cells.push("left out") }
   cells
 }
+
+fn wasted(entry: Entry) -> Text { rounded(entry.pumped_in(F64(entry.pump_minutes))) }
 
 fn rounded(number: F64) -> Text { number.to_fixed(1).without_trailing_zeros() }
