@@ -1,8 +1,9 @@
 // These tests run the real main on a simulated machine.
+import time
 import extra/tui
 import server/scenarios {
-  HostProcess, becomes_true, start_command, CommandResult, check_all_or_nothing, check_concurrent,
-  read_file, run_command, write_file,
+  HostProcess, becomes_true, start_command, wait, CommandResult, check_all_or_nothing,
+  check_concurrent, read_file, run_command, write_file,
 }
 
 const on_monday = "--date 2027-01-04"
@@ -221,6 +222,62 @@ test "a day that's more than ten percent from the one before is pointed out" wit
       Check the pump's flow and minutes. They waste 12 m³, which is more than
       10% away from the 120 m³ of the day before.
       """)
+  })
+}
+
+test "a crash or a failing disk leaves the old readings or the new ones" with scenarios {
+  with_north(() => {
+    _ = session("1,1,{typical}")
+    check_all_or_nothing(on_tuesday, input: lines("1,2,,0,,,,,"))
+  })
+}
+
+test "two consoles at once lose nothing in different basins" with scenarios {
+  with_north(() => {
+    _ = session("2,South,12")
+    check_concurrent(
+      on_monday,
+      on_monday,
+      first_input: lines("1,1,{typical}"),
+      second_input: lines("2,1,{too_old},y"),
+    )
+  })
+}
+
+test "a console doesn't overwrite a change that it hasn't seen" with scenarios {
+  with_north(() => {
+    _ = session("1,1,{too_old},n")
+    (start, question, rest) =
+      each(("1,1,9000", "Mixed-liquor", ",,,,,"), ("1,3", "Accept this capped plan?", "y"))
+
+    slow = start_command(on_monday)
+    slow.type_text(lines(start))
+    expect becomes_true(1s, () => slow.stdout().contains(question))
+    _ = session("1,1,,3000,,,,,")
+    saved = read_file("wasting.json")
+
+    slow.type_text(lines(rest))
+    slow.close_input()
+    expect slow.wait_for_exit(1s) == 0
+    expect slow.stdout().contains("Not saved. This basin was changed at another console")
+    expect read_file("wasting.json") == saved
+  })
+}
+
+test "a console that's left open overnight moves on to the new local date" with scenarios {
+  with_north(() => {
+    hours_ahead = 13
+    app = start_command("TZ=AHEAD-{hours_ahead}")
+    app.type_text(lines("1"))
+    for _ in 0..2 {
+      wait(each(12h, 24h))
+      app.type_text(lines("3"))
+      tomorrow = time.date(Clock.now() + 1h * hours_ahead + 24h)
+      expect becomes_true(1s, () => app.stdout().contains("no plan for {tomorrow}."))
+    }
+
+    app.close_input()
+    expect app.wait_for_exit(1s) == 0
   })
 }
 
