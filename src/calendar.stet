@@ -8,7 +8,12 @@ pub fn yesterday(today: Today) -> Date { shift(today, -1) }
 pub fn tomorrow(today: Today) -> Date { shift(today, 1) }
 
 // Returns the seven dates that end with today, oldest first.
-pub fn week_ending(today: Today) -> List<Date> { shift(today, -6).through(today) }
+pub fn week_ending(today: Today) -> List<Date> {
+  claim result.size == 7
+  claim every at, date in result { date.day_number() == today.day_number() - 6 + at }
+
+  shift(today, -6).through(today)
+}
 
 fn shift(today: Today, days: Int) -> Date {
   today.plus_days(days) else panic("the calendar has a year to spare at each end")

@@ -92,11 +92,6 @@ fn Session.enter(self, seen: Basin, date: Date, today: Today) {
 }
 
 fn Session.plan(self, seen: Basin, today: Today) {
-  // A capped plan is accepted only if the operator has just said yes.
-  claim before Basin.accept(_, _, accepted) {
-    accepted.setting.cap is none or last dialog.confirm returned true
-  }
-
   tomorrow = calendar.tomorrow(today)
   plan = seen.plan_tomorrow(today) catch why {
     return Console.print("There's no plan for {tomorrow}. {why.message}")

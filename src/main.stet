@@ -3,10 +3,16 @@ import cli
 import io
 import system
 import zone
+import ./basin { Basin }
 import ./calendar { Today }
 import ./console { Dates, Session }
 import ./dialog { NoAnswer, Quit }
 import ./plant { Damaged }
+
+// Nowhere is a capped plan accepted unless the operator has just said yes.
+claim before Basin.accept(_, _, accepted) {
+  accepted.setting.cap is none or last dialog.confirm returned true
+}
 
 // Plans the waste pump's minutes toward a target sludge age.
 data Options {

@@ -18,6 +18,11 @@ pub type Plan {
 // Plans tomorrow from the week's entries, or returns none if none of them can be averaged. Today's
 // entry gives the rate to start from, even if it's left out of the average.
 pub fn for_tomorrow(week: [Entry], today: Entry, target_age: Positive) -> Plan? {
+  claim (result is none) == (readings.average(week) is none)
+  claim if result is some(plan) {
+    readings.average(week) is some(mean) and identical(plan.average, mean)
+  }
+
   claim if result is some(plan) {
     plan.today == today
       and identical(plan.setting, pump.step_toward(plan.wanted, today.pump_minutes))
