@@ -15,7 +15,7 @@ pub data Quit {}
 
 // Returns the index of the operator's choice, or none if they backed out.
 pub fn choose(question: Str, choices: [Text]) -> Size? {
-  var menu = prompt.Menu.new(question, choices)
+  var menu = prompt.Menu.new("{question}:", choices)
   on_terminal(screen => with ScreenIo = screen {
     menu.select() catch _ { fail Quit {} }
   }) catch NoTerminal(_) {
