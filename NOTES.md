@@ -1,7 +1,7 @@
 # Notes
 
 ## Open questions about the spec
-1. **Rounding down can break the ten percent rule.** Ten percent below 95 minutes is 85.5, and 85 would be a fall of 10.5%. So the lower cap is the first whole minute that's inside the limit, here 86. Both rules then hold.
+1. **Rounding down can break the ten percent rule.** Ten percent below 95 minutes is 85.5, and 85 would be a fall of 10.5%. So each cap is the last whole minute that's inside its limit, here 86 and 104. Both rules then hold.
 2. **A pump that runs under ten minutes a day can't be moved,** since one minute is more than ten percent, and a stopped pump stays stopped. The spec has no exception, so the plan stays where it is and says why. Should there be a way to start up? For now the operator chooses the minutes, and enters them as that day's.
 3. **What is "today's wasting rate"?** It's taken to be today's pump minutes times today's pump flow, both as entered, and not what was planned for today. The plan assumes the same pump flow tomorrow.
 4. **Which units and flows?** Metric ones: m³, mg/L, effluent flow in m³ a day, and waste pump flow in m³ an hour. Sludge is wasted from the return line, and the clarifier's solids don't count toward the age.
@@ -14,3 +14,17 @@
 5. The weekly average is the sum of the days used, divided by how many were used.
 6. A capped plan isn't accepted unless I say yes.
 7. What I've saved isn't lost to a crash, or to someone at another console.
+
+## Other rules
+- A day that's left out is left out whole, with its volume and flows. If that's today, the plan still starts from today's minutes.
+- There's no plan until today is entered and at least one of the last seven days can be used.
+- Only a concentration may be missing. The volume, the pump's flow and the target are above 0, and the effluent flow is 0 or more. Numbers have at most three decimals.
+- A new day offers the last volume and pump flow, and the accepted plan's minutes. It never offers an old concentration or effluent flow, and a blank concentration is then missing.
+- A day that wastes over ten percent more or less than the day before is saved, with a warning.
+- If the effluent alone carries off too much for the target, the plan heads for no wasting, and says so.
+- A plan that isn't capped is accepted without a question. Declining a capped one keeps the readings, and leaves tomorrow with no plan.
+- Saving an entry or a target withdraws tomorrow's plan and works it out again. Today's plan is kept, unless yesterday's pump minutes are corrected.
+- A change is refused if another console changed that basin while it was being typed.
+- Basin names differ by more than case. A basin can't be renamed or removed, and no entry is ever deleted.
+- Today is the local date when a choice is made from the basin's menu.
+- A damaged file is reported, and never overwritten.
