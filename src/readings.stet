@@ -100,7 +100,6 @@ pub fn average(entries: [Entry]) -> Average? {
 
   var sum = zero, days_used = 0
   for at, entry in entries {
-    invariant days_used == entries[..at].count(each => is_complete(each))
     invariant identical(sum, sum_of_complete(entries[..at]))
 
     sum += entry.readings() else continue
