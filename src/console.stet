@@ -124,6 +124,8 @@ fn Session.set_target(self, seen: Basin, today: Today) {
 }
 
 fn Session.save(self, seen: Basin, changed: Basin) {
+  proved require changed.name == seen.name
+
   plant.update(@file, (edit saved) => saved.replace(seen, changed))
 }
 

@@ -86,6 +86,24 @@ test "a damaged file or a wrong option exits with 2" with scenarios {
   })
 }
 
+test "a file with two basins of the same name is reported and left alone" with scenarios {
+  with_north(() => {
+    _ = session("2,South,8")
+    _ = session("3,East,9")
+    saved = read_file("wasting.json") else panic("the basins were saved")
+    name = each("North", "NORTH", "North ")
+    namesakes = saved.replace(each("South", "East"), name)
+    write_file("wasting.json", namesakes)
+
+    expect run_command(on_monday, input: lines("2,5,7")) == CommandResult {
+      exit_code: 2,
+      stderr: "wasting: wasting.json can't be read: more than one basin is named {name}\n",
+    }
+
+    expect read_file("wasting.json") == namesakes
+  })
+}
+
 test "today's readings are entered, and the plan is printed" with scenarios {
   with_north(() => {
     expect session("1,1,4000,2900,7500,10,10000,60,120").contains("""

@@ -5,6 +5,18 @@ import unicode
 import ./basin { Basin }
 
 pub type Plant { pub readonly basins: List<Basin> = [] }
+  claim every method {
+    if names_differ(old @basins) { names_differ(@basins) }
+  }
+
+// A basin is picked by its name, so a change would otherwise land in its namesake.
+spec fn names_differ(basins: [Basin]) -> Bool {
+  every later in 0..basins.size {
+    every at in 0..later {
+      unicode.name_key(basins[at].name) != unicode.name_key(basins[later].name)
+    }
+  }
+}
 
 Plant is Json { is_saved = true }
 
@@ -30,6 +42,7 @@ pub fn Plant.add(edit self, take basin: Basin) {
 // Stores a changed basin, unless it's no longer as the operator saw it. So nobody overwrites an
 // entry that they haven't seen, or accepts a plan from readings that have since been corrected.
 pub fn Plant.replace(edit self, seen: Basin, take changed: Basin) {
+  proved require changed.name == seen.name
   claim fails == not (old @basins).has(seen)
   claim @basins.size == (old @basins).size
   claim every at, was in old @basins { was == seen or identical(@basins[at], was) }
@@ -39,6 +52,8 @@ pub fn Plant.replace(edit self, seen: Basin, take changed: Basin) {
 }
 
 pub fn load(path: Path) -> Plant {
+  claim if succeeds { names_differ(result.basins) }
+
   saved = io.read(path) catch io.Error { reason: :missing, .. } { return Plant {} }
   decode(saved)
 }
@@ -53,5 +68,28 @@ pub fn update(path: Path, change: readonly fn(edit Plant) fails Refusal) {
 }
 
 fn decode(saved: [u8]) -> Plant {
-  json.decode_saved<Plant>(saved) catch e { fail Damaged { problem: "{e}" } }
+  claim if succeeds { names_differ(result.basins) }
+
+  plant = json.decode_saved<Plant>(saved) catch e { fail Damaged { problem: "{e}" } }
+  if repeated_name(plant.basins) is some(name) {
+    fail Damaged { problem: "more than one basin is named {name}" }
+  }
+
+  plant
+}
+
+fn repeated_name(basins: [Basin]) -> Text? {
+  claim (result is none) == names_differ(basins)
+
+  var keys = Set<Text>()
+  for at, basin in basins {
+    invariant names_differ(basins[..at])
+    invariant every key: Text {
+      keys.has(key) == any earlier in 0..at { unicode.name_key(basins[earlier].name) == key }
+    }
+
+    if not keys.add(unicode.name_key(basin.name)) { return basin.name }
+  }
+
+  none
 }
