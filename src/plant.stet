@@ -28,13 +28,24 @@ pub table Refusal | message: Str {
 
 pub data Damaged { problem: Text }
 
-pub fn Plant.find(self, name: Str) -> Basin? { @basins.first_where(each => each.name == name) }
+pub fn Plant.find(self, name: Str) -> Basin? {
+  claim (result is none) == every basin in @basins { basin.name != name }
+  claim if result is some(found) {
+    found.name == name and any basin in @basins { identical(basin, found) }
+  }
+
+  @basins.first_where(each => each.name == name)
+}
 
 pub fn Plant.has_name_like(self, name: Str) -> Bool {
   @basins.any(each => unicode.name_key(each.name) == unicode.name_key(name))
 }
 
 pub fn Plant.add(edit self, take basin: Basin) {
+  claim fails
+    == any was in old @basins { unicode.name_key(was.name) == unicode.name_key(basin.name) }
+  claim identical(@basins, if fails { old @basins } else { old @basins + [basin] })
+
   if @has_name_like(basin.name) { fail Refusal.name_taken }
   @basins.push(basin)
 }
@@ -46,6 +57,13 @@ pub fn Plant.replace(edit self, seen: Basin, take changed: Basin) {
   claim fails == not (old @basins).has(seen)
   claim @basins.size == (old @basins).size
   claim every at, was in old @basins { was == seen or identical(@basins[at], was) }
+  claim if fails { identical(self, old self) }
+
+  // The changed basin is the one that's stored, and that its name finds from now on.
+  claim if (old @basins).find(seen) is some(at) { identical(@basins[at], changed) }
+  claim if succeeds and names_differ(old @basins) {
+    @find(seen.name) is some(stored) and identical(stored, changed)
+  }
 
   at = @basins.find(seen) else fail Refusal.changed
   @basins[at] = changed
