@@ -44,7 +44,23 @@ pub fn Basin.entry_on_day_before(self, date: Date) -> Entry? { @entry_on(try dat
 pub fn Basin.planned_after(self, date: Date) -> Minutes? { (try @days.get(date)).next_minutes }
 
 pub fn Basin.week_ending(self, today: Today) -> List<Entry> {
+  // Each of the seven dates gives its entry once.
+  claim result == calendar.week_ending(today).filter_map(date => @days.get(date)?.entry)
+
+  // No older or later entry gets in, and none of the week's is left out.
+  claim every entry in result {
+    any date, day in @days { is_in_week(date, today) and day.entry == entry }
+  }
+
+  claim every date, day in @days {
+    if is_in_week(date, today) { result.has(day.entry) }
+  }
+
   calendar.week_ending(today).filter_map(date => @entry_on(date))
+}
+
+spec fn is_in_week(date: Date, today: Today) -> Bool {
+  0 <= today.day_number() - date.day_number() <= 6
 }
 
 pub fn Basin.planned_for(self, date: Date) -> Minutes? { @planned_after(try date.plus_days(-1)) }
@@ -70,6 +86,18 @@ pub fn Basin.set_target(edit self, age: Positive) { @target_age = age }
 pub fn Basin.plan_tomorrow(self, today: Today) -> Plan fails NoPlan {
   // The ten percent is measured from what was entered for today, and from no other day.
   claim if succeeds { @entry_on(today) == result.today }
+
+  // It's made from this basin's target, and from just the entries of its last seven dates.
+  claim if succeeds {
+    result.target_age == @target_age
+      and readings.average(@week_ending(today)) is some(mean)
+      and identical(result.average, mean)
+  }
+
+  // There's a plan whenever today is entered and one of those days can be used.
+  claim (fails :today_not_entered) == (@entry_on(today) is none)
+  claim succeeds
+    == (@entry_on(today) is not none and readings.average(@week_ending(today)) is not none)
 
   entry = @entry_on(today) else fail NoPlan.today_not_entered
   plan.for_tomorrow(@week_ending(today), entry, @target_age) else fail NoPlan.no_usable_day

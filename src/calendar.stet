@@ -4,8 +4,17 @@ import time { Date }
 // A date that has a week before it and a day after it.
 pub type Today = Date where 1 <= it.year <= 9998, "must be in the years 1 to 9998"
 
-pub fn yesterday(today: Today) -> Date { shift(today, -1) }
-pub fn tomorrow(today: Today) -> Date { shift(today, 1) }
+pub fn yesterday(today: Today) -> Date {
+  claim result.day_number() == today.day_number() - 1
+
+  shift(today, -1)
+}
+
+pub fn tomorrow(today: Today) -> Date {
+  claim result.day_number() == today.day_number() + 1
+
+  shift(today, 1)
+}
 
 // Returns the seven dates that end with today, oldest first.
 pub fn week_ending(today: Today) -> List<Date> {

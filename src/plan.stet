@@ -15,6 +15,17 @@ pub type Plan {
   claim 90 * @today.pump_minutes <= 100 * @setting.minutes <= 110 * @today.pump_minutes
   claim F64(@setting.minutes) <= @setting.capped_rate
 
+  // Every plan heads for the minutes that its own target, average and pump need.
+  claim identical(@wanted, minutes_needed(@target_age, @average.readings, @today.pump_flow))
+  claim identical(@setting, pump.step_toward(@wanted, @today.pump_minutes))
+
+// README.md's formula for the sludge age, solved for the pump's minutes.
+spec fn minutes_needed(age: Positive, mean: Readings, pump_flow: Positive) -> F64 {
+  may_leave = mean.volume * mean.mixed_liquor / F64(age)
+  to_waste = may_leave - mean.effluent_flow * mean.effluent_solids
+  (max(to_waste / mean.return_solids, 0.0) / (F64(pump_flow) / 60.0)).round_to(9)
+}
+
 // Plans tomorrow from the week's entries, or returns none if none of them can be averaged. Today's
 // entry gives the rate to start from, even if it's left out of the average.
 pub fn for_tomorrow(week: [Entry], today: Entry, target_age: Positive) -> Plan? {
@@ -23,10 +34,7 @@ pub fn for_tomorrow(week: [Entry], today: Entry, target_age: Positive) -> Plan? 
     readings.average(week) is some(mean) and identical(plan.average, mean)
   }
 
-  claim if result is some(plan) {
-    plan.today == today
-      and identical(plan.setting, pump.step_toward(plan.wanted, today.pump_minutes))
-  }
+  claim if result is some(plan) { plan.today == today and plan.target_age == target_age }
 
   average = try readings.average(week)
   waste_flow = max(waste_flow_for(target_age, average.readings), 0.0)

@@ -67,6 +67,19 @@ spec fn is_complete(entry: Entry) -> Bool {
 pub fn Entry.readings(self) -> Readings? {
   claim (result is not none) == is_complete(self)
 
+  // Each number is the one that was entered in its own field.
+  claim if result is some(day) {
+    identical(day.volume, F64(@volume))
+      and @mixed_liquor is some(mixed)
+      and identical(day.mixed_liquor, F64(mixed))
+      and @return_solids is some(returned)
+      and identical(day.return_solids, F64(returned))
+      and @effluent_solids is some(effluent)
+      and identical(day.effluent_solids, F64(effluent))
+      and identical(day.effluent_flow, F64(@effluent_flow))
+      and identical(day.waste_flow, F64(@pump_flow) * F64(@pump_minutes) / 60.0)
+  }
+
   Readings {
     volume: F64(@volume),
     mixed_liquor: try usable(@mixed_liquor),
@@ -82,9 +95,17 @@ fn usable(concentration: Amount?) -> F64? {
   if amount > 0 { F64(amount) } else { none }
 }
 
-// The sum of the complete days' readings.
+// The sum of the complete days' readings. It spells out its zero, so that it checks the code's.
 spec fn sum_of_complete(entries: [Entry]) -> Readings {
-  last = entries.last() else return zero
+  last = entries.last() else return Readings {
+    volume: 0.0,
+    mixed_liquor: 0.0,
+    return_solids: 0.0,
+    effluent_solids: 0.0,
+    effluent_flow: 0.0,
+    waste_flow: 0.0,
+  }
+
   before = sum_of_complete(entries[..entries.size - 1])
   if last.readings() is some(day) { before + day } else { before }
 }
