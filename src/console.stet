@@ -7,6 +7,7 @@ import ./basin { Basin }
 import ./calendar { Today }
 import ./dialog { NoAnswer, Quit }
 import ./form
+import ./plan { Plan }
 import ./plant { Damaged, Refusal }
 import ./report
 
@@ -92,6 +93,16 @@ fn Session.enter(self, seen: Basin, date: Date, today: Today) {
 }
 
 fn Session.plan(self, seen: Basin, today: Today) {
+  // The plan that's accepted is this basin's, and is the one that was printed before the question.
+  claim before Basin.accept(_, date, accepted) {
+    date == today
+      and is_printed(accepted)
+      and last Basin.plan_tomorrow(seen, today) returned made
+      and identical(made, accepted)
+  }
+
+  claim before dialog.confirm(_) { last Basin.plan_tomorrow returned made and is_printed(made) }
+
   tomorrow = calendar.tomorrow(today)
   plan = seen.plan_tomorrow(today) catch why {
     return Console.print("There's no plan for {tomorrow}. {why.message}")
@@ -112,6 +123,10 @@ fn Session.plan(self, seen: Basin, today: Today) {
     @save(seen, basin)
     Console.print("Declined: there's no plan for {tomorrow}.")
   }
+}
+
+spec fn is_printed(plan: Plan) -> Bool {
+  any report.of_plan(shown) returned lines { identical(shown, plan) and dialog.show(lines) called }
 }
 
 fn Session.set_target(self, seen: Basin, today: Today) {

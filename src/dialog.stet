@@ -41,6 +41,14 @@ pub fn ask(question: Str, history: [Text] = []) -> Text {
 
 // There's no default, so a stray blank line can't answer it.
 pub fn confirm(question: Str) -> Bool {
+  claim before prompt.confirm(_, default) { default is none }
+
+  // The answer is the one that was given to this question, on the terminal or on a plain line.
+  claim if succeeds {
+    (last prompt.confirm(question) returned pressed and result == pressed)
+      or (last confirm_plainly(question) returned typed and result == typed)
+  }
+
   on_terminal(screen => with ScreenIo = screen {
     prompt.confirm(question, none) catch _ { fail NoAnswer.canceled }
   }) catch NoTerminal(_) {
@@ -71,6 +79,15 @@ fn choose_by_number(question: Str, choices: [Text]) -> Size {
 }
 
 fn confirm_plainly(question: Str) -> Bool {
+  claim if succeeds {
+    last read_line returned some(typed)
+      and if result {
+        typed.lower_ascii() is "y" | "yes"
+      } else {
+        typed.lower_ascii() is "n" | "no"
+      }
+  }
+
   loop {
     match ask_plainly("{question} [y/n]").lower_ascii() {
       "y" | "yes" => return true
@@ -86,6 +103,10 @@ fn ask_plainly(question: Str) -> Text {
 }
 
 fn read_line() -> Text? {
+  claim if succeeds and result is some(typed) {
+    last io.read_stdin_line returned some(line) and typed == unicode.trim(line.utf8_lossy())
+  }
+
   line = try io.read_stdin_line(system.no_limit)
   unicode.trim(line.utf8_lossy())
 }

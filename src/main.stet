@@ -9,8 +9,9 @@ import ./console { Dates, Session }
 import ./dialog { NoAnswer, Quit }
 import ./plant { Damaged }
 
-// Nowhere is a capped plan accepted unless the operator has just said yes.
-claim before Basin.accept(_, _, accepted) {
+// Nowhere is a capped plan accepted unless the operator has just said yes. The rule starts again
+// for each plan, so a yes to an earlier one doesn't count.
+claim before Basin.accept(_, _, accepted) inside Session.plan {
   accepted.setting.cap is none or last dialog.confirm returned true
 }
 

@@ -223,6 +223,29 @@ test "declining a capped plan keeps the readings, and leaves no plan" with scena
   })
 }
 
+// Each of these answers, and the minutes that are then accepted.
+fn each_answer() -> (Text, Text?) {
+  is_yes = each(true, false)
+  if is_yes { (each("y", "yes", "YES"), "132 minutes") } else { (each("n", "no", "No"), none) }
+}
+
+test "on plain lines, only y or yes accepts a capped plan" with scenarios {
+  with_north(() => {
+    (answer, accepted) = each_answer()
+    printed = session("1,1,{too_old},, ,1,ok,yes please,nope, {answer} ")
+    expect printed.count("Enter y or n.") == 6
+    expect accepted_for_tuesday() == accepted
+  })
+}
+
+test "a yes to one plan doesn't carry over to the next" with scenarios {
+  with_north(() => {
+    printed = session("1,1,{too_old},y,3,n")
+    expect printed.count("Accept this capped plan?") == 2
+    expect accepted_for_tuesday() is none
+  })
+}
+
 test "a change withdraws tomorrow's plan, even if the new one is never answered" with scenarios {
   with_north(() => {
     _ = session("1,1,{typical}")
@@ -303,6 +326,7 @@ const up = "\u{1b}[A"
 const down = "\u{1b}[B"
 const escape = "\u{1b}"
 const ctrl_c = "\u{3}"
+const ctrl_d = "\u{4}"
 
 fn screen(app: HostProcess) -> Text {
   var pane = tui.Pane.new(80, 24, 0)
@@ -336,6 +360,45 @@ test "on a terminal, Up recalls yesterday's reading, and a capped plan is confir
     press(app, escape, "Add a basin")
     press(app, "{down}{down}\r", "Quit")
     expect app.wait_for_exit(1s) == 0
+  })
+}
+
+test "on a terminal, only y or yes accepts a capped plan" with scenarios {
+  with_north(() => {
+    _ = session("1,1,{too_old},n")
+    app = open_north(on_monday)
+    press(app, "{down}{down}\r", "Accept this capped plan?")
+
+    // Enter by itself answers nothing, even once the question has been up for a while.
+    wait(1s)
+    app.type_text("\r")
+    wait(1s)
+    expect not screen(app).contains("Accepted") and not screen(app).contains("Declined")
+
+    (answer, accepted) = each_answer()
+    press(app, "{answer}\r", if accepted is none { "Declined" } else { "Accepted" })
+    expect accepted_for_tuesday() == accepted
+  })
+}
+
+test "on a terminal, Ctrl-D or a signal at a question saves nothing" with scenarios {
+  with_north(() => {
+    _ = session("1,1,{too_old},n")
+    before = read_file("wasting.json")
+    app = open_north(on_monday)
+    (keys, question) = each(("\r9000\r", "Mixed-liquor"), ("{down}{down}\r", "Accept this capped"))
+    press(app, keys, question)
+    if each(true, false) {
+      app.signal(:term)
+      expect app.wait_for_exit(10s) == 143
+    } else if question == "Mixed-liquor" {
+      app.type_text(ctrl_d)
+      expect app.wait_for_exit(1s) == 1
+    } else {
+      press(app, ctrl_d, "Canceled.")
+    }
+
+    expect read_file("wasting.json") == before
   })
 }
 
