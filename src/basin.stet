@@ -13,6 +13,16 @@ pub type Basin {
   pub readonly target_age: Positive,  // in days
   days: Map<Date, Day> = Map(),
 }
+  claim every method { @follows(old self) }
+
+  // Readings, the target and a new plan each have just one way in.
+  claim every method except [record] { @has_same_entries(old self) }
+  claim every method except [set_target] { @target_age == old @target_age }
+  claim every method except [accept] {
+    every date: Date {
+      @planned_after(date) is none or @planned_after(date) == (old self).planned_after(date)
+    }
+  }
 
 // `next_minutes` is the plan that was accepted for the day after.
 type Day { entry: Entry, next_minutes: Minutes? = none }
@@ -32,6 +42,17 @@ pub table NoPlan    | message: Str {
 
 fn is_name(text: Str) -> Bool {
   not text.is_blank() and not text.chars.any(char => char.is_unsafe_to_print())
+}
+
+// Whether this is the same basin as the earlier one, and still has every day that it had.
+pub spec fn Basin.follows(self, earlier: Basin) -> Bool {
+  @name == earlier.name and every date: Date {
+    earlier.entry_on(date) is none or @entry_on(date) is not none
+  }
+}
+
+pub spec fn Basin.has_same_entries(self, other: Basin) -> Bool {
+  every date: Date { @entry_on(date) == other.entry_on(date) }
 }
 
 pub fn Basin.new(take name: Name, target_age: Positive) -> Basin { Basin { name, target_age } }
@@ -81,7 +102,11 @@ pub fn Basin.record(edit self, date: Date, entry: Entry) {
   @days[date] = Day { entry, next_minutes: if is_same_start { @planned_after(date) } else { none } }
 }
 
-pub fn Basin.set_target(edit self, age: Positive) { @target_age = age }
+pub fn Basin.set_target(edit self, age: Positive) {
+  claim @target_age == age
+
+  @target_age = age
+}
 
 pub fn Basin.plan_tomorrow(self, today: Today) -> Plan fails NoPlan {
   // The ten percent is measured from what was entered for today, and from no other day.

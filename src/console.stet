@@ -139,7 +139,7 @@ fn Session.set_target(self, seen: Basin, today: Today) {
 }
 
 fn Session.save(self, seen: Basin, changed: Basin) {
-  proved require changed.name == seen.name
+  proved require changed.follows(seen)
 
   plant.update(@file, (edit saved) => saved.replace(seen, changed))
 }

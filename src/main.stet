@@ -15,6 +15,10 @@ claim before Basin.accept(_, _, accepted) inside Session.plan {
   accepted.setting.cap is none or last dialog.confirm returned true
 }
 
+// The file is only written under its lock, by a change to what it holds at that moment.
+claim never uses files except [files.read, io.update]
+claim never uses io.update except [plant.update]
+
 // Plans the waste pump's minutes toward a target sludge age.
 data Options {
   file: cli.File?,  // where the readings are kept (default wasting.json)

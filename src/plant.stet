@@ -9,6 +9,11 @@ pub type Plant { pub readonly basins: List<Basin> = [] }
     if names_differ(old @basins) { names_differ(@basins) }
   }
 
+  // No basin is removed or renamed, and none loses a day.
+  claim every method {
+    @basins.size >= (old @basins).size and every at, was in old @basins { @basins[at].follows(was) }
+  }
+
 // A basin is picked by its name, so a change would otherwise land in its namesake.
 spec fn names_differ(basins: [Basin]) -> Bool {
   every later in 0..basins.size {
@@ -53,7 +58,7 @@ pub fn Plant.add(edit self, take basin: Basin) {
 // Stores a changed basin, unless it's no longer as the operator saw it. So nobody overwrites an
 // entry that they haven't seen, or accepts a plan from readings that have since been corrected.
 pub fn Plant.replace(edit self, seen: Basin, take changed: Basin) {
-  proved require changed.name == seen.name
+  proved require changed.follows(seen)
   claim fails == not (old @basins).has(seen)
   claim @basins.size == (old @basins).size
   claim every at, was in old @basins { was == seen or identical(@basins[at], was) }
