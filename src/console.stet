@@ -8,7 +8,7 @@ import ./calendar { Today }
 import ./dialog { NoAnswer, Quit }
 import ./form
 import ./plan { Plan }
-import ./plant { Damaged, Refusal }
+import ./plant { Damaged, Plant, Refusal }
 import ./report
 
 // Where today's date comes from.
@@ -74,6 +74,14 @@ fn Session.add_basin(self) {
 }
 
 fn Session.enter(self, seen: Basin, date: Date, today: Today) {
+  // What was typed is saved for that date, and no other day's readings change.
+  claim if succeeds { Session.save returned _ }
+  claim before Session.save(_, _, changed) {
+    last form.entry returned typed and changed.target_age == seen.target_age and every day: Date {
+      changed.entry_on(day) == if day == date { typed } else { seen.entry_on(day) }
+    }
+  }
+
   Console.print("Readings for {seen.name} on {date}")
   Console.print("A blank line keeps a value in brackets. Type - for a missing concentration.")
   entry = form.entry(form.Known {
@@ -103,6 +111,19 @@ fn Session.plan(self, seen: Basin, today: Today) {
 
   claim before dialog.confirm(_) { last Basin.plan_tomorrow returned made and is_printed(made) }
 
+  // What's saved for tomorrow is that plan, or no plan if it's capped and the answer was no.
+  claim before Session.save(_, was, changed) {
+    identical(was, seen)
+      and changed.has_same_entries(seen)
+      and changed.target_age == seen.target_age
+      and last Basin.plan_tomorrow returned made
+      and if made.setting.cap is none or last dialog.confirm returned true {
+        changed.planned_after(today) == made.setting.minutes
+      } else {
+        changed.planned_after(today) is none
+      }
+  }
+
   tomorrow = calendar.tomorrow(today)
   plan = seen.plan_tomorrow(today) catch why {
     return Console.print("There's no plan for {tomorrow}. {why.message}")
@@ -130,6 +151,13 @@ spec fn is_printed(plan: Plan) -> Bool {
 }
 
 fn Session.set_target(self, seen: Basin, today: Today) {
+  claim if succeeds { Session.save returned _ }
+  claim before Session.save(_, _, changed) {
+    last form.target_age returned typed
+      and changed.target_age == typed
+      and changed.has_same_entries(seen)
+  }
+
   var basin = seen
   basin.set_target(form.target_age(seen.target_age))
   basin.withdraw_plan(today)
@@ -140,6 +168,10 @@ fn Session.set_target(self, seen: Basin, today: Today) {
 
 fn Session.save(self, seen: Basin, changed: Basin) {
   proved require changed.follows(seen)
+  claim before Plant.replace(_, was, now) { identical(was, seen) and identical(now, changed) }
+
+  // A refusal or a disk's failure is never swallowed.
+  claim if succeeds { Plant.replace returned _ and io.update(@file) returned _ }
 
   plant.update(@file, (edit saved) => saved.replace(seen, changed))
 }

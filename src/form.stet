@@ -54,6 +54,17 @@ fn Field.text_in(self, entry: Entry) -> Text {
 pub data Known { existing: Entry?, earlier: List<Entry>, planned: Minutes? }
 
 pub fn entry(known: Known) -> Entry {
+  // Each field holds the answer to its own question.
+  claim if succeeds {
+    Known.ask<Positive>(_, :volume) returned result.volume
+      and Known.ask<Amount?>(_, :mixed_liquor) returned result.mixed_liquor
+      and Known.ask<Amount?>(_, :return_solids) returned result.return_solids
+      and Known.ask<Amount?>(_, :effluent_solids) returned result.effluent_solids
+      and Known.ask<NotNegative>(_, :effluent_flow) returned result.effluent_flow
+      and Known.ask<Positive>(_, :pump_flow) returned result.pump_flow
+      and Known.ask<Minutes>(_, :pump_minutes) returned result.pump_minutes
+  }
+
   Entry {
     volume: known.ask(:volume, positive),
     mixed_liquor: known.ask(:mixed_liquor, concentration),
@@ -70,6 +81,12 @@ fn Known.ask<T: Owned>(self, field: Field, parse: fn(Str) -> T fails Invalid) ->
 }
 
 fn Known.default(self, field: Field) -> Text? {
+  // A new day never offers an old lab result or effluent flow.
+  claim if @existing is none
+      and field is :mixed_liquor | :return_solids | :effluent_solids | :effluent_flow {
+    result is none
+  }
+
   if @existing is some(entry) { return field.text_in(entry) }
   if field == :pump_minutes { return @planned.map(count => "{count}") }
   if field.carries_over { field.text_in(try @earlier.last()) } else { none }

@@ -273,6 +273,25 @@ test "a crash or a failing disk leaves the old readings or the new ones" with sc
   })
 }
 
+test "a change that the disk has no room for is reported, and never called saved" with scenarios {
+  with_north(() => {
+    _ = session("1,1,{too_old},n")
+    before = read_file("wasting.json")
+    scenarios.main_host().edit_disk((edit disk) => disk.free_bytes = 0)
+
+    (answers, success) = each(
+      ("2,South,8", "Added"),
+      ("1,1,{typical}", "Saved"),
+      ("1,3,y", "Accepted"),
+      ("1,5,9", "The target for"),
+    )
+
+    outcome = run_command(on_monday, input: lines(answers))
+    expect outcome.exit_code == 2 and not outcome.stdout.contains(success)
+    expect read_file("wasting.json") == before
+  })
+}
+
 test "two consoles at once lose nothing in different basins" with scenarios {
   with_north(() => {
     _ = session("2,South,12")
@@ -301,6 +320,22 @@ test "a console doesn't overwrite a change that it hasn't seen" with scenarios {
     slow.close_input()
     expect slow.wait_for_exit(1s) == 0
     expect slow.stdout().contains("Not saved. This basin was changed at another console")
+    expect read_file("wasting.json") == saved
+  })
+}
+
+test "two consoles can't add the same name" with scenarios {
+  with_north(() => {
+    slow = start_command(on_monday)
+    slow.type_text(lines("2,south"))
+    expect becomes_true(1s, () => slow.stdout().contains("Target sludge age"))
+    _ = session("2,South,8")
+    saved = read_file("wasting.json")
+
+    slow.type_text(lines("9"))
+    slow.close_input()
+    expect slow.wait_for_exit(1s) == 0
+    expect slow.stdout().contains("Not saved. There's already a basin with that name.")
     expect read_file("wasting.json") == saved
   })
 }

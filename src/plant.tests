@@ -32,8 +32,16 @@ test "a change to a basin that has changed since it was seen is refused" {
 
 test "a damaged file is reported and left alone" {
   saved = json.encode(Plant { basins: [north_with(typical)] })
-  damaged =
-    each("", saved.replace("]", ""), saved.replace(":120", ":1441"), saved.replace("60.000", "0"))
+  damaged = each(
+    "",
+    saved.replace("]", ""),
+    saved.replace(":120", ":1441"),
+    saved.replace("60.000", "0"),
+    saved.replace(":120}", `:120},"next_minutes":133`),
+    saved.replace("mixed_liquor", "mixed"),
+    json.encode(Plant { basins: [north_with(typical), Basin("north", 8)] }),
+  )
+
   io.save("plant.json", damaged)
   expect load("plant.json") fails Damaged { .. }
   expect update("plant.json", (edit plant) => plant.add(Basin("South", 8))) fails Damaged { .. }
