@@ -1,3 +1,4 @@
+import ./model { Age, Sample }
 import ./readings { Amount }
 import ./samples { days_ago, today, typical }
 
@@ -47,54 +48,7 @@ test "an accepted plan outlasts a correction, unless that's to the pump's minute
   expect basin.planned_for(days_ago(-1)) is none
 }
 
-// The model works in exact integers, and tries every number of minutes. Its readings are near the
-// typical ones, so that many of its plans aren't capped.
-type Percent = Int where 85 <= it <= 115
-type Age = Int where 8 <= it <= 16
 type DaysAgo = Int where -1 <= it <= 8
-type Running = Int where 90 <= it <= 150
-type Effluent = Int where -1 <= it <= 20
-
-data Sample {
-  volume: Percent,
-  mixed: Percent,
-  returned: Percent,
-  effluent: Effluent,
-  flow: Percent,
-  pump: Percent,
-  minutes: Running,
-}
-
-fn Sample.entry(self) -> Entry {
-  Entry {
-    volume: Amount(40 * @volume),
-    mixed_liquor: Amount(30 * @mixed),
-    return_solids: Amount(75 * @returned),
-    effluent_solids: Amount(@effluent),
-    effluent_flow: Amount(100 * @flow),
-    pump_flow: Amount.units(600 * @pump),
-    pump_minutes: @minutes,
-  }
-}
-
-// Returns the most minutes within ten percent that leave the sludge no younger than the target, or
-// else the fewest.
-fn model_minutes(used: [Sample], now: Sample, target: Int) -> Int {
-  n = used.size
-  held = used.sum(day => 40 * day.volume) * used.sum(day => 30 * day.mixed)
-  lost = used.sum(day => 100 * day.flow) * used.sum(day => day.effluent)
-  returned = used.sum(day => 75 * day.returned)
-
-  var allowed = List<Int>()
-  for minutes in 0..=1440 {
-    if 9 * now.minutes <= 10 * minutes <= 11 * now.minutes { allowed.push(minutes) }
-  }
-
-  // Both sides are multiplied by 100 n², and the pump moves `now.pump` hundredths of a m³ a minute.
-  allowed.last_where(
-    minutes => target * (minutes * now.pump * returned * n + 100 * lost) <= 100 * held
-  ) else allowed[0]
-}
 
 test "plans match an exact model" (earlier: List<(DaysAgo, Sample)>, now: Sample, target: Age) {
   var basin = Basin("North", Amount(target)), latest = Map<Int, Sample>()
@@ -109,6 +63,8 @@ test "plans match an exact model" (earlier: List<(DaysAgo, Sample)>, now: Sample
   } else {
     planned = basin.plan_tomorrow(today)
     expect planned.average.days_used == used.size
-    expect planned.setting.minutes == model_minutes(used, now, target)
+    expected = model.plan(used, now, target)
+    expect planned.setting.minutes == expected.minutes
+    expect (planned.setting.cap is not none) == expected.is_capped
   }
 }

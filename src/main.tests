@@ -5,6 +5,10 @@ import server/scenarios {
   HostProcess, becomes_true, start_command, wait, CommandResult, check_all_or_nothing,
   check_concurrent, read_file, run_command, write_file,
 }
+import ./model { Age, Sample }
+import ./plant
+import ./readings
+import ./samples { days_ago }
 
 const on_monday = "--date 2027-01-04"
 const on_tuesday = "--date 2027-01-05"
@@ -354,6 +358,94 @@ test "a console that's left open overnight moves on to the new local date" with 
 
     app.close_input()
     expect app.wait_for_exit(1s) == 0
+  })
+}
+
+type Site = north | south
+type Gap = Int where 1 <= it <= 7
+type Task = enter_today(Sample) | correct_yesterday(Sample) | plan | set_target(Age)
+
+// One visit to the console, which may come some days after the last.
+data Visit { days_later: Gap?, site: Site, task: Task, says_yes: Bool }
+type Visits = List<Visit> where it.size <= 14
+
+// What a basin should hold, by NOTES.md. Days are counted from Monday, and a plan is kept under the
+// day that it's for.
+data Logbook { target: Int, days: Map<Int, Sample> = Map(), plans: Map<Int, Int> = Map() }
+
+fn Logbook.enter(edit self, day: Int, sample: Sample) {
+  if @days.get(day)?.minutes != sample.minutes { _ = @plans.swap_remove(day + 1) }
+  @days[day] = sample
+}
+
+// Makes the visit, and returns how the line that tells its outcome starts.
+fn Logbook.visit(edit self, visit: Visit, today: Int) -> Text {
+  match visit.task {
+    :enter_today(sample) => @enter(today, sample)
+    :correct_yesterday(sample) => @enter(today - 1, sample)
+    :plan => {}
+    :set_target(age) => @target = age
+  }
+
+  _ = @plans.swap_remove(today + 1)
+  tomorrow = days_ago(-today - 1)
+  used = @days.filter_map((day, sample) => if today - 7 < day <= today and sample.effluent > 0 {
+    sample
+  } else {
+    none
+  })
+
+  now = @days.get(today) else return "There's no plan for {tomorrow}. Today's"
+  if used.is_empty() { return "There's no plan for {tomorrow}. None" }
+
+  outcome = model.plan(used, now, @target)
+  if outcome.is_capped and not visit.says_yes { return "Declined: there's no plan for {tomorrow}." }
+  @plans[today + 1] = outcome.minutes
+  "Accepted: run the pump for {outcome.minutes} minutes on {tomorrow}."
+}
+
+fn answers_for(sample: Sample) -> Text {
+  entry = sample.entry()
+  solids = "{30 * sample.mixed},{75 * sample.returned},{sample.effluent}"
+  "{entry.volume},{solids},{entry.effluent_flow},{entry.pump_flow},{entry.pump_minutes}"
+}
+
+// If no question is asked, the last answer goes to the menu, which ignores it.
+fn Visit.answers(self) -> Text {
+  task: Text = match @task {
+    :enter_today(sample) => "1,{answers_for(sample)}"
+    :correct_yesterday(sample) => "2,{answers_for(sample)}"
+    :plan => "3"
+    :set_target(age) => "5,{age}"
+  }
+
+  "{Int(@site) + 1},{task},{if @says_yes { "y" } else { "n" }}"
+}
+
+fn expect_saved(books: [Logbook], today: Int) {
+  saved = plant.load("wasting.json").basins
+  expect saved.size == books.size
+  for at, book in books {
+    expect saved[at].target_age == readings.Amount(book.target)
+    for day in -2..=today + 2 {
+      expect saved[at].entry_on(days_ago(-day)) == book.days.get(day)?.entry()
+      expect saved[at].planned_for(days_ago(-day)).map(minutes => Int(minutes))
+        == book.plans.get(day)
+    }
+  }
+}
+
+test "over many days, two basins' plans and file agree with a logbook" (visits: Visits)
+    with scenarios {
+  with_north(() => {
+    _ = session("2,South,10")
+    var books = [Logbook { target: 12 }, Logbook { target: 10 }], today = 0
+    for visit in visits {
+      today += visit.days_later else 0
+      printed = session(visit.answers(), "--date {days_ago(-today)}")
+      expect printed.contains(books[Int(visit.site)].visit(visit, today))
+      expect_saved(books, today)
+    }
   })
 }
 

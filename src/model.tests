@@ -1,0 +1,55 @@
+// A model of a plan that works in exact integers, and tries every number of minutes. Its readings
+// are near the typical ones, so that many of its plans aren't capped.
+import ./readings { Amount, Entry }
+
+pub type Percent = Int where 85 <= it <= 115
+pub type Age = Int where 8 <= it <= 16
+pub type Running = Int where 90 <= it <= 150
+pub type Effluent = Int where -1 <= it <= 20
+
+pub data Sample {
+  volume: Percent,
+  mixed: Percent,
+  returned: Percent,
+  effluent: Effluent,
+  flow: Percent,
+  pump: Percent,
+  minutes: Running,
+}
+
+pub fn Sample.entry(self) -> Entry {
+  Entry {
+    volume: Amount(40 * @volume),
+    mixed_liquor: Amount(30 * @mixed),
+    return_solids: Amount(75 * @returned),
+    effluent_solids: Amount(@effluent),
+    effluent_flow: Amount(100 * @flow),
+    pump_flow: Amount.units(600 * @pump),
+    pump_minutes: @minutes,
+  }
+}
+
+pub data Outcome { minutes: Int, is_capped: Bool }
+
+// Picks the most minutes within ten percent that leave the sludge no younger than the target, or
+// else the fewest.
+pub fn plan(used: [Sample], now: Sample, target: Int) -> Outcome {
+  n = used.size
+  held = used.sum(day => 40 * day.volume) * used.sum(day => 30 * day.mixed)
+  lost = used.sum(day => 100 * day.flow) * used.sum(day => day.effluent)
+  returned = used.sum(day => 75 * day.returned)
+
+  var allowed = List<Int>()
+  for minutes in 0..=1440 {
+    if 9 * now.minutes <= 10 * minutes <= 11 * now.minutes { allowed.push(minutes) }
+  }
+
+  // Both are multiplied by 100 n², and the pump moves `now.pump` hundredths of a m³ a minute.
+  to_waste = 100 * (held - target * lost)
+  per_minute = target * now.pump * returned * n
+  Outcome {
+    minutes: allowed.last_where(minutes => minutes * per_minute <= to_waste) else allowed[0],
+    is_capped: allowed.all(minutes => minutes * per_minute < to_waste)
+      or allowed.all(minutes => minutes * per_minute > to_waste),
+  }
+}
