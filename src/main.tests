@@ -63,6 +63,24 @@ test "a basin is added, after its mistakes are corrected" with scenarios {
   })
 }
 
+test "each basin is reached by its number, and left by Back" with scenarios {
+  with_north(() => {
+    _ = session("2,South,8,3,East,9")
+    printed = session("0,3,5,7,6,2,5,6,6,4,")
+    expect printed.count("Enter a number from") == 1 and not printed.contains("control characters")
+    expect printed.ends_with("""
+      Name of the new basin:
+      Basin
+        1. North (target 12 days)
+        2. South (target 6 days)
+        3. East (target 7 days)
+        4. Add a basin
+        5. Quit
+
+      """)
+  })
+}
+
 test "the target is changed, or kept by a blank line" with scenarios {
   with_north(() => {
     expect session("1,5,9")
@@ -131,6 +149,14 @@ test "today's readings are entered, and the plan is printed" with scenarios {
   })
 }
 
+test "a mistyped effluent flow is asked for again" with scenarios {
+  with_north(() => {
+    printed = session("1,1,4000,3000,7500,10,{each("", "-", "1O000", "0.0001")},10000,60,120")
+    expect printed.count("Enter a number that's 0 or more") == 1
+    expect printed.contains("Sludge age    12.0 days")
+  })
+}
+
 test "a reading that's out of range is asked for again" with scenarios {
   with_north(() => {
     printed = session("1,1,,0,4000,lots,NaN,1e99,3000,7500,10,-1,10000,-60,60,1441,-1,1.5,120")
@@ -172,6 +198,36 @@ test "yesterday's readings are recalled and corrected" with scenarios {
         Sludge age    11.6 days, from 2 of the last 7 days
       """)
     expect printed.contains("2027-01-04    4000   2800    7500     10  10000    60   120    120\n")
+  })
+}
+
+test "blank lines keep every reading exactly" (entry: readings.Entry) with scenarios {
+  with_north(() => {
+    plant.update("wasting.json", (edit saved) => {
+      seen = saved.find("North") else panic("it was added")
+      var north = seen
+      north.record(days_ago(0), entry)
+      saved.replace(seen, north)
+    })
+
+    expect session("1,2,,,,,,,", on_tuesday).contains("Saved the readings for 2027-01-04.")
+    expect plant.load("wasting.json").basins[0].entry_on(days_ago(0)) == entry
+  })
+}
+
+test "a day that's filled in late starts from the days before it" with scenarios {
+  with_north(() => {
+    // They're entered out of order, and Monday is skipped.
+    _ = session("1,1,4003,3000,7500,10,10000,60,120,y", "--date 2027-01-03")
+    _ = session("1,1,4001,3000,7500,10,10000,30,240,y", "--date 2027-01-01")
+    _ = session("1,1,4005,3000,7500,10,10000,90,50,n", on_tuesday)
+    _ = session("1,1,4006,3000,7500,10,10000,90,50,n", "--date 2027-01-06")
+
+    printed = session("1,2,,3000,7500,10,10000,,,n", on_tuesday)
+    expect printed.contains("Aeration volume, m³ [4003]:")
+    expect printed.contains("an hour [60]:\nWaste pump minutes that day [120]:")
+    expect not printed.contains("Check the pump")
+    expect session("1,2,,,,,,,60,n", on_tuesday).contains("from the 120 m³ of the day before.")
   })
 }
 
@@ -487,6 +543,21 @@ test "on a terminal, Up recalls yesterday's reading, and a capped plan is confir
     press(app, escape, "Add a basin")
     press(app, "{down}{down}\r", "Quit")
     expect app.wait_for_exit(1s) == 0
+  })
+}
+
+test "on a terminal, Up recalls the day's own reading and then earlier ones" with scenarios {
+  with_north(() => {
+    for day in [4, 2, 5, 3] {
+      _ = session("1,1,400{day},3000,7500,10,10000,60,120", "--date 2027-01-0{day}")
+    }
+
+    app = open_north(on_monday)
+    press(app, "\r", "Aeration volume, m³ [4004]:")
+    for day in [4, 3, 2] { press(app, up, "[4004]: 400{day}") }
+
+    // Spaces around an answer are ignored.
+    press(app, " \r", "Mixed-liquor solids")
   })
 }
 

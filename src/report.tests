@@ -40,6 +40,26 @@ test "a stopped pump stays stopped, and the plan says why" {
     """
 }
 
+test "only a pump under ten minutes is said to be stuck" {
+  expect shown(running(9), 12).contains("no plan can move the pump")
+  expect not shown(running(10), 12).contains("no plan can move the pump")
+}
+
+test "today's accepted plan is listed beside tomorrow's" {
+  var basin = Basin("North", 5)
+  for (ago, count) in [(1, 100), (0, 120)] {
+    date: Today = days_ago(ago)
+    basin.record(date, running(count))
+    basin.accept(date, basin.plan_tomorrow(date))
+  }
+
+  expect of_accepted(basin, today) == """
+    The accepted plan for 2027-01-04 is 110 minutes.
+    The accepted plan for 2027-01-05 is 132 minutes.
+
+    """
+}
+
 test "a target that can't be reached is pointed out" {
   expect shown(typical, 121).ends_with("to reach the target, even with no wasting.\n")
 }
