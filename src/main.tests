@@ -552,8 +552,9 @@ test "on a terminal, Up recalls the day's own reading and then earlier ones" wit
       _ = session("1,1,400{day},3000,7500,10,10000,60,120", "--date 2027-01-0{day}")
     }
 
-    app = open_north(on_monday)
-    press(app, "\r", "Aeration volume, m³ [4004]:")
+    (arguments, keys) = each((on_monday, "\r"), (on_tuesday, "{down}\r"))
+    app = open_north(arguments)
+    press(app, keys, "Aeration volume, m³ [4004]:")
     for day in [4, 3, 2] { press(app, up, "[4004]: 400{day}") }
 
     // Spaces around an answer are ignored.

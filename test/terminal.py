@@ -45,8 +45,9 @@ def exit_code(pid, terminal):
 answers = "1 North 10  1 1  4000 3000 7500 10 10000 60 120  n".split()
 subprocess.run(command, input="\n".join(answers).encode() + b"\n", capture_output=True, check=True)
 
-# When piped input runs out, the question doesn't turn to the keyboard.
-assert exit_code(*start(["sh", "-c", 'printf "1\\n3\\n" | "$@"', "sh", *command])) == 1
+# When piped input runs out, the question doesn't turn to the keyboard. The last line has no
+# newline, so the pipe's end has been read by then.
+assert exit_code(*start(["sh", "-c", 'printf "1\\n3" | "$@"', "sh", *command])) == 1
 assert accepted() is None
 
 for keys, outcome, minutes in [("y\r", "Accepted", 132), ("\rn\r", "Declined", None)]:
