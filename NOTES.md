@@ -27,4 +27,4 @@
 - A change is refused if another console changed that basin while it was being typed.
 - Basin names differ by more than case. A basin can't be renamed or removed, and no entry is ever deleted.
 - Today is the local date when a choice is made from the basin's menu.
-- A damaged file is reported, and never overwritten. A file in which two basins have the same name counts as damaged, until one of them is renamed in it by hand.
+- A damaged file is reported, and never overwritten. A file in which two basins have the same name, even in different cases, counts as damaged, until one of them is renamed in it by hand.

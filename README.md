@@ -42,17 +42,42 @@ Each term is its average over today and the six days before. A day's waste flow 
 
 ## What's proved
 
+The plan:
+
 - Tomorrow's minutes are within ten percent of the minutes entered for today, after rounding. At the same pump flow, so is the volume. A saved plan stays within ten percent of the day before it, whatever is corrected later.
 - The minutes are whole, from 0 to 1440, and never more than the capped rate allows.
 - The pump never moves away from the minutes that the target needs. It gets them, rounded down, unless there's a cap, and then one more minute toward them would break the limit that the cap names.
-- The average uses just those days it's given whose three concentrations are all there and above 0. It's their sum divided by their number, in floating point.
-- A capped plan is accepted only if the last yes-or-no question was answered with yes.
+- The minutes that the target needs come from the formula above, with that basin's target and average, and today's pump flow. That's in floating point, rounded to nine decimals. How close it comes to the exact answer is only tested.
+- There's a plan just when today is entered and one of the last seven days can be used.
+
+The average:
+
+- It uses the basin's entries for today and the six dates before, each once, and no others. Of those it leaves out just the days with a concentration that's missing or not above 0.
+- Each number in it is the one that was entered in that field, and the waste flow is that day's pump flow times its minutes.
+- It's the sum of the days used divided by their number, in floating point.
+
+Accepting a plan:
+
+- A capped plan is accepted only after a yes to a question that was asked for that plan, once it had been handed over to be printed. After a no, what's saved has no plan for tomorrow. No other change to a basin makes a plan.
+- On plain lines, a yes is a line that reads `y` or `yes`, ignoring case and the spaces around it. On a terminal, the answer is the one that extra/prompt gives, and it's asked with no default. Which keys extra/prompt takes for a yes is only tested.
+
+Saving:
+
+- Each reading goes in the field that it was asked for, under the date that's being entered. No other day's readings change, and nor does the target. Setting the target changes no readings.
+- The changed basin is the one that's stored, and the others stay as they were. The change is refused just when the basin is no longer as the operator saw it.
+- No change removes or renames a basin, removes a day's entry, or gives two basins the same name.
+- Files are only written by one function, which holds the file's lock. These proofs stop at the basins in memory, so that the file then holds them is only tested.
+
+The proofs are about calls that return. Only the capping and rounding of the minutes is proved never to crash.
 
 ## What's only tested
 
-- The sludge age and the minutes that the target needs. The plans are compared with a model in exact integers.
-- Finding the week's entries, and turning each into the numbers that are averaged.
-- Reading what's typed, and the wording and numbers that are printed.
-- That a crash or a failing disk leaves the old file or the new one, and that two consoles don't lose each other's changes.
+- The printed sludge age, and the plans' accuracy. Plans are compared with a model in exact integers, and so are whole sessions over many days and two basins.
+- That the menus lead to the right basin and date, and which date is today.
+- Turning what's typed into a number, the values offered in brackets and by Up, and the wording and numbers that are printed.
+- That saving an entry or a target withdraws tomorrow's plan, and when a correction withdraws today's.
+- That the file reads back as it was saved, that a crash or a failing disk leaves the old file or the new one, and that two consoles don't lose each other's changes.
 
-The ranges of the readings are checked when they're typed, and again when the file is read.
+## What's checked as it runs
+
+The ranges of the readings are checked when they're typed. Each time the file is read they're checked again, and so are each saved plan's ten percent and that no two basins have the same name. A file that fails is reported, and left as it is.
