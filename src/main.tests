@@ -273,6 +273,23 @@ test "a capped plan needs a yes, and is the next day's default" with scenarios {
   })
 }
 
+test "a plan's minutes aren't offered for a much larger pump" with scenarios {
+  with_north(() => {
+    _ = session("1,1,{too_old},y")
+    printed = session("1,1,,5000,7500,10,10000,90,,88,y", on_tuesday)
+    expect printed.contains("""
+      Waste pump flow, m³ an hour [60]:
+      The accepted plan is 132 minutes at 60 m³ an hour. At this flow, those
+      minutes would change the wasting by more than 10%, so they aren't offered.
+      Waste pump minutes that day:
+      Enter a whole number from 0 to 1440.
+      Waste pump minutes that day:
+      Saved the readings for 2027-01-05.
+      """)
+    expect printed.contains("Today         88 minutes, 132.0 m³")
+  })
+}
+
 test "declining a capped plan keeps the readings, and leaves no plan" with scenarios {
   with_north(() => {
     _ = session("1,1,{too_old},y")
