@@ -434,6 +434,26 @@ test "a console that's left open overnight moves on to the new local date" with 
   })
 }
 
+test "a plan's minutes are offered just when they keep the volume within ten percent" (
+  monday: Sample,
+  pump: model.Percent,
+) with scenarios {
+  with_north(() => {
+    complete = Sample { ..monday, effluent: 10 }
+    _ = session("1,1,{answers_for(complete)},y")
+    planned = model.plan([complete], complete, 12).minutes
+
+    // The blank takes whatever is offered. If nothing is, the pump is entered as stopped.
+    flow = Sample { ..monday, pump }.entry().pump_flow
+    _ = session("1,1,,3000,7500,10,10000,{flow},,0,n", on_tuesday)
+    saved = plant.load("wasting.json").basins[0].entry_on(days_ago(-1)) else panic("it was saved")
+
+    before = monday.pump * monday.minutes
+    is_within = 90 * before <= 100 * pump * planned <= 110 * before
+    expect saved.pump_minutes == if is_within { planned } else { 0 }
+  })
+}
+
 type Site = north | south
 type Gap = Int where 1 <= it <= 7
 type Task = enter_today(Sample) | correct_yesterday(Sample) | plan | set_target(Age)
