@@ -19,7 +19,7 @@
 - A day that's left out is left out whole, with its volume and flows. If that's today, the plan still starts from today's minutes.
 - There's no plan until today is entered and at least one of the last seven days can be used.
 - Only a concentration may be missing. The volume, the pump's flow and the target are above 0, and the effluent flow is 0 or more. Numbers have at most three decimals.
-- A new day offers the last volume and pump flow, and the accepted plan's minutes. It never offers an old concentration or effluent flow, and a blank concentration is then missing.
+- A new day offers the last volume and pump flow, and the accepted plan's minutes, unless at the flow that was just entered those would be over ten percent from the day before. It never offers an old concentration or effluent flow, and a blank concentration is then missing.
 - A day that wastes over ten percent more or less than the day before is saved, with a warning.
 - If the effluent alone carries off too much for the target, the plan heads for no wasting, and says so.
 - A plan that isn't capped is accepted without a question. Declining a capped one keeps the readings, and leaves tomorrow with no plan.

@@ -65,15 +65,34 @@ pub fn entry(known: Known) -> Entry {
       and Known.ask<Minutes>(_, :pump_minutes) returned result.pump_minutes
   }
 
+  volume = known.ask(:volume, positive)
+  mixed_liquor = known.ask(:mixed_liquor, concentration)
+  return_solids = known.ask(:return_solids, concentration)
+  effluent_solids = known.ask(:effluent_solids, concentration)
+  effluent_flow = known.ask(:effluent_flow, not_negative)
+  pump_flow = known.ask(:pump_flow, positive)
+  pump_minutes = known.at_flow(pump_flow).ask(:pump_minutes, minutes)
   Entry {
-    volume: known.ask(:volume, positive),
-    mixed_liquor: known.ask(:mixed_liquor, concentration),
-    return_solids: known.ask(:return_solids, concentration),
-    effluent_solids: known.ask(:effluent_solids, concentration),
-    effluent_flow: known.ask(:effluent_flow, not_negative),
-    pump_flow: known.ask(:pump_flow, positive),
-    pump_minutes: known.ask(:pump_minutes, minutes),
+    volume,
+    mixed_liquor,
+    return_solids,
+    effluent_solids,
+    effluent_flow,
+    pump_flow,
+    pump_minutes,
   }
+}
+
+// A plan assumes the pump flow of the day before. If its minutes would break the ten percent rule
+// at this flow, the operator is told, and they aren't offered.
+fn Known.at_flow(self, pump_flow: Positive) -> Known {
+  if @existing is not none { return self }
+  pump_minutes = @planned else return self
+  before = @earlier.last() else panic("a plan is made from the day before")
+  if not Entry { ..before, pump_flow, pump_minutes }.is_far_from(before) { return self }
+
+  dialog.show(report.of_unfit_plan(pump_minutes, before.pump_flow))
+  Known { ..self, planned: none }
 }
 
 fn Known.ask<T: Owned>(self, field: Field, parse: fn(Str) -> T fails Invalid) -> T {

@@ -88,6 +88,15 @@ pub fn warnings(entry: Entry, day_before: Entry?) -> List<Text> {
   lines
 }
 
+// Says why a plan that was made for this pump flow isn't offered at another.
+pub fn of_unfit_plan(count: Int, pump_flow: Amount) -> Text {
+  """
+    The accepted plan is {minutes(count)} at {amount(pump_flow)} m³ an hour. At this flow, those
+    minutes would change the wasting by more than 10%, so they aren't offered.
+
+    """
+}
+
 // Lists the plans that have been accepted for today and tomorrow.
 pub fn of_accepted(basin: Basin, today: Today) -> Text {
   var text = ""
