@@ -332,6 +332,22 @@ test "a change withdraws tomorrow's plan, even if the new one is never answered"
   })
 }
 
+test "correcting an older day doesn't replace the plan of a day that's been entered"
+    with scenarios {
+  with_north(() => {
+    _ = session("1,1,{too_old},y")
+    _ = session("1,1,4000,4000,7500,10,10000,60,132,y", on_tuesday)
+
+    printed = session("1,1,,2500,,,,,,y")
+    expect accepted_for_tuesday() == "132 minutes"
+    expect printed.contains("""
+      Capped: 107 minutes would be more than 10% below today's 120.
+      2027-01-05 has already been entered, so this plan isn't saved.
+      """)
+    expect not printed.contains("Accept")
+  })
+}
+
 test "a day that's more than ten percent from the one before is pointed out" with scenarios {
   with_north(() => {
     _ = session("1,1,{typical}")
