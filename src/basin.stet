@@ -24,6 +24,16 @@ pub type Basin {
     }
   }
 
+  // Once a day has been entered, its plan has been run. Only a correction to the day before can
+  // drop it, and nothing gives it a new one.
+  claim every method except [record] {
+    every date: Date {
+      if @entry_on_day_after(date) is not none {
+        @planned_after(date) == (old self).planned_after(date)
+      }
+    }
+  }
+
 // `next_minutes` is the plan that was accepted for the day after.
 type Day { entry: Entry, next_minutes: Minutes? = none }
   // An accepted plan stays within ten percent of the day before it, whatever is corrected later.
@@ -60,6 +70,8 @@ pub fn Basin.new(take name: Name, target_age: Positive) -> Basin { Basin { name,
 pub fn Basin.entry_on(self, date: Date) -> Entry? { @days.get(date)?.entry }
 
 pub fn Basin.entry_on_day_before(self, date: Date) -> Entry? { @entry_on(try date.plus_days(-1)) }
+
+pub fn Basin.entry_on_day_after(self, date: Date) -> Entry? { @entry_on(try date.plus_days(1)) }
 
 // Returns the minutes that were accepted for the day after this date.
 pub fn Basin.planned_after(self, date: Date) -> Minutes? { (try @days.get(date)).next_minutes }
