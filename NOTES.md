@@ -24,6 +24,7 @@
 - If the effluent alone carries off too much for the target, the plan heads for no wasting, and says so.
 - A plan that isn't capped is accepted without a question. Declining a capped one keeps the readings, and leaves tomorrow with no plan.
 - Saving an entry or a target withdraws tomorrow's plan and works it out again. Today's plan is kept, unless yesterday's pump minutes are corrected.
+- If tomorrow has already been entered, as it may have with `--date`, its plan is printed but not saved. The one that was accepted for it is kept, unless the pump minutes that it started from are corrected.
 - A change is refused if another console changed that basin while it was being typed.
 - Basin names differ by more than case. A basin can't be renamed or removed, and no entry is ever deleted.
 - Today is the local date when a choice is made from the basin's menu.

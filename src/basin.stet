@@ -142,13 +142,15 @@ pub fn Basin.plan_tomorrow(self, today: Today) -> Plan fails NoPlan {
 
 pub fn Basin.accept(edit self, today: Today, accepted: Plan) {
   proved require @entry_on(today) == accepted.today
+  proved require @entry_on_day_after(today) is none
   claim @planned_after(today) == accepted.setting.minutes
 
   @days[today] = Day { entry: accepted.today, next_minutes: accepted.setting.minutes }
 }
 
 pub fn Basin.withdraw_plan(edit self, today: Today) {
-  claim @planned_after(today) is none
+  claim if @entry_on_day_after(today) is none { @planned_after(today) is none }
 
+  if @entry_on_day_after(today) is not none { return }
   if edit @days.get(today) is some(day) { day.next_minutes = none }
 }

@@ -131,6 +131,9 @@ fn Session.plan(self, seen: Basin, today: Today) {
 
   Console.print("Plan for {seen.name} on {tomorrow}")
   dialog.show(report.of_plan(plan))
+  if seen.entry_on_day_after(today) is not none {
+    return Console.print("{tomorrow} has already been entered, so this plan isn't saved.")
+  }
 
   var basin = seen
   if plan.setting.cap is none or dialog.confirm("Accept this capped plan?") {
