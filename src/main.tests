@@ -348,6 +348,21 @@ test "correcting an older day doesn't replace the plan of a day that's been ente
   })
 }
 
+test "a change on an older date withdraws the later plan that came from it" with scenarios {
+  with_north(() => {
+    // A slip of an extra 0 on Saturday makes Monday's plan waste more, when it should waste less.
+    on_saturday = "--date 2027-01-02"
+    _ = session("1,1,4000,25000,7500,10,10000,60,120,n", on_saturday)
+    _ = session("1,1,4000,2500,7500,10,10000,60,120,y")
+    expect accepted_for_tuesday() == "132 minutes"
+
+    printed = session(each("1,1,,2500,,,,,,n", "1,5,100,n"), on_saturday)
+    expect accepted_for_tuesday() is none
+    expect printed.contains("The plan for 2027-01-05 is withdrawn. Plan again from 2027-01-04.")
+    expect session("1,3,y").contains("Accepted: run the pump for 108 minutes on 2027-01-05.")
+  })
+}
+
 test "a day that's more than ten percent from the one before is pointed out" with scenarios {
   with_north(() => {
     _ = session("1,1,{typical}")
