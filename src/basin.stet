@@ -65,6 +65,20 @@ pub spec fn Basin.has_same_entries(self, other: Basin) -> Bool {
   every date: Date { @entry_on(date) == other.entry_on(date) }
 }
 
+// Whether each plan that's still to be run after today has the target and the seven days that it
+// had in the earlier basin.
+pub spec fn Basin.has_no_stale_plan(self, earlier: Basin, today: Date) -> Bool {
+  every date: Date {
+    if date.day_number() >= today.day_number()
+        and @planned_after(date) is not none
+        and @entry_on_day_after(date) is none {
+      @target_age == earlier.target_age and every day: Date {
+        if is_in_week(day, date) { @entry_on(day) == earlier.entry_on(day) }
+      }
+    }
+  }
+}
+
 pub fn Basin.new(take name: Name, target_age: Positive) -> Basin { Basin { name, target_age } }
 
 pub fn Basin.entry_on(self, date: Date) -> Entry? { @days.get(date)?.entry }
@@ -92,7 +106,7 @@ pub fn Basin.week_ending(self, today: Today) -> List<Entry> {
   calendar.week_ending(today).filter_map(date => @entry_on(date))
 }
 
-spec fn is_in_week(date: Date, today: Today) -> Bool {
+spec fn is_in_week(date: Date, today: Date) -> Bool {
   0 <= today.day_number() - date.day_number() <= 6
 }
 

@@ -41,6 +41,11 @@ pub fn Session.run(self) {
 }
 
 fn Session.visit(self, name: Str) {
+  // No choice changes what a plan came from, and leaves that plan to be run.
+  claim before Session.save(_, seen, changed) {
+    last Session.today returned today and changed.has_no_stale_plan(seen, today)
+  }
+
   loop {
     labels: List<Text> = Action.all.map(action => action.label)
     action = Action.all[dialog.choose(name, labels) else return]
