@@ -23,7 +23,7 @@
 - A day that wastes over ten percent more or less than the day before is saved, with a warning.
 - If the effluent alone carries off too much for the target, the plan heads for no wasting, and says so.
 - A plan that isn't capped is accepted without a question. Declining a capped one keeps the readings, and leaves tomorrow with no plan.
-- Saving an entry or a target withdraws tomorrow's plan and works it out again. Today's plan is kept, unless yesterday's pump minutes are corrected.
+- Saving an entry or a target withdraws tomorrow's plan and works it out again. Today's plan is kept, unless yesterday's pump minutes are corrected. With `--date`, any later plan that came from that entry or target is withdrawn too, if its day hasn't been entered. The console says so, and that day has to be planned again.
 - If tomorrow has already been entered, as it may have with `--date`, its plan is printed but not saved. The one that was accepted for it is kept, unless the pump minutes that it started from are corrected.
 - A change is refused if another console changed that basin while it was being typed.
 - Basin names differ by more than case. A basin can't be renamed or removed, and no entry is ever deleted.

@@ -7,7 +7,7 @@ A terminal calculator for operators of an activated-sludge plant. Pick a basin, 
     stet build -o tmp/wasting
     tmp/wasting
 
-Readings are kept in `wasting.json` in the current folder, or in the file that `--file FILE` names. `--date 2027-01-04` works as if today were that date, which is how to fill in or correct an older day.
+Readings are kept in `wasting.json` in the current folder, or in the file that `--file FILE` names. `--date 2027-01-04` works as if today were that date, which is how to fill in or correct an older day. If that changes what a later plan came from, the plan is withdrawn, so plan again afterward.
 
 Add a basin and give its target. Then, each morning, pick it and enter today's readings. Its menu also lets you recall and correct yesterday's, see the week, and change the target.
 

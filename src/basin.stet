@@ -44,6 +44,9 @@ type Day { entry: Entry, next_minutes: Minutes? = none }
 pub Basin is Json
 pub Day is Json
 
+// Something that plans are made from.
+pub type Source = entry(Date) | target
+
 // Why tomorrow can't be planned.
 pub table NoPlan    | message: Str {
   today_not_entered | "Today's readings haven't been entered."
@@ -112,6 +115,13 @@ spec fn is_in_week(date: Date, today: Date) -> Bool {
 
 pub fn Basin.planned_for(self, date: Date) -> Minutes? { @planned_after(try date.plus_days(-1)) }
 
+// Returns the dates that have an accepted plan, oldest first.
+pub fn Basin.planned_dates(self) -> List<Date> {
+  @days
+    .filter_map((date, day) => if day.next_minutes is none { none } else { date.plus_days(1) })
+    .sorted()
+}
+
 // Returns all the entries before this date, oldest first.
 pub fn Basin.entries_before(self, date: Date) -> List<Entry> {
   @days.keys().filter(day => day < date).sorted().filter_map(day => @entry_on(day))
@@ -162,9 +172,48 @@ pub fn Basin.accept(edit self, today: Today, accepted: Plan) {
   @days[today] = Day { entry: accepted.today, next_minutes: accepted.setting.minutes }
 }
 
-pub fn Basin.withdraw_plan(edit self, today: Today) {
-  claim if @entry_on_day_after(today) is none { @planned_after(today) is none }
+// Withdraws the plan for the day after this date, unless that day has been entered.
+pub fn Basin.withdraw_plan(edit self, date: Date) {
+  claim if @entry_on_day_after(date) is none { @planned_after(date) is none }
 
-  if @entry_on_day_after(today) is not none { return }
-  if edit @days.get(today) is some(day) { day.next_minutes = none }
+  if @entry_on_day_after(date) is not none { return }
+  if edit @days.get(date) is some(day) { day.next_minutes = none }
+}
+
+// Withdraws each plan that's still to be run after today, and that was made from this source. There
+// may be more than tomorrow's, since the operator can work on an older date.
+pub fn Basin.withdraw_plans(edit self, source: Source, today: Today) {
+  claim every date: Date {
+    @planned_after(date)
+      == if source.feeds_plan_on(date, today) and @entry_on_day_after(date) is none {
+        none
+      } else {
+        (old self).planned_after(date)
+      }
+  }
+
+  dates = @days.keys()
+  for at, date in dates {
+    invariant @has_same_entries(old self) and @name == old @name and @target_age == old @target_age
+    invariant every day: Date {
+      @planned_after(day)
+        == if dates[..at].has(day)
+            and source.feeds_plan_on(day, today)
+            and @entry_on_day_after(day) is none {
+              none
+            } else {
+              (old self).planned_after(day)
+            }
+    }
+
+    if source.feeds_plan_on(date, today) { @withdraw_plan(date) }
+  }
+}
+
+// Whether a plan that's made on this date is for after today, and is made from this source.
+fn Source.feeds_plan_on(self, date: Date, today: Today) -> Bool {
+  time.days_between(today, date) >= 0 and match self {
+    :entry(changed) => 0 <= time.days_between(changed, date) <= 6
+    :target => true
+  }
 }

@@ -97,10 +97,11 @@ fn Session.enter(self, seen: Basin, date: Date, today: Today) {
 
   var basin = seen
   basin.record(date, entry)
-  basin.withdraw_plan(today)
+  basin.withdraw_plans(:entry(date), today)
   @save(seen, basin)
   Console.print("Saved the readings for {date}.")
   for line in report.warnings(entry, basin.entry_on_day_before(date)) { Console.print(line) }
+  for line in report.withdrawals(seen, basin, today) { Console.print(line) }
 
   @plan(basin, today)
 }
@@ -168,9 +169,10 @@ fn Session.set_target(self, seen: Basin, today: Today) {
 
   var basin = seen
   basin.set_target(form.target_age(seen.target_age))
-  basin.withdraw_plan(today)
+  basin.withdraw_plans(:target, today)
   @save(seen, basin)
   Console.print("The target for {basin.name} is {report.days(basin.target_age)}.")
+  for line in report.withdrawals(seen, basin, today) { Console.print(line) }
   @plan(basin, today)
 }
 

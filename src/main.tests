@@ -220,6 +220,7 @@ test "a day that's filled in late starts from the days before it" with scenarios
     // They're entered out of order, and Monday is skipped.
     _ = session("1,1,4003,3000,7500,10,10000,60,120,y", "--date 2027-01-03")
     _ = session("1,1,4001,3000,7500,10,10000,30,240,y", "--date 2027-01-01")
+    _ = session("1,3", "--date 2027-01-03")  // The older day has withdrawn Monday's plan.
     _ = session("1,1,4005,3000,7500,10,10000,90,50,n", on_tuesday)
     _ = session("1,1,4006,3000,7500,10,10000,90,50,n", "--date 2027-01-06")
 
@@ -358,7 +359,7 @@ test "a change on an older date withdraws the later plan that came from it" with
 
     printed = session(each("1,1,,2500,,,,,,n", "1,5,100,n"), on_saturday)
     expect accepted_for_tuesday() is none
-    expect printed.contains("The plan for 2027-01-05 is withdrawn. Plan again from 2027-01-04.")
+    expect printed.contains("The plan for 2027-01-05 is withdrawn, as it came from what")
     expect session("1,3,y").contains("Accepted: run the pump for 108 minutes on 2027-01-05.")
   })
 }

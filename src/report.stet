@@ -88,6 +88,13 @@ pub fn warnings(entry: Entry, day_before: Entry?) -> List<Text> {
   lines
 }
 
+// Lists the plans that a change has withdrawn, apart from tomorrow's, which is worked out again.
+pub fn withdrawals(before: Basin, after: Basin, today: Today) -> List<Text> {
+  before.planned_dates()
+    .filter(date => date > calendar.tomorrow(today) and after.planned_for(date) is none)
+    .map(date => "The plan for {date} is withdrawn, as it came from what was just changed.")
+}
+
 // Says why a plan that was made for this pump flow isn't offered at another.
 pub fn of_unfit_plan(count: Int, pump_flow: Amount) -> Text {
   """
