@@ -9,6 +9,7 @@ import ./dialog { NoAnswer, Quit }
 import ./form
 import ./plan { Plan }
 import ./plant { Damaged, Plant, Refusal }
+import ./readings
 import ./report
 
 // Where today's date comes from.
@@ -116,6 +117,14 @@ fn Session.plan(self, seen: Basin, today: Today) {
   }
 
   claim before dialog.confirm(_) { last Basin.plan_tomorrow returned made and is_printed(made) }
+
+  // The outcome is always saved, unless there's no plan or tomorrow has been entered.
+  claim if succeeds
+      and seen.entry_on(today) is not none
+      and readings.average(seen.week_ending(today)) is not none
+      and seen.entry_on_day_after(today) is none {
+    Session.save returned _
+  }
 
   // What's saved for tomorrow is that plan, or no plan if it's capped and the answer was no.
   claim before Session.save(_, was, changed) {
