@@ -490,8 +490,8 @@ type Site = north | south
 type Gap = Int where 1 <= it <= 7
 type Task = enter_today(Sample) | correct_yesterday(Sample) | plan | set_target(Age)
 
-// One visit to the console, which may come some days after the last.
-data Visit { days_later: Gap?, site: Site, task: Task, says_yes: Bool }
+// One visit to the console, which may come some days after the last, and may work on an older date.
+data Visit { days_later: Gap?, days_back: Gap?, site: Site, task: Task, says_yes: Bool }
 type Visits = List<Visit> where it.size <= 14
 
 // What a basin should hold, by NOTES.md. Days are counted from Monday, and a plan is kept under the
@@ -503,16 +503,31 @@ fn Logbook.enter(edit self, day: Int, sample: Sample) {
   @days[day] = sample
 }
 
+// Withdraws the plans for these days, apart from days that have been entered.
+fn Logbook.withdraw(edit self, first: Int, last: Int) {
+  for day in first..=last {
+    if not @days.has(day) { _ = @plans.swap_remove(day) }
+  }
+}
+
 // Makes the visit, and returns how the line that tells its outcome starts.
 fn Logbook.visit(edit self, visit: Visit, today: Int) -> Text {
   match visit.task {
-    :enter_today(sample) => @enter(today, sample)
-    :correct_yesterday(sample) => @enter(today - 1, sample)
-    :plan => {}
-    :set_target(age) => @target = age
+    :enter_today(sample) => {
+      @enter(today, sample)
+      @withdraw(today + 1, today + 7)
+    }
+    :correct_yesterday(sample) => {
+      @enter(today - 1, sample)
+      @withdraw(today + 1, today + 6)
+    }
+    :plan => @withdraw(today + 1, today + 1)
+    :set_target(age) => {
+      @target = age
+      @withdraw(today + 1, @plans.keys().max() else today)
+    }
   }
 
-  _ = @plans.swap_remove(today + 1)
   tomorrow = days_ago(-today - 1)
   used = @days.filter_map((day, sample) => if today - 7 < day <= today and sample.effluent > 0 {
     sample
@@ -522,6 +537,7 @@ fn Logbook.visit(edit self, visit: Visit, today: Int) -> Text {
 
   now = @days.get(today) else return "There's no plan for {tomorrow}. Today's"
   if used.is_empty() { return "There's no plan for {tomorrow}. None" }
+  if @days.has(today + 1) { return "{tomorrow} has already been entered" }
 
   outcome = model.plan(used, now, @target)
   if outcome.is_capped and not visit.says_yes { return "Declined: there's no plan for {tomorrow}." }
@@ -552,7 +568,7 @@ fn expect_saved(books: [Logbook], today: Int) {
   expect saved.size == books.size
   for at, book in books {
     expect saved[at].target_age == readings.Amount(book.target)
-    for day in -2..=today + 2 {
+    for day in -9..=today + 2 {
       expect saved[at].entry_on(days_ago(-day)) == book.days.get(day)?.entry()
       expect saved[at].planned_for(days_ago(-day)).map(minutes => Int(minutes))
         == book.plans.get(day)
@@ -567,8 +583,9 @@ test "over many days, two basins' plans and file agree with a logbook" (visits: 
     var books = [Logbook { target: 12 }, Logbook { target: 10 }], today = 0
     for visit in visits {
       today += visit.days_later else 0
-      printed = session(visit.answers(), "--date {days_ago(-today)}")
-      expect printed.contains(books[Int(visit.site)].visit(visit, today))
+      day = today - (visit.days_back else 0)
+      printed = session(visit.answers(), "--date {days_ago(-day)}")
+      expect printed.contains(books[Int(visit.site)].visit(visit, day))
       expect_saved(books, today)
     }
   })
