@@ -30,7 +30,7 @@ Among the questions, it prints:
       Tomorrow      132 minutes, 132.0 m³ (up 10.0%)
     Capped: 133 minutes would be more than 10% above today's 120.
 
-It exits with 1 if the input ends at a question, and with 2 for a wrong option or time zone, or a file that can't be read or saved.
+It exits with 1 if the input ends at a question, and with 2 for a wrong option or time zone, or a file that can't be read or saved. If its output can't be written, it exits with 101, or 141 for a closed pipe, and may have saved the answers that it had read.
 
 ## The arithmetic
 
@@ -44,7 +44,7 @@ Each term is its average over today and the six days before. A day's waste flow 
 
 The plan:
 
-- Tomorrow's minutes are within ten percent of the minutes entered for today, after rounding. At the same pump flow, so is the volume. A saved plan stays within ten percent of the day before it, whatever is corrected later.
+- Tomorrow's minutes are within ten percent of the minutes entered for today, after rounding. At the same pump flow, so is the volume. A saved plan's minutes stay within ten percent of the day before's, whatever is corrected later.
 - The minutes are whole, from 0 to 1440, and never more than the capped rate allows.
 - The pump never moves away from the minutes that the target needs. It gets them, rounded down, unless there's a cap, and then one more minute toward them would break the limit that the cap names.
 - The minutes that the target needs come from the formula above, with that basin's target and average, and today's pump flow. That's in floating point, rounded to nine decimals. How close it comes to the exact answer is only tested.
@@ -58,7 +58,9 @@ The average:
 
 Accepting a plan:
 
-- A capped plan is accepted only after a yes to a question that was asked for that plan, once it had been handed over to be printed. After a no, what's saved has no plan for tomorrow. No other change to a basin makes a plan.
+- A capped plan is accepted only after a yes to a question that was asked for that plan, once it had been handed over to be printed. After a no, the basin is saved with no plan for tomorrow. No other change to a basin makes a plan.
+- Once a day has been entered, its plan is never replaced, and only saving the readings of a day can drop it.
+- No choice changes the target or the seven days that a plan came from and keeps the plan, if it's for a day after today that hasn't been entered.
 - On plain lines, a yes is a line that reads `y` or `yes`, ignoring case and the spaces around it. On a terminal, the answer is the one that extra/prompt gives, and it's asked with no default. Which keys extra/prompt takes for a yes is only tested.
 
 Saving:
@@ -75,7 +77,8 @@ The proofs are about calls that return. Only the capping and rounding of the min
 - The printed sludge age, and the plans' accuracy. Plans are compared with a model in exact integers, and so are whole sessions over many days and two basins.
 - That the menus lead to the right basin and date, and which date is today.
 - Turning what's typed into a number, the values offered in brackets and by Up, and the wording and numbers that are printed.
-- That saving an entry or a target withdraws tomorrow's plan, and when a correction withdraws today's.
+- That a plan's minutes aren't offered at a pump flow where they would break the ten percent.
+- That tomorrow's plan is worked out again after an entry or a target is saved, and when a correction withdraws the plan for today or for a day that's been entered.
 - That the file reads back as it was saved, that a crash or a failing disk leaves the old file or the new one, and that two consoles don't lose each other's changes.
 
 ## What's checked as it runs
