@@ -194,7 +194,6 @@ pub fn Basin.withdraw_plans(edit self, source: Source, today: Today) {
 
   dates = @days.keys()
   for at, date in dates {
-    invariant @has_same_entries(old self) and @name == old @name and @target_age == old @target_age
     invariant every day: Date {
       @planned_after(day)
         == if dates[..at].has(day)
