@@ -44,6 +44,9 @@ type Day { entry: Entry, next_minutes: Minutes? = none }
 pub Basin is Json
 pub Day is Json
 
+// The nearest entry to a date, on one side of it.
+pub data Neighbor { date: Date, entry: Entry }
+
 // Something that plans are made from.
 pub type Source = entry(Date) | target
 
@@ -125,6 +128,35 @@ pub fn Basin.planned_dates(self) -> List<Date> {
 // Returns all the entries before this date, oldest first.
 pub fn Basin.entries_before(self, date: Date) -> List<Entry> {
   @days.keys().filter(day => day < date).sorted().filter_map(day => @entry_on(day))
+}
+
+// Returns the neighbors that make this entry doubtful, oldest first: those whose wasting is over
+// ten percent from its own, measured from the earlier day. There are none if its pump is as it's
+// saved.
+pub fn Basin.far_neighbors(self, date: Date, entry: Entry) -> List<Neighbor> {
+  var far = List<Neighbor>()
+  if @entry_on(date) is some(saved)
+      and saved.pump_flow == entry.pump_flow
+      and saved.pump_minutes == entry.pump_minutes {
+    return far
+  }
+
+  if @neighbor_before(date) is some(earlier) and entry.is_far_from(earlier.entry) {
+    far.push(earlier)
+  }
+
+  if @neighbor_after(date) is some(later) and later.entry.is_far_from(entry) { far.push(later) }
+  far
+}
+
+fn Basin.neighbor_before(self, date: Date) -> Neighbor? {
+  nearest = try @days.keys().filter(day => day < date).max()
+  Neighbor { date: nearest, entry: try @entry_on(nearest) }
+}
+
+fn Basin.neighbor_after(self, date: Date) -> Neighbor? {
+  nearest = try @days.keys().filter(day => day > date).min()
+  Neighbor { date: nearest, entry: try @entry_on(nearest) }
 }
 
 // Enters a day's readings, or corrects them. The plan for the day after may already be running, so

@@ -48,6 +48,60 @@ test "an accepted plan outlasts a correction, unless that's to the pump's minute
   expect basin.planned_for(days_ago(-1)) is none
 }
 
+// Returns a basin that has these minutes, each entered that many days ago.
+fn basin_with(days: [(Int, Minutes)]) -> Basin {
+  var basin = Basin("North", 10)
+  for (ago, pump_minutes) in days {
+    basin.record(days_ago(ago), Entry { ..typical, pump_minutes })
+  }
+
+  basin
+}
+
+// Returns how many days ago each entry is that this pump would be far from today.
+fn Basin.far_days(self, pump_minutes: Minutes, pump_flow: Positive = 60) -> List<Int> {
+  @far_neighbors(today, Entry { ..typical, pump_flow, pump_minutes })
+    .map(neighbor => time.days_between(neighbor.date, today))
+}
+
+test "a basin's only entry is far from nothing" {
+  expect basin_with([]).far_days(1200) == []
+  expect basin_with([(0, 120)]).far_days(1200) == []
+}
+
+test "ten percent is measured from the earlier day of each pair" {
+  after = basin_with([(1, 100)])
+  expect after.far_days(each(90, 110)) == []
+  expect after.far_days(each(89, 111)) == [1]
+  expect after.far_days(110, 60.001) == [1]
+
+  before = basin_with([(-1, 99)])
+  expect before.far_days(each(90, 110)) == []
+  expect before.far_days(each(89, 111)) == [-1]
+}
+
+test "only the nearest entry on each side counts, however far away or incomplete" {
+  var basin = basin_with([(-900, 500), (401, 500), (-800, 120), (500, 500)])
+  basin.record(days_ago(400), Entry { ..typical, mixed_liquor: none })
+  expect basin.far_days(120) == []
+  expect basin.far_days(500) == [400, -800]
+}
+
+test "any wasting is far from a stopped pump, and none isn't" {
+  ago = each(1, -1)
+  expect basin_with([(ago, 0)]).far_days(1, 0.001) == [ago]
+  expect basin_with([(ago, 1)]).far_days(0) == [ago]
+  expect basin_with([(ago, 0)]).far_days(0, 90) == []
+}
+
+test "a correction is only let off if the pump's flow and minutes both stay" {
+  basin = basin_with([(1, 120), (0, 240)])
+  expect basin.far_days(240) == []
+  expect basin.far_days(241) == [1]
+  expect basin.far_days(240, 61) == [1]
+  expect basin.far_days(120, 120) == [1]
+}
+
 type DaysAgo = Int where -1 <= it <= 8
 
 test "plans match an exact model" (earlier: List<(DaysAgo, Sample)>, now: Sample, target: Age) {
