@@ -90,18 +90,14 @@ fn Session.enter(self, seen: Basin, date: Date, today: Today) {
 
   Console.print("Readings for {seen.name} on {date}")
   Console.print("A blank line keeps a value in brackets. Type - for a missing concentration.")
-  entry = form.entry(form.Known {
-    existing: seen.entry_on(date),
-    earlier: seen.entries_before(date),
-    planned: seen.planned_for(date),
-  })
+  entry = form.entry(seen, date)
 
   var basin = seen
   basin.record(date, entry)
   basin.withdraw_plans(:entry(date), today)
   @save(seen, basin)
   Console.print("Saved the readings for {date}.")
-  for line in report.warnings(entry, basin.entry_on_day_before(date)) { Console.print(line) }
+  if entry.readings() is none { Console.print(report.left_out) }
   for line in report.withdrawals(seen, basin, today) { Console.print(line) }
 
   @plan(basin, today)

@@ -1,5 +1,6 @@
 // Asks for values, and asks again until they're valid.
-import ./basin { Name }
+import time { Date }
+import ./basin { Basin, Name }
 import ./dialog
 import ./plant { Plant, Refusal }
 import ./pump { Minutes }
@@ -51,9 +52,11 @@ fn Field.text_in(self, entry: Entry) -> Text {
 }
 
 // What's known of a day before its readings are asked for. `earlier` is oldest first.
-pub data Known { existing: Entry?, earlier: List<Entry>, planned: Minutes? }
+data Known { existing: Entry?, earlier: List<Entry>, planned: Minutes? }
 
-pub fn entry(known: Known) -> Entry {
+// Asks for a day's readings. The pump's are asked for again until they're near the neighboring
+// entries', or the operator says to save them anyway.
+pub fn entry(basin: Basin, date: Date) -> Entry {
   // Each field holds the answer to its own question.
   claim if succeeds {
     Known.ask<Positive>(_, :volume) returned result.volume
@@ -65,21 +68,35 @@ pub fn entry(known: Known) -> Entry {
       and Known.ask<Minutes>(_, :pump_minutes) returned result.pump_minutes
   }
 
+  known = Known {
+    existing: basin.entry_on(date),
+    earlier: basin.entries_before(date),
+    planned: basin.planned_for(date),
+  }
+
   volume = known.ask(:volume, positive)
   mixed_liquor = known.ask(:mixed_liquor, concentration)
   return_solids = known.ask(:return_solids, concentration)
   effluent_solids = known.ask(:effluent_solids, concentration)
   effluent_flow = known.ask(:effluent_flow, not_negative)
-  pump_flow = known.ask(:pump_flow, positive)
-  pump_minutes = known.at_flow(pump_flow).ask(:pump_minutes, minutes)
-  Entry {
-    volume,
-    mixed_liquor,
-    return_solids,
-    effluent_solids,
-    effluent_flow,
-    pump_flow,
-    pump_minutes,
+  loop {
+    pump_flow = known.ask(:pump_flow, positive)
+    pump_minutes = known.at_flow(pump_flow).ask(:pump_minutes, minutes)
+    typed = Entry {
+      volume,
+      mixed_liquor,
+      return_solids,
+      effluent_solids,
+      effluent_flow,
+      pump_flow,
+      pump_minutes,
+    }
+
+    far = basin.far_neighbors(date, typed)
+    if far.is_empty() { return typed }
+
+    dialog.show(report.of_doubtful(typed, far))
+    if dialog.confirm("Save it anyway?") { return typed }
   }
 }
 

@@ -5,6 +5,7 @@ import server/scenarios {
   HostProcess, becomes_true, start_command, wait, CommandResult, check_all_or_nothing,
   check_concurrent, read_file, run_command, write_file,
 }
+import ./basin
 import ./model { Age, Sample }
 import ./plant
 import ./readings
@@ -15,6 +16,8 @@ const on_tuesday = "--date 2027-01-05"
 
 // The answers for a day whose sludge is 12 days old.
 const typical = "4000,3000,7500,10,10000,60,120"
+
+const save_anyway = "Save it anyway? [y/n]"
 
 // Turns answers that are separated by commas into lines.
 fn lines(answers: Str) -> Text { "{answers.replace(",", "\n")}\n" }
@@ -221,14 +224,14 @@ test "a day that's filled in late starts from the days before it" with scenarios
     _ = session("1,1,4003,3000,7500,10,10000,60,120,y", "--date 2027-01-03")
     _ = session("1,1,4001,3000,7500,10,10000,30,240,y", "--date 2027-01-01")
     _ = session("1,3", "--date 2027-01-03")  // The older day has withdrawn Monday's plan.
-    _ = session("1,1,4005,3000,7500,10,10000,90,50,n", on_tuesday)
+    _ = session("1,1,4005,3000,7500,10,10000,90,50,y,n", on_tuesday)
     _ = session("1,1,4006,3000,7500,10,10000,90,50,n", "--date 2027-01-06")
 
-    printed = session("1,2,,3000,7500,10,10000,,,n", on_tuesday)
+    printed = session("1,2,,3000,7500,10,10000,,,y,n", on_tuesday)
     expect printed.contains("Aeration volume, m³ [4003]:")
     expect printed.contains("an hour [60]:\nWaste pump minutes that day [120]:")
-    expect not printed.contains("Check the pump")
-    expect session("1,2,,,,,,,60,n", on_tuesday).contains("from the 120 m³ of the day before.")
+    expect printed.contains("from:\n  75 m³ on 2027-01-05\n{save_anyway}")
+    expect session("1,2,,,,,,,60,y,n", on_tuesday).contains("from:\n  120 m³ on 2027-01-03\n")
   })
 }
 
@@ -367,11 +370,134 @@ test "a change on an older date withdraws the later plan that came from it" with
 test "a day that's more than ten percent from the one before is pointed out" with scenarios {
   with_north(() => {
     _ = session("1,1,{typical}")
-    expect not session("1,1,,3000,7500,10,10000,30,264", on_tuesday).contains("Check the pump")
-    expect session("1,1,,,,,,60,12,n", on_tuesday).contains("""
-      Check the pump's flow and minutes. They waste 12 m³, which is more than
-      10% away from the 120 m³ of the day before.
+    expect not session("1,1,,3000,7500,10,10000,30,264", on_tuesday).contains(save_anyway)
+    expect session("1,1,,,,,,60,12,y,n", on_tuesday).contains("""
+      Waste pump minutes that day [264]:
+      This entry wastes 12 m³. The wasting differs by more than 10% from:
+        120 m³ on 2027-01-04
+      Save it anyway? [y/n]
+      Saved the readings for 2027-01-05.
+      Plan for North on 2027-01-06
       """)
+  })
+}
+
+// The answers for a typical day, up to the pump's flow and minutes.
+const up_to_pump = "1,1,4000,3000,7500,10,10000"
+
+// Runs a session on this day of January 2027.
+fn session_on(day: Int, answers: Str) -> Text {
+  session(answers, "--date 2027-01-{day.zero_pad(2)}")
+}
+
+fn january(day: Int) -> time.Date { days_ago(4 - day) }
+
+fn saved_north() -> basin.Basin { plant.load("wasting.json").basins[0] }
+
+// Runs a scene in which North's target is 10 days, Friday the 8th has 120 minutes, and its capped
+// plan of 132 has been accepted.
+fn after_friday(scene: fn()) {
+  with_north(() => {
+    _ = session("1,5,10")
+    expect not session_on(8, "{up_to_pump},60,120,y").contains(save_anyway)
+    expect saved_north().planned_for(january(9)) == 132
+    scene()
+  })
+}
+
+test "a no to a doubtful entry asks for just the pump again" with scenarios {
+  after_friday(() => {
+    printed = session_on(11, "{up_to_pump},60,1200,n,60,120,y")
+    expect printed.contains("""
+      This entry wastes 1200 m³. The wasting differs by more than 10% from:
+        120 m³ on 2027-01-08
+      Save it anyway? [y/n]
+      Waste pump flow, m³ an hour [60]:
+      Waste pump minutes that day:
+      Saved the readings for 2027-01-11.
+      Plan for North on 2027-01-12
+        Sludge age    12.0 days, from 2 of the last 7 days
+      """)
+    expect printed.contains("Tomorrow      132 minutes, 132.0 m³ (up 10.0%)\nCapped:")
+    expect saved_north().entry_on(january(11)) == samples.typical
+  })
+}
+
+test "a yes saves a doubtful entry, and doesn't accept its capped plan" with scenarios {
+  after_friday(() => {
+    accepts = each(true, false)
+    printed = session_on(11, "{up_to_pump},60,1200,,ok,y,{if accepts { "y" } else { "n" }}")
+    expect printed.count("Enter y or n.") == 2
+    expect printed.contains("below today's 1200.\nAccept this capped plan? [y/n]")
+    expect saved_north().entry_on(january(11))?.pump_minutes == 1200
+    expect saved_north().planned_for(january(12)) == if accepts { 1080 } else { none }
+  })
+}
+
+test "input that ends before a doubtful entry is settled saves nothing" with scenarios {
+  after_friday(() => {
+    before = read_file("wasting.json")
+    answers = "{up_to_pump},60,1200{each("", ",", ",n", ",n,60", ",n,60,1200")}"
+    expect run_command("--date 2027-01-11", input: lines(answers)).exit_code == 1
+    expect read_file("wasting.json") == before
+  })
+}
+
+test "exactly ten percent from the last entry is saved unasked, and more isn't" with scenarios {
+  after_friday(() => {
+    (pump, questions) =
+      each(("60,108", 0), ("60,132", 0), ("60,107", 1), ("60,133", 1), ("6,120", 1))
+    printed = session_on(11, "{up_to_pump},{pump},y,y")
+    expect printed.count(save_anyway) == questions and printed.contains("Saved the readings")
+  })
+}
+
+test "a day that's filled in is compared with both sides, in one question" with scenarios {
+  with_north(() => {
+    _ = session("1,5,10")
+    _ = session_on(4, "{up_to_pump},60,120,y")
+    expect session_on(6, "{up_to_pump},60,145,y,y").count(save_anyway) == 1
+
+    (count, named) = each(
+      (132, ""),
+      (125, "  145 m³ on 2027-01-06\n"),
+      (100, "  120 m³ on 2027-01-04\n  145 m³ on 2027-01-06\n"),
+    )
+
+    printed = session_on(5, "{up_to_pump},60,{count},y")
+    expect printed.count(save_anyway) == if named == "" { 0 } else { 1 }
+    expect named == "" or printed.contains("from:\n{named}{save_anyway}")
+    expect saved_north().entry_on(january(5))?.pump_minutes == count
+
+    expect not session_on(5, "1,1,,3100,,,,,").contains(save_anyway)
+    expect saved_north().entry_on(january(5))?.mixed_liquor == 3100
+  })
+}
+
+test "after a no, a correction offers the saved pump again, and not the slip" with scenarios {
+  after_friday(() => {
+    _ = session_on(11, "{up_to_pump},60,200,y,y")
+    printed = session_on(11, "1,1,,3100,,,,6,2,n,600,,n,,,y")
+    expect printed.count("an hour [60]:\nWaste pump minutes that day [200]:") == 3
+    expect printed.count(save_anyway) == 2
+    expect saved_north().entry_on(january(11))
+      == readings.Entry { ..samples.typical, mixed_liquor: 3100, pump_minutes: 200 }
+  })
+}
+
+test "an entry isn't saved beside a neighbor that another console added meanwhile" with scenarios {
+  with_north(() => {
+    slow = start_command(on_tuesday)
+    slow.type_text(lines("{up_to_pump},60"))
+    expect becomes_true(1s, () => slow.stdout().contains("Waste pump minutes"))
+    _ = session("1,1,{typical}")
+    saved = read_file("wasting.json")
+
+    slow.type_text(lines("1200"))
+    slow.close_input()
+    expect slow.wait_for_exit(1s) == 0
+    expect slow.stdout().contains("Not saved. This basin was changed at another console")
+    expect read_file("wasting.json") == saved
   })
 }
 
@@ -477,7 +603,7 @@ test "a plan's minutes are offered just when they keep the volume within ten per
 
     // The blank takes whatever is offered. If nothing is, the pump is entered as stopped.
     flow = Sample { ..monday, pump }.entry().pump_flow
-    _ = session("1,1,,3000,7500,10,10000,{flow},,0,n", on_tuesday)
+    _ = session("1,1,,3000,7500,10,10000,{flow},,0,y,n", on_tuesday)
     saved = plant.load("wasting.json").basins[0].entry_on(days_ago(-1)) else panic("it was saved")
 
     before = monday.pump * monday.minutes
@@ -491,16 +617,53 @@ type Gap = Int where 1 <= it <= 7
 type Task = enter_today(Sample) | correct_yesterday(Sample) | plan | set_target(Age)
 
 // One visit to the console, which may come some days after the last, and may work on an older date.
-data Visit { days_later: Gap?, days_back: Gap?, site: Site, task: Task, says_yes: Bool }
+// If an entry is questioned, `retyped` is the minutes to give after a no. Then the answer is yes.
+data Visit {
+  days_later: Gap?,
+  days_back: Gap?,
+  site: Site,
+  task: Task,
+  retyped: model.Running?,
+  says_yes: Bool,
+}
+
 type Visits = List<Visit> where it.size <= 14
 
 // What a basin should hold, by NOTES.md. Days are counted from Monday, and a plan is kept under the
 // day that it's for.
 data Logbook { target: Int, days: Map<Int, Sample> = Map(), plans: Map<Int, Int> = Map() }
 
-fn Logbook.enter(edit self, day: Int, sample: Sample) {
+fn Logbook.is_doubtful(self, day: Int, sample: Sample) -> Bool {
+  if @days.get(day) is some(was) and (was.pump, was.minutes) == (sample.pump, sample.minutes) {
+    return false
+  }
+
+  var volumes = @days.filter_map((at, each) => if at == day { none } else { (at, each.wasted()) })
+  volumes.push((day, sample.wasted()))
+  volumes.sort()
+  for at in 1..volumes.size {
+    (first_day, first) = volumes[at - 1]
+    (second_day, second) = volumes[at]
+    if (day == first_day or day == second_day) and 10 * (second - first).abs() > first {
+      return true
+    }
+  }
+
+  false
+}
+
+// Enters a day, and returns the answers that it takes.
+fn Logbook.enter(edit self, day: Int, typed: Sample, retyped: model.Running?) -> Text {
+  var sample = typed, answers = answers_for(typed)
+  if @is_doubtful(day, sample) and retyped is some(minutes) {
+    sample.minutes = minutes
+    answers.add(",n,{sample.entry().pump_flow},{minutes}")
+  }
+
+  if @is_doubtful(day, sample) { answers.add(",y") }
   if @days.get(day)?.minutes != sample.minutes { _ = @plans.swap_remove(day + 1) }
   @days[day] = sample
+  answers
 }
 
 // Withdraws the plans for these days, apart from days that have been entered.
@@ -510,24 +673,33 @@ fn Logbook.withdraw(edit self, first: Int, last: Int) {
   }
 }
 
-// Makes the visit, and returns how the line that tells its outcome starts.
+// Does the visit's task, and returns the answers that it takes.
 fn Logbook.visit(edit self, visit: Visit, today: Int) -> Text {
   match visit.task {
     :enter_today(sample) => {
-      @enter(today, sample)
+      answers = @enter(today, sample, visit.retyped)
       @withdraw(today + 1, today + 7)
+      "1,{answers}"
     }
     :correct_yesterday(sample) => {
-      @enter(today - 1, sample)
+      answers = @enter(today - 1, sample, visit.retyped)
       @withdraw(today + 1, today + 6)
+      "2,{answers}"
     }
-    :plan => @withdraw(today + 1, today + 1)
+    :plan => {
+      @withdraw(today + 1, today + 1)
+      "3"
+    }
     :set_target(age) => {
       @target = age
       @withdraw(today + 1, @plans.keys().max() else today)
+      "5,{age}"
     }
   }
+}
 
+// Makes the plan that ends a visit, and returns how the line that tells its outcome starts.
+fn Logbook.plan(edit self, visit: Visit, today: Int) -> Text {
   tomorrow = days_ago(-today - 1)
   used = @days.filter_map((day, sample) => if today - 7 < day <= today and sample.effluent > 0 {
     sample
@@ -551,18 +723,6 @@ fn answers_for(sample: Sample) -> Text {
   "{entry.volume},{solids},{entry.effluent_flow},{entry.pump_flow},{entry.pump_minutes}"
 }
 
-// If no question is asked, the last answer goes to the menu, which ignores it.
-fn Visit.answers(self) -> Text {
-  task: Text = match @task {
-    :enter_today(sample) => "1,{answers_for(sample)}"
-    :correct_yesterday(sample) => "2,{answers_for(sample)}"
-    :plan => "3"
-    :set_target(age) => "5,{age}"
-  }
-
-  "{Int(@site) + 1},{task},{if @says_yes { "y" } else { "n" }}"
-}
-
 fn expect_saved(books: [Logbook], today: Int) {
   saved = plant.load("wasting.json").basins
   expect saved.size == books.size
@@ -584,8 +744,14 @@ test "over many days, two basins' plans and file agree with a logbook" (visits: 
     for visit in visits {
       today += visit.days_later else 0
       day = today - (visit.days_back else 0)
-      printed = session(visit.answers(), "--date {days_ago(-day)}")
-      expect printed.contains(books[Int(visit.site)].visit(visit, day))
+      site = Int(visit.site)
+      answers = books[site].visit(visit, day)
+
+      // If the plan isn't asked about, the last answer goes to the menu, which ignores it.
+      accepts = if visit.says_yes { "y" } else { "n" }
+      printed = session("{site + 1},{answers},{accepts}", "--date {days_ago(-day)}")
+      expect printed.count(save_anyway) == answers.count(",n") + answers.count(",y")
+      expect printed.contains(books[site].plan(visit, day))
       expect_saved(books, today)
     }
   })
@@ -698,6 +864,28 @@ test "Ctrl-C cancels a question, and quits at a menu" with scenarios {
     app.type_text(ctrl_c)
     expect app.wait_for_exit(1s) == 0
     expect read_file("wasting.json") == before
+  })
+}
+
+test "on a terminal, a doubtful entry is saved by a yes, and not by Enter or Ctrl-C"
+    with scenarios {
+  after_friday(() => {
+    before = read_file("wasting.json")
+    app = open_north("--date 2027-01-11")
+    press(app, "\r", "Aeration volume")
+    press(app, "\r3000\r7500\r10\r10000\r\r1200\r", "Save it anyway?")
+    wait(1s)
+    app.type_text("\r")
+    wait(1s)
+    expect read_file("wasting.json") == before
+
+    if each(true, false) {
+      press(app, "y\r", "Accept this capped plan?")
+      expect saved_north().entry_on(january(11))?.pump_minutes == 1200
+    } else {
+      press(app, each(ctrl_c, ctrl_d, "n\r{ctrl_c}"), "Canceled.")
+      expect read_file("wasting.json") == before
+    }
   })
 }
 

@@ -29,6 +29,9 @@ pub fn Sample.entry(self) -> Entry {
   }
 }
 
+// Returns the hundredths of a m³ that the day wastes.
+pub fn Sample.wasted(self) -> Int { @pump * @minutes }
+
 pub data Outcome { minutes: Int, is_capped: Bool }
 
 // Picks the most minutes within ten percent that leave the sludge no younger than the target, or

@@ -1,6 +1,6 @@
 // Puts plans and readings into words. Each function returns whole lines.
 import unicode
-import ./basin { Basin }
+import ./basin { Basin, Neighbor }
 import ./calendar { Today }
 import ./plan { Plan }
 import ./pump { Cap }
@@ -8,6 +8,9 @@ import ./readings { Amount, Entry }
 
 // How a missing concentration is shown, and typed.
 pub const missing = "-"
+
+pub const left_out =
+  "That day is left out of the average: a concentration is missing or not above 0."
 
 pub fn amount(number: Amount?) -> Text {
   if number is some(known) { known.text().without_trailing_zeros() } else { missing }
@@ -70,22 +73,15 @@ fn reason(cap: Cap, now: Int, next: Int) -> Text {
   "Capped: {why}.\nBelow 10 minutes a day, any change is over 10%, so no plan can move the pump.\n"
 }
 
-// Returns what the operator should know about a day that they've just entered. A slip in the pump's
-// minutes or flow matters most, since the next plan's ten percent is measured from them.
-pub fn warnings(entry: Entry, day_before: Entry?) -> List<Text> {
-  var lines = List<Text>()
-  if entry.readings() is none {
-    lines.push("That day is left out of the average: a concentration is missing or not above 0.")
+// Says why an entry is doubtful. A slip in the pump's minutes or flow matters most, since the next
+// plan's ten percent is measured from them.
+pub fn of_doubtful(entry: Entry, far: [Neighbor]) -> Text {
+  var text = "This entry wastes {wasted(entry)} m³. The wasting differs by more than 10% from:\n"
+  for neighbor in far {
+    text.add("  {wasted(neighbor.entry)} m³ on {neighbor.date}\n")
   }
 
-  if day_before is some(before) and entry.is_far_from(before) {
-    lines.push(
-      "Check the pump's flow and minutes. They waste {wasted(entry)} m³, which is more than"
-    )
-    lines.push("10% away from the {wasted(before)} m³ of the day before.")
-  }
-
-  lines
+  text
 }
 
 // Lists the plans that a change has withdrawn, apart from tomorrow's, which is worked out again.
