@@ -56,3 +56,19 @@ pub fn plan(used: [Sample], now: Sample, target: Int) -> Outcome {
       or allowed.all(minutes => minutes * per_minute > to_waste),
   }
 }
+
+// Tries every number of minutes at a new flow. Of those within ten percent of the day before, it
+// picks the most that waste no more than the plan, or else the fewest.
+pub fn offer(flow: Amount, planned: Int, day_before: Entry) -> Int? {
+  before = i128(day_before.pump_flow.units) * day_before.pump_minutes
+  wanted = i128(day_before.pump_flow.units) * planned
+  var offered: Int? = none
+  for minutes in 0..=1440 {
+    wasted = i128(flow.units) * minutes
+    if 10 * (wasted - before).abs() <= before and (offered is none or wasted <= wanted) {
+      offered = minutes
+    }
+  }
+
+  offered
+}

@@ -1,7 +1,7 @@
 // Works out the sludge age, and the pump minutes that move it toward its target.
 //
 // Solids are in grams throughout, since a m³ at 1 mg/L holds one gram.
-import ./pump { Rate, Setting }
+import ./pump { Minutes, Rate, Setting }
 import ./readings { Average, Entry, Positive, Readings }
 
 pub type Plan {
@@ -42,6 +42,19 @@ pub fn for_tomorrow(week: [Entry], today: Entry, target_age: Positive) -> Plan? 
   // Float error mustn't turn 120 minutes into 119.99999999999999, which would round down to 119.
   wanted = (waste_flow / today.pumped_in(1.0)).round_to(9)
   Plan { today, average, target_age, wanted, setting: pump.step_toward(wanted, today.pump_minutes) }
+}
+
+// Returns the minutes that carry out a plan at this pump flow, or none if no minutes waste within
+// ten percent of the day before. They waste no more than the plan, unless that's too big a fall.
+pub fn minutes_at(pump_flow: Positive, planned: Minutes, day_before: Entry) -> Minutes? {
+  flow = i128(pump_flow.units)
+  flow_before = i128(day_before.pump_flow.units)
+  wasted_before = flow_before * day_before.pump_minutes
+  fewest = (9 * wasted_before + 10 * flow - 1) / (10 * flow)  // rounded up
+  most = min(11 * wasted_before / (10 * flow), pump.minutes_per_day)
+  if fewest > most { return none }
+
+  Int((flow_before * planned / flow).clamp(fewest, most))
 }
 
 // Returns the sludge age in days, or none if no solids leave the basin.
