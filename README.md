@@ -15,7 +15,7 @@ Add a basin and give its target. Then, each morning, pick it and enter today's r
 - Up recalls what was entered on earlier days.
 - Ctrl-C cancels a question. At a menu it quits, and Esc goes back.
 - If a day's wasting is over ten percent from the nearest entry on either side, it needs a yes before it's saved. A no asks for the pump's flow and minutes again.
-- A capped plan needs a yes. An accepted plan's minutes are offered in the next day's entry, unless the pump's flow has changed so that they would break the ten percent.
+- A capped plan needs a yes. An accepted plan's minutes are offered in the next day's entry. If the pump's flow has changed, it offers the minutes for the plan's volume at that flow, within ten percent of the day before, or says why there are none.
 
 Without a terminal the menus are numbered, and each answer is one line. In a folder with no `wasting.json`, this adds a basin with a target of 10 days, enters a day and accepts its plan:
 

@@ -89,6 +89,8 @@ pub fn Basin.new(take name: Name, target_age: Positive) -> Basin { Basin { name,
 
 pub fn Basin.entry_on(self, date: Date) -> Entry? { @days.get(date)?.entry }
 
+pub fn Basin.entry_on_day_before(self, date: Date) -> Entry? { @entry_on(try date.plus_days(-1)) }
+
 pub fn Basin.entry_on_day_after(self, date: Date) -> Entry? { @entry_on(try date.plus_days(1)) }
 
 // Returns the minutes that were accepted for the day after this date.

@@ -2,6 +2,7 @@
 import time { Date }
 import ./basin { Basin, Name }
 import ./dialog
+import ./plan
 import ./plant { Plant, Refusal }
 import ./pump { Minutes }
 import ./readings { Amount, Entry, NotNegative, Positive }
@@ -52,7 +53,7 @@ fn Field.text_in(self, entry: Entry) -> Text {
 }
 
 // What's known of a day before its readings are asked for. `earlier` is oldest first.
-data Known { existing: Entry?, earlier: List<Entry>, planned: Minutes? }
+data Known { existing: Entry?, earlier: List<Entry>, day_before: Entry?, planned: Minutes? }
 
 // Asks for a day's readings. The pump's are asked for again until they're near the neighboring
 // entries', or the operator says to save them anyway.
@@ -71,6 +72,7 @@ pub fn entry(basin: Basin, date: Date) -> Entry {
   known = Known {
     existing: basin.entry_on(date),
     earlier: basin.entries_before(date),
+    day_before: basin.entry_on_day_before(date),
     planned: basin.planned_for(date),
   }
 
@@ -100,16 +102,17 @@ pub fn entry(basin: Basin, date: Date) -> Entry {
   }
 }
 
-// A plan assumes the pump flow of the day before. If its minutes would break the ten percent rule
-// at this flow, the operator is told, and they aren't offered.
+// A plan assumes the pump flow of the day before. At another flow, a new day offers the minutes for
+// the plan's volume instead, and the operator is told.
 fn Known.at_flow(self, pump_flow: Positive) -> Known {
   if @existing is not none { return self }
-  pump_minutes = @planned else return self
-  before = @earlier.last() else panic("a plan is made from the day before")
-  if not Entry { ..before, pump_flow, pump_minutes }.is_far_from(before) { return self }
+  planned = @planned else return self
+  before = @day_before else panic("a plan is made from the day before")
+  if pump_flow == before.pump_flow { return self }
 
-  dialog.show(report.of_unfit_plan(pump_minutes, before.pump_flow))
-  Known { ..self, planned: none }
+  offered = plan.minutes_at(pump_flow, planned, before)
+  dialog.show(report.of_changed_flow(pump_flow, planned, before, offered))
+  Known { ..self, planned: offered }
 }
 
 fn Known.ask<T: Owned>(self, field: Field, parse: fn(Str) -> T fails Invalid) -> T {

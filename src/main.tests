@@ -277,17 +277,15 @@ test "a capped plan needs a yes, and is the next day's default" with scenarios {
   })
 }
 
-test "a plan's minutes aren't offered for a much larger pump" with scenarios {
+test "a much larger pump is offered fewer minutes than the plan's" with scenarios {
   with_north(() => {
     _ = session("1,1,{too_old},y")
-    printed = session("1,1,,5000,7500,10,10000,90,,88,y", on_tuesday)
+    printed = session("1,1,,5000,7500,10,10000,90,,y", on_tuesday)
     expect printed.contains("""
       Waste pump flow, m³ an hour [60]:
-      The accepted plan is 132 minutes at 60 m³ an hour. At this flow, those
-      minutes would change the wasting by more than 10%, so they aren't offered.
-      Waste pump minutes that day:
-      Enter a whole number from 0 to 1440.
-      Waste pump minutes that day:
+      The accepted plan is 132 minutes at 60 m³ an hour.
+      At 90 m³ an hour, run the pump for 88 minutes.
+      Waste pump minutes that day [88]:
       Saved the readings for 2027-01-05.
       """)
     expect printed.contains("Today         88 minutes, 132.0 m³")
@@ -501,6 +499,71 @@ test "an entry isn't saved beside a neighbor that another console added meanwhil
   })
 }
 
+test "the minutes offered for a changed flow are saved unasked, and the plan stays" with scenarios {
+  after_friday(() => {
+    (flow, offered) = each((90, 88), (61, 129), (50, 158), (60, 132), (5, 1440))
+    printed = session_on(9, "{up_to_pump},{flow},,y")
+    expect printed.contains("that day [{offered}]:\nSaved the readings for 2027-01-09.")
+    expect printed.contains("The accepted plan is") == (flow != 60)
+    expect saved_north().entry_on(january(9))?.pump_minutes == offered
+    expect saved_north().planned_for(january(9)) == 132
+  })
+}
+
+test "the minutes offered for a falling plan don't fall too far" with scenarios {
+  with_north(() => {
+    _ = session("1,5,20")
+    expect session("{up_to_pump},60,120,y").contains("Accepted: run the pump for 108 minutes")
+    expect session("{up_to_pump},70,,y", on_tuesday).contains("that day [93]:\nSaved the readings")
+  })
+}
+
+test "a pump that's too slow is offered nothing, and told why" with scenarios {
+  after_friday(() => {
+    expect session_on(9, "{up_to_pump},4,,1440,y,y").contains("""
+      The accepted plan is 132 minutes at 60 m³ an hour.
+      At 4 m³ an hour, no minutes are offered, since none would waste
+      within 10% of the day before's 120 m³.
+      A whole day of 1440 minutes would waste 96 m³.
+      Waste pump minutes that day:
+      Enter a whole number from 0 to 1440.
+      Waste pump minutes that day:
+      This entry wastes 96 m³.
+      """)
+  })
+}
+
+test "a pump that's too fast is offered nothing, and told why" with scenarios {
+  with_north(() => {
+    _ = session("1,5,10")
+    expect session("{up_to_pump},60,5,y").contains("Accepted: run the pump for 5 minutes")
+    expect session("{up_to_pump},120,3,y,y", on_tuesday).contains("""
+      At 120 m³ an hour, no minutes are offered, since none would waste
+      within 10% of the day before's 5 m³.
+      2 minutes would waste 4 m³, and 3 minutes would waste 6 m³.
+      Waste pump minutes that day:
+      """)
+  })
+}
+
+test "after a no, the minutes are worked out from the plan again" with scenarios {
+  after_friday(() => {
+    printed = session_on(9, "{up_to_pump},4,120,n,90,880,n,50,15,n,,,y")
+    expect printed.count("Waste pump flow, m³ an hour [60]:") == 4
+    for offered in [88, 158, 132] { expect printed.count("that day [{offered}]:") == 1 }
+    expect saved_north().entry_on(january(9))
+      == readings.Entry { ..samples.typical, pump_minutes: 132 }
+  })
+}
+
+test "a day that's already entered offers its own minutes at any flow" with scenarios {
+  after_friday(() => {
+    _ = session_on(9, "{up_to_pump},60,125,y")
+    printed = session_on(9, "{up_to_pump},90,,y,y")
+    expect printed.contains("an hour [60]:\nWaste pump minutes that day [125]:\nThis entry wastes")
+  })
+}
+
 test "a crash or a failing disk leaves the old readings or the new ones" with scenarios {
   with_north(() => {
     _ = session("1,1,{typical}")
@@ -592,7 +655,7 @@ test "a console that's left open overnight moves on to the new local date" with 
   })
 }
 
-test "a plan's minutes are offered just when they keep the volume within ten percent" (
+test "the minutes offered at any flow match a model, and keep the volume within ten percent" (
   monday: Sample,
   pump: model.Percent,
 ) with scenarios {
@@ -601,14 +664,13 @@ test "a plan's minutes are offered just when they keep the volume within ten per
     _ = session("1,1,{answers_for(complete)},y")
     planned = model.plan([complete], complete, 12).minutes
 
-    // The blank takes whatever is offered. If nothing is, the pump is entered as stopped.
+    // The blank takes whatever is offered. These flows are close enough that something always is.
     flow = Sample { ..monday, pump }.entry().pump_flow
-    _ = session("1,1,,3000,7500,10,10000,{flow},,0,y,n", on_tuesday)
+    expect not session("1,1,,3000,7500,10,10000,{flow},,n", on_tuesday).contains(save_anyway)
     saved = plant.load("wasting.json").basins[0].entry_on(days_ago(-1)) else panic("it was saved")
 
-    before = monday.pump * monday.minutes
-    is_within = 90 * before <= 100 * pump * planned <= 110 * before
-    expect saved.pump_minutes == if is_within { planned } else { 0 }
+    expect model.offer(flow, planned, monday.entry()) == Int(saved.pump_minutes)
+    expect 90 * monday.wasted() <= 100 * pump * saved.pump_minutes <= 110 * monday.wasted()
   })
 }
 

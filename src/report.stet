@@ -3,8 +3,8 @@ import unicode
 import ./basin { Basin, Neighbor }
 import ./calendar { Today }
 import ./plan { Plan }
-import ./pump { Cap }
-import ./readings { Amount, Entry }
+import ./pump { Cap, Minutes }
+import ./readings { Amount, Entry, Positive }
 
 // How a missing concentration is shown, and typed.
 pub const missing = "-"
@@ -91,13 +91,43 @@ pub fn withdrawals(before: Basin, after: Basin, today: Today) -> List<Text> {
     .map(date => "The plan for {date} is withdrawn, as it came from what was just changed.")
 }
 
-// Says why a plan that was made for this pump flow isn't offered at another.
-pub fn of_unfit_plan(count: Int, pump_flow: Amount) -> Text {
+// Says how long to run the pump at a flow that the plan wasn't made for, or why nothing is offered.
+pub fn of_changed_flow(
+  pump_flow: Positive,
+  planned: Minutes,
+  day_before: Entry,
+  offered: Minutes?,
+) -> Text {
+  advice = if offered is some(count) {
+    "run the pump for {minutes(count)}."
+  } else {
+    """
+      no minutes are offered, since none would waste
+      within 10% of the day before's {wasted(day_before)} m³.
+      {nearest_misses(pump_flow, day_before)}
+      """
+  }
+
   """
-    The accepted plan is {minutes(count)} at {amount(pump_flow)} m³ an hour. At this flow, those
-    minutes would change the wasting by more than 10%, so they aren't offered.
+    The accepted plan is {minutes(planned)} at {amount(day_before.pump_flow)} m³ an hour.
+    At {amount(pump_flow)} m³ an hour, {advice}
 
     """
+}
+
+// Says what the minutes that come closest to the day before's volume would waste at this flow.
+fn nearest_misses(pump_flow: Positive, day_before: Entry) -> Text {
+  running = Entry { ..day_before, pump_flow }
+  too_few = i128(day_before.pump_flow.units) * day_before.pump_minutes / pump_flow.units
+  if too_few >= pump.minutes_per_day {
+    return "A whole day of {would_waste(running, pump.minutes_per_day)}."
+  }
+
+  "{would_waste(running, Int(too_few))}, and {would_waste(running, Int(too_few) + 1)}."
+}
+
+fn would_waste(entry: Entry, pump_minutes: Minutes) -> Text {
+  "{minutes(pump_minutes)} would waste {wasted(Entry { ..entry, pump_minutes })} m³"
 }
 
 // Lists the plans that have been accepted for today and tomorrow.

@@ -84,3 +84,13 @@ test "the week shows which days are used" {
 
     """
 }
+
+test "a changed flow is explained for any flow and any day" (
+  flow: Positive,
+  planned: Minutes,
+  day_before: Entry,
+) {
+  offered = plan.minutes_at(flow, planned, day_before)
+  expect of_changed_flow(flow, planned, day_before, offered).contains("no minutes are offered")
+    == (offered is none)
+}
