@@ -85,6 +85,31 @@ pub spec fn Basin.has_no_stale_plan(self, earlier: Basin, today: Date) -> Bool {
   }
 }
 
+// Whether the entry is a new or changed pump entry that's over ten percent from the nearest one on
+// either side.
+pub spec fn Basin.is_doubtful(self, date: Date, entry: Entry) -> Bool {
+  any other: Date { @casts_doubt(other, date, entry) }
+}
+
+spec fn Basin.casts_doubt(self, other: Date, date: Date, entry: Entry) -> Bool {
+  not @has_same_pump(date, entry)
+    and @entry_on(other) is some(neighbor)
+    and (@is_gap(other, date) and not readings.is_near(entry.wasting(), neighbor.wasting())
+      or @is_gap(date, other) and not readings.is_near(neighbor.wasting(), entry.wasting()))
+}
+
+spec fn Basin.has_same_pump(self, date: Date, entry: Entry) -> Bool {
+  @entry_on(date) is some(saved)
+    and (saved.pump_flow, saved.pump_minutes) == (entry.pump_flow, entry.pump_minutes)
+}
+
+// Whether the first date is before the second, with no entry between them.
+spec fn Basin.is_gap(self, first: Date, second: Date) -> Bool {
+  first < second and every day: Date {
+    if first < day < second { @entry_on(day) is none }
+  }
+}
+
 pub fn Basin.new(take name: Name, target_age: Positive) -> Basin { Basin { name, target_age } }
 
 pub fn Basin.entry_on(self, date: Date) -> Entry? { @days.get(date)?.entry }
@@ -134,6 +159,15 @@ pub fn Basin.entries_before(self, date: Date) -> List<Entry> {
 // ten percent from its own, measured from the earlier day. There are none if its pump is as it's
 // saved.
 pub fn Basin.far_neighbors(self, date: Date, entry: Entry) -> List<Neighbor> {
+  claim result.is_empty() == not @is_doubtful(date, entry)
+
+  // It names each entry that this one is far from, and no other.
+  claim every other: Date {
+    result.any(neighbor => neighbor.date == other) == @casts_doubt(other, date, entry)
+  }
+
+  claim every neighbor in result { @entry_on(neighbor.date) == neighbor.entry }
+
   var far = List<Neighbor>()
   if @entry_on(date) is some(saved)
       and saved.pump_flow == entry.pump_flow
@@ -146,15 +180,38 @@ pub fn Basin.far_neighbors(self, date: Date, entry: Entry) -> List<Neighbor> {
   }
 
   if @neighbor_after(date) is some(later) and later.entry.is_far_from(entry) { far.push(later) }
+
+  prove every neighbor in far { @casts_doubt(neighbor.date, date, entry) }
+  prove if far.first() is some(neighbor) { @casts_doubt(neighbor.date, date, entry) }
   far
 }
 
 fn Basin.neighbor_before(self, date: Date) -> Neighbor? {
+  claim if result is some(found) {
+    @entry_on(found.date) == found.entry and @is_gap(found.date, date)
+  }
+
+  claim every other: Date {
+    if other < date and @entry_on(other) is not none {
+      result is some(found) and other <= found.date
+    }
+  }
+
   nearest = try @days.keys().filter(day => day < date).max()
   Neighbor { date: nearest, entry: try @entry_on(nearest) }
 }
 
 fn Basin.neighbor_after(self, date: Date) -> Neighbor? {
+  claim if result is some(found) {
+    @entry_on(found.date) == found.entry and @is_gap(date, found.date)
+  }
+
+  claim every other: Date {
+    if other > date and @entry_on(other) is not none {
+      result is some(found) and other >= found.date
+    }
+  }
+
   nearest = try @days.keys().filter(day => day > date).min()
   Neighbor { date: nearest, entry: try @entry_on(nearest) }
 }

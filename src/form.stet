@@ -1,6 +1,6 @@
 // Asks for values, and asks again until they're valid.
 import time { Date }
-import ./basin { Basin, Name }
+import ./basin { Basin, Name, Neighbor }
 import ./dialog
 import ./plan
 import ./plant { Plant, Refusal }
@@ -58,15 +58,21 @@ data Known { existing: Entry?, earlier: List<Entry>, day_before: Entry?, planned
 // Asks for a day's readings. The pump's are asked for again until they're near the neighboring
 // entries', or the operator says to save them anyway.
 pub fn entry(basin: Basin, date: Date) -> Entry {
-  // Each field holds the answer to its own question.
+  // Each field holds the answer to its own question, and the pump's hold the latest answers.
   claim if succeeds {
     Known.ask<Positive>(_, :volume) returned result.volume
       and Known.ask<Amount?>(_, :mixed_liquor) returned result.mixed_liquor
       and Known.ask<Amount?>(_, :return_solids) returned result.return_solids
       and Known.ask<Amount?>(_, :effluent_solids) returned result.effluent_solids
       and Known.ask<NotNegative>(_, :effluent_flow) returned result.effluent_flow
-      and Known.ask<Positive>(_, :pump_flow) returned result.pump_flow
-      and Known.ask<Minutes>(_, :pump_minutes) returned result.pump_minutes
+      and last Known.ask<Positive>(_, :pump_flow) returned result.pump_flow
+      and last Known.ask<Minutes>(_, :pump_minutes) returned result.pump_minutes
+  }
+
+  // It asks just when the entry is doubtful, and the yes is to that entry, once it's been shown.
+  claim if succeeds and basin.is_doubtful(date, result) { is_confirmed(result) }
+  claim before confirm_doubtful(typed, far) {
+    basin.is_doubtful(date, typed) and far == basin.far_neighbors(date, typed)
   }
 
   known = Known {
@@ -95,11 +101,23 @@ pub fn entry(basin: Basin, date: Date) -> Entry {
     }
 
     far = basin.far_neighbors(date, typed)
-    if far.is_empty() { return typed }
-
-    dialog.show(report.of_doubtful(typed, far))
-    if dialog.confirm("Save it anyway?") { return typed }
+    if far.is_empty() or confirm_doubtful(typed, far) { return typed }
   }
+}
+
+// Whether the last entry that the operator was asked about is this one, and they said yes.
+pub spec fn is_confirmed(typed: Entry) -> Bool {
+  last confirm_doubtful(asked) returned true and asked == typed
+}
+
+fn confirm_doubtful(typed: Entry, far: [Neighbor]) -> Bool {
+  claim if succeeds { last dialog.confirm returned answer and result == answer }
+  claim before dialog.confirm(_) {
+    last report.of_doubtful(typed, far) returned lines and dialog.show(lines) called
+  }
+
+  dialog.show(report.of_doubtful(typed, far))
+  dialog.confirm("Save it anyway?")
 }
 
 // A plan assumes the pump flow of the day before. At another flow, a new day offers the minutes for

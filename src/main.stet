@@ -7,12 +7,18 @@ import ./basin { Basin }
 import ./calendar { Today }
 import ./console { Dates, Session }
 import ./dialog { NoAnswer, Quit }
+import ./form
 import ./plant { Damaged }
 
 // Nowhere is a capped plan accepted unless the operator has just said yes. The rule starts again
 // for each plan, so a yes to an earlier one doesn't count.
 claim before Basin.accept(_, _, accepted) inside Session.plan {
   accepted.setting.cap is none or last dialog.confirm returned true
+}
+
+// Nowhere is a doubtful pump entry recorded unless the operator has just said yes to that entry.
+claim before Basin.record(basin, date, entry) inside Session.enter {
+  not basin.is_doubtful(date, entry) or form.is_confirmed(entry)
 }
 
 // The file is only written under its lock, by a change to what it holds at that moment.

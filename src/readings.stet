@@ -54,6 +54,14 @@ pub fn Entry.is_far_from(self, other: Entry) -> Bool {
   10 * now < 9 * before or 10 * now > 11 * before
 }
 
+// The volume that a day wastes, exactly, in sixtieths of a liter.
+pub spec fn Entry.wasting(self) -> Int { @pump_flow.units * @pump_minutes }
+
+// Whether a volume is within ten percent of an earlier one.
+pub spec fn is_near(volume: Int, earlier: Int) -> Bool {
+  90 * earlier <= 100 * volume <= 110 * earlier
+}
+
 spec fn is_complete(entry: Entry) -> Bool {
   entry.mixed_liquor is some(mixed)
     and mixed > 0
