@@ -114,7 +114,13 @@ pub fn Basin.new(take name: Name, target_age: Positive) -> Basin { Basin { name,
 
 pub fn Basin.entry_on(self, date: Date) -> Entry? { @days.get(date)?.entry }
 
-pub fn Basin.entry_on_day_before(self, date: Date) -> Entry? { @entry_on(try date.plus_days(-1)) }
+pub fn Basin.entry_on_day_before(self, date: Date) -> Entry? {
+  claim every day: Date {
+    if day.day_number() == date.day_number() - 1 { result == @entry_on(day) }
+  }
+
+  @entry_on(try date.plus_days(-1))
+}
 
 pub fn Basin.entry_on_day_after(self, date: Date) -> Entry? { @entry_on(try date.plus_days(1)) }
 

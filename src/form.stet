@@ -75,6 +75,29 @@ pub fn entry(basin: Basin, date: Date) -> Entry {
     basin.is_doubtful(date, typed) and far == basin.far_neighbors(date, typed)
   }
 
+  // The minutes that a new day offers are safe at the flow that was just entered.
+  claim before Known.ask<Minutes>(offers, _) {
+    offers.existing == basin.entry_on(date)
+      and if offers.existing is none and offers.planned is some(offered) {
+        last Known.ask<Positive>(_, :pump_flow) returned flow
+          and basin.entry_on_day_before(date) is some(day_before)
+          and plan.is_safe(offered, flow, day_before)
+      }
+  }
+
+  // They're the minutes for the accepted plan at that flow, and there are none without a plan.
+  claim before Known.ask<Minutes>(offers, _) {
+    if basin.entry_on(date) is none {
+      last Known.ask<Positive>(_, :pump_flow) returned flow
+        and if basin.planned_for(date) is some(planned)
+            and basin.entry_on_day_before(date) is some(day_before) {
+              offers.planned == plan.minutes_at(flow, planned, day_before)
+            } else {
+              offers.planned is none
+            }
+    }
+  }
+
   known = Known {
     existing: basin.entry_on(date),
     earlier: basin.entries_before(date),
@@ -123,13 +146,23 @@ fn confirm_doubtful(typed: Entry, far: [Neighbor]) -> Bool {
 // A plan assumes the pump flow of the day before. At another flow, a new day offers the minutes for
 // the plan's volume instead, and the operator is told.
 fn Known.at_flow(self, pump_flow: Positive) -> Known {
+  claim result.existing == @existing
+  claim if @existing is none {
+    if @planned is some(planned) {
+      @day_before is some(before) and result.planned == plan.minutes_at(pump_flow, planned, before)
+    } else {
+      result.planned is none
+    }
+  }
+
   if @existing is not none { return self }
   planned = @planned else return self
   before = @day_before else panic("a plan is made from the day before")
-  if pump_flow == before.pump_flow { return self }
-
   offered = plan.minutes_at(pump_flow, planned, before)
-  dialog.show(report.of_changed_flow(pump_flow, planned, before, offered))
+  if pump_flow != before.pump_flow {
+    dialog.show(report.of_changed_flow(pump_flow, planned, before, offered))
+  }
+
   Known { ..self, planned: offered }
 }
 
@@ -142,6 +175,11 @@ fn Known.default(self, field: Field) -> Text? {
   claim if @existing is none
       and field is :mixed_liquor | :return_solids | :effluent_solids | :effluent_flow {
     result is none
+  }
+
+  // Nor does it offer any minutes but the plan's.
+  claim if @existing is none and field == :pump_minutes {
+    if @planned is some(count) { result == "{count}" } else { result is none }
   }
 
   if @existing is some(entry) { return field.text_in(entry) }

@@ -47,6 +47,29 @@ pub fn for_tomorrow(week: [Entry], today: Entry, target_age: Positive) -> Plan? 
 // Returns the minutes that carry out a plan at this pump flow, or none if no minutes waste within
 // ten percent of the day before. They waste no more than the plan, unless that's too big a fall.
 pub fn minutes_at(pump_flow: Positive, planned: Minutes, day_before: Entry) -> Minutes? {
+  claim never panics
+
+  // There are minutes whenever any are within ten percent, and they're within it.
+  claim if result is some(offered) { is_safe(offered, pump_flow, day_before) }
+  claim every other in 0..=1440 {
+    if is_safe(other, pump_flow, day_before) { result is not none }
+  }
+
+  // No safe minutes are closer to the plan from below, and it's only passed by the fewest.
+  spec volume = day_before.pump_flow.units * planned
+  claim every other in 0..=1440 {
+    if result is some(offered) and is_safe(other, pump_flow, day_before) {
+      (other <= offered or other * pump_flow.units > volume)
+        and (other >= offered or offered * pump_flow.units <= volume)
+    }
+  }
+
+  // At the same flow, a plan keeps its own minutes.
+  claim if pump_flow == day_before.pump_flow
+      and readings.is_near(planned, day_before.pump_minutes) {
+    result == planned
+  }
+
   flow = i128(pump_flow.units)
   flow_before = i128(day_before.pump_flow.units)
   wasted_before = flow_before * day_before.pump_minutes
@@ -55,6 +78,11 @@ pub fn minutes_at(pump_flow: Positive, planned: Minutes, day_before: Entry) -> M
   if fewest > most { return none }
 
   Int((flow_before * planned / flow).clamp(fewest, most))
+}
+
+// Whether these minutes, at this flow, waste within ten percent of the day before.
+pub spec fn is_safe(minutes: Int, pump_flow: Positive, day_before: Entry) -> Bool {
+  readings.is_near(pump_flow.units * minutes, day_before.wasting())
 }
 
 // Returns the sludge age in days, or none if no solids leave the basin.
