@@ -64,6 +64,11 @@ Accepting a plan:
 - No choice changes the target or the seven days that a plan came from and keeps the plan, if it's for a day after today that hasn't been entered.
 - On plain lines, a yes is a line that reads `y` or `yes`, ignoring case and the spaces around it. On a terminal, the answer is the one that extra/prompt gives, and it's asked with no default. Which keys extra/prompt takes for a yes is only tested.
 
+Entering the pump:
+
+- A new or changed pump entry that's more than ten percent from the basin's nearest entry on either side is saved only after a yes to that very entry, once it had been handed over to be printed with each entry that it's far from. No other entry is asked about. The volumes are compared exactly.
+- The minutes offered for a new day, at the flow that was just entered, waste within ten percent of the day before. Of the whole minutes from 0 to 1440 that do, they're the most that waste no more than the accepted plan, or else the fewest. None are offered just when there's no plan or no such minutes. That's proved of the value that's handed to the question. Showing it in brackets, and taking it for a blank line, is only tested.
+
 Saving:
 
 - Each reading goes in the field that it was asked for, under the date that's being entered. No other day's readings change, and nor does the target. Setting the target changes no readings.
@@ -71,14 +76,14 @@ Saving:
 - No change removes or renames a basin, removes a day's entry, or gives two basins the same name.
 - Files are only written by one function, which holds the file's lock. These proofs stop at the basins in memory, so that the file then holds them is only tested.
 
-The proofs are about calls that return. Only the capping and rounding of the minutes is proved never to crash.
+The proofs are about calls that return. Only the capping and rounding of the minutes, for a plan or for a changed flow, is proved never to crash.
 
 ## What's only tested
 
 - The printed sludge age, and the plans' accuracy. Plans are compared with a model in exact integers, and so are whole sessions over many days and two basins.
 - That the menus lead to the right basin and date, and which date is today.
-- Turning what's typed into a number, the values offered in brackets and by Up, and the wording and numbers that are printed.
-- That a plan's minutes aren't offered at a pump flow where they would break the ten percent.
+- Turning what's typed into a number, the other values offered in brackets and by Up, and the wording and numbers that are printed.
+- That a doubtful entry is asked about once, and that a no asks for just the pump again, with the same offers.
 - That tomorrow's plan is worked out again after an entry or a target is saved, and when a correction withdraws the plan for today or for a day that's been entered.
 - That the file reads back as it was saved, that a crash or a failing disk leaves the old file or the new one, and that two consoles don't lose each other's changes.
 
