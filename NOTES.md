@@ -1,7 +1,7 @@
 # Notes
 
 ## Open questions about the spec
-None.
+1. Should planning tomorrow again keep a schedule if the new plan has other minutes than its first day? That takes `--date`: change the target on Sunday, and then plan again as if it were Friday. The later days stepped from the old minutes, so keeping them could break rule 10. For now, accepting that plan withdraws the schedule, and names its dates.
 
 ## Rules that must always hold
 1. Tomorrow's wasting is never more than ten percent above or below today's.
@@ -13,6 +13,9 @@ None.
 7. What I've saved isn't lost to a crash, or to someone at another console.
 8. A pump entry that's more than ten percent from its nearest entry on either side is never saved, or changed, unless I say yes to it.
 9. The minutes offered for a new day, at the flow that I entered, never waste more than ten percent above or below the day before.
+10. Whatever I correct later, each day of an accepted schedule is within ten percent of the minutes of the day before: as saved if it has been, and otherwise as scheduled.
+11. A schedule with a capped day isn't accepted, and no day is recorded as having run to schedule, unless I say yes.
+12. A pump-only day never counts in the average.
 
 ## Other rules
 - Each cap is the last whole minute inside its limit. From 95 minutes they're 86 and 104, since 85 would be a fall of 10.5%.
@@ -31,6 +34,17 @@ None.
 - A plan that isn't capped is accepted without a question. Declining a capped one keeps the readings, and leaves tomorrow with no plan.
 - Saving an entry or a target withdraws tomorrow's plan and works it out again. Correcting yesterday's lab result keeps today's plan, as does any correction but one to yesterday's pump minutes. With `--date`, any later plan that came from that entry or target is withdrawn too, if its day hasn't been entered. The console says so, and that day has to be planned again.
 - If tomorrow has already been entered, as it may have with `--date`, its plan is printed but not saved. The one that was accepted for it is kept, unless the pump minutes that it started from are corrected.
+- A schedule has 2 to 7 days, and 3 are offered. If there can be no plan for tomorrow, the console says why instead. Its first day is tomorrow's plan. Each later day heads for the same needed minutes, at today's pump flow, and is capped and rounded from the day before it.
+- A schedule is printed with each day's weekday, date, minutes, volume and cap, and the total volume. If its last day is capped, it gives the first date on which such steps would be uncapped, or says never.
+- A schedule with a capped day is asked about once, with no default, and any other is accepted unasked. A no, or canceling, changes nothing. If any of its days has been entered, it's printed but not saved.
+- Accepting a schedule replaces tomorrow's plan, and all of any schedule that was made that day. A scheduled day is that day's accepted plan, and the week's view lists all of them from today on.
+- Before a new day's readings, any scheduled days between it and the nearest earlier entry are listed, and the console asks once, with no default, whether the pump ran as scheduled. A yes records each as a pump-only day, with its scheduled minutes and that entry's pump flow. A no records none, and withdraws the schedule from the first of them on. Either is saved with the readings, or not at all.
+- A plan for one day is never asked about on return. A schedule that has been cut down to one day still is.
+- No plan starts from a pump-only day, and the week marks it "pump only". Otherwise it counts as an entry, in all these rules. Entering it offers its own flow and minutes and the last volume, and makes it a full entry.
+- Saving a target withdraws a schedule's days after today. So does saving an entry for one of its own days, or for one of the seven that it came from. As with any plan, a day that has been entered keeps its own.
+- Saving a day with other minutes than a schedule stepped from withdraws all its days after that one, even today and days that have been entered. Those keep their records.
+- Planning tomorrow again on the day that a schedule was made keeps it, if the plan has the same minutes and isn't declined. Otherwise it's all withdrawn. On any other day, a new plan takes tomorrow out of the schedule.
+- Each date that's withdrawn from a schedule is named, unless it's tomorrow and is planned again at once.
 - A change is refused if another console changed that basin while it was being typed.
 - Basin names differ by more than case. A basin can't be renamed or removed, and no entry is ever deleted.
 - Today is the local date when a choice is made from the basin's menu.
