@@ -4,7 +4,7 @@ import time { Date }
 import ./calendar { Today }
 import ./plan { Plan }
 import ./pump { Minutes }
-import ./readings { Entry, Positive }
+import ./readings { Entry, Positive, Pumping }
 
 pub type Name = Text where is_name(it), "must be printable, and not blank"
 
@@ -28,7 +28,7 @@ pub type Basin {
   // drop it, and nothing gives it a new one.
   claim every method except [record] {
     every date: Date {
-      if @entry_on_day_after(date) is not none {
+      if @pumping_on_day_after(date) is not none {
         @planned_after(date) == (old self).planned_after(date)
       }
     }
@@ -44,8 +44,7 @@ type Day { entry: Entry, next_minutes: Minutes? = none }
 pub Basin is Json
 pub Day is Json
 
-// The nearest entry to a date, on one side of it.
-pub data Neighbor { date: Date, entry: Entry }
+pub data PumpDay { date: Date, pumping: Pumping }
 
 // Something that plans are made from.
 pub type Source = entry(Date) | target
@@ -77,7 +76,7 @@ pub spec fn Basin.has_no_stale_plan(self, earlier: Basin, today: Date) -> Bool {
   every date: Date {
     if date.day_number() >= today.day_number()
         and @planned_after(date) is not none
-        and @entry_on_day_after(date) is none {
+        and @pumping_on_day_after(date) is none {
       @target_age == earlier.target_age and every day: Date {
         if is_in_week(day, date) { @entry_on(day) == earlier.entry_on(day) }
       }
@@ -93,20 +92,22 @@ pub spec fn Basin.is_doubtful(self, date: Date, entry: Entry) -> Bool {
 
 spec fn Basin.casts_doubt(self, other: Date, date: Date, entry: Entry) -> Bool {
   not @has_same_pump(date, entry)
-    and @entry_on(other) is some(neighbor)
-    and (@is_gap(other, date) and not readings.is_near(entry.wasting(), neighbor.wasting())
-      or @is_gap(date, other) and not readings.is_near(neighbor.wasting(), entry.wasting()))
+    and @pumping_on(other) is some(neighbor)
+    and (@is_gap(other, date)
+        and not readings.is_near(entry.pumping().wasting(), neighbor.wasting())
+      or @is_gap(date, other)
+        and not readings.is_near(neighbor.wasting(), entry.pumping().wasting()))
 }
 
 spec fn Basin.has_same_pump(self, date: Date, entry: Entry) -> Bool {
-  @entry_on(date) is some(saved)
-    and (saved.pump_flow, saved.pump_minutes) == (entry.pump_flow, entry.pump_minutes)
+  @pumping_on(date) is some(saved)
+    and (saved.flow, saved.minutes) == (entry.pump_flow, entry.pump_minutes)
 }
 
 // Whether the first date is before the second, with no entry between them.
 spec fn Basin.is_gap(self, first: Date, second: Date) -> Bool {
   first < second and every day: Date {
-    if first < day < second { @entry_on(day) is none }
+    if first < day < second { @pumping_on(day) is none }
   }
 }
 
@@ -114,15 +115,19 @@ pub fn Basin.new(take name: Name, target_age: Positive) -> Basin { Basin { name,
 
 pub fn Basin.entry_on(self, date: Date) -> Entry? { @days.get(date)?.entry }
 
-pub fn Basin.entry_on_day_before(self, date: Date) -> Entry? {
+pub fn Basin.pumping_on(self, date: Date) -> Pumping? { (try @entry_on(date)).pumping() }
+
+pub fn Basin.pumping_on_day_before(self, date: Date) -> Pumping? {
   claim every day: Date {
-    if day.day_number() == date.day_number() - 1 { result == @entry_on(day) }
+    if day.day_number() == date.day_number() - 1 { result == @pumping_on(day) }
   }
 
-  @entry_on(try date.plus_days(-1))
+  @pumping_on(try date.plus_days(-1))
 }
 
-pub fn Basin.entry_on_day_after(self, date: Date) -> Entry? { @entry_on(try date.plus_days(1)) }
+pub fn Basin.pumping_on_day_after(self, date: Date) -> Pumping? {
+  @pumping_on(try date.plus_days(1))
+}
 
 // Returns the minutes that were accepted for the day after this date.
 pub fn Basin.planned_after(self, date: Date) -> Minutes? { (try @days.get(date)).next_minutes }
@@ -164,7 +169,7 @@ pub fn Basin.entries_before(self, date: Date) -> List<Entry> {
 // Returns the neighbors that make this entry doubtful, oldest first: those whose wasting is over
 // ten percent from its own, measured from the earlier day. There are none if its pump is as it's
 // saved.
-pub fn Basin.far_neighbors(self, date: Date, entry: Entry) -> List<Neighbor> {
+pub fn Basin.far_neighbors(self, date: Date, entry: Entry) -> List<PumpDay> {
   claim result.is_empty() == not @is_doubtful(date, entry)
 
   // It names each entry that this one is far from, and no other.
@@ -172,54 +177,51 @@ pub fn Basin.far_neighbors(self, date: Date, entry: Entry) -> List<Neighbor> {
     result.any(neighbor => neighbor.date == other) == @casts_doubt(other, date, entry)
   }
 
-  claim every neighbor in result { @entry_on(neighbor.date) == neighbor.entry }
+  claim every neighbor in result { @pumping_on(neighbor.date) == neighbor.pumping }
 
-  var far = List<Neighbor>()
-  if @entry_on(date) is some(saved)
-      and saved.pump_flow == entry.pump_flow
-      and saved.pump_minutes == entry.pump_minutes {
-    return far
-  }
+  var far = List<PumpDay>()
+  pumping = entry.pumping()
+  if @pumping_on(date) == pumping { return far }
 
-  if @neighbor_before(date) is some(earlier) and entry.is_far_from(earlier.entry) {
+  if @neighbor_before(date) is some(earlier) and pumping.is_far_from(earlier.pumping) {
     far.push(earlier)
   }
 
-  if @neighbor_after(date) is some(later) and later.entry.is_far_from(entry) { far.push(later) }
+  if @neighbor_after(date) is some(later) and later.pumping.is_far_from(pumping) { far.push(later) }
 
   prove every neighbor in far { @casts_doubt(neighbor.date, date, entry) }
   prove if far.first() is some(neighbor) { @casts_doubt(neighbor.date, date, entry) }
   far
 }
 
-fn Basin.neighbor_before(self, date: Date) -> Neighbor? {
+fn Basin.neighbor_before(self, date: Date) -> PumpDay? {
   claim if result is some(found) {
-    @entry_on(found.date) == found.entry and @is_gap(found.date, date)
+    @pumping_on(found.date) == found.pumping and @is_gap(found.date, date)
   }
 
   claim every other: Date {
-    if other < date and @entry_on(other) is not none {
+    if other < date and @pumping_on(other) is not none {
       result is some(found) and other <= found.date
     }
   }
 
   nearest = try @days.keys().filter(day => day < date).max()
-  Neighbor { date: nearest, entry: try @entry_on(nearest) }
+  PumpDay { date: nearest, pumping: try @pumping_on(nearest) }
 }
 
-fn Basin.neighbor_after(self, date: Date) -> Neighbor? {
+fn Basin.neighbor_after(self, date: Date) -> PumpDay? {
   claim if result is some(found) {
-    @entry_on(found.date) == found.entry and @is_gap(date, found.date)
+    @pumping_on(found.date) == found.pumping and @is_gap(date, found.date)
   }
 
   claim every other: Date {
-    if other > date and @entry_on(other) is not none {
+    if other > date and @pumping_on(other) is not none {
       result is some(found) and other >= found.date
     }
   }
 
   nearest = try @days.keys().filter(day => day > date).min()
-  Neighbor { date: nearest, entry: try @entry_on(nearest) }
+  PumpDay { date: nearest, pumping: try @pumping_on(nearest) }
 }
 
 // Enters a day's readings, or corrects them. The plan for the day after may already be running, so
@@ -261,7 +263,7 @@ pub fn Basin.plan_tomorrow(self, today: Today) -> Plan fails NoPlan {
 
 pub fn Basin.accept(edit self, today: Today, accepted: Plan) {
   proved require @entry_on(today) == accepted.today
-  proved require @entry_on_day_after(today) is none
+  proved require @pumping_on_day_after(today) is none
   claim @planned_after(today) == accepted.setting.minutes
 
   @days[today] = Day { entry: accepted.today, next_minutes: accepted.setting.minutes }
@@ -269,9 +271,9 @@ pub fn Basin.accept(edit self, today: Today, accepted: Plan) {
 
 // Withdraws the plan for the day after this date, unless that day has been entered.
 pub fn Basin.withdraw_plan(edit self, date: Date) {
-  claim if @entry_on_day_after(date) is none { @planned_after(date) is none }
+  claim if @pumping_on_day_after(date) is none { @planned_after(date) is none }
 
-  if @entry_on_day_after(date) is not none { return }
+  if @pumping_on_day_after(date) is not none { return }
   if edit @days.get(date) is some(day) { day.next_minutes = none }
 }
 
@@ -280,7 +282,7 @@ pub fn Basin.withdraw_plan(edit self, date: Date) {
 pub fn Basin.withdraw_plans(edit self, source: Source, today: Today) {
   claim every date: Date {
     @planned_after(date)
-      == if source.feeds_plan_on(date, today) and @entry_on_day_after(date) is none {
+      == if source.feeds_plan_on(date, today) and @pumping_on_day_after(date) is none {
         none
       } else {
         (old self).planned_after(date)
@@ -293,7 +295,7 @@ pub fn Basin.withdraw_plans(edit self, source: Source, today: Today) {
       @planned_after(day)
         == if dates[..at].has(day)
             and source.feeds_plan_on(day, today)
-            and @entry_on_day_after(day) is none {
+            and @pumping_on_day_after(day) is none {
               none
             } else {
               (old self).planned_after(day)

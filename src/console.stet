@@ -118,7 +118,7 @@ fn Session.plan(self, seen: Basin, today: Today) {
   claim if succeeds
       and seen.entry_on(today) is not none
       and readings.average(seen.week_ending(today)) is not none
-      and seen.entry_on_day_after(today) is none {
+      and seen.pumping_on_day_after(today) is none {
     Session.save returned _
   }
 
@@ -142,7 +142,7 @@ fn Session.plan(self, seen: Basin, today: Today) {
 
   Console.print("Plan for {seen.name} on {tomorrow}")
   dialog.show(report.of_plan(plan))
-  if seen.entry_on_day_after(today) is not none {
+  if seen.pumping_on_day_after(today) is not none {
     return Console.print("{tomorrow} has already been entered, so this plan isn't saved.")
   }
 

@@ -1,11 +1,11 @@
 // Asks for values, and asks again until they're valid.
 import time { Date }
-import ./basin { Basin, Name, Neighbor }
+import ./basin { Basin, Name, PumpDay }
 import ./dialog
 import ./plan
 import ./plant { Plant, Refusal }
 import ./pump { Minutes }
-import ./readings { Amount, Entry, NotNegative, Positive }
+import ./readings { Amount, Entry, NotNegative, Positive, Pumping }
 import ./report
 
 // Returns none if the operator leaves it blank.
@@ -53,7 +53,7 @@ fn Field.text_in(self, entry: Entry) -> Text {
 }
 
 // What's known of a day before its readings are asked for. `earlier` is oldest first.
-data Known { existing: Entry?, earlier: List<Entry>, day_before: Entry?, planned: Minutes? }
+data Known { existing: Entry?, earlier: List<Entry>, day_before: Pumping?, planned: Minutes? }
 
 // Asks for a day's readings. The pump's are asked for again until they're near the neighboring
 // entries', or the operator says to save them anyway.
@@ -80,7 +80,7 @@ pub fn entry(basin: Basin, date: Date) -> Entry {
     offers.existing == basin.entry_on(date)
       and if offers.existing is none and offers.planned is some(offered) {
         last Known.ask<Positive>(_, :pump_flow) returned flow
-          and basin.entry_on_day_before(date) is some(day_before)
+          and basin.pumping_on_day_before(date) is some(day_before)
           and plan.is_safe(offered, flow, day_before)
       }
   }
@@ -90,7 +90,7 @@ pub fn entry(basin: Basin, date: Date) -> Entry {
     if basin.entry_on(date) is none {
       last Known.ask<Positive>(_, :pump_flow) returned flow
         and if basin.planned_for(date) is some(planned)
-            and basin.entry_on_day_before(date) is some(day_before) {
+            and basin.pumping_on_day_before(date) is some(day_before) {
               offers.planned == plan.minutes_at(flow, planned, day_before)
             } else {
               offers.planned is none
@@ -101,7 +101,7 @@ pub fn entry(basin: Basin, date: Date) -> Entry {
   known = Known {
     existing: basin.entry_on(date),
     earlier: basin.entries_before(date),
-    day_before: basin.entry_on_day_before(date),
+    day_before: basin.pumping_on_day_before(date),
     planned: basin.planned_for(date),
   }
 
@@ -133,7 +133,7 @@ pub spec fn is_confirmed(typed: Entry) -> Bool {
   last confirm_doubtful(asked) returned true and asked == typed
 }
 
-fn confirm_doubtful(typed: Entry, far: [Neighbor]) -> Bool {
+fn confirm_doubtful(typed: Entry, far: [PumpDay]) -> Bool {
   claim if succeeds { last dialog.confirm returned answer and result == answer }
   claim before dialog.confirm(_) {
     last report.of_doubtful(typed, far) returned lines and dialog.show(lines) called
@@ -159,7 +159,7 @@ fn Known.at_flow(self, pump_flow: Positive) -> Known {
   planned = @planned else return self
   before = @day_before else panic("a plan is made from the day before")
   offered = plan.minutes_at(pump_flow, planned, before)
-  if pump_flow != before.pump_flow {
+  if pump_flow != before.flow {
     dialog.show(report.of_changed_flow(pump_flow, planned, before, offered))
   }
 

@@ -669,7 +669,7 @@ test "the minutes offered at any flow match a model, and keep the volume within 
     expect not session("1,1,,3000,7500,10,10000,{flow},,n", on_tuesday).contains(save_anyway)
     saved = plant.load("wasting.json").basins[0].entry_on(days_ago(-1)) else panic("it was saved")
 
-    expect model.offer(flow, planned, monday.entry()) == Int(saved.pump_minutes)
+    expect model.offer(flow, planned, monday.entry().pumping()) == Int(saved.pump_minutes)
     expect 90 * monday.wasted() <= 100 * pump * saved.pump_minutes <= 110 * monday.wasted()
   })
 }

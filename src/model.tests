@@ -1,6 +1,6 @@
 // A model of a plan that works in exact integers, and tries every number of minutes. Its readings
 // are near the typical ones, so that many of its plans aren't capped.
-import ./readings { Amount, Entry }
+import ./readings { Amount, Entry, Pumping }
 
 pub type Percent = Int where 85 <= it <= 115
 pub type Age = Int where 8 <= it <= 16
@@ -59,9 +59,9 @@ pub fn plan(used: [Sample], now: Sample, target: Int) -> Outcome {
 
 // Tries every number of minutes at a new flow. Of those within ten percent of the day before, it
 // picks the most that waste no more than the plan, or else the fewest.
-pub fn offer(flow: Amount, planned: Int, day_before: Entry) -> Int? {
-  before = i128(day_before.pump_flow.units) * day_before.pump_minutes
-  wanted = i128(day_before.pump_flow.units) * planned
+pub fn offer(flow: Amount, planned: Int, day_before: Pumping) -> Int? {
+  before = i128(day_before.flow.units) * day_before.minutes
+  wanted = i128(day_before.flow.units) * planned
   var offered: Int? = none
   for minutes in 0..=1440 {
     wasted = i128(flow.units) * minutes

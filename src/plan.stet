@@ -2,7 +2,7 @@
 //
 // Solids are in grams throughout, since a m³ at 1 mg/L holds one gram.
 import ./pump { Minutes, Rate, Setting }
-import ./readings { Average, Entry, Positive, Readings }
+import ./readings { Average, Entry, Positive, Pumping, Readings }
 
 pub type Plan {
   pub readonly today: Entry,
@@ -40,13 +40,13 @@ pub fn for_tomorrow(week: [Entry], today: Entry, target_age: Positive) -> Plan? 
   waste_flow = max(waste_flow_for(target_age, average.readings), 0.0)
 
   // Float error mustn't turn 120 minutes into 119.99999999999999, which would round down to 119.
-  wanted = (waste_flow / today.pumped_in(1.0)).round_to(9)
+  wanted = (waste_flow / today.pumping().volume_in(1.0)).round_to(9)
   Plan { today, average, target_age, wanted, setting: pump.step_toward(wanted, today.pump_minutes) }
 }
 
 // Returns the minutes that carry out a plan at this pump flow, or none if no minutes waste within
 // ten percent of the day before. They waste no more than the plan, unless that's too big a fall.
-pub fn minutes_at(pump_flow: Positive, planned: Minutes, day_before: Entry) -> Minutes? {
+pub fn minutes_at(pump_flow: Positive, planned: Minutes, day_before: Pumping) -> Minutes? {
   claim never panics
 
   // There are minutes whenever any are within ten percent, and they're within it.
@@ -56,7 +56,7 @@ pub fn minutes_at(pump_flow: Positive, planned: Minutes, day_before: Entry) -> M
   }
 
   // No safe minutes are closer to the plan from below, and it's only passed by the fewest.
-  spec volume = day_before.pump_flow.units * planned
+  spec volume = day_before.flow.units * planned
   claim every other in 0..=1440 {
     if result is some(offered) and is_safe(other, pump_flow, day_before) {
       (other <= offered or other * pump_flow.units > volume)
@@ -65,14 +65,13 @@ pub fn minutes_at(pump_flow: Positive, planned: Minutes, day_before: Entry) -> M
   }
 
   // At the same flow, a plan keeps its own minutes.
-  claim if pump_flow == day_before.pump_flow
-      and readings.is_near(planned, day_before.pump_minutes) {
+  claim if pump_flow == day_before.flow and readings.is_near(planned, day_before.minutes) {
     result == planned
   }
 
   flow = i128(pump_flow.units)
-  flow_before = i128(day_before.pump_flow.units)
-  wasted_before = flow_before * day_before.pump_minutes
+  flow_before = i128(day_before.flow.units)
+  wasted_before = flow_before * day_before.minutes
   fewest = (9 * wasted_before + 10 * flow - 1) / (10 * flow)  // rounded up
   most = min(11 * wasted_before / (10 * flow), pump.minutes_per_day)
   if fewest > most { return none }
@@ -81,7 +80,7 @@ pub fn minutes_at(pump_flow: Positive, planned: Minutes, day_before: Entry) -> M
 }
 
 // Whether these minutes, at this flow, waste within ten percent of the day before.
-pub spec fn is_safe(minutes: Int, pump_flow: Positive, day_before: Entry) -> Bool {
+pub spec fn is_safe(minutes: Int, pump_flow: Positive, day_before: Pumping) -> Bool {
   readings.is_near(pump_flow.units * minutes, day_before.wasting())
 }
 

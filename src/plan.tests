@@ -91,28 +91,32 @@ test "the largest and smallest readings give a plan" {
 }
 
 test "at another flow, the minutes waste as much of the plan's volume as they can" {
-  expect minutes_at(90, 132, typical) == 88
-  expect minutes_at(61, 132, typical) == 129
-  expect minutes_at(50, 132, typical) == 158
-  expect minutes_at(60, 132, typical) == 132
-  expect minutes_at(5, 132, typical) == 1440
+  expect minutes_at(90, 132, typical.pumping()) == 88
+  expect minutes_at(61, 132, typical.pumping()) == 129
+  expect minutes_at(50, 132, typical.pumping()) == 158
+  expect minutes_at(60, 132, typical.pumping()) == 132
+  expect minutes_at(5, 132, typical.pumping()) == 1440
 }
 
 test "at another flow, rounding doesn't take a fall past ten percent" {
-  expect minutes_at(70, 108, typical) == 93
+  expect minutes_at(70, 108, typical.pumping()) == 93
 }
 
 test "a pump may be too slow or too fast for any minutes" {
-  expect minutes_at(4.5, 132, typical) == 1440
-  expect minutes_at(4.499, 132, typical) is none
-  expect minutes_at(120, 5, Entry { ..typical, pump_minutes: 5 }) is none
+  expect minutes_at(4.5, 132, typical.pumping()) == 1440
+  expect minutes_at(4.499, 132, typical.pumping()) is none
+  expect minutes_at(120, 5, Pumping { flow: 60, minutes: 5 }) is none
 }
 
 test "a stopped pump stays stopped at any flow" (flow: Positive) {
-  expect minutes_at(flow, 0, Entry { ..typical, pump_minutes: 0 }) == 0
+  expect minutes_at(flow, 0, Pumping { flow: 60, minutes: 0 }) == 0
 }
 
-test "the minutes at any flow match a model" (flow: Positive, planned: Minutes, day_before: Entry) {
+test "the minutes at any flow match a model" (
+  flow: Positive,
+  planned: Minutes,
+  day_before: Pumping,
+) {
   expect minutes_at(flow, planned, day_before).map(count => Int(count))
     == model.offer(flow, planned, day_before)
 }
@@ -121,7 +125,6 @@ test "the largest and smallest flows give minutes without overflow" {
   least: Positive = 0.001
   most: Positive = Amount.units(Int.max_value())
   flow = each(least, most)
-  day_before = Entry { ..typical, pump_flow: each(least, most), pump_minutes: 1440 }
-  expect minutes_at(flow, 1296, day_before)
-    == if flow == day_before.pump_flow { 1296 } else { none }
+  day_before = Pumping { flow: each(least, most), minutes: 1440 }
+  expect minutes_at(flow, 1296, day_before) == if flow == day_before.flow { 1296 } else { none }
 }

@@ -17,6 +17,9 @@ pub data Entry {
   pump_minutes: Minutes,
 }
 
+// How the waste pump ran on one day.
+pub data Pumping { flow: Positive, minutes: Minutes }
+
 // What the sludge age is worked out from, for one day or as an average. Both flows are in m³ a day.
 pub data Readings {
   volume: F64,
@@ -40,22 +43,30 @@ const zero = Readings {
   waste_flow: 0.0,
 }
 
+pub fn Entry.pumping(self) -> Pumping {
+  claim result.flow == @pump_flow and result.minutes == @pump_minutes
+
+  Pumping { flow: @pump_flow, minutes: @pump_minutes }
+}
+
 // Returns the m³ that this day's pump wastes in that many minutes.
-pub fn Entry.pumped_in(self, minutes: F64) -> F64 { F64(@pump_flow) * minutes / 60.0 }
+pub fn Pumping.volume_in(self, minutes: F64) -> F64 { F64(@flow) * minutes / 60.0 }
+
+pub fn Pumping.volume(self) -> F64 { @volume_in(F64(@minutes)) }
 
 // Whether this day wastes over ten percent more, or less, than the other.
-pub fn Entry.is_far_from(self, other: Entry) -> Bool {
-  spec mine = @pump_flow.units * @pump_minutes
-  spec theirs = other.pump_flow.units * other.pump_minutes
+pub fn Pumping.is_far_from(self, other: Pumping) -> Bool {
+  spec mine = @flow.units * @minutes
+  spec theirs = other.flow.units * other.minutes
   claim result == (100 * mine < 90 * theirs or 100 * mine > 110 * theirs)
 
-  now = i128(@pump_flow.units) * @pump_minutes
-  before = i128(other.pump_flow.units) * other.pump_minutes
+  now = i128(@flow.units) * @minutes
+  before = i128(other.flow.units) * other.minutes
   10 * now < 9 * before or 10 * now > 11 * before
 }
 
 // The volume that a day wastes, exactly, in sixtieths of a liter.
-pub spec fn Entry.wasting(self) -> Int { @pump_flow.units * @pump_minutes }
+pub spec fn Pumping.wasting(self) -> Int { @flow.units * @minutes }
 
 // Whether a volume is within ten percent of an earlier one.
 pub spec fn is_near(volume: Int, earlier: Int) -> Bool {
@@ -94,7 +105,7 @@ pub fn Entry.readings(self) -> Readings? {
     return_solids: try usable(@return_solids),
     effluent_solids: try usable(@effluent_solids),
     effluent_flow: F64(@effluent_flow),
-    waste_flow: @pumped_in(F64(@pump_minutes)),
+    waste_flow: @pumping().volume(),
   }
 }
 

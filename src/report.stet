@@ -1,10 +1,10 @@
 // Puts plans and readings into words. Each function returns whole lines.
 import unicode
-import ./basin { Basin, Neighbor }
+import ./basin { Basin, PumpDay }
 import ./calendar { Today }
 import ./plan { Plan }
 import ./pump { Cap, Minutes }
-import ./readings { Amount, Entry, Positive }
+import ./readings { Amount, Entry, Positive, Pumping }
 
 // How a missing concentration is shown, and typed.
 pub const missing = "-"
@@ -54,7 +54,9 @@ pub fn of_plan(plan: Plan) -> Text {
   text
 }
 
-fn volume(plan: Plan, pump_time: F64) -> Text { "{plan.today.pumped_in(pump_time).to_fixed(1)} m³" }
+fn volume(plan: Plan, pump_time: F64) -> Text {
+  "{plan.today.pumping().volume_in(pump_time).to_fixed(1)} m³"
+}
 
 fn change(now: Int, next: Int) -> Text {
   if next == now { return "no change" }
@@ -75,10 +77,11 @@ fn reason(cap: Cap, now: Int, next: Int) -> Text {
 
 // Says why an entry is doubtful. A slip in the pump's minutes or flow matters most, since the next
 // plan's ten percent is measured from them.
-pub fn of_doubtful(entry: Entry, far: [Neighbor]) -> Text {
-  var text = "This entry wastes {wasted(entry)} m³. The wasting differs by more than 10% from:\n"
+pub fn of_doubtful(entry: Entry, far: [PumpDay]) -> Text {
+  volume = wasted(entry.pumping())
+  var text = "This entry wastes {volume} m³. The wasting differs by more than 10% from:\n"
   for neighbor in far {
-    text.add("  {wasted(neighbor.entry)} m³ on {neighbor.date}\n")
+    text.add("  {wasted(neighbor.pumping)} m³ on {neighbor.date}\n")
   }
 
   text
@@ -95,7 +98,7 @@ pub fn withdrawals(before: Basin, after: Basin, today: Today) -> List<Text> {
 pub fn of_changed_flow(
   pump_flow: Positive,
   planned: Minutes,
-  day_before: Entry,
+  day_before: Pumping,
   offered: Minutes?,
 ) -> Text {
   advice = if offered is some(count) {
@@ -109,25 +112,24 @@ pub fn of_changed_flow(
   }
 
   """
-    The accepted plan is {minutes(planned)} at {amount(day_before.pump_flow)} m³ an hour.
+    The accepted plan is {minutes(planned)} at {amount(day_before.flow)} m³ an hour.
     At {amount(pump_flow)} m³ an hour, {advice}
 
     """
 }
 
 // Says what the minutes that come closest to the day before's volume would waste at this flow.
-fn nearest_misses(pump_flow: Positive, day_before: Entry) -> Text {
-  running = Entry { ..day_before, pump_flow }
-  too_few = i128(day_before.pump_flow.units) * day_before.pump_minutes / pump_flow.units
+fn nearest_misses(pump_flow: Positive, day_before: Pumping) -> Text {
+  too_few = i128(day_before.flow.units) * day_before.minutes / pump_flow.units
   if too_few >= pump.minutes_per_day {
-    return "A whole day of {would_waste(running, pump.minutes_per_day)}."
+    return "A whole day of {would_waste(pump_flow, pump.minutes_per_day)}."
   }
 
-  "{would_waste(running, Int(too_few))}, and {would_waste(running, Int(too_few) + 1)}."
+  "{would_waste(pump_flow, Int(too_few))}, and {would_waste(pump_flow, Int(too_few) + 1)}."
 }
 
-fn would_waste(entry: Entry, pump_minutes: Minutes) -> Text {
-  "{minutes(pump_minutes)} would waste {wasted(Entry { ..entry, pump_minutes })} m³"
+fn would_waste(flow: Positive, count: Minutes) -> Text {
+  "{minutes(count)} would waste {wasted(Pumping { flow, minutes: count })} m³"
 }
 
 // Lists the plans that have been accepted for today and tomorrow.
@@ -191,13 +193,13 @@ fn day_cells(entry: Entry) -> List<Text> {
     amount(entry.effluent_flow),
     amount(entry.pump_flow),
     "{entry.pump_minutes}",
-    wasted(entry),
+    wasted(entry.pumping()),
   ]
 
   if entry.readings() is none { cells.push("left out") }
   cells
 }
 
-fn wasted(entry: Entry) -> Text { rounded(entry.pumped_in(F64(entry.pump_minutes))) }
+fn wasted(pumping: Pumping) -> Text { rounded(pumping.volume()) }
 
 fn rounded(number: F64) -> Text { number.to_fixed(1).without_trailing_zeros() }

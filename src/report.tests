@@ -88,7 +88,7 @@ test "the week shows which days are used" {
 test "a changed flow is explained for any flow and any day" (
   flow: Positive,
   planned: Minutes,
-  day_before: Entry,
+  day_before: Pumping,
 ) {
   offered = plan.minutes_at(flow, planned, day_before)
   expect of_changed_flow(flow, planned, day_before, offered).contains("no minutes are offered")
