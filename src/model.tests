@@ -34,9 +34,23 @@ pub fn Sample.wasted(self) -> Int { @pump * @minutes }
 
 pub data Outcome { minutes: Int, is_capped: Bool }
 
-// Picks the most minutes within ten percent that leave the sludge no younger than the target, or
-// else the fewest.
 pub fn plan(used: [Sample], now: Sample, target: Int) -> Outcome {
+  step(used, now, target, now.minutes)
+}
+
+// Returns this many days of a schedule.
+pub fn steps(used: [Sample], now: Sample, target: Int, count: Int) -> List<Outcome> {
+  var days = List<Outcome>()
+  for _ in 0..count {
+    days.push(step(used, now, target, days.last()?.minutes else now.minutes))
+  }
+
+  days
+}
+
+// Picks the most minutes within ten percent of the day before's that leave the sludge no younger
+// than the target, or else the fewest.
+fn step(used: [Sample], now: Sample, target: Int, before: Int) -> Outcome {
   n = used.size
   held = used.sum(day => 40 * day.volume) * used.sum(day => 30 * day.mixed)
   lost = used.sum(day => 100 * day.flow) * used.sum(day => day.effluent)
@@ -44,7 +58,7 @@ pub fn plan(used: [Sample], now: Sample, target: Int) -> Outcome {
 
   var allowed = List<Int>()
   for minutes in 0..=1440 {
-    if 9 * now.minutes <= 10 * minutes <= 11 * now.minutes { allowed.push(minutes) }
+    if 9 * before <= 10 * minutes <= 11 * before { allowed.push(minutes) }
   }
 
   // Both are multiplied by 100 n², and the pump moves `now.pump` hundredths of a m³ a minute.
