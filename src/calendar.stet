@@ -1,7 +1,7 @@
 // The days around the one that the console is working on.
 import time { Date }
 
-// A date that has a week before it and a day after it.
+// A date that has a year to spare on each side.
 pub type Today = Date where 1 <= it.year <= 9998, "must be in the years 1 to 9998"
 
 pub fn yesterday(today: Today) -> Date {
@@ -24,6 +24,8 @@ pub fn week_ending(today: Today) -> List<Date> {
   shift(today, -6).through(today)
 }
 
-fn shift(today: Today, days: Int) -> Date {
+pub fn shift(today: Today, days: Int) -> Date {
+  claim result.day_number() == today.day_number() + days
+
   today.plus_days(days) else panic("the calendar has a year to spare at each end")
 }

@@ -1,16 +1,24 @@
 // Puts plans and readings into words. Each function returns whole lines.
+import time { Date }
 import unicode
+import zone
 import ./basin { Basin, PumpDay }
 import ./calendar { Today }
 import ./plan { Plan }
 import ./pump { Cap, Minutes }
 import ./readings { Amount, Entry, Positive, Pumping }
+import ./schedule { Schedule }
 
 // How a missing concentration is shown, and typed.
 pub const missing = "-"
 
 pub const left_out =
   "That day is left out of the average: a concentration is missing or not above 0."
+
+const stuck = "Below 10 minutes a day, any change is over 10%, so no plan can move the pump.\n"
+
+const out_of_reach =
+  "The effluent carries off too many solids to reach the target, even with no wasting.\n"
 
 pub fn amount(number: Amount?) -> Text {
   if number is some(known) { known.text().without_trailing_zeros() } else { missing }
@@ -23,6 +31,56 @@ pub fn days(age: Amount) -> Text {
 pub fn minutes(count: Int) -> Text { "{count} {if count == 1 { "minute" } else { "minutes" }}" }
 
 pub fn of_plan(plan: Plan) -> Text {
+  now = plan.today.pump_minutes
+  next = plan.setting.minutes
+  tomorrow: List<Text> = [
+    "  Tomorrow",
+    "{minutes(next)}, {volume(plan, F64(next))} ({change(now, next)})",
+  ]
+  var text = unicode.format_table(basis(plan) + [tomorrow], [])
+  if plan.setting.cap is some(cap) { text.add(reason(cap, now, next)) }
+  if plan.is_out_of_reach() { text.add(out_of_reach) }
+  text
+}
+
+pub fn of_schedule(schedule: Schedule, today: Today) -> Text {
+  plan = schedule.plan
+  var rows = List<List<Text>>(), before = plan.today.pump_minutes, is_stuck = false
+  for at, day in schedule.days {
+    date = calendar.shift(today, at + 1)
+    pumping = Pumping { flow: plan.today.pump_flow, minutes: day.minutes }
+    var row: List<Text> = [
+      "  {weekday(date)}",
+      "{date}",
+      minutes(day.minutes),
+      "{wasted(pumping)} m³",
+    ]
+    if day.cap is some(cap) { row.push("capped: at most {limit(cap, before)}") }
+    rows.push(row)
+    is_stuck = day.cap is not none and before < 10
+    before = day.minutes
+  }
+
+  rows.push(["  Total", "", "", "{rounded(schedule.volume())} m³"])
+  var text = unicode.format_table(basis(plan), [])
+  text.add(unicode.format_table(rows, [:left, :left, :right, :right]))
+  if schedule.days[schedule.days.size - 1].cap is not none {
+    text.add(
+      if schedule.days_until_uncapped() is some(count) {
+        "Such steps would first be uncapped on {calendar.shift(today, count)}.\n"
+      } else {
+        "Such steps would never be uncapped.\n"
+      }
+    )
+  }
+
+  if is_stuck { text.add(stuck) }
+  if plan.is_out_of_reach() { text.add(out_of_reach) }
+  text
+}
+
+// Returns the rows that say what a plan starts from, and what it heads for.
+fn basis(plan: Plan) -> List<List<Text>> {
   age = if plan.sludge_age() is some(known) {
     "{known.to_fixed(1)} days"
   } else {
@@ -32,27 +90,15 @@ pub fn of_plan(plan: Plan) -> Text {
   // This is rounded down as the plan is, or a plan of 119 minutes could appear beside 120.0.
   wanted = (plan.wanted * 10.0).floor() / 10.0
   now = plan.today.pump_minutes
-  next = plan.setting.minutes
-  var text = unicode.format_table(
-    [
-      ["  Sludge age", "{age}, from {plan.average.days_used} of the last 7 days"],
-      ["  Target age", days(plan.target_age)],
-      ["  Target needs", "{wanted.to_fixed(1)} minutes, {volume(plan, wanted)}"],
-      ["  Today", "{minutes(now)}, {volume(plan, F64(now))}"],
-      ["  Tomorrow", "{minutes(next)}, {volume(plan, F64(next))} ({change(now, next)})"],
-    ],
-    [],
-  )
-
-  if plan.setting.cap is some(cap) { text.add(reason(cap, now, next)) }
-  if plan.is_out_of_reach() {
-    text.add(
-      "The effluent carries off too many solids to reach the target, even with no wasting.\n"
-    )
-  }
-
-  text
+  [
+    ["  Sludge age", "{age}, from {plan.average.days_used} of the last 7 days"],
+    ["  Target age", days(plan.target_age)],
+    ["  Target needs", "{wanted.to_fixed(1)} minutes, {volume(plan, wanted)}"],
+    ["  Today", "{minutes(now)}, {volume(plan, F64(now))}"],
+  ]
 }
+
+fn weekday(date: Date) -> Text { zone.format("%A", date.start_of_day()) }
 
 fn volume(plan: Plan, pump_time: F64) -> Text {
   "{plan.today.pumping().volume_in(pump_time).to_fixed(1)} m³"
@@ -72,7 +118,16 @@ fn reason(cap: Cap, now: Int, next: Int) -> Text {
   }
 
   if now >= 10 { return "Capped: {why}.\n" }
-  "Capped: {why}.\nBelow 10 minutes a day, any change is over 10%, so no plan can move the pump.\n"
+  "Capped: {why}.\n{stuck}"
+}
+
+// Names the limit that holds a scheduled day, from the minutes of the day before it.
+fn limit(cap: Cap, before: Int) -> Text {
+  match cap {
+    :rise => "10% above {before}"
+    :fall => "10% below {before}"
+    :whole_day => "{pump.minutes_per_day} a day"
+  }
 }
 
 // Says why an entry is doubtful. A slip in the pump's minutes or flow matters most, since the next

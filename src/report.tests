@@ -94,3 +94,42 @@ test "a changed flow is explained for any flow and any day" (
   expect of_changed_flow(flow, planned, day_before, offered).contains("no minutes are offered")
     == (offered is none)
 }
+
+fn scheduled(entry: Entry, target_age: Positive, length: schedule.Length) -> Text {
+  first = plan.for_tomorrow([entry], entry, target_age) else panic("the day is complete")
+  of_schedule(Schedule(first, length), Date { year: 2027, month: 1, day: 8 })
+}
+
+test "a schedule gives each day and its cap, and then the total" {
+  expect scheduled(typical, 10, 3) == """
+      Sludge age    12.0 days, from 1 of the last 7 days
+      Target age    10 days
+      Target needs  146.6 minutes, 146.6 m³
+      Today         120 minutes, 120.0 m³
+      Saturday  2027-01-09  132 minutes  132 m³  capped: at most 10% above 120
+      Sunday    2027-01-10  145 minutes  145 m³  capped: at most 10% above 132
+      Monday    2027-01-11  146 minutes  146 m³
+      Total                              423 m³
+
+    """
+}
+
+test "a schedule that ends capped says when it wouldn't be" {
+  expect scheduled(Entry { ..typical, pump_flow: 30, pump_minutes: 240 }, 20, 2).ends_with("""
+      Saturday  2027-01-09  216 minutes    108 m³  capped: at most 10% below 240
+      Sunday    2027-01-10  195 minutes   97.5 m³  capped: at most 10% below 216
+      Total                              205.5 m³
+    Such steps would first be uncapped on 2027-01-14.
+
+    """)
+  expect scheduled(typical, 20, 3).ends_with("first be uncapped on 2027-01-14.\n")
+  expect scheduled(typical, 20, 7).ends_with("581 m³\n")
+}
+
+test "a schedule that would never be uncapped says so" {
+  expect scheduled(running(5), 10, 3).ends_with("never be uncapped.\n{stuck}")
+  expect scheduled(typical, 121, 3).ends_with("never be uncapped.\n{out_of_reach}")
+  whole_days = scheduled(running(1400), 1, 2)
+  expect whole_days.count("capped: at most 1440 a day") == 2
+  expect whole_days.ends_with("never be uncapped.\n")
+}
