@@ -5,6 +5,7 @@ import ./calendar { Today }
 import ./plan { Plan }
 import ./pump { Minutes }
 import ./readings { Entry, Positive, Pumping }
+import ./schedule { Schedule }
 
 pub type Name = Text where is_name(it), "must be printable, and not blank"
 
@@ -12,13 +13,22 @@ pub type Basin {
   pub readonly name: Name,
   pub readonly target_age: Positive,  // in days
   days: Map<Date, Day> = Map(),
+  scheduled: Map<Date, Scheduled> = Map(),
 }
+  // Each day of a schedule is within ten percent of the minutes of the day before, as saved if it
+  // has been, and otherwise as scheduled.
+  claim every date, day in @scheduled {
+    date.plus_days(-1) is some(before)
+      and (@days.get(before)?.entry.pump_minutes else @scheduled.get(before)?.minutes) is some(from)
+      and 90 * from <= 100 * day.minutes <= 110 * from
+  }
+
   claim every method { @follows(old self) }
 
   // Readings, the target and a new plan each have just one way in.
   claim every method except [record] { @has_same_entries(old self) }
   claim every method except [set_target] { @target_age == old @target_age }
-  claim every method except [accept] {
+  claim every method except [accept, accept_schedule] {
     every date: Date {
       @planned_after(date) is none or @planned_after(date) == (old self).planned_after(date)
     }
@@ -34,15 +44,19 @@ pub type Basin {
     }
   }
 
-// `next_minutes` is the plan that was accepted for the day after.
+// `next_minutes` is the plan that was accepted for the day after, unless that's a scheduled day.
 type Day { entry: Entry, next_minutes: Minutes? = none }
   // An accepted plan stays within ten percent of the day before it, whatever is corrected later.
   claim if @next_minutes is some(next) {
     90 * @entry.pump_minutes <= 100 * next <= 110 * @entry.pump_minutes
   }
 
+// One day of an accepted schedule. A schedule is known by the date that it was made on.
+type Scheduled { minutes: Minutes, made_on: Date }
+
 pub Basin is Json
 pub Day is Json
+pub Scheduled is Json
 
 pub data PumpDay { date: Date, pumping: Pumping }
 
@@ -130,7 +144,13 @@ pub fn Basin.pumping_on_day_after(self, date: Date) -> Pumping? {
 }
 
 // Returns the minutes that were accepted for the day after this date.
-pub fn Basin.planned_after(self, date: Date) -> Minutes? { (try @days.get(date)).next_minutes }
+pub fn Basin.planned_after(self, date: Date) -> Minutes? {
+  @scheduled_after(date)?.minutes else (try @days.get(date)).next_minutes
+}
+
+fn Basin.scheduled_after(self, date: Date) -> Scheduled? { @scheduled.get(try date.plus_days(1)) }
+
+pub fn Basin.is_scheduled(self, date: Date) -> Bool { @scheduled.has(date) }
 
 pub fn Basin.week_ending(self, today: Today) -> List<Entry> {
   // Each of the seven dates gives its entry once.
@@ -156,9 +176,9 @@ pub fn Basin.planned_for(self, date: Date) -> Minutes? { @planned_after(try date
 
 // Returns the dates that have an accepted plan, oldest first.
 pub fn Basin.planned_dates(self) -> List<Date> {
-  @days
-    .filter_map((date, day) => if day.next_minutes is none { none } else { date.plus_days(1) })
-    .sorted()
+  single =
+    @days.filter_map((date, day) => if day.next_minutes is none { none } else { date.plus_days(1) })
+  (single + @scheduled.keys()).sorted()
 }
 
 // Returns all the entries before this date, oldest first.
@@ -225,14 +245,22 @@ fn Basin.neighbor_after(self, date: Date) -> PumpDay? {
 }
 
 // Enters a day's readings, or corrects them. The plan for the day after may already be running, so
-// it's kept, unless the minutes that it started from were wrong.
+// it's kept, unless the minutes that it started from were wrong. The rest of its schedule goes too.
 pub fn Basin.record(edit self, date: Date, entry: Entry) {
   claim every day: Date {
     @entry_on(day) == if day == date { entry } else { (old self).entry_on(day) }
   }
 
-  is_same_start = @entry_on(date)?.pump_minutes == entry.pump_minutes
-  @days[date] = Day { entry, next_minutes: if is_same_start { @planned_after(date) } else { none } }
+  start = @pumping_on(date)?.minutes else @scheduled.get(date)?.minutes
+  is_same_start = start == entry.pump_minutes
+  if not is_same_start { withdraw_schedule(edit @scheduled, after: date) }
+  next_minutes = if is_same_start and @days.get(date) is some(day) {
+    day.next_minutes
+  } else {
+    none
+  }
+
+  @days[date] = Day { entry, next_minutes }
 }
 
 pub fn Basin.set_target(edit self, age: Positive) {
@@ -261,55 +289,83 @@ pub fn Basin.plan_tomorrow(self, today: Today) -> Plan fails NoPlan {
   plan.for_tomorrow(@week_ending(today), entry, @target_age) else fail NoPlan.no_usable_day
 }
 
+// Makes this tomorrow's plan. It takes the place of any schedule, unless that was made today and
+// starts with the same minutes.
 pub fn Basin.accept(edit self, today: Today, accepted: Plan) {
   proved require @entry_on(today) == accepted.today
   proved require @pumping_on_day_after(today) is none
   claim @planned_after(today) == accepted.setting.minutes
 
-  @days[today] = Day { entry: accepted.today, next_minutes: accepted.setting.minutes }
+  minutes = accepted.setting.minutes
+  if @scheduled_after(today) == (Scheduled { minutes, made_on: today }) { return }
+  @withdraw_plan(today)
+  @days[today] = Day { entry: accepted.today, next_minutes: minutes }
 }
 
-// Withdraws the plan for the day after this date, unless that day has been entered.
+// Returns the first of this many days after today that has been entered.
+pub fn Basin.first_entered(self, today: Today, length: schedule.Length) -> Date? {
+  for ahead in 1..=length {
+    date = calendar.shift(today, ahead)
+    if @pumping_on(date) is not none { return date }
+  }
+
+  none
+}
+
+// Replaces tomorrow's plan, and all of any schedule that was made today.
+pub fn Basin.accept_schedule(edit self, today: Today, accepted: Schedule) {
+  proved require @entry_on(today) == accepted.plan.today
+  proved require @first_entered(today, accepted.days.size) is none
+
+  @withdraw_plan(today)
+  for at, day in accepted.days {
+    @scheduled[calendar.shift(today, at + 1)] = Scheduled { minutes: day.minutes, made_on: today }
+  }
+}
+
+// Withdraws the plan for the day after this date, and the rest of its schedule, unless that day has
+// been entered.
 pub fn Basin.withdraw_plan(edit self, date: Date) {
   claim if @pumping_on_day_after(date) is none { @planned_after(date) is none }
 
   if @pumping_on_day_after(date) is not none { return }
   if edit @days.get(date) is some(day) { day.next_minutes = none }
+  withdraw_schedule(edit @scheduled, after: date)
+}
+
+// If the day after this date is scheduled, withdraws its schedule from that day on.
+fn withdraw_schedule(edit scheduled: Map<Date, Scheduled>, after: Date) {
+  first = after.plus_days(1) else return
+  made_on = scheduled.get(first)?.made_on else return
+  scheduled.retain((date, day) => date < first or day.made_on != made_on)
 }
 
 // Withdraws each plan that's still to be run after today, and that was made from this source. There
 // may be more than tomorrow's, since the operator can work on an older date.
 pub fn Basin.withdraw_plans(edit self, source: Source, today: Today) {
   claim every date: Date {
+    is_fed = source.feeds_plan(date, (old self).made_on(date), today)
     @planned_after(date)
-      == if source.feeds_plan_on(date, today) and @pumping_on_day_after(date) is none {
+      == if is_fed and @pumping_on_day_after(date) is none {
         none
       } else {
         (old self).planned_after(date)
       }
   }
 
-  dates = @days.keys()
-  for at, date in dates {
-    invariant every day: Date {
-      @planned_after(day)
-        == if dates[..at].has(day)
-            and source.feeds_plan_on(day, today)
-            and @pumping_on_day_after(day) is none {
-              none
-            } else {
-              (old self).planned_after(day)
-            }
-    }
-
-    if source.feeds_plan_on(date, today) { @withdraw_plan(date) }
+  for date in @days.keys() + @scheduled.keys() {
+    if source.feeds_plan(date, @made_on(date), today) { @withdraw_plan(date) }
   }
 }
 
-// Whether a plan that's made on this date is for after today, and is made from this source.
-fn Source.feeds_plan_on(self, date: Date, today: Today) -> Bool {
-  time.days_between(today, date) >= 0 and match self {
-    :entry(changed) => 0 <= time.days_between(changed, date) <= 6
+// Returns the day whose readings the plan for the day after this date was made from.
+fn Basin.made_on(self, date: Date) -> Date { @scheduled_after(date)?.made_on else date }
+
+// Whether the plan for the day after this date is for after today, and is made from this source. A
+// scheduled day also rests on the days of its schedule that come before it.
+fn Source.feeds_plan(self, date: Date, made_on: Date, today: Today) -> Bool {
+  date >= today and match self {
+    :entry(changed) => changed <= date and time.days_between(changed, made_on) <= 6
     :target => true
   }
 }

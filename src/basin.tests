@@ -122,3 +122,71 @@ test "plans match an exact model" (earlier: List<(DaysAgo, Sample)>, now: Sample
     expect (planned.setting.cap is not none) == expected.is_capped
   }
 }
+
+// Returns a basin whose schedule, made today from 120 minutes, is 132, 145, 146 and 146.
+fn scheduled_basin() -> Basin {
+  var basin = basin_with([(0, 120)])
+  basin.accept(today, basin.plan_tomorrow(today))
+  basin.accept_schedule(today, Schedule(basin.plan_tomorrow(today), 4))
+  basin
+}
+
+// Returns the minutes that are accepted from tomorrow on.
+fn Basin.plans(self) -> List<Minutes> { @planned_dates().filter_map(date => @planned_for(date)) }
+
+test "a schedule replaces tomorrow's plan, and all of one that was made that day" {
+  var basin = scheduled_basin()
+  expect basin.plans() == [132, 145, 146, 146]
+  expect basin.planned_dates() == days_ago(-1).through(days_ago(-4))
+
+  basin.accept_schedule(today, Schedule(basin.plan_tomorrow(today), 2))
+  expect basin.plans() == [132, 145]
+  basin.withdraw_plan(today)
+  expect basin.plans() == []
+}
+
+test "planning tomorrow again keeps a schedule, unless its minutes differ" {
+  var basin = scheduled_basin()
+  basin.accept(today, basin.plan_tomorrow(today))
+  expect basin == scheduled_basin()
+
+  basin.set_target(20)
+  basin.accept(today, basin.plan_tomorrow(today))
+  expect basin.plans() == [108] and not basin.is_scheduled(days_ago(-1))
+}
+
+test "a target, one of its own days or one of its seven withdraws a schedule's days after today" {
+  var basin = scheduled_basin()
+  source: Source = each(:target, :entry(days_ago(each(6, 0, -1, -2))))
+  basin.withdraw_plans(source, days_ago(-2))
+  expect basin.plans() == [132, 145]
+}
+
+test "an entry from before a schedule's seven days leaves it alone" {
+  var basin = scheduled_basin()
+  basin.withdraw_plans(:entry(days_ago(7)), days_ago(7))
+  expect basin == scheduled_basin()
+}
+
+test "other minutes than a schedule stepped from withdraw all its later days" {
+  var basin = scheduled_basin()
+  basin.record(days_ago(-1), Entry { ..typical, pump_flow: 90, pump_minutes: 132 })
+  basin.record(days_ago(-2), Entry { ..typical, pump_minutes: 145 })
+  expect basin.plans() == [132, 145, 146, 146]
+
+  ahead = each(0, 1, 2, 3)
+  basin.record(days_ago(-ahead), Entry { ..typical, pump_minutes: 125 })
+  expect basin.plans() == scheduled_basin().plans()[..ahead]
+  expect basin.entry_on(days_ago(-2)) is not none
+}
+
+test "withdrawing one schedule leaves the next one, which starts from its own entry" {
+  var basin = scheduled_basin()
+  next: Today = days_ago(-1)
+  basin.record(next, Entry { ..typical, pump_minutes: 132 })
+  basin.accept_schedule(next, Schedule(basin.plan_tomorrow(next), 2))
+  expect basin.plans() == [132, 145, 146]
+
+  basin.record(today, Entry { ..typical, pump_minutes: 125 })
+  expect basin.planned_dates() == [days_ago(-2), days_ago(-3)]
+}
