@@ -289,6 +289,12 @@ pub fn Basin.plan_tomorrow(self, today: Today) -> Plan fails NoPlan {
   plan.for_tomorrow(@week_ending(today), entry, @target_age) else fail NoPlan.no_usable_day
 }
 
+// Whether there's a plan for tomorrow that could be accepted.
+pub fn Basin.can_plan_tomorrow(self, today: Today) -> Bool {
+  _ = @plan_tomorrow(today) catch _ { return false }
+  @pumping_on_day_after(today) is none
+}
+
 // Makes this tomorrow's plan. It takes the place of any schedule, unless that was made today and
 // starts with the same minutes.
 pub fn Basin.accept(edit self, today: Today, accepted: Plan) {

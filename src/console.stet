@@ -11,6 +11,7 @@ import ./plan { Plan }
 import ./plant { Damaged, Plant, Refusal }
 import ./readings
 import ./report
+import ./schedule { Schedule }
 
 // Where today's date comes from.
 pub type Dates = fixed(Today) | local(Zone)
@@ -23,6 +24,7 @@ table Action        | label: Str {
   plan              | "Plan tomorrow's wasting"
   show_week         | "Show the last seven days"
   set_target        | "Set the target sludge age"
+  schedule          | "Schedule several days ahead"
   back              | "Back to the basins"
 }
 
@@ -60,6 +62,7 @@ fn Session.visit(self, name: Str) {
       :plan => attempt(() => @plan(basin, today))
       :show_week => dialog.show(report.of_week(basin, today) + report.of_accepted(basin, today))
       :set_target => attempt(() => @set_target(basin, today))
+      :schedule => attempt(() => @schedule(basin, today))
       :back => return
     }
   }
@@ -158,10 +161,37 @@ fn Session.plan(self, seen: Basin, today: Today) {
     @save(seen, basin)
     Console.print("Declined: there's no plan for {tomorrow}.")
   }
+
+  for line in report.withdrawals(seen, basin, today) { Console.print(line) }
 }
 
 spec fn is_printed(plan: Plan) -> Bool {
   any report.of_plan(shown) returned lines { identical(shown, plan) and dialog.show(lines) called }
+}
+
+fn Session.schedule(self, seen: Basin, today: Today) {
+  plan = seen.plan_tomorrow(today) catch why {
+    return Console.print(
+      "There's no plan for {calendar.tomorrow(today)}, so no schedule. {why.message}"
+    )
+  }
+
+  schedule = Schedule(plan, form.schedule_length())
+  Console.print("Schedule for {seen.name}")
+  dialog.show(report.of_schedule(schedule, today))
+  if seen.first_entered(today, schedule.days.size) is some(date) {
+    return Console.print("{date} has already been entered, so this schedule isn't saved.")
+  }
+
+  if schedule.is_capped() and not dialog.confirm("Accept this capped schedule?") {
+    return Console.print("Declined: nothing has changed.")
+  }
+
+  var basin = seen
+  basin.accept_schedule(today, schedule)
+  @save(seen, basin)
+  Console.print("Accepted: run the pump as scheduled for {schedule.days.size} days.")
+  for line in report.withdrawals(seen, basin, today) { Console.print(line) }
 }
 
 fn Session.set_target(self, seen: Basin, today: Today) {

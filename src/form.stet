@@ -7,6 +7,7 @@ import ./plant { Plant, Refusal }
 import ./pump { Minutes }
 import ./readings { Amount, Entry, NotNegative, Positive, Pumping }
 import ./report
+import ./schedule { Length }
 
 // Returns none if the operator leaves it blank.
 pub fn new_name(existing: Plant) -> Name? {
@@ -27,6 +28,8 @@ pub fn new_name(existing: Plant) -> Name? {
 pub fn target_age(current: Positive?) -> Positive {
   ask("Target sludge age, days", current.map(age => report.amount(age)), [], positive)
 }
+
+pub fn schedule_length() -> Length { ask("Days to schedule, 2 to 7", "3", [], length) }
 
 // The readings, in the order that they're asked for. One that `carries_over` seldom changes, so a
 // new day starts with its last value. The others never do, or a stale lab result could be averaged.
@@ -217,6 +220,7 @@ table Invalid   | hint: Str {
   not_negative  | "Enter a number that's 0 or more, with at most 3 decimals."
   concentration | "Enter a number with at most 3 decimals, or - if it's missing."
   minutes       | "Enter a whole number from 0 to 1440."
+  length        | "Enter a whole number from 2 to 7."
 }
 
 fn positive(typed: Str) -> Positive {
@@ -235,4 +239,8 @@ fn concentration(typed: Str) -> Amount? {
 
 fn minutes(typed: Str) -> Minutes {
   Minutes.of(typed.to_int() else fail Invalid.minutes) else fail Invalid.minutes
+}
+
+fn length(typed: Str) -> Length {
+  Length.of(typed.to_int() else fail Invalid.length) else fail Invalid.length
 }

@@ -69,7 +69,7 @@ test "a basin is added, after its mistakes are corrected" with scenarios {
 test "each basin is reached by its number, and left by Back" with scenarios {
   with_north(() => {
     _ = session("2,South,8,3,East,9")
-    printed = session("0,3,5,7,6,2,5,6,6,4,")
+    printed = session("0,3,5,7,7,2,5,6,7,4,")
     expect printed.count("Enter a number from") == 1 and not printed.contains("control characters")
     expect printed.ends_with("""
       Name of the new basin:
@@ -561,6 +561,160 @@ test "a day that's already entered offers its own minutes at any flow" with scen
     _ = session_on(9, "{up_to_pump},60,125,y")
     printed = session_on(9, "{up_to_pump},90,,y,y")
     expect printed.contains("an hour [60]:\nWaste pump minutes that day [125]:\nThis entry wastes")
+  })
+}
+
+const accept_schedule = "Accept this capped schedule? [y/n]"
+
+// Returns the days of January that North has plans for, and their minutes.
+fn plans() -> List<(Int, Int)> {
+  north = saved_north()
+  north.planned_dates().filter_map(date => (Int(date.day), Int(try north.planned_for(date))))
+}
+
+// Returns the days of January that a session named as withdrawn.
+fn withdrawn(printed: Str) -> List<Int> {
+  printed.lines().filter_map(line => {
+    (day, rest) = (try line.strip_prefix("The plan for 2027-01-")).cut(' ')
+    if (try rest).starts_with("is withdrawn") { day.to_int() } else { none }
+  })
+}
+
+// Runs a scene in which Friday's schedule of 132, 145 and 146 minutes has been accepted.
+fn after_weekend(scene: fn()) {
+  after_friday(() => {
+    _ = session_on(8, "1,6,,y")
+    expect plans() == [(9, 132), (10, 145), (11, 146)]
+    scene()
+  })
+}
+
+test "a capped schedule is asked about once, and the week lists its days from today on"
+    with scenarios {
+  after_friday(() => {
+    printed = session_on(8, "1,6,1,8,2.5,3,,y")
+    expect printed.contains("  6. Schedule several days ahead\n  7. Back to the basins\n")
+    expect printed.count("2 to 7 [3]:\nEnter a whole number from 2 to 7.") == 3
+    expect printed.contains("""
+        Saturday  2027-01-09  132 minutes  132 m³  capped: at most 10% above 120
+        Sunday    2027-01-10  145 minutes  145 m³  capped: at most 10% above 132
+        Monday    2027-01-11  146 minutes  146 m³
+        Total                              423 m³
+      {accept_schedule}
+      Enter y or n.
+      {accept_schedule}
+      Accepted: run the pump as scheduled for 3 days.
+      North
+      """)
+    expect session_on(8, "1,4").contains("""
+      The accepted plan for 2027-01-09 is 132 minutes.
+      The accepted plan for 2027-01-10 is 145 minutes.
+      The accepted plan for 2027-01-11 is 146 minutes.
+      """)
+    expect session_on(10, "1,4").count("The accepted plan for") == 2
+  })
+}
+
+test "a no to a schedule, or no answer, changes nothing" with scenarios {
+  after_friday(() => {
+    if each(true, false) { _ = session_on(8, "1,6,7,y") }
+    before = read_file("wasting.json")
+    (answers, exit_code) = each(("1,6,3,n", 0), ("1,6,3", 1), ("1,6", 1))
+    expect Int(run_command("--date 2027-01-08", input: lines(answers)).exit_code) == exit_code
+    expect read_file("wasting.json") == before and plans()[0] == (9, 132)
+  })
+}
+
+test "a schedule is only asked about if one of its days is capped" with scenarios {
+  with_north(() => {
+    (target, today, length, expected, ending) = each(
+      (20, 120, 7, "108 98 89 81 73 66 66", "581 m³\n{accept_schedule}"),
+      (20, 120, 3, "108 98 89", "first be uncapped on 2027-01-14.\n{accept_schedule}"),
+      (10, 146, 3, "146 146 146", "438 m³\nAccepted"),
+      (10, 5, 3, "5 5 5", "never be uncapped.\nBelow 10 minutes"),
+    )
+
+    _ = session("1,5,{target}")
+    _ = session_on(8, "{up_to_pump},60,{today},n")
+    printed = session_on(8, "1,6,{length},y")
+    expect printed.contains(ending)
+    expect printed.count(accept_schedule) == if today == 146 { 0 } else { 1 }
+    expect plans().map(plan => "{plan.1}").join(" ") == expected
+  })
+}
+
+test "when there's no plan, there's no schedule, and it says why" with scenarios {
+  with_north(() => {
+    expect session("1,6").contains("so no schedule. Today's readings haven't been entered.\nNorth")
+    expect session("1,1,4000,,,,10000,60,120,6").contains("so no schedule. None of the last")
+  })
+}
+
+test "a schedule isn't saved if any of its days has been entered" with scenarios {
+  after_friday(() => {
+    _ = session_on(11, "{up_to_pump},60,120,y")
+    before = read_file("wasting.json")
+    expect session_on(8, "1,6,3")
+      .contains("423 m³\n2027-01-11 has already been entered, so this schedule isn't saved.")
+    expect read_file("wasting.json") == before
+
+    _ = session_on(8, "1,6,2,y")
+    expect plans() == [(9, 132), (10, 145), (12, 132)]
+  })
+}
+
+test "entering a scheduled day offers its minutes, and plans tomorrow afresh" with scenarios {
+  after_weekend(() => {
+    accepts = each(true, false)
+    printed = session_on(9, "{up_to_pump},60,,{if accepts { "y" } else { "n" }}")
+    expect printed.contains("that day [132]:\nSaved the readings") and withdrawn(printed) == [11]
+    expect printed.contains("above today's 132.\nAccept this capped plan?")
+    expect plans() == if accepts { [(9, 132), (10, 145)] } else { [(9, 132)] }
+  })
+}
+
+test "a new target withdraws a schedule, and tomorrow is planned again" with scenarios {
+  after_weekend(() => {
+    printed = session_on(8, "1,5,20,y")
+    expect withdrawn(printed) == [10, 11]
+    expect printed.contains("Accept this capped plan? [y/n]\nAccepted: run the pump for 108")
+    expect plans() == [(9, 108)]
+  })
+}
+
+test "tomorrow is named as withdrawn if it can't be planned again" with scenarios {
+  after_weekend(() => {
+    expect withdrawn(session_on(9, each("1,5,20", "1,2,,3100,,,,,"))) == [10, 11]
+    expect plans() == [(9, 132)]
+  })
+}
+
+test "correcting the minutes that a schedule started from withdraws today too" with scenarios {
+  after_weekend(() => {
+    expect withdrawn(session_on(9, "1,2,,,,,,,121")) == [9, 10, 11]
+    expect plans() == []
+  })
+}
+
+test "planning tomorrow again keeps a schedule after a yes, and none after a no" with scenarios {
+  after_weekend(() => {
+    before = read_file("wasting.json")
+    expect withdrawn(session_on(8, "1,3,y")) == [] and read_file("wasting.json") == before
+    expect withdrawn(session_on(8, "1,3,n")) == [10, 11] and plans() == []
+  })
+}
+
+test "a plan with other minutes doesn't keep the days that stepped from the old ones"
+    with scenarios {
+  after_weekend(() => {
+    expect withdrawn(session_on(10, "1,5,20")) == [11]
+    expect withdrawn(session_on(8, "1,3,y")) == [10] and plans() == [(9, 108)]
+  })
+}
+
+test "a shorter schedule replaces all of the one that was made that day" with scenarios {
+  after_weekend(() => {
+    expect withdrawn(session_on(8, "1,6,2,y")) == [11] and plans() == [(9, 132), (10, 145)]
   })
 }
 

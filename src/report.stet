@@ -142,11 +142,23 @@ pub fn of_doubtful(entry: Entry, far: [PumpDay]) -> Text {
   text
 }
 
-// Lists the plans that a change has withdrawn, apart from tomorrow's, which is worked out again.
+// Lists the plans that a change has withdrawn. A scheduled day is named unless it's tomorrow and is
+// planned again at once. A plan for one day is only named if it's for after tomorrow.
 pub fn withdrawals(before: Basin, after: Basin, today: Today) -> List<Text> {
-  before.planned_dates()
-    .filter(date => date > calendar.tomorrow(today) and after.planned_for(date) is none)
-    .map(date => "The plan for {date} is withdrawn, as it came from what was just changed.")
+  tomorrow = calendar.tomorrow(today)
+  var lines = List<Text>()
+  for date in before.planned_dates() {
+    if after.planned_for(date) is not none { continue }
+
+    if before.is_scheduled(date) {
+      if date == tomorrow and after.can_plan_tomorrow(today) { continue }
+      lines.push("The plan for {date} is withdrawn from the schedule.")
+    } else if date > tomorrow {
+      lines.push("The plan for {date} is withdrawn, as it came from what was just changed.")
+    }
+  }
+
+  lines
 }
 
 // Says how long to run the pump at a flow that the plan wasn't made for, or why nothing is offered.
@@ -187,10 +199,12 @@ fn would_waste(flow: Positive, count: Minutes) -> Text {
   "{minutes(count)} would waste {wasted(Pumping { flow, minutes: count })} m³"
 }
 
-// Lists the plans that have been accepted for today and tomorrow.
+// Lists the plans that have been accepted for today and tomorrow, and any later scheduled days.
 pub fn of_accepted(basin: Basin, today: Today) -> Text {
+  tomorrow = calendar.tomorrow(today)
+  later = basin.planned_dates().filter(date => date > tomorrow and basin.is_scheduled(date))
   var text = ""
-  for date in [today, calendar.tomorrow(today)] {
+  for date in [today, tomorrow] + later {
     count = basin.planned_for(date) else continue
     text.add("The accepted plan for {date} is {minutes(count)}.\n")
   }
