@@ -13,13 +13,20 @@ pub type Basin {
   pub readonly name: Name,
   pub readonly target_age: Positive,  // in days
   days: Map<Date, Day> = Map(),
+  pump_only: Map<Date, Pumping> = Map(),  // days that ran as scheduled, and have no readings
   scheduled: Map<Date, Scheduled> = Map(),
 }
+  // A pump-only day has no readings, so it can't be averaged or planned from.
+  claim every date, _ in @pump_only { not @days.has(date) }
+
   // Each day of a schedule is within ten percent of the minutes of the day before, as saved if it
   // has been, and otherwise as scheduled.
   claim every date, day in @scheduled {
     date.plus_days(-1) is some(before)
-      and (@days.get(before)?.entry.pump_minutes else @scheduled.get(before)?.minutes) is some(from)
+      and (@days.get(before)?.entry.pump_minutes
+          else @pump_only.get(before)?.minutes
+          else @scheduled.get(before)?.minutes)
+        is some(from)
       and 90 * from <= 100 * day.minutes <= 110 * from
   }
 
@@ -57,6 +64,9 @@ type Scheduled { minutes: Minutes, made_on: Date }
 pub Basin is Json
 pub Day is Json
 pub Scheduled is Json
+
+// What's saved for a day that has been entered.
+pub type Record = full(Entry) | pump_only(Pumping)
 
 pub data PumpDay { date: Date, pumping: Pumping }
 
@@ -127,9 +137,19 @@ spec fn Basin.is_gap(self, first: Date, second: Date) -> Bool {
 
 pub fn Basin.new(take name: Name, target_age: Positive) -> Basin { Basin { name, target_age } }
 
+// Returns none for a pump-only day.
 pub fn Basin.entry_on(self, date: Date) -> Entry? { @days.get(date)?.entry }
 
-pub fn Basin.pumping_on(self, date: Date) -> Pumping? { (try @entry_on(date)).pumping() }
+pub fn Basin.record_on(self, date: Date) -> Record? {
+  if @entry_on(date) is some(entry) { :full(entry) } else { :pump_only(try @pump_only.get(date)) }
+}
+
+// Returns none just for a day that hasn't been entered, in full or as pump only.
+pub fn Basin.pumping_on(self, date: Date) -> Pumping? {
+  if @entry_on(date) is some(entry) { entry.pumping() } else { @pump_only.get(date) }
+}
+
+fn Basin.entered_dates(self) -> List<Date> { @days.keys() + @pump_only.keys() }
 
 pub fn Basin.pumping_on_day_before(self, date: Date) -> Pumping? {
   claim every day: Date {
@@ -181,9 +201,25 @@ pub fn Basin.planned_dates(self) -> List<Date> {
   (single + @scheduled.keys()).sorted()
 }
 
-// Returns all the entries before this date, oldest first.
-pub fn Basin.entries_before(self, date: Date) -> List<Entry> {
-  @days.keys().filter(day => day < date).sorted().filter_map(day => @entry_on(day))
+// Returns all the records before this date, oldest first.
+pub fn Basin.records_before(self, date: Date) -> List<Record> {
+  @entered_dates().filter(day => day < date).sorted().filter_map(day => @record_on(day))
+}
+
+// Returns the scheduled days between a new day and the nearest earlier entry, oldest first, as they
+// would have run at that entry's pump flow.
+pub fn Basin.unrecorded_before(self, date: Date) -> List<PumpDay> {
+  if @pumping_on(date) is not none { return [] }
+  earlier = @neighbor_before(date) else return []
+  @scheduled.keys().filter(day => earlier.date < day < date).sorted().map(day => PumpDay {
+    date: day,
+    pumping: Pumping { flow: earlier.pumping.flow, minutes: @scheduled[day].minutes },
+  })
+}
+
+// Records each of those days as a pump-only day.
+pub fn Basin.record_as_scheduled(edit self, date: Date) {
+  for day in @unrecorded_before(date) { @pump_only[day.date] = day.pumping }
 }
 
 // Returns the neighbors that make this entry doubtful, oldest first: those whose wasting is over
@@ -225,7 +261,7 @@ fn Basin.neighbor_before(self, date: Date) -> PumpDay? {
     }
   }
 
-  nearest = try @days.keys().filter(day => day < date).max()
+  nearest = try @entered_dates().filter(day => day < date).max()
   PumpDay { date: nearest, pumping: try @pumping_on(nearest) }
 }
 
@@ -240,7 +276,7 @@ fn Basin.neighbor_after(self, date: Date) -> PumpDay? {
     }
   }
 
-  nearest = try @days.keys().filter(day => day > date).min()
+  nearest = try @entered_dates().filter(day => day > date).min()
   PumpDay { date: nearest, pumping: try @pumping_on(nearest) }
 }
 
@@ -261,6 +297,7 @@ pub fn Basin.record(edit self, date: Date, entry: Entry) {
   }
 
   @days[date] = Day { entry, next_minutes }
+  _ = @pump_only.swap_remove(date)
 }
 
 pub fn Basin.set_target(edit self, age: Positive) {

@@ -190,3 +190,50 @@ test "withdrawing one schedule leaves the next one, which starts from its own en
   basin.record(today, Entry { ..typical, pump_minutes: 125 })
   expect basin.planned_dates() == [days_ago(-2), days_ago(-3)]
 }
+
+fn Basin.unrecorded(self, ahead: Int) -> List<Minutes> {
+  @unrecorded_before(days_ago(-ahead)).map(day => day.pumping.minutes)
+}
+
+test "the unrecorded days are the scheduled ones between a new day and the entry before it" {
+  var basin = scheduled_basin()
+  expect basin.unrecorded(each(-1, 0, 1)) == []
+  expect basin.unrecorded(3) == [132, 145]
+  expect basin.unrecorded(each(5, 400)) == [132, 145, 146, 146]
+
+  basin.record(days_ago(-1), Entry { ..typical, pump_minutes: 132 })
+  expect basin.unrecorded(3) == [145]
+}
+
+test "nothing is unrecorded before an entered day, behind one, or from a plan for one day" {
+  var basin = basin_with([(0, 120), (-5, 120)])
+  basin.accept(today, basin.plan_tomorrow(today))
+  expect basin.unrecorded(4) == []
+
+  basin.accept_schedule(today, Schedule(basin.plan_tomorrow(today), 2))
+  expect basin.unrecorded(4) == [132, 145] and basin.unrecorded(each(5, 6)) == []
+}
+
+test "a pump-only day has the flow of the entry before it, and isn't averaged or planned from" {
+  var basin = scheduled_basin()
+  basin.record(days_ago(-1), Entry { ..typical, pump_flow: 61, pump_minutes: 132 })
+  basin.record_as_scheduled(days_ago(-3))
+  expect basin.record_on(days_ago(-2)) == :pump_only(Pumping { flow: 61, minutes: 145 })
+  expect basin.record_on(days_ago(-3)) is none
+  expect basin.plan_tomorrow(days_ago(-2)) fails :today_not_entered
+  expect basin.week_ending(days_ago(-3)).size == 2
+}
+
+test "a pump-only day is a neighbor, keeps its plan, and can become a full entry" {
+  var basin = scheduled_basin()
+  basin.record_as_scheduled(days_ago(-3))
+  expect basin.far_days(100) == [-1]
+  expect basin.far_neighbors(days_ago(-3), typical).map(day => day.date) == [days_ago(-2)]
+
+  basin.withdraw_plans(:target, today)
+  expect basin.plans() == [132, 145]
+
+  basin.record(days_ago(-1), typical)
+  expect basin.record_on(days_ago(-1)) == :full(typical) and basin.plans() == [132]
+  expect basin.record_on(days_ago(-2)) == :pump_only(Pumping { flow: 60, minutes: 145 })
+}

@@ -1,6 +1,6 @@
 // Asks for values, and asks again until they're valid.
 import time { Date }
-import ./basin { Basin, Name, PumpDay }
+import ./basin { Basin, Name, PumpDay, Record }
 import ./dialog
 import ./plan
 import ./plant { Plant, Refusal }
@@ -43,7 +43,16 @@ table Field       | label: Str                    | carries_over: Bool {
   pump_minutes    | "Waste pump minutes that day" | false
 }
 
-fn Field.text_in(self, entry: Entry) -> Text {
+fn Field.text_in(self, record: Record) -> Text? {
+  match record {
+    :full(entry) => @text_in_entry(entry)
+    :pump_only(pumping) if self == :pump_flow => report.amount(pumping.flow)
+    :pump_only(pumping) if self == :pump_minutes => "{pumping.minutes}"
+    :pump_only(_) => none
+  }
+}
+
+fn Field.text_in_entry(self, entry: Entry) -> Text {
   match self {
     :volume => report.amount(entry.volume)
     :mixed_liquor => report.amount(entry.mixed_liquor)
@@ -56,7 +65,7 @@ fn Field.text_in(self, entry: Entry) -> Text {
 }
 
 // What's known of a day before its readings are asked for. `earlier` is oldest first.
-data Known { existing: Entry?, earlier: List<Entry>, day_before: Pumping?, planned: Minutes? }
+data Known { existing: Record?, earlier: List<Record>, day_before: Pumping?, planned: Minutes? }
 
 // Asks for a day's readings. The pump's are asked for again until they're near the neighboring
 // entries', or the operator says to save them anyway.
@@ -80,7 +89,7 @@ pub fn entry(basin: Basin, date: Date) -> Entry {
 
   // The minutes that a new day offers are safe at the flow that was just entered.
   claim before Known.ask<Minutes>(offers, _) {
-    offers.existing == basin.entry_on(date)
+    offers.existing == basin.record_on(date)
       and if offers.existing is none and offers.planned is some(offered) {
         last Known.ask<Positive>(_, :pump_flow) returned flow
           and basin.pumping_on_day_before(date) is some(day_before)
@@ -90,7 +99,7 @@ pub fn entry(basin: Basin, date: Date) -> Entry {
 
   // They're the minutes for the accepted plan at that flow, and there are none without a plan.
   claim before Known.ask<Minutes>(offers, _) {
-    if basin.entry_on(date) is none {
+    if basin.record_on(date) is none {
       last Known.ask<Positive>(_, :pump_flow) returned flow
         and if basin.planned_for(date) is some(planned)
             and basin.pumping_on_day_before(date) is some(day_before) {
@@ -102,8 +111,8 @@ pub fn entry(basin: Basin, date: Date) -> Entry {
   }
 
   known = Known {
-    existing: basin.entry_on(date),
-    earlier: basin.entries_before(date),
+    existing: basin.record_on(date),
+    earlier: basin.records_before(date),
     day_before: basin.pumping_on_day_before(date),
     planned: basin.planned_for(date),
   }
@@ -174,26 +183,30 @@ fn Known.ask<T: Owned>(self, field: Field, parse: fn(Str) -> T fails Invalid) ->
 }
 
 fn Known.default(self, field: Field) -> Text? {
-  // A new day never offers an old lab result or effluent flow.
-  claim if @existing is none
+  // A new or pump-only day never offers an old lab result or effluent flow.
+  claim if @existing is none | some(:pump_only(_))
       and field is :mixed_liquor | :return_solids | :effluent_solids | :effluent_flow {
     result is none
   }
 
-  // Nor does it offer any minutes but the plan's.
+  // Nor does a new day offer any minutes but the plan's.
   claim if @existing is none and field == :pump_minutes {
     if @planned is some(count) { result == "{count}" } else { result is none }
   }
 
-  if @existing is some(entry) { return field.text_in(entry) }
+  if @existing is some(record) and field.text_in(record) is some(saved) { return saved }
   if field == :pump_minutes { return @planned.map(count => "{count}") }
-  if field.carries_over { field.text_in(try @earlier.last()) } else { none }
+  if field.carries_over {
+    field.text_in(try @earlier.last_where(record => field.text_in(record) is not none))
+  } else {
+    none
+  }
 }
 
 // What the Up key recalls: this day's value if it has one, and then the earlier days'.
 fn Known.history(self, field: Field) -> List<Text> {
-  var values = @earlier.map(entry => field.text_in(entry))
-  if @existing is some(entry) { values.push(field.text_in(entry)) }
+  var values = @earlier.filter_map(record => field.text_in(record))
+  if @existing is some(record) and field.text_in(record) is some(saved) { values.push(saved) }
   values
 }
 

@@ -220,7 +220,12 @@ pub fn of_week(basin: Basin, today: Today) -> Text {
   ]
 
   for date in calendar.week_ending(today) {
-    cells: List<Text> = if basin.entry_on(date) is some(entry) { day_cells(entry) } else { [] }
+    cells: List<Text> = match basin.record_on(date) {
+      some(:full(entry)) => day_cells(entry)
+      some(:pump_only(pumping)) => pump_only_cells(pumping)
+      none => []
+    }
+
     rows.push(["{date}"] + cells)
   }
 
@@ -267,6 +272,10 @@ fn day_cells(entry: Entry) -> List<Text> {
 
   if entry.readings() is none { cells.push("left out") }
   cells
+}
+
+fn pump_only_cells(pumping: Pumping) -> List<Text> {
+  ["", "", "", "", "", amount(pumping.flow), "{pumping.minutes}", wasted(pumping), "pump only"]
 }
 
 fn wasted(pumping: Pumping) -> Text { rounded(pumping.volume()) }

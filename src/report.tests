@@ -133,3 +133,20 @@ test "a schedule that would never be uncapped says so" {
   expect whole_days.count("capped: at most 1440 a day") == 2
   expect whole_days.ends_with("never be uncapped.\n")
 }
+
+test "the week shows pump-only days, and leaves them out of the average" {
+  friday: Today = days_ago(3)
+  var basin = Basin("North", 10)
+  basin.record(friday, typical)
+  basin.accept_schedule(friday, Schedule(basin.plan_tomorrow(friday), 3))
+  basin.record_as_scheduled(today)
+  basin.record(today, running(146))
+  expect of_week(basin, today).ends_with("""
+    2027-01-01    4000   3000    7500     10  10000    60   120    120
+    2027-01-02                                         60   132    132  pump only
+    2027-01-03                                         60   145    145  pump only
+    2027-01-04    4000   3000    7500     10  10000    60   146    146
+    Average       4000   3000    7500     10  10000                133  2 used
+
+    """)
+}
