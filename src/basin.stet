@@ -222,6 +222,13 @@ pub fn Basin.record_as_scheduled(edit self, date: Date) {
   for day in @unrecorded_before(date) { @pump_only[day.date] = day.pumping }
 }
 
+// Records none of them, and withdraws their schedule from the first of them on.
+pub fn Basin.withdraw_unrecorded(edit self, date: Date) {
+  if @unrecorded_before(date).is_empty() { return }
+  earlier = @neighbor_before(date) else panic("the days come after an entry")
+  @withdraw_plan(earlier.date)
+}
+
 // Returns the neighbors that make this entry doubtful, oldest first: those whose wasting is over
 // ten percent from its own, measured from the earlier day. There are none if its pump is as it's
 // saved.

@@ -91,11 +91,20 @@ fn Session.enter(self, seen: Basin, date: Date, today: Today) {
     }
   }
 
+  var basin = seen
+  unrecorded = seen.unrecorded_before(date)
+  if not unrecorded.is_empty() {
+    if form.ran_as_scheduled(unrecorded) {
+      basin.record_as_scheduled(date)
+    } else {
+      basin.withdraw_unrecorded(date)
+    }
+  }
+
   Console.print("Readings for {seen.name} on {date}")
   Console.print("A blank line keeps a value in brackets. Type - for a missing concentration.")
-  entry = form.entry(seen, date)
+  entry = form.entry(basin, date)
 
-  var basin = seen
   basin.record(date, entry)
   basin.withdraw_plans(:entry(date), today)
   @save(seen, basin)

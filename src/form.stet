@@ -31,6 +31,16 @@ pub fn target_age(current: Positive?) -> Positive {
 
 pub fn schedule_length() -> Length { ask("Days to schedule, 2 to 7", "3", [], length) }
 
+pub fn ran_as_scheduled(days: [PumpDay]) -> Bool {
+  claim if succeeds { last dialog.confirm returned answer and result == answer }
+  claim before dialog.confirm(_) {
+    last report.of_unrecorded(days) returned lines and dialog.show(lines) called
+  }
+
+  dialog.show(report.of_unrecorded(days))
+  dialog.confirm("Did the pump run as scheduled?")
+}
+
 // The readings, in the order that they're asked for. One that `carries_over` seldom changes, so a
 // new day starts with its last value. The others never do, or a stale lab result could be averaged.
 table Field       | label: Str                    | carries_over: Bool {

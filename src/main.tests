@@ -718,6 +718,162 @@ test "a shorter schedule replaces all of the one that was made that day" with sc
   })
 }
 
+const did_it_run = "Did the pump run as scheduled? [y/n]"
+
+// The answers for a typical day, from the volume up to the pump's flow and minutes.
+const lab = "4000,3000,7500,10,10000"
+
+// Returns the days of January that North has as pump only, and their minutes.
+fn pump_only_days() -> List<(Int, Int)> {
+  north = saved_north()
+  january(1).through(january(31)).filter_map(date => {
+    :pump_only(pumping) = try north.record_on(date) else return none
+    (Int(date.day), Int(pumping.minutes))
+  })
+}
+
+test "a yes on Monday records the weekend, and Monday is offered its minutes" with scenarios {
+  after_weekend(() => {
+    printed = session_on(11, "1,1,,y,{lab},60,,4")
+    expect printed.contains("""
+      Scheduled since the last entry:
+        Saturday  2027-01-09  132 minutes at 60 m³ an hour
+        Sunday    2027-01-10  145 minutes at 60 m³ an hour
+      {did_it_run}
+      Enter y or n.
+      {did_it_run}
+      Readings for North on 2027-01-11
+      """)
+    expect printed.contains("that day [146]:\nSaved the readings") and withdrawn(printed) == []
+    expect printed.contains("10.9 days, from 2 of the last 7 days")
+    expect printed.contains("Accepted: run the pump for 146 minutes on 2027-01-12.")
+    expect printed.contains("132  pump only\n") and printed.contains("145  pump only\n")
+    expect printed.contains("133  2 used\n")
+    expect pump_only_days() == [(9, 132), (10, 145)]
+  })
+}
+
+test "after a yes, another flow is offered the minutes for the scheduled volume" with scenarios {
+  after_weekend(() => {
+    expect session_on(11, "1,1,y,{lab},90,").contains("that day [97]:\nSaved the readings")
+  })
+}
+
+test "neither answer about the weekend is saved without the readings" with scenarios {
+  after_weekend(() => {
+    before = read_file("wasting.json")
+    answers = each("1,1", "1,1,{each("y", "n")}{each("", ",4000,3000", ",{lab},60,1200")}")
+    expect run_command("--date 2027-01-11", input: lines(answers)).exit_code == 1
+    expect read_file("wasting.json") == before
+  })
+}
+
+test "a no on Monday records nothing, and withdraws the schedule" with scenarios {
+  after_weekend(() => {
+    printed = session_on(11, "1,1,n,{lab},60,146,n,60,120,y")
+    expect printed.count("Waste pump minutes that day:") == 2 and printed.count(save_anyway) == 1
+    expect printed.contains("from:\n  120 m³ on 2027-01-08\n{save_anyway}")
+    expect withdrawn(printed) == [9, 10, 11] and plans() == [(12, 132)]
+    expect saved_north().record_on(january(each(9, 10))) is none
+    expect not session_on(11, "1,2,{lab},60,120,y").contains(did_it_run)
+  })
+}
+
+test "entering Sunday first asks about Saturday alone, and keeps Monday if it ran as scheduled"
+    with scenarios {
+  after_weekend(() => {
+    (sunday, named, offer) = each(("", 0, " [146]"), ("140", 1, ""))
+    printed = session_on(11, "1,2,y,{lab},60,{sunday}")
+    expect printed.contains(
+      "entry:\n  Saturday  2027-01-09  132 minutes at 60 m³ an hour\n{did_it_run}"
+    )
+    expect printed.contains("that day [145]:\nSaved the readings")
+    expect withdrawn(printed) == List.filled(named, 11)
+
+    monday = session_on(11, "{up_to_pump},60,146")
+    expect not monday.contains(did_it_run) and monday.contains("that day{offer}:\nSaved")
+  })
+}
+
+test "a pump-only day offers its pump but no lab result, and becomes a full entry" with scenarios {
+  after_weekend(() => {
+    _ = session_on(11, "1,1,y,{lab},60,")
+    printed = session_on(11, "1,2,,3000,7500,10,10000,,")
+    expect printed.contains("""
+      Aeration volume, m³ [4000]:
+      Mixed-liquor solids, mg/L:
+      Return solids, mg/L:
+      Effluent solids, mg/L:
+      Effluent flow, m³ a day:
+      Waste pump flow, m³ an hour [60]:
+      Waste pump minutes that day [145]:
+      Saved the readings for 2027-01-10.
+      Plan for North on 2027-01-12
+        Sludge age    10.6 days, from 3 of the last 7 days
+      """)
+    expect printed.contains("Accepted: run the pump for 146 minutes on 2027-01-12.")
+    expect not printed.contains(did_it_run) and pump_only_days() == [(9, 132)]
+  })
+}
+
+test "nothing is planned from a pump-only day, or saved over one" with scenarios {
+  after_weekend(() => {
+    _ = session_on(11, "1,1,y,{lab},60,")
+    before = read_file("wasting.json")
+    expect session_on(9, "1,3,6").count("Today's readings haven't been entered.") == 2
+    expect session_on(8, "1,3,6,").count("2027-01-09 has already been entered, so this") == 2
+    expect read_file("wasting.json") == before
+  })
+}
+
+test "correcting a schedule's start withdraws its recorded days, and keeps their records"
+    with scenarios {
+  after_weekend(() => {
+    _ = session_on(11, "1,1,y,{lab},60,")
+    printed = session_on(8, "1,1,,,,,,,100,y")
+    expect printed.contains("from:\n  132 m³ on 2027-01-09\n{save_anyway}")
+
+    // Friday is also one of the seven days that Tuesday's plan came from.
+    expect withdrawn(printed) == [9, 10, 11, 12] and plans() == []
+    expect pump_only_days() == [(9, 132), (10, 145)]
+  })
+}
+
+test "coming back after a schedule has ended records it, and leaves the gap blank" with scenarios {
+  after_weekend(() => {
+    (minutes, doubts) = each(("146", 0), ("120,y", 1))
+    printed = session_on(13, "1,1,y,{lab},60,{minutes},y")
+    expect printed.contains("Monday    2027-01-11  146 minutes at 60 m³ an hour\n{did_it_run}")
+    expect printed.contains("Waste pump minutes that day:")
+    expect printed.count(save_anyway) == doubts
+    expect printed.count("from:\n  146 m³ on 2027-01-11\n") == doubts
+    expect pump_only_days() == [(9, 132), (10, 145), (11, 146)]
+    expect saved_north().record_on(january(12)) is none
+  })
+}
+
+test "a schedule that's cut down to one day is still asked about" with scenarios {
+  after_weekend(() => {
+    _ = session_on(9, "1,5,20")
+    expect session_on(11, "1,1,y,{lab},60,132,y").contains(did_it_run)
+    expect pump_only_days() == [(9, 132)]
+  })
+}
+
+// The file as it was saved after Friday, before there were schedules.
+const older_file = `{"basins":[{"name":"North","target_age":10.000,"days":{"2027-01-08":{"entry":`
+  + `{"volume":4000.000,"mixed_liquor":3000.000,"return_solids":7500.000,"effluent_solids":10.000,`
+  + `"effluent_flow":10000.000,"pump_flow":60.000,"pump_minutes":120},"next_minutes":132}}}]}`
+
+test "an older file loads, and its plan for one day isn't asked about" with scenarios {
+  with_north(() => {
+    write_file("wasting.json", older_file)
+    printed = session_on(11, "{up_to_pump},60,120,y")
+    expect not printed.contains(did_it_run) and printed.contains("that day:\nSaved the readings")
+    expect plans() == [(9, 132), (12, 132)] and pump_only_days() == []
+  })
+}
+
 test "a crash or a failing disk leaves the old readings or the new ones" with scenarios {
   with_north(() => {
     _ = session("1,1,{typical}")

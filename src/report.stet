@@ -142,6 +142,16 @@ pub fn of_doubtful(entry: Entry, far: [PumpDay]) -> Text {
   text
 }
 
+pub fn of_unrecorded(unrecorded: [PumpDay]) -> Text {
+  rows: List<List<Text>> = unrecorded.map(day => [
+    "  {weekday(day.date)}",
+    "{day.date}",
+    "{minutes(day.pumping.minutes)} at {amount(day.pumping.flow)} m³ an hour",
+  ])
+
+  "Scheduled since the last entry:\n{unicode.format_table(rows, [])}"
+}
+
 // Lists the plans that a change has withdrawn. A scheduled day is named unless it's tomorrow and is
 // planned again at once. A plan for one day is only named if it's for after tomorrow.
 pub fn withdrawals(before: Basin, after: Basin, today: Today) -> List<Text> {
