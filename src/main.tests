@@ -881,6 +881,14 @@ test "a crash or a failing disk leaves the old readings or the new ones" with sc
   })
 }
 
+test "a crash leaves all of a schedule or none, and the weekend only with its readings"
+    with scenarios {
+  after_weekend(() => {
+    (day, answers) = each(("08", "1,6,7,y"), ("11", "1,2,y,{lab},60,"))
+    check_all_or_nothing("--date 2027-01-{day}", input: lines(answers))
+  })
+}
+
 test "a change that the disk has no room for is reported, and never called saved" with scenarios {
   with_north(() => {
     _ = session("1,1,{too_old},n")
@@ -892,6 +900,7 @@ test "a change that the disk has no room for is reported, and never called saved
       ("1,1,{typical}", "Saved"),
       ("1,3,y", "Accepted"),
       ("1,5,9", "The target for"),
+      ("1,6,,y", "Accepted"),
     )
 
     outcome = run_command(on_monday, input: lines(answers))
@@ -922,6 +931,25 @@ test "a console doesn't overwrite a change that it hasn't seen" with scenarios {
     slow.type_text(lines(start))
     expect becomes_true(1s, () => slow.stdout().contains(question))
     _ = session("1,1,,3000,,,,,")
+    saved = read_file("wasting.json")
+
+    slow.type_text(lines(rest))
+    slow.close_input()
+    expect slow.wait_for_exit(1s) == 0
+    expect slow.stdout().contains("Not saved. This basin was changed at another console")
+    expect read_file("wasting.json") == saved
+  })
+}
+
+test "a yes isn't saved for a schedule that another console changed meanwhile" with scenarios {
+  after_weekend(() => {
+    (day, start, question, rest) =
+      each(("08", "1,6,7", accept_schedule, "y"), ("11", "1,1", did_it_run, "y,{lab},60,"))
+
+    slow = start_command("--date 2027-01-{day}")
+    slow.type_text(lines(start))
+    expect becomes_true(1s, () => slow.stdout().contains(question))
+    _ = session_on(9, "1,5,20")
     saved = read_file("wasting.json")
 
     slow.type_text(lines(rest))
@@ -1258,6 +1286,39 @@ test "on a terminal, a doubtful entry is saved by a yes, and not by Enter or Ctr
       press(app, each(ctrl_c, ctrl_d, "n\r{ctrl_c}"), "Canceled.")
       expect read_file("wasting.json") == before
     }
+  })
+}
+
+test "on a terminal, Enter or Ctrl-C doesn't accept a schedule, or say that one ran"
+    with scenarios {
+  after_weekend(() => {
+    before = read_file("wasting.json")
+    (day, keys, question) = each(
+      ("08", "{down.repeat(5)}\r7\r", "Accept this capped schedule?"),
+      ("11", "\r", "Did the pump run"),
+    )
+    app = open_north("--date 2027-01-{day}")
+    press(app, keys, question)
+    wait(1s)
+    app.type_text("\r")
+    wait(1s)
+    expect not screen(app).contains("Aeration volume")
+
+    if day == "11" and each(true, false) { press(app, "y\r", "Aeration volume") }
+    press(app, ctrl_c, "Canceled.")
+    expect read_file("wasting.json") == before
+  })
+}
+
+test "on a terminal, Up recalls a pump-only day's minutes, and skips it for a lab result"
+    with scenarios {
+  after_weekend(() => {
+    app = open_north("--date 2027-01-11")
+    press(app, "\r", "Did the pump run")
+    press(app, "y\r", "Aeration volume, m³ [4000]:")
+    press(app, "\r{up}", "Mixed-liquor solids, mg/L: 3000")
+    press(app, "\r{up}\r{up}\r{up}\r\r", "that day [146]:")
+    for minutes in [145, 132, 120] { press(app, up, "[146]: {minutes}") }
   })
 }
 
