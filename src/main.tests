@@ -10,6 +10,7 @@ import ./model { Age, Sample }
 import ./plant
 import ./readings
 import ./samples { days_ago }
+import ./schedule
 
 const on_monday = "--date 2027-01-04"
 const on_tuesday = "--date 2027-01-05"
@@ -1014,7 +1015,13 @@ test "the minutes offered at any flow match a model, and keep the volume within 
 
 type Site = north | south
 type Gap = Int where 1 <= it <= 7
-type Task = enter_today(Sample) | correct_yesterday(Sample) | plan | set_target(Age)
+
+type Task =
+  | enter_today(Sample)
+  | correct_yesterday(Sample)
+  | plan
+  | set_target(Age)
+  | schedule(schedule.Length)
 
 // One visit to the console, which may come some days after the last, and may work on an older date.
 // If an entry is questioned, `retyped` is the minutes to give after a no. Then the answer is yes.
@@ -1025,20 +1032,33 @@ data Visit {
   task: Task,
   retyped: model.Running?,
   says_yes: Bool,
+  ran_as_scheduled: Bool,
+  types_planned_minutes: Bool,
 }
 
 type Visits = List<Visit> where it.size <= 14
 
 // What a basin should hold, by NOTES.md. Days are counted from Monday, and a plan is kept under the
-// day that it's for.
-data Logbook { target: Int, days: Map<Int, Sample> = Map(), plans: Map<Int, Int> = Map() }
+// day that it's for. `pumps` has the flow and minutes of every entry, in full or pump only.
+data Logbook {
+  target: Int,
+  days: Map<Int, Sample> = Map(),
+  pumps: Map<Int, (Int, Int)> = Map(),
+  plans: Map<Int, Int> = Map(),
+  schedules: Map<Int, Booking> = Map(),
+}
+
+// A schedule, under the day that it was made. `minutes` starts with that day's and never changes,
+// and `days` are those that haven't been withdrawn.
+data Booking { minutes: List<Int>, days: List<Int> }
+
+fn Logbook.scheduled(self) -> List<Int> { @schedules.values().flat_map(each => each.days).sorted() }
 
 fn Logbook.is_doubtful(self, day: Int, sample: Sample) -> Bool {
-  if @days.get(day) is some(was) and (was.pump, was.minutes) == (sample.pump, sample.minutes) {
-    return false
-  }
+  if @pumps.get(day) == (sample.pump, sample.minutes) { return false }
 
-  var volumes = @days.filter_map((at, each) => if at == day { none } else { (at, each.wasted()) })
+  var volumes =
+    @pumps.filter_map((at, pump) => if at == day { none } else { (at, pump.0 * pump.1) })
   volumes.push((day, sample.wasted()))
   volumes.sort()
   for at in 1..volumes.size {
@@ -1052,69 +1072,137 @@ fn Logbook.is_doubtful(self, day: Int, sample: Sample) -> Bool {
   false
 }
 
-// Enters a day, and returns the answers that it takes.
-fn Logbook.enter(edit self, day: Int, typed: Sample, retyped: model.Running?) -> Text {
-  var sample = typed, answers = answers_for(typed)
-  if @is_doubtful(day, sample) and retyped is some(minutes) {
-    sample.minutes = minutes
-    answers.add(",n,{sample.entry().pump_flow},{minutes}")
+// Returns the scheduled days that entering this day asks about.
+fn Logbook.unrecorded(self, day: Int) -> List<Int> {
+  if @pumps.has(day) { return [] }
+  @scheduled().filter(at => at < day and not @pumps.any((entered, _) => at <= entered < day))
+}
+
+// Settles those days, and returns the answer that it takes, if any.
+fn Logbook.come_back(edit self, day: Int, ran_as_scheduled: Bool) -> Text {
+  unrecorded = @unrecorded(day)
+  first = unrecorded.first() else return ""
+  if ran_as_scheduled {
+    flow = @pumps[first - 1].0
+    for at in unrecorded { @pumps[at] = (flow, @plans[at]) }
+    return "yes,"
   }
 
-  if @is_doubtful(day, sample) { answers.add(",y") }
-  if @days.get(day)?.minutes != sample.minutes { _ = @plans.swap_remove(day + 1) }
+  @withdraw_schedule_from(first)
+  "no,"
+}
+
+// Enters a day, and returns the answers that it takes.
+fn Logbook.enter(edit self, day: Int, typed: Sample, visit: Visit, today: Int) -> Text {
+  var sample = typed, answers = @come_back(day, visit.ran_as_scheduled)
+  if visit.types_planned_minutes and @plans.get(day) is some(planned) {
+    sample.minutes = model.Running.of(planned) else typed.minutes
+  }
+
+  answers.add(answers_for(sample))
+  if @is_doubtful(day, sample) and visit.retyped is some(minutes) {
+    sample.minutes = minutes
+    answers.add(",N,{sample.entry().pump_flow},{minutes}")
+  }
+
+  if @is_doubtful(day, sample) { answers.add(",Y") }
+  if @days.get(day)?.minutes != sample.minutes and not @scheduled().has(day + 1) { @drop(day + 1) }
   @days[day] = sample
+  @pumps[day] = (sample.pump, sample.minutes)
+
+  @withdraw(today + 1, day + 7)
+  for made, booking in copy @schedules {
+    is_other = booking.minutes.get(day - made) is some(start) and start != sample.minutes
+    is_source = made - 6 <= day < made + booking.minutes.size
+    for at in booking.days {
+      if (is_other and at > day) or (is_source and at > today and not @pumps.has(at)) { @drop(at) }
+    }
+  }
+
   answers
+}
+
+fn Logbook.drop(edit self, day: Int) {
+  _ = @plans.swap_remove(day)
+  for _, edit booking in @schedules { booking.days.retain(at => at != day) }
 }
 
 // Withdraws the plans for these days, apart from days that have been entered.
 fn Logbook.withdraw(edit self, first: Int, last: Int) {
   for day in first..=last {
-    if not @days.has(day) { _ = @plans.swap_remove(day) }
+    if not @pumps.has(day) { @drop(day) }
   }
+}
+
+// Withdraws this day's plan, and the rest of any schedule that it's in.
+fn Logbook.withdraw_schedule_from(edit self, first: Int) {
+  days = @schedules.values().first_where(booking => booking.days.has(first))?.days else [first]
+  for day in days.filter(at => at >= first) { @drop(day) }
 }
 
 // Does the visit's task, and returns the answers that it takes.
 fn Logbook.visit(edit self, visit: Visit, today: Int) -> Text {
   match visit.task {
-    :enter_today(sample) => {
-      answers = @enter(today, sample, visit.retyped)
-      @withdraw(today + 1, today + 7)
-      "1,{answers}"
-    }
-    :correct_yesterday(sample) => {
-      answers = @enter(today - 1, sample, visit.retyped)
-      @withdraw(today + 1, today + 6)
-      "2,{answers}"
-    }
-    :plan => {
-      @withdraw(today + 1, today + 1)
-      "3"
-    }
+    :enter_today(sample) => "1,{@enter(today, sample, visit, today)}"
+    :correct_yesterday(sample) => "2,{@enter(today - 1, sample, visit, today)}"
+    :plan => "3"
     :set_target(age) => {
       @target = age
       @withdraw(today + 1, @plans.keys().max() else today)
       "5,{age}"
     }
+    :schedule(length) => if @days.has(today) and not @used(today).is_empty() {
+      "6,{length}"
+    } else {
+      "6"
+    }
   }
 }
 
-// Makes the plan that ends a visit, and returns how the line that tells its outcome starts.
-fn Logbook.plan(edit self, visit: Visit, today: Int) -> Text {
-  tomorrow = days_ago(-today - 1)
-  used = @days.filter_map((day, sample) => if today - 7 < day <= today and sample.effluent > 0 {
+fn Logbook.used(self, today: Int) -> List<Sample> {
+  @days.filter_map((day, sample) => if today - 7 < day <= today and sample.effluent > 0 {
     sample
   } else {
     none
   })
+}
 
-  now = @days.get(today) else return "There's no plan for {tomorrow}. Today's"
-  if used.is_empty() { return "There's no plan for {tomorrow}. None" }
-  if @days.has(today + 1) { return "{tomorrow} has already been entered" }
+// Makes the plan or the schedule that ends a visit, and returns words from the line that tells its
+// outcome.
+fn Logbook.plan(edit self, visit: Visit, today: Int) -> Text {
+  tomorrow = days_ago(-today - 1)
+  no_plan = "There's no plan for {tomorrow}{if visit.task is :schedule(_) { ", so no schedule" } else { "" }}."
+  used = @used(today)
+  now = @days.get(today) else return "{no_plan} Today's"
+  if used.is_empty() { return "{no_plan} None" }
+  if visit.task is :schedule(length) {
+    return @schedule(model.steps(used, now, @target, length), visit.says_yes, today)
+  }
+
+  if @pumps.has(today + 1) { return "{tomorrow} has already been entered" }
 
   outcome = model.plan(used, now, @target)
-  if outcome.is_capped and not visit.says_yes { return "Declined: there's no plan for {tomorrow}." }
+  is_accepted = visit.says_yes or not outcome.is_capped
+  is_kept =
+    is_accepted and @schedules.get(today) is some(booking) and booking.minutes[1] == outcome.minutes
+  if not is_kept or not @schedules[today].days.has(today + 1) { @withdraw_schedule_from(today + 1) }
+  if not is_accepted { return "Declined: there's no plan for {tomorrow}." }
   @plans[today + 1] = outcome.minutes
   "Accepted: run the pump for {outcome.minutes} minutes on {tomorrow}."
+}
+
+fn Logbook.schedule(edit self, steps: [model.Outcome], says_yes: Bool, today: Int) -> Text {
+  days = List.filled_by(steps.size, at => today + 1 + at)
+  if days.first_where(day => @pumps.has(day)) is some(day) {
+    return "{days_ago(-day)} has already been entered, so this schedule isn't saved."
+  }
+
+  if steps.any(step => step.is_capped) and not says_yes { return "Declined: nothing has changed." }
+  @withdraw_schedule_from(today + 1)
+  for at, day in days { @plans[day] = steps[at].minutes }
+  start: List<Int> = [@days[today].minutes]
+  @schedules[today] = Booking { minutes: start + steps.map(step => step.minutes), days }
+  "Accepted: run the pump as scheduled for {steps.size} days."
 }
 
 fn answers_for(sample: Sample) -> Text {
@@ -1128,32 +1216,76 @@ fn expect_saved(books: [Logbook], today: Int) {
   expect saved.size == books.size
   for at, book in books {
     expect saved[at].target_age == readings.Amount(book.target)
-    for day in -9..=today + 2 {
-      expect saved[at].entry_on(days_ago(-day)) == book.days.get(day)?.entry()
-      expect saved[at].planned_for(days_ago(-day)).map(minutes => Int(minutes))
-        == book.plans.get(day)
+    scheduled = book.scheduled()
+    for day in -9..=today + 8 {
+      date = days_ago(-day)
+      expect saved[at].entry_on(date) == book.days.get(day)?.entry()
+      expect saved[at].pumping_on(date).map(pump => (pump.flow.units / 600, Int(pump.minutes)))
+        == book.pumps.get(day)
+      expect saved[at].planned_for(date).map(minutes => Int(minutes)) == book.plans.get(day)
+      expect saved[at].is_scheduled(date) == scheduled.has(day)
     }
+  }
+}
+
+// Makes these visits to two basins, and compares what's printed and saved with their logbooks.
+fn follow_logbooks(visits: [Visit]) {
+  _ = session("2,South,10")
+  var books = [Logbook { target: 12 }, Logbook { target: 10 }], today = 0
+  for visit in visits {
+    today += visit.days_later else 0
+    day = today - (visit.days_back else 0)
+    site = Int(visit.site)
+    scheduled = books[site].scheduled()
+    answers = books[site].visit(visit, day)
+
+    // If the plan isn't asked about, the last answer goes to the menu, which ignores it.
+    accepts = if visit.says_yes { "y" } else { "n" }
+    printed = session("{site + 1},{answers},{accepts}", "--date {days_ago(-day)}")
+    expect printed.count(save_anyway) == answers.count(",N") + answers.count(",Y")
+    expect printed.count(did_it_run) == answers.count("yes") + answers.count("no")
+    outcome = books[site].plan(visit, day)
+    expect printed.contains(outcome)
+    expect_saved(books, today)
+
+    is_planned_again = outcome.starts_with("Accepted") or outcome.starts_with("Declined")
+    named = scheduled.filter(
+      at => not books[site].plans.has(at) and not (at == day + 1 and is_planned_again)
+    )
+    expect printed.lines().filter(line => line.ends_with("from the schedule.")).join("")
+      == named.map(at => "The plan for {days_ago(-at)} is withdrawn from the schedule.").join("")
   }
 }
 
 test "over many days, two basins' plans and file agree with a logbook" (visits: Visits)
     with scenarios {
-  with_north(() => {
-    _ = session("2,South,10")
-    var books = [Logbook { target: 12 }, Logbook { target: 10 }], today = 0
-    for visit in visits {
-      today += visit.days_later else 0
-      day = today - (visit.days_back else 0)
-      site = Int(visit.site)
-      answers = books[site].visit(visit, day)
+  with_north(() => follow_logbooks(visits))
+}
 
-      // If the plan isn't asked about, the last answer goes to the menu, which ignores it.
-      accepts = if visit.says_yes { "y" } else { "n" }
-      printed = session("{site + 1},{answers},{accepts}", "--date {days_ago(-day)}")
-      expect printed.count(save_anyway) == answers.count(",n") + answers.count(",y")
-      expect printed.contains(books[site].plan(visit, day))
-      expect_saved(books, today)
+type Near = Int where -1 <= it <= 5
+type VisitsNear = List<(Near, Visit)> where it.size <= 8
+
+// Visits at random seldom meet a schedule, so these start with one, and stay within days of it.
+test "whatever follows a schedule agrees with a logbook" (
+  first: Visit,
+  monday: Sample,
+  length: schedule.Length,
+  later: VisitsNear,
+) with scenarios {
+  with_north(() => {
+    start = Visit { ..first, days_later: none, days_back: none, site: :north, says_yes: true }
+    var visits: List<Visit> = [
+      Visit { ..start, task: :enter_today(Sample { ..monday, effluent: 10 }) },
+      Visit { ..start, task: :schedule(length) },
+    ]
+
+    // Today moves on six days, once, and each visit goes back from there.
+    for at, (day, visit) in later {
+      days_later: Gap? = if at == 0 { 6 } else { none }
+      visits.push(Visit { ..visit, site: :north, days_later, days_back: 6 - day })
     }
+
+    follow_logbooks(visits)
   })
 }
 
