@@ -30,9 +30,29 @@ pub type Basin {
       and 90 * from <= 100 * day.minutes <= 110 * from
   }
 
+  // A schedule runs without a gap from the entry that it was made from, and its days are entered in
+  // order. None of them has a plan for one day as well.
+  claim every date, day in @scheduled {
+    date.plus_days(-1) is some(before)
+      and day.made_on <= before
+      and @days.get(before)?.next_minutes is none
+      and if day.made_on == before {
+        @days.has(before)
+      } else {
+        @scheduled.get(before)?.made_on == day.made_on
+          and (@days.has(before)
+            or @pump_only.has(before)
+            or not (@days.has(date) or @pump_only.has(date)))
+      }
+  }
+
   claim every method { @follows(old self) }
 
-  // Readings, the target and a new plan each have just one way in.
+  // Readings, pump-only days and the target each have just one way in, and a new plan has two.
+  claim every method except [record, record_as_scheduled] {
+    every date: Date { @pumping_on(date) == (old self).pumping_on(date) }
+  }
+
   claim every method except [record] { @has_same_entries(old self) }
   claim every method except [set_target] { @target_age == old @target_age }
   claim every method except [accept, accept_schedule] {
@@ -86,7 +106,8 @@ fn is_name(text: Str) -> Bool {
 // Whether this is the same basin as the earlier one, and still has every day that it had.
 pub spec fn Basin.follows(self, earlier: Basin) -> Bool {
   @name == earlier.name and every date: Date {
-    earlier.entry_on(date) is none or @entry_on(date) is not none
+    (earlier.entry_on(date) is none or @entry_on(date) is not none)
+      and (earlier.pumping_on(date) is none or @pumping_on(date) is not none)
   }
 }
 
@@ -95,14 +116,17 @@ pub spec fn Basin.has_same_entries(self, other: Basin) -> Bool {
 }
 
 // Whether each plan that's still to be run after today has the target and the seven days that it
-// had in the earlier basin.
+// had in the earlier basin. For a scheduled day, those are the seven that its schedule came from,
+// and all the days since.
 pub spec fn Basin.has_no_stale_plan(self, earlier: Basin, today: Date) -> Bool {
   every date: Date {
     if date.day_number() >= today.day_number()
         and @planned_after(date) is not none
         and @pumping_on_day_after(date) is none {
       @target_age == earlier.target_age and every day: Date {
-        if is_in_week(day, date) { @entry_on(day) == earlier.entry_on(day) }
+        if day <= date and time.days_between(day, @made_on(date)) <= 6 {
+          @entry_on(day) == earlier.entry_on(day)
+        }
       }
     }
   }
@@ -133,6 +157,51 @@ spec fn Basin.is_gap(self, first: Date, second: Date) -> Bool {
   first < second and every day: Date {
     if first < day < second { @pumping_on(day) is none }
   }
+}
+
+// Whether the day is scheduled, and comes between a new date and the nearest earlier entry.
+pub spec fn Basin.is_unrecorded(self, day: Date, date: Date) -> Bool {
+  @scheduled.has(day)
+    and @pumping_on(day) is none
+    and @pumping_on(date) is none
+    and @is_gap(day, date)
+}
+
+// Whether these are the day's scheduled minutes, at the flow of the nearest entry before the date.
+pub spec fn Basin.is_as_scheduled(self, day: Date, pumping: Pumping, date: Date) -> Bool {
+  @scheduled.get(day)?.minutes == pumping.minutes and any earlier: Date {
+    @is_gap(earlier, date) and @pumping_on(earlier)?.flow == pumping.flow
+  }
+}
+
+// A scheduled day can't be entered ahead of the day before it.
+pub spec fn Basin.can_record(self, date: Date) -> Bool {
+  not @scheduled.has(date) or @pumping_on_day_before(date) is not none
+}
+
+// Whether each day between this one and the entry that its schedule was made from is in the same
+// schedule, and was entered before it.
+spec fn Basin.is_unbroken(self, date: Date) -> Bool {
+  day = @scheduled.get(date) else return true
+  day.made_on < date and @days.has(day.made_on) and every other: Date {
+    if day.made_on < other < date {
+      @scheduled.get(other)?.made_on == day.made_on
+        and (@pumping_on(date) is none or @pumping_on(other) is not none)
+    }
+  }
+}
+
+proof fn unbroken_up_to(basin: Basin, date: Date) {
+  decreases date.day_number() + 1_000_000
+  claim basin.is_unbroken(date)
+
+  if basin.scheduled.has(date) and date.plus_days(-1) is some(before) {
+    unbroken_up_to(basin, before)
+  }
+}
+
+proof fn all_unbroken(basin: Basin) {
+  claim every date: Date { basin.is_unbroken(date) } by { unbroken_up_to(basin, date) }
 }
 
 pub fn Basin.new(take name: Name, target_age: Positive) -> Basin { Basin { name, target_age } }
@@ -209,23 +278,112 @@ pub fn Basin.records_before(self, date: Date) -> List<Record> {
 // Returns the scheduled days between a new day and the nearest earlier entry, oldest first, as they
 // would have run at that entry's pump flow.
 pub fn Basin.unrecorded_before(self, date: Date) -> List<PumpDay> {
+  claim every day: Date {
+    result.any(each => each.date == day) == @is_unrecorded(day, date)
+  }
+
+  claim every day in result { @is_as_scheduled(day.date, day.pumping, date) }
+
+  proof all_unbroken(self)
   if @pumping_on(date) is not none { return [] }
+  prove every day: Date {
+    if @scheduled.get(day) is some(each) {
+      each.made_on < day and @pumping_on(each.made_on) is not none
+    }
+  }
+
   earlier = @neighbor_before(date) else return []
-  @scheduled.keys().filter(day => earlier.date < day < date).sorted().map(day => PumpDay {
+  prove every day: Date {
+    @is_unrecorded(day, date) == (@scheduled.has(day) and earlier.date < day < date)
+  }
+
+  dates = @scheduled.keys().filter(day => earlier.date < day < date).sorted()
+  prove every day: Date { dates.has(day) == @is_unrecorded(day, date) }
+  unrecorded = dates.map(day => PumpDay {
     date: day,
     pumping: Pumping { flow: earlier.pumping.flow, minutes: @scheduled[day].minutes },
   })
+
+  prove every at, day in dates { unrecorded[at].date == day }
+  prove every day in dates { unrecorded.any(each => each.date == day) }
+  unrecorded
 }
 
 // Records each of those days as a pump-only day.
 pub fn Basin.record_as_scheduled(edit self, date: Date) {
-  for day in @unrecorded_before(date) { @pump_only[day.date] = day.pumping }
+  claim every day: Date {
+    if (old self).is_unrecorded(day, date) {
+      @pumping_on(day) is some(pumping) and (old self).is_as_scheduled(day, pumping, date)
+    } else {
+      @pumping_on(day) == (old self).pumping_on(day)
+    }
+  }
+
+  // Nobody types these days, so none may be a doubtful step from the day before it.
+  claim every day: Date {
+    if (old self).is_unrecorded(day, date) {
+      @pumping_on(day) is some(pumping)
+        and @pumping_on_day_before(day) is some(before)
+        and pumping.flow == before.flow
+        and readings.is_near(pumping.minutes, before.minutes)
+    }
+  }
+
+  claim @can_record(date)
+
+  prove every day: Date {
+    if @is_unrecorded(day, date) {
+      @scheduled.get(day) is some(each)
+        and day.plus_days(-1) is some(before)
+        and (@pumping_on(before)?.minutes else @scheduled.get(before)?.minutes) is some(from)
+        and readings.is_near(each.minutes, from)
+    }
+  }
+
+  unrecorded = @unrecorded_before(date)
+  for at, day in unrecorded {
+    invariant every other: Date {
+      if unrecorded[..at].any(each => each.date == other) {
+        @pump_only.get(other) is some(pumping) and (old self).is_as_scheduled(other, pumping, date)
+      } else {
+        @pump_only.get(other) == (old @pump_only).get(other)
+      }
+    }
+
+    @pump_only[day.date] = day.pumping
+  }
+
+  prove every day: Date {
+    @pump_only.has(day) == ((old @pump_only).has(day) or (old self).is_unrecorded(day, date))
+  }
+
+  prove every day: Date {
+    if (old self).is_unrecorded(day, date) {
+      day.plus_days(-1) is some(before)
+        and ((old self).pumping_on(before) is not none or (old self).is_unrecorded(before, date))
+    }
+  }
 }
 
 // Records none of them, and withdraws their schedule from the first of them on.
 pub fn Basin.withdraw_unrecorded(edit self, date: Date) {
+  claim every day: Date { not @is_unrecorded(day, date) }
+  claim @can_record(date)
+
   if @unrecorded_before(date).is_empty() { return }
   earlier = @neighbor_before(date) else panic("the days come after an entry")
+  proof all_unbroken(self)
+  prove every day: Date {
+    if @is_unrecorded(day, date) or (day == date and @scheduled.has(day)) {
+      earlier.date < day
+        and @scheduled.get(day) is some(each)
+        and each.made_on <= earlier.date
+        and earlier.date.plus_days(1) is some(first)
+        and @scheduled.get(first)?.made_on == each.made_on
+        and @pumping_on(first) is none
+    }
+  }
+
   @withdraw_plan(earlier.date)
 }
 
@@ -290,6 +448,11 @@ fn Basin.neighbor_after(self, date: Date) -> PumpDay? {
 // Enters a day's readings, or corrects them. The plan for the day after may already be running, so
 // it's kept, unless the minutes that it started from were wrong. The rest of its schedule goes too.
 pub fn Basin.record(edit self, date: Date, entry: Entry) {
+  proved require @can_record(date)
+  claim every day: Date {
+    day == date or @pumping_on(day) == (old self).pumping_on(day)
+  }
+
   claim every day: Date {
     @entry_on(day) == if day == date { entry } else { (old self).entry_on(day) }
   }
@@ -305,6 +468,16 @@ pub fn Basin.record(edit self, date: Date, entry: Entry) {
 
   @days[date] = Day { entry, next_minutes }
   _ = @pump_only.swap_remove(date)
+  prove every day: Date {
+    @pump_only.get(day) == if day == date { none } else { (old @pump_only).get(day) }
+  }
+
+  prove every later, day in @scheduled {
+    (old @scheduled).get(later) == day
+      and later.plus_days(-1) is some(before)
+      and (before != date or is_same_start)
+      and (day.made_on == before or @scheduled.get(before) == (old @scheduled).get(before))
+  }
 }
 
 pub fn Basin.set_target(edit self, age: Positive) {
@@ -354,6 +527,10 @@ pub fn Basin.accept(edit self, today: Today, accepted: Plan) {
 
 // Returns the first of this many days after today that has been entered.
 pub fn Basin.first_entered(self, today: Today, length: schedule.Length) -> Date? {
+  claim (result is none) == every date: Date {
+    if 1 <= time.days_between(today, date) <= length { @pumping_on(date) is none }
+  }
+
   for ahead in 1..=length {
     date = calendar.shift(today, ahead)
     if @pumping_on(date) is not none { return date }
@@ -366,9 +543,28 @@ pub fn Basin.first_entered(self, today: Today, length: schedule.Length) -> Date?
 pub fn Basin.accept_schedule(edit self, today: Today, accepted: Schedule) {
   proved require @entry_on(today) == accepted.plan.today
   proved require @first_entered(today, accepted.days.size) is none
+  claim every date: Date {
+    ahead = time.days_between(today, date)
+    if 0 <= ahead < accepted.days.size { @planned_after(date) == accepted.days[ahead].minutes }
+  }
 
   @withdraw_plan(today)
+  spec cleared = @scheduled
   for at, day in accepted.days {
+    invariant every date: Date {
+      ahead = time.days_between(today, date)
+      @scheduled.get(date)
+        == if 1 <= ahead <= at {
+          Scheduled { minutes: accepted.days[ahead - 1].minutes, made_on: today }
+        } else {
+          cleared.get(date)
+        }
+    }
+
+    invariant every date: Date {
+      if 1 <= time.days_between(today, date) <= at + 1 { not cleared.has(date) }
+    }
+
     @scheduled[calendar.shift(today, at + 1)] = Scheduled { minutes: day.minutes, made_on: today }
   }
 }
@@ -377,7 +573,14 @@ pub fn Basin.accept_schedule(edit self, today: Today, accepted: Schedule) {
 // been entered.
 pub fn Basin.withdraw_plan(edit self, date: Date) {
   claim if @pumping_on_day_after(date) is none { @planned_after(date) is none }
+  claim every day, each in @scheduled {
+    (old @scheduled).get(day) == each
+      and (day <= date
+        or @pumping_on_day_after(date) is not none
+        or each.made_on != (old self).scheduled_after(date)?.made_on)
+  }
 
+  proof all_unbroken(self)
   if @pumping_on_day_after(date) is not none { return }
   if edit @days.get(date) is some(day) { day.next_minutes = none }
   withdraw_schedule(edit @scheduled, after: date)
@@ -385,6 +588,13 @@ pub fn Basin.withdraw_plan(edit self, date: Date) {
 
 // If the day after this date is scheduled, withdraws its schedule from that day on.
 fn withdraw_schedule(edit scheduled: Map<Date, Scheduled>, after: Date) {
+  claim every date: Date {
+    is_withdrawn = after.plus_days(1) is some(first)
+      and first <= date
+      and (old scheduled).get(date)?.made_on == (old scheduled).get(first)?.made_on
+    scheduled.get(date) == if is_withdrawn { none } else { (old scheduled).get(date) }
+  }
+
   first = after.plus_days(1) else return
   made_on = scheduled.get(first)?.made_on else return
   scheduled.retain((date, day) => date < first or day.made_on != made_on)
@@ -403,9 +613,73 @@ pub fn Basin.withdraw_plans(edit self, source: Source, today: Today) {
       }
   }
 
-  for date in @days.keys() + @scheduled.keys() {
-    if source.feeds_plan(date, @made_on(date), today) { @withdraw_plan(date) }
+  claim every date: Date {
+    @planned_after(date) is none or @made_on(date) == (old self).made_on(date)
   }
+
+  was = copy self
+
+  // A scheduled day is never left without the one that it steps from.
+  prove every date, day in @scheduled {
+    if date.plus_days(-1) is some(before)
+        and day.made_on != before
+        and was.is_stale_for(before, source, today) {
+      was.is_stale_for(date, source, today)
+    }
+  } by {
+    stale_goes_on(was, date, source, today)
+  }
+
+  dates = @days.keys()
+  for at, date in dates {
+    invariant every day: Date {
+      @days.get(day)
+        == if dates[..at].has(day) and was.is_stale_after(day, source, today) {
+          Day { entry: was.days[day].entry }
+        } else {
+          was.days.get(day)
+        }
+    }
+
+    if was.is_stale_after(date, source, today) { @days[date].next_minutes = none }
+  }
+
+  @scheduled.retain((date, _) => not was.is_stale_for(date, source, today))
+  prove every date: Date {
+    @scheduled.get(date)
+      == if was.is_stale_for(date, source, today) { none } else { was.scheduled.get(date) }
+  }
+
+  prove every date, day in @scheduled {
+    date.plus_days(-1) is some(before)
+      and (was.pumping_on(before) is not none
+        or @scheduled.get(before) == was.scheduled.get(before))
+      and (day.made_on == before or @scheduled.get(before) == was.scheduled.get(before))
+  }
+}
+
+proof fn stale_goes_on(basin: Basin, date: Date, source: Source, today: Today) {
+  claim if basin.scheduled.get(date) is some(day)
+      and date.plus_days(-1) is some(before)
+      and day.made_on != before {
+    not basin.is_stale_for(before, source, today) or basin.is_stale_for(date, source, today)
+  }
+
+  if basin.scheduled.get(date) is some(day)
+      and date.plus_days(-1) is some(before)
+      and day.made_on != before
+      and before.plus_days(-1) is some(earlier) {
+    prove before.plus_days(1) == date and earlier.plus_days(1) == before
+    prove basin.made_on(before) == day.made_on and basin.made_on(earlier) == day.made_on
+  }
+}
+
+fn Basin.is_stale_for(self, date: Date, source: Source, today: Today) -> Bool {
+  date.plus_days(-1) is some(before) and @is_stale_after(before, source, today)
+}
+
+fn Basin.is_stale_after(self, date: Date, source: Source, today: Today) -> Bool {
+  source.feeds_plan(date, @made_on(date), today) and @pumping_on_day_after(date) is none
 }
 
 // Returns the day whose readings the plan for the day after this date was made from.

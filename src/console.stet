@@ -91,6 +91,19 @@ fn Session.enter(self, seen: Basin, date: Date, today: Today) {
     }
   }
 
+  claim before Session.save(_, was, changed) { changed.has_no_stale_plan(was, today) }
+
+  // The scheduled days before it are saved with it after a yes, and no other day's pump changes.
+  claim before Session.save(_, _, changed) {
+    every day: Date {
+      if seen.is_unrecorded(day, date) and last form.ran_as_scheduled returned true {
+        changed.pumping_on(day) is some(pumping) and seen.is_as_scheduled(day, pumping, date)
+      } else {
+        day == date or changed.pumping_on(day) == seen.pumping_on(day)
+      }
+    }
+  }
+
   var basin = seen
   unrecorded = seen.unrecorded_before(date)
   if not unrecorded.is_empty() {
@@ -179,6 +192,31 @@ spec fn is_printed(plan: Plan) -> Bool {
 }
 
 fn Session.schedule(self, seen: Basin, today: Today) {
+  // The schedule that's accepted starts with this basin's plan, and was printed before any
+  // question.
+  claim before Basin.accept_schedule(_, date, accepted) {
+    date == today
+      and is_schedule_printed(accepted)
+      and last Basin.plan_tomorrow(seen, today) returned made
+      and identical(made, accepted.plan)
+  }
+
+  claim before dialog.confirm(_) {
+    last Schedule.new returned made and is_schedule_printed(made)
+  }
+
+  // Nothing is saved without a yes, if it needs one. What's saved is that schedule.
+  claim before Session.save(_, was, changed) {
+    identical(was, seen)
+      and changed.has_same_entries(seen)
+      and last Schedule.new returned made
+      and (not made.is_capped() or last dialog.confirm returned true)
+      and every date: Date {
+        ahead = time.days_between(today, date)
+        if 0 <= ahead < made.days.size { changed.planned_after(date) == made.days[ahead].minutes }
+      }
+  }
+
   plan = seen.plan_tomorrow(today) catch why {
     return Console.print(
       "There's no plan for {calendar.tomorrow(today)}, so no schedule. {why.message}"
@@ -203,6 +241,12 @@ fn Session.schedule(self, seen: Basin, today: Today) {
   for line in report.withdrawals(seen, basin, today) { Console.print(line) }
 }
 
+spec fn is_schedule_printed(schedule: Schedule) -> Bool {
+  any report.of_schedule(shown) returned lines {
+    identical(shown, schedule) and dialog.show(lines) called
+  }
+}
+
 fn Session.set_target(self, seen: Basin, today: Today) {
   claim if succeeds { Session.save returned _ }
   claim before Session.save(_, _, changed) {
@@ -210,6 +254,8 @@ fn Session.set_target(self, seen: Basin, today: Today) {
       and changed.target_age == typed
       and changed.has_same_entries(seen)
   }
+
+  claim before Session.save(_, was, changed) { changed.has_no_stale_plan(was, today) }
 
   var basin = seen
   basin.set_target(form.target_age(seen.target_age))

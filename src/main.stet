@@ -16,6 +16,17 @@ claim before Basin.accept(_, _, accepted) inside Session.plan {
   accepted.setting.cap is none or last dialog.confirm returned true
 }
 
+// Nor is a schedule that has a capped day.
+claim before Basin.accept_schedule(_, _, accepted) inside Session.schedule {
+  accepted.days.all(day => day.cap is none) or last dialog.confirm returned true
+}
+
+// Nowhere is a day recorded as having run to schedule unless the operator has just said yes to a
+// list of those very days.
+claim before Basin.record_as_scheduled(basin, date) inside Session.enter {
+  last form.ran_as_scheduled(listed) returned true and listed == basin.unrecorded_before(date)
+}
+
 // Nowhere is a doubtful pump entry recorded unless the operator has just said yes to that entry.
 claim before Basin.record(basin, date, entry) inside Session.enter {
   not basin.is_doubtful(date, entry) or form.is_confirmed(entry)

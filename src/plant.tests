@@ -1,6 +1,7 @@
 import system { FakeDisk }
 import ./readings { Entry }
 import ./samples { today, typical }
+import ./schedule
 
 with Fs, Disk, FileInfo, FileControl = FakeDisk.new()
 
@@ -46,4 +47,24 @@ test "a damaged file is reported and left alone" {
   expect load("plant.json") fails Damaged { .. }
   expect update("plant.json", (edit plant) => plant.add(Basin("South", 8))) fails Damaged { .. }
   expect io.read_text("plant.json") == damaged
+}
+
+test "a file whose schedule breaks its rules is damaged" {
+  var north = north_with(typical)
+  north.set_target(10)
+  north.accept_schedule(today, schedule.Schedule(north.plan_tomorrow(today), 3))
+  north.record_as_scheduled(samples.days_ago(-2))
+  saved = json.encode(Plant { basins: [north] })
+  expect decode(saved).basins == [north]
+
+  (was, now) = each(
+    (`"minutes":145`, `"minutes":146`),
+    (`60.000,"minutes":132`, `60.000,"minutes":131`),
+    (`"2027-01-07":`, `"2027-01-08":`),
+    (`146,"made_on":"2027-01-04"`, `146,"made_on":"2027-01-06"`),
+    (`"pump_only":{"2027-01-05"`, `"pump_only":{"2027-01-04"`),
+    (":120}", `:120},"next_minutes":132`),
+  )
+
+  expect decode(saved.replace(was, now)) fails Damaged { .. }
 }
