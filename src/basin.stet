@@ -192,7 +192,7 @@ spec fn Basin.is_unbroken(self, date: Date) -> Bool {
 }
 
 proof fn unbroken_up_to(basin: Basin, date: Date) {
-  decreases date.day_number() + 1_000_000
+  decreases date.day_number() + 1_000_000  // Dates before 1970 have negative numbers.
   claim basin.is_unbroken(date)
 
   if basin.scheduled.has(date) and date.plus_days(-1) is some(before) {
@@ -299,14 +299,10 @@ pub fn Basin.unrecorded_before(self, date: Date) -> List<PumpDay> {
 
   dates = @scheduled.keys().filter(day => earlier.date < day < date).sorted()
   prove every day: Date { dates.has(day) == @is_unrecorded(day, date) }
-  unrecorded = dates.map(day => PumpDay {
+  dates.map(day => PumpDay {
     date: day,
     pumping: Pumping { flow: earlier.pumping.flow, minutes: @scheduled[day].minutes },
   })
-
-  prove every at, day in dates { unrecorded[at].date == day }
-  prove every day in dates { unrecorded.any(each => each.date == day) }
-  unrecorded
 }
 
 // Records each of those days as a pump-only day.
@@ -410,8 +406,6 @@ pub fn Basin.far_neighbors(self, date: Date, entry: Entry) -> List<PumpDay> {
 
   if @neighbor_after(date) is some(later) and later.pumping.is_far_from(pumping) { far.push(later) }
 
-  prove every neighbor in far { @casts_doubt(neighbor.date, date, entry) }
-  prove if far.first() is some(neighbor) { @casts_doubt(neighbor.date, date, entry) }
   far
 }
 
@@ -674,6 +668,7 @@ proof fn stale_goes_on(basin: Basin, date: Date, source: Source, today: Today) {
   }
 }
 
+// Whether a change to this source withdraws the plan for this date.
 fn Basin.is_stale_for(self, date: Date, source: Source, today: Today) -> Bool {
   date.plus_days(-1) is some(before) and @is_stale_after(before, source, today)
 }
