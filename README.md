@@ -9,7 +9,7 @@ A terminal calculator for operators of an activated-sludge plant. Pick a basin, 
 
 Readings are kept in `wasting.json` in the current folder, or in the file that `--file FILE` names. `--date 2027-01-04` works as if today were that date, which is how to fill in or correct an older day. If that changes what a later plan came from, the plan is withdrawn, so plan again afterward.
 
-Add a basin and give its target. Then, each morning, pick it and enter today's readings. Its menu also lets you recall and correct yesterday's, see the week, and change the target.
+Add a basin and give its target. Then, each morning, pick it and enter today's readings. Its menu also lets you recall and correct yesterday's, see the week, change the target, and schedule several days ahead.
 
 - A blank line keeps the value in brackets, and `-` is a missing concentration.
 - Up recalls what was entered on earlier days.
@@ -33,6 +33,21 @@ Among the questions, it prints:
 
 It exits with 1 if the input ends at a question, and with 2 for a wrong option or time zone, or a file that can't be read or saved. If its output can't be written, it exits with 101, or 141 for a closed pipe, and may have saved the answers that it had read.
 
+## Weekends and holidays
+
+"Schedule several days ahead" carries tomorrow's plan on for 2 to 7 days, each within ten percent of the one before. If any is capped, the whole schedule needs a yes. From 120 minutes on a Friday, it might be:
+
+      Saturday  2027-01-09  132 minutes  132 m³  capped: at most 10% above 120
+      Sunday    2027-01-10  145 minutes  145 m³  capped: at most 10% above 132
+      Monday    2027-01-11  146 minutes  146 m³
+      Total                              423 m³
+
+When you next enter a day, it lists the scheduled days since your last entry, and asks whether the pump ran as scheduled. A yes records them as pump-only days, which count as entries but are never averaged or planned from. A no withdraws the schedule. Either is saved with that day's readings.
+
+Saving a target, or an entry that a schedule rests on, withdraws its days after today, and the console names them. So schedule after Friday's readings are right. NOTES.md has the exact rules.
+
+Files from before there were schedules load as they are. But an older build of this program drops schedules and pump-only days when it saves, so update every console that shares a file.
+
 ## The arithmetic
 
                          aeration volume × mixed-liquor solids
@@ -49,7 +64,7 @@ The plan:
 - The minutes are whole, from 0 to 1440, and never more than the capped rate allows.
 - The pump never moves away from the minutes that the target needs. It gets them, rounded down, unless there's a cap, and then one more minute toward them would break the limit that the cap names.
 - The minutes that the target needs come from the formula above, with that basin's target and average, and today's pump flow. That's in floating point, rounded to nine decimals. How close it comes to the exact answer is only tested.
-- There's a plan just when today is entered and one of the last seven days can be used.
+- There's a plan just when today's readings are entered and one of the last seven days can be used.
 
 The average:
 
@@ -59,14 +74,22 @@ The average:
 
 Accepting a plan:
 
-- A capped plan is accepted only after a yes to a question that was asked for that plan, once it had been handed over to be printed. After a no, the basin is saved with no plan for tomorrow. No other change to a basin makes a plan.
+- A capped plan is accepted only after a yes to a question that was asked for that plan, once it had been handed over to be printed. After a no, the basin is saved with no plan for tomorrow. Nothing else makes a plan, apart from accepting a schedule.
 - Once a day has been entered, its plan is never replaced, and only saving the readings of a day can drop it.
-- No choice changes the target or the seven days that a plan came from and keeps the plan, if it's for a day after today that hasn't been entered.
+- No choice changes the target or the seven days that a plan came from and keeps the plan, if it's for a day after today that hasn't been entered. For a scheduled day, those are the seven that its schedule came from, and the days since.
 - On plain lines, a yes is a line that reads `y` or `yes`, ignoring case and the spaces around it. On a terminal, the answer is the one that extra/prompt gives, and it's asked with no default. Which keys extra/prompt takes for a yes is only tested.
+
+Schedules:
+
+- A schedule's first day is tomorrow's plan, and each later day is capped and rounded from the day before it, toward the same needed minutes.
+- Whatever is corrected later, each day of a saved schedule is within ten percent of the minutes of the day before: as saved if it has been, and otherwise as scheduled.
+- A schedule with a capped day is saved only after a yes, once it had been handed over to be printed. Its minutes are then the plans for its days. It's never saved if one of those days has been entered.
+- A day is recorded as pump only just when it's scheduled between a new day and the nearest earlier entry, and the answer to a list of those days was yes. It's saved with the new day's readings, and has its scheduled minutes and that earlier entry's flow, so it wastes within ten percent of the day before.
+- A pump-only day has no readings, so it's never in the average, and no plan starts from it.
 
 Entering the pump:
 
-- A new or changed pump entry that's more than ten percent from the basin's nearest entry on either side is saved only after a yes to that very entry, once it had been handed over to be printed with each entry that it's far from. No other entry is asked about. The volumes are compared exactly.
+- A new or changed pump entry that's typed, and is more than ten percent from the basin's nearest entry on either side, pump only or not, is saved only after a yes to that very entry, once it had been handed over to be printed with each entry that it's far from. No other entry is asked about. The volumes are compared exactly.
 - The minutes offered for a new day, at the flow that was just entered, waste within ten percent of the day before. Of the whole minutes from 0 to 1440 that do, they're the most that waste no more than the accepted plan, or else the fewest. None are offered just when there's no plan or no such minutes. That's proved of the value that's handed to the question. Showing it in brackets, and taking it for a blank line, is only tested.
 
 Saving:
@@ -80,13 +103,15 @@ The proofs are about calls that return. Only the capping and rounding of the min
 
 ## What's only tested
 
-- The printed sludge age, and the plans' accuracy. Plans are compared with a model in exact integers, and so are whole sessions over many days and two basins.
+- The printed sludge age, and the plans' accuracy. Plans and schedules are compared with a model in exact integers, and so are whole sessions over many days and two basins.
 - That the menus lead to the right basin and date, and which date is today.
 - Turning what's typed into a number, the other values offered in brackets and by Up, and the wording and numbers that are printed.
 - That a doubtful entry is asked about once, and that a no asks for just the pump again, with the same offers.
 - That tomorrow's plan is worked out again after an entry or a target is saved, and when a correction withdraws the plan for today or for a day that's been entered.
+- A schedule's total and its first uncapped date, and that one with no cap is saved unasked.
+- That a change withdraws all the days of a schedule that it should and no others, beyond what's proved above, and which dates are named.
 - That the file reads back as it was saved, that a crash or a failing disk leaves the old file or the new one, and that two consoles don't lose each other's changes.
 
 ## What's checked as it runs
 
-The ranges of the readings are checked when they're typed. Each time the file is read they're checked again, and so are each saved plan's ten percent and that no two basins have the same name. A file that fails is reported, and left as it is.
+The ranges of the readings are checked when they're typed. Each time the file is read they're checked again, and so are each saved plan's and scheduled day's ten percent, that no schedule has a gap, that no pump-only day has readings, and that no two basins have the same name. A file that fails is reported, and left as it is.
