@@ -1,9 +1,9 @@
-// One basin's target, daily entries and accepted plans.
+// One basin's target, timer step, daily entries and accepted plans.
 import json { Json }
 import time { Date }
 import ./calendar { Today }
 import ./plan { Plan }
-import ./pump { Minutes }
+import ./pump { Minutes, TimerStep }
 import ./readings { Entry, Positive, Pumping }
 import ./schedule { Schedule }
 
@@ -12,6 +12,7 @@ pub type Name = Text where is_name(it), "must be printable, and not blank"
 pub type Basin {
   pub readonly name: Name,
   pub readonly target_age: Positive,  // in days
+  pub readonly timer_step: TimerStep = 1,
   days: Map<Date, Day> = Map(),
   pump_only: Map<Date, Pumping> = Map(),  // days that ran as scheduled, and have no readings
   scheduled: Map<Date, Scheduled> = Map(),
@@ -48,13 +49,15 @@ pub type Basin {
 
   claim every method { @follows(old self) }
 
-  // Readings, pump-only days and the target each have just one way in, and a new plan has two.
+  // Readings, pump-only days, the target and the step each have just one way in, and a new plan has
+  // two.
   claim every method except [record, record_as_scheduled] {
     every date: Date { @pumping_on(date) == (old self).pumping_on(date) }
   }
 
   claim every method except [record] { @has_same_entries(old self) }
   claim every method except [set_target] { @target_age == old @target_age }
+  claim every method except [set_timer_step] { @timer_step == old @timer_step }
   claim every method except [accept, accept_schedule] {
     every date: Date {
       @planned_after(date) is none or @planned_after(date) == (old self).planned_after(date)
@@ -91,7 +94,7 @@ pub type Record = full(Entry) | pump_only(Pumping)
 pub data PumpDay { date: Date, pumping: Pumping }
 
 // Something that plans are made from.
-pub type Source = entry(Date) | target
+pub type Source = entry(Date) | target | timer_step
 
 // Why tomorrow can't be planned.
 pub table NoPlan    | message: Str {
@@ -115,15 +118,15 @@ pub spec fn Basin.has_same_entries(self, other: Basin) -> Bool {
   every date: Date { @entry_on(date) == other.entry_on(date) }
 }
 
-// Whether each plan that's still to be run after today has the target and the seven days that it
-// had in the earlier basin. For a scheduled day, those are the seven that its schedule came from,
-// and all the days since.
+// Whether each plan that's still to be run after today has the target, the step and the seven days
+// that it had in the earlier basin. For a scheduled day, those are the seven that its schedule came
+// from, and all the days since.
 pub spec fn Basin.has_no_stale_plan(self, earlier: Basin, today: Date) -> Bool {
   every date: Date {
     if date.day_number() >= today.day_number()
         and @planned_after(date) is not none
         and @pumping_on_day_after(date) is none {
-      @target_age == earlier.target_age and every day: Date {
+      @target_age == earlier.target_age and @timer_step == earlier.timer_step and every day: Date {
         if day <= date and time.days_between(day, @made_on(date)) <= 6 {
           @entry_on(day) == earlier.entry_on(day)
         }
@@ -480,6 +483,12 @@ pub fn Basin.set_target(edit self, age: Positive) {
   @target_age = age
 }
 
+pub fn Basin.set_timer_step(edit self, step: TimerStep) {
+  claim @timer_step == step
+
+  @timer_step = step
+}
+
 pub fn Basin.plan_tomorrow(self, today: Today) -> Plan fails NoPlan {
   // The ten percent is measured from what was entered for today, and from no other day.
   claim if succeeds { @entry_on(today) == result.today }
@@ -685,6 +694,6 @@ fn Basin.made_on(self, date: Date) -> Date { @scheduled_after(date)?.made_on els
 fn Source.feeds_plan(self, date: Date, made_on: Date, today: Today) -> Bool {
   date >= today and match self {
     :entry(changed) => changed <= date and time.days_between(changed, made_on) <= 6
-    :target => true
+    :target | :timer_step => true
   }
 }

@@ -155,9 +155,9 @@ test "planning tomorrow again keeps a schedule, unless its minutes differ" {
   expect basin.plans() == [108] and not basin.is_scheduled(days_ago(-1))
 }
 
-test "a target, one of its own days or one of its seven withdraws a schedule's days after today" {
+test "a setting, one of its own days or one of its seven withdraws a schedule's days after today" {
   var basin = scheduled_basin()
-  source: Source = each(:target, :entry(days_ago(each(6, 0, -1, -2))))
+  source: Source = each(:target, :timer_step, :entry(days_ago(each(6, 0, -1, -2))))
   basin.withdraw_plans(source, days_ago(-2))
   expect basin.plans() == [132, 145]
 }

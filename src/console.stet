@@ -25,6 +25,7 @@ table Action        | label: Str {
   show_week         | "Show the last seven days"
   set_target        | "Set the target sludge age"
   schedule          | "Schedule several days ahead"
+  set_timer_step    | "Set the pump timer's step"
   back              | "Back to the basins"
 }
 
@@ -63,6 +64,7 @@ fn Session.visit(self, name: Str) {
       :show_week => dialog.show(report.of_week(basin, today) + report.of_accepted(basin, today))
       :set_target => attempt(() => @set_target(basin, today))
       :schedule => attempt(() => @schedule(basin, today))
+      :set_timer_step => attempt(() => @set_timer_step(basin, today))
       :back => return
     }
   }
@@ -262,6 +264,26 @@ fn Session.set_target(self, seen: Basin, today: Today) {
   basin.withdraw_plans(:target, today)
   @save(seen, basin)
   Console.print("The target for {basin.name} is {report.days(basin.target_age)}.")
+  for line in report.withdrawals(seen, basin, today) { Console.print(line) }
+  @plan(basin, today)
+}
+
+fn Session.set_timer_step(self, seen: Basin, today: Today) {
+  claim if succeeds { Session.save returned _ }
+  claim before Session.save(_, _, changed) {
+    last form.timer_step returned typed
+      and changed.timer_step == typed
+      and changed.target_age == seen.target_age
+      and changed.has_same_entries(seen)
+  }
+
+  claim before Session.save(_, was, changed) { changed.has_no_stale_plan(was, today) }
+
+  var basin = seen
+  basin.set_timer_step(form.timer_step(seen.timer_step))
+  basin.withdraw_plans(:timer_step, today)
+  @save(seen, basin)
+  Console.print("The timer's step for {basin.name} is {report.minutes(basin.timer_step)}.")
   for line in report.withdrawals(seen, basin, today) { Console.print(line) }
   @plan(basin, today)
 }

@@ -4,7 +4,7 @@ import ./basin { Basin, Name, PumpDay, Record }
 import ./dialog
 import ./plan
 import ./plant { Plant, Refusal }
-import ./pump { Minutes }
+import ./pump { Minutes, TimerStep }
 import ./readings { Amount, Entry, NotNegative, Positive, Pumping }
 import ./report
 import ./schedule { Length }
@@ -27,6 +27,10 @@ pub fn new_name(existing: Plant) -> Name? {
 
 pub fn target_age(current: Positive?) -> Positive {
   ask("Target sludge age, days", current.map(age => report.amount(age)), [], positive)
+}
+
+pub fn timer_step(current: TimerStep) -> TimerStep {
+  ask("Pump timer's step, minutes", "{current}", [], step)
 }
 
 pub fn schedule_length() -> Length { ask("Days to schedule, 2 to 7", "3", [], length) }
@@ -244,6 +248,7 @@ table Invalid   | hint: Str {
   concentration | "Enter a number with at most 3 decimals, or - if it's missing."
   minutes       | "Enter a whole number from 0 to 1440."
   length        | "Enter a whole number from 2 to 7."
+  step          | "Enter 1, 5, 10 or 15."
 }
 
 fn positive(typed: Str) -> Positive {
@@ -266,4 +271,8 @@ fn minutes(typed: Str) -> Minutes {
 
 fn length(typed: Str) -> Length {
   Length.of(typed.to_int() else fail Invalid.length) else fail Invalid.length
+}
+
+fn step(typed: Str) -> TimerStep {
+  TimerStep.of(typed.to_int() else fail Invalid.step) else fail Invalid.step
 }

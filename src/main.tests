@@ -70,7 +70,7 @@ test "a basin is added, after its mistakes are corrected" with scenarios {
 test "each basin is reached by its number, and left by Back" with scenarios {
   with_north(() => {
     _ = session("2,South,8,3,East,9")
-    printed = session("0,3,5,7,7,2,5,6,7,4,")
+    printed = session("0,3,5,7,8,2,5,6,8,4,")
     expect printed.count("Enter a number from") == 1 and not printed.contains("control characters")
     expect printed.ends_with("""
       Name of the new basin:
@@ -96,7 +96,7 @@ test "the target is changed, or kept by a blank line" with scenarios {
 test "input that ends at a question saves nothing" with scenarios {
   with_north(() => {
     before = read_file("wasting.json")
-    outcome = run_command("", input: lines(each("2,South", "1,1,4000,3000")))
+    outcome = run_command("", input: lines(each("2,South", "1,1,4000,3000", "1,7")))
     expect outcome.exit_code == 1 and outcome.stderr.contains("the input ended")
     expect read_file("wasting.json") == before
   })
@@ -594,7 +594,7 @@ test "a capped schedule is asked about once, and the week lists its days from to
     with scenarios {
   after_friday(() => {
     printed = session_on(8, "1,6,1,8,2.5,3,,y")
-    expect printed.contains("  6. Schedule several days ahead\n  7. Back to the basins\n")
+    expect printed.contains("  6. Schedule several days ahead\n  7. Set the pump timer's step\n")
     expect printed.count("2 to 7 [3]:\nEnter a whole number from 2 to 7.") == 3
     expect printed.contains("""
         Saturday  2027-01-09  132 minutes  132 m³  capped: at most 10% above 120
@@ -685,7 +685,7 @@ test "a new target withdraws a schedule, and tomorrow is planned again" with sce
 
 test "tomorrow is named as withdrawn if it can't be planned again" with scenarios {
   after_weekend(() => {
-    expect withdrawn(session_on(9, each("1,5,20", "1,2,,3100,,,,,"))) == [10, 11]
+    expect withdrawn(session_on(9, each("1,5,20", "1,7,5", "1,2,,3100,,,,,"))) == [10, 11]
     expect plans() == [(9, 132)]
   })
 }
@@ -875,6 +875,41 @@ test "an older file loads, and its plan for one day isn't asked about" with scen
   })
 }
 
+test "each basin keeps its own step, which is 1, 5, 10 or 15" with scenarios {
+  with_north(() => {
+    _ = session("2,South,8")
+    printed = session("1,7,0,7,2.5,-5,20,five,5")
+    expect printed.contains("  7. Set the pump timer's step\n  8. Back to the basins\n")
+    expect printed.count("Pump timer's step, minutes [1]:\nEnter 1, 5, 10 or 15.") == 6
+    expect printed.contains("The timer's step for North is 5 minutes.")
+    expect session("1,7,").contains("[5]:\nThe timer's step for North is 5 minutes.")
+    expect session("2,7,").contains("[1]:\nThe timer's step for South is 1 minute.")
+
+    step = each(1, 10, 15)
+    _ = session("1,7,{step}")
+    expect saved_north().timer_step == step
+  })
+}
+
+test "saving a step withdraws plans, even if it's the same and the new plan is never answered"
+    with scenarios {
+  after_weekend(() => {
+    outcome = run_command("--date 2027-01-08", input: lines("1,7,{each("", "5")}"))
+    expect outcome.exit_code == 1 and withdrawn(outcome.stdout) == [10, 11] and plans() == []
+  })
+}
+
+test "a file from before there were steps has a step of 1, and shows none" with scenarios {
+  with_north(() => {
+    write_file("wasting.json", older_file)
+    expect saved_north().timer_step == 1
+    printed = session_on(8, "{up_to_pump},60,120,y,6,3,y")
+    expect printed.contains("Accepted: run the pump for 132 minutes")
+    expect plans() == [(9, 132), (10, 145), (11, 146)]
+    expect not printed.contains("Timer step") and not printed.contains("can't be set")
+  })
+}
+
 test "a crash or a failing disk leaves the old readings or the new ones" with scenarios {
   with_north(() => {
     _ = session("1,1,{typical}")
@@ -902,6 +937,7 @@ test "a change that the disk has no room for is reported, and never called saved
       ("1,3,y", "Accepted"),
       ("1,5,9", "The target for"),
       ("1,6,,y", "Accepted"),
+      ("1,7,5", "The timer's step for"),
     )
 
     outcome = run_command(on_monday, input: lines(answers))
@@ -925,8 +961,11 @@ test "two consoles at once lose nothing in different basins" with scenarios {
 test "a console doesn't overwrite a change that it hasn't seen" with scenarios {
   with_north(() => {
     _ = session("1,1,{too_old},n")
-    (start, question, rest) =
-      each(("1,1,9000", "Mixed-liquor", ",,,,,"), ("1,3", "Accept this capped plan?", "y"))
+    (start, question, rest) = each(
+      ("1,1,9000", "Mixed-liquor", ",,,,,"),
+      ("1,3", "Accept this capped plan?", "y"),
+      ("1,7", "Pump timer's step", "5"),
+    )
 
     slow = start_command(on_monday)
     slow.type_text(lines(start))

@@ -40,6 +40,8 @@ test "a damaged file is reported and left alone" {
     saved.replace("60.000", "0"),
     saved.replace(":120}", `:120},"next_minutes":133`),
     saved.replace("mixed_liquor", "mixed"),
+    saved.replace(`"timer_step":1`, `"timer_step":0`),
+    saved.replace(`"timer_step":1`, `"timer_step":7`),
     json.encode(Plant { basins: [north_with(typical), Basin("north", 8)] }),
   )
 

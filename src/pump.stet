@@ -7,6 +7,9 @@ pub const minutes_per_day = 1440
 
 pub type Minutes = Int where 0 <= it <= minutes_per_day
 
+// The minutes in one click of the pump's timer.
+pub type TimerStep = Int where it is 1 | 5 | 10 | 15
+
 // A rate before it's rounded. It may be far more than a day holds.
 pub type Rate = F64 where it >= 0.0
 
