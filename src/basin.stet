@@ -493,9 +493,10 @@ pub fn Basin.plan_tomorrow(self, today: Today) -> Plan fails NoPlan {
   // The ten percent is measured from what was entered for today, and from no other day.
   claim if succeeds { @entry_on(today) == result.today }
 
-  // It's made from this basin's target, and from just the entries of its last seven dates.
+  // It's made from this basin's target and step, and from just the entries of its last seven dates.
   claim if succeeds {
     result.target_age == @target_age
+      and result.timer_step == @timer_step
       and readings.average(@week_ending(today)) is some(mean)
       and identical(result.average, mean)
   }
@@ -506,7 +507,8 @@ pub fn Basin.plan_tomorrow(self, today: Today) -> Plan fails NoPlan {
     == (@entry_on(today) is not none and readings.average(@week_ending(today)) is not none)
 
   entry = @entry_on(today) else fail NoPlan.today_not_entered
-  plan.for_tomorrow(@week_ending(today), entry, @target_age) else fail NoPlan.no_usable_day
+  plan.for_tomorrow(@week_ending(today), entry, @target_age, @timer_step)
+    else fail NoPlan.no_usable_day
 }
 
 // Whether there's a plan for tomorrow that could be accepted.

@@ -910,6 +910,61 @@ test "a file from before there were steps has a step of 1, and shows none" with 
   })
 }
 
+// Runs a scene in which North's target is 10 days, and its timer has this step.
+fn with_step(step: Int, scene: fn()) {
+  with_north(() => {
+    _ = session("1,5,10,7,{step}")
+    scene()
+  })
+}
+
+test "a plan that's only rounded to the step is accepted unasked" with scenarios {
+  (step, pump, needed, planned) = each(
+    (5, "60,{each(140, 135, 143, 150)}", "146.6", 145),
+    (15, "30,300", "293.3", 285),
+    (10, "60,150", "146.6", 140),
+  )
+
+  with_step(step, () => {
+    printed = session_on(8, "{up_to_pump},{pump}")
+    expect printed.contains("Target needs  {needed} minutes")
+    expect printed.contains("Timer step    {step} minutes\n")
+    expect printed.contains("%)\nAccepted: run the pump for {planned} minutes on 2027-01-09.")
+  })
+}
+
+test "a schedule is in whole steps, and is recorded and offered so" with scenarios {
+  with_step(5, () => {
+    printed = session_on(8, "{up_to_pump},60,120,y,6,3,y")
+    expect printed.contains("capped plan? [y/n]\nAccepted: run the pump for 130 minutes")
+    expect printed.contains("""
+        Timer step    5 minutes
+        Today         120 minutes, 120.0 m³
+        Saturday  2027-01-09  130 minutes  130 m³  capped: at most 10% above 120
+        Sunday    2027-01-10  140 minutes  140 m³  capped: at most 10% above 130
+        Monday    2027-01-11  145 minutes  145 m³
+        Total                              415 m³
+      {accept_schedule}
+      """)
+
+    monday = session_on(11, "1,1,y,{lab},60,")
+    expect monday.contains("""
+        Saturday  2027-01-09  130 minutes at 60 m³ an hour
+        Sunday    2027-01-10  140 minutes at 60 m³ an hour
+      {did_it_run}
+      """)
+    expect monday.contains("an hour [60]:\nWaste pump minutes that day [145]:\nSaved the readings")
+  })
+}
+
+test "a new step withdraws a schedule, and tomorrow is planned again" with scenarios {
+  after_weekend(() => {
+    printed = session_on(8, "1,7,5,y")
+    expect withdrawn(printed) == [10, 11] and plans() == [(9, 130)]
+    expect printed.contains("Accept this capped plan? [y/n]\nAccepted: run the pump for 130")
+  })
+}
+
 test "a crash or a failing disk leaves the old readings or the new ones" with scenarios {
   with_north(() => {
     _ = session("1,1,{typical}")

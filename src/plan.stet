@@ -1,13 +1,14 @@
 // Works out the sludge age, and the pump minutes that move it toward its target.
 //
 // Solids are in grams throughout, since a m³ at 1 mg/L holds one gram.
-import ./pump { Minutes, Rate, Setting }
+import ./pump { Minutes, Rate, Setting, TimerStep }
 import ./readings { Average, Entry, Positive, Pumping, Readings }
 
 pub type Plan {
   pub readonly today: Entry,
   pub readonly average: Average,
   pub readonly target_age: Positive,  // in days
+  pub readonly timer_step: TimerStep,
   pub readonly wanted: Rate,
   pub readonly setting: Setting,
 }
@@ -17,7 +18,7 @@ pub type Plan {
 
   // Every plan heads for the minutes that its own target, average and pump need.
   claim identical(@wanted, minutes_needed(@target_age, @average.readings, @today.pump_flow))
-  claim identical(@setting, pump.step_toward(@wanted, @today.pump_minutes))
+  claim identical(@setting, pump.step_toward(@wanted, @today.pump_minutes, @timer_step))
 
 // README.md's formula for the sludge age, solved for the pump's minutes.
 spec fn minutes_needed(age: Positive, mean: Readings, pump_flow: Positive) -> F64 {
@@ -28,20 +29,28 @@ spec fn minutes_needed(age: Positive, mean: Readings, pump_flow: Positive) -> F6
 
 // Plans tomorrow from the week's entries, or returns none if none of them can be averaged. Today's
 // entry gives the rate to start from, even if it's left out of the average.
-pub fn for_tomorrow(week: [Entry], today: Entry, target_age: Positive) -> Plan? {
+pub fn for_tomorrow(
+  week: [Entry],
+  today: Entry,
+  target_age: Positive,
+  timer_step: TimerStep,
+) -> Plan? {
   claim (result is none) == (readings.average(week) is none)
   claim if result is some(plan) {
     readings.average(week) is some(mean) and identical(plan.average, mean)
   }
 
-  claim if result is some(plan) { plan.today == today and plan.target_age == target_age }
+  claim if result is some(plan) {
+    plan.today == today and plan.target_age == target_age and plan.timer_step == timer_step
+  }
 
   average = try readings.average(week)
   waste_flow = max(waste_flow_for(target_age, average.readings), 0.0)
 
   // Float error mustn't turn 120 minutes into 119.99999999999999, which would round down to 119.
   wanted = (waste_flow / today.pumping().volume_in(1.0)).round_to(9)
-  Plan { today, average, target_age, wanted, setting: pump.step_toward(wanted, today.pump_minutes) }
+  setting = pump.step_toward(wanted, today.pump_minutes, timer_step)
+  Plan { today, average, target_age, timer_step, wanted, setting }
 }
 
 // Returns the minutes that carry out a plan at this pump flow, or none if no minutes waste within

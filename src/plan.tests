@@ -3,7 +3,7 @@ import ./readings { Amount }
 import ./samples { typical }
 
 fn plan_from(today: Entry, target_age: Positive) -> Plan {
-  for_tomorrow([today], today, target_age) else panic("the day is complete")
+  for_tomorrow([today], today, target_age, 1) else panic("the day is complete")
 }
 
 test "the sludge age counts what's wasted and what's lost in the effluent" {
@@ -28,9 +28,9 @@ test "a target that the effluent rules out lowers the wasting by only ten percen
 
 test "a day that's left out of the average still sets the rate to start from" {
   today = Entry { ..typical, mixed_liquor: none, pump_flow: 30, pump_minutes: 200 }
-  plan = for_tomorrow([typical, today], today, 12) else panic("one day is complete")
+  plan = for_tomorrow([typical, today], today, 12, 1) else panic("one day is complete")
   expect plan.wanted == 240.0 and plan.setting.minutes == 220
-  expect for_tomorrow([today], today, 12) is none
+  expect for_tomorrow([today], today, 12, 1) is none
 }
 
 test "a basin that's exactly on target keeps its minutes" {
@@ -57,19 +57,20 @@ test "following the plans brings the sludge age to its target" {
   var today = Entry { ..typical, pump_minutes: each(10, 1440) }, week = List<Entry>()
   for _ in 0..60 {
     week.push(today)
-    plan = for_tomorrow(week.last_items(7), today, 12) else panic("the days are complete")
+    plan = for_tomorrow(week.last_items(7), today, 12, 1) else panic("the days are complete")
     today.pump_minutes = plan.setting.minutes
   }
 
-  expect for_tomorrow(week.last_items(7), today, 12)?.sludge_age() == 12.0
+  expect for_tomorrow(week.last_items(7), today, 12, 1)?.sludge_age() == 12.0
 }
 
 test "any readings give a plan whose numbers are finite" (
   week: List<Entry>,
   today: Entry,
   target_age: Positive,
+  timer_step: TimerStep,
 ) {
-  plan = for_tomorrow(week, today, target_age) else return
+  plan = for_tomorrow(week, today, target_age, timer_step) else return
   expect plan.wanted.is_finite()
   if plan.sludge_age() is some(age) { expect age.is_finite() and age > 0.0 }
 }

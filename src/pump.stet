@@ -18,8 +18,23 @@ pub type Cap = rise | fall | whole_day
 
 pub data Setting { capped_rate: F64, minutes: Minutes, cap: Cap? }
 
-// Returns the setting for tomorrow that comes as close to the wanted rate as the limits allow.
-pub fn step_toward(wanted: Rate, today: Minutes) -> Setting {
+// Returns the setting for tomorrow, in whole steps of the timer. If rounding to a step would break
+// the ten percent or move away from the wanted rate, it's in whole minutes instead.
+pub fn step_toward(wanted: Rate, today: Minutes, timer_step: TimerStep) -> Setting {
+  exact = to_the_minute(wanted, today)
+  below = exact.minutes - exact.minutes % timer_step
+  if below == exact.minutes { return exact }
+
+  fewest = if wanted < F64(today) { today - today / 10 } else { today }
+  if below >= fewest { return Setting { ..exact, minutes: below } }
+
+  // The step above wastes more than is wanted, so it's a cap, and only one that holds back a fall.
+  above = below + timer_step
+  if above <= today { capped(above, :fall) } else { exact }
+}
+
+// Returns the whole minutes that come as close to the wanted rate as the limits allow.
+fn to_the_minute(wanted: Rate, today: Minutes) -> Setting {
   claim never panics
 
   // The rate never changes by more than ten percent, even after rounding.
@@ -42,9 +57,9 @@ pub fn step_toward(wanted: Rate, today: Minutes) -> Setting {
   }
 
   // The limits are whole minutes, so that rounding a rate down can't take it outside them.
-  step = today / 10
-  fewest = today - step
-  most = min(today + step, minutes_per_day)
+  change = today / 10
+  fewest = today - change
+  most = min(today + change, minutes_per_day)
 
   if wanted < F64(fewest) { return capped(fewest, :fall) }
   if wanted > F64(most) {

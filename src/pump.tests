@@ -1,5 +1,5 @@
-fn outcome(wanted: Rate, today: Minutes) -> (Int, Cap?) {
-  setting = step_toward(wanted, today)
+fn outcome(wanted: Rate, today: Minutes, step: TimerStep = 1) -> (Int, Cap?) {
+  setting = step_toward(wanted, today, step)
   (setting.minutes, setting.cap)
 }
 
@@ -31,4 +31,42 @@ test "under ten minutes, one minute is too big a change" {
   expect outcome(500.0, today: 9) == (9, :rise)
   expect outcome(0.0, today: 9) == (9, :fall)
   expect outcome(500.0, today: 10) == (11, :rise)
+}
+
+test "rounding down to a step isn't a cap, even past the wanted rate" {
+  expect outcome(146.6, today: each(135, 140, 143, 145, 147, 150), step: 5) == (145, none)
+  expect outcome(146.6, today: 150, step: 10) == (140, none)
+  expect outcome(293.3, today: 300, step: 15) == (285, none)
+}
+
+test "a cap is the last whole step inside its limit" {
+  expect outcome(146.6, today: 120, step: 5) == (130, :rise)
+  expect outcome(146.6, today: 132, step: 5) == (145, :rise)
+  expect outcome(0.0, today: 120, step: 5) == (110, :fall)
+  expect outcome(1500.0, today: 1309, step: 15) == (1425, :rise)
+  expect outcome(1500.0, today: 1400, step: 15) == (1440, :whole_day)
+}
+
+test "rounding to a step doesn't take a fall past ten percent" {
+  expect outcome(146.6, today: 160, step: 10) == (150, :fall)
+  expect outcome(130.0, today: 135, step: 15) == (135, :fall)
+}
+
+test "under ten steps, one step is too big a change" {
+  expect outcome(500.0, today: 135, step: 15) == (135, :rise)
+  expect outcome(0.0, today: 45, step: 5) == (45, :fall)
+  expect outcome(500.0, today: 50, step: 5) == (55, :rise)
+}
+
+test "with no step within ten percent, the setting is in whole minutes" {
+  expect outcome(500.0, today: 20, step: 15) == (22, :rise)
+  expect outcome(0.0, today: 20, step: 15) == (18, :fall)
+  expect outcome(19.5, today: 20, step: 15) == (19, none)
+  expect outcome(500.0, today: 3, step: 5) == (3, :rise)
+}
+
+test "rounding to a step doesn't move the pump away from the wanted rate" {
+  expect outcome(each(146.0, 146.6), today: 146, step: 5) == (146, none)
+  expect outcome(500.0, today: 48, step: 15) == (52, :rise)
+  expect outcome(0.0, today: 42, step: 15) == (38, :fall)
 }

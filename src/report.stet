@@ -5,7 +5,7 @@ import zone
 import ./basin { Basin, PumpDay }
 import ./calendar { Today }
 import ./plan { Plan }
-import ./pump { Cap, Minutes }
+import ./pump { Cap, Minutes, Setting, TimerStep }
 import ./readings { Amount, Entry, Positive, Pumping }
 import ./schedule { Schedule }
 
@@ -14,8 +14,6 @@ pub const missing = "-"
 
 pub const left_out =
   "That day is left out of the average: a concentration is missing or not above 0."
-
-const stuck = "Below 10 minutes a day, any change is over 10%, so no plan can move the pump.\n"
 
 const out_of_reach =
   "The effluent carries off too many solids to reach the target, even with no wasting.\n"
@@ -38,14 +36,15 @@ pub fn of_plan(plan: Plan) -> Text {
     "{minutes(next)}, {volume(plan, F64(next))} ({change(now, next)})",
   ]
   var text = unicode.format_table(basis(plan) + [tomorrow], [])
-  if plan.setting.cap is some(cap) { text.add(reason(cap, now, next)) }
+  if plan.setting.cap is some(cap) { text.add(reason(cap, now, next, plan.timer_step)) }
+  text.add(why_stuck(plan.setting, now, plan.timer_step))
   if plan.is_out_of_reach() { text.add(out_of_reach) }
   text
 }
 
 pub fn of_schedule(schedule: Schedule, today: Today) -> Text {
   plan = schedule.plan
-  var rows = List<List<Text>>(), before = plan.today.pump_minutes, is_stuck = false
+  var rows = List<List<Text>>(), before = plan.today.pump_minutes, stuck = ""
   for at, day in schedule.days {
     date = calendar.shift(today, at + 1)
     pumping = Pumping { flow: plan.today.pump_flow, minutes: day.minutes }
@@ -57,7 +56,7 @@ pub fn of_schedule(schedule: Schedule, today: Today) -> Text {
     ]
     if day.cap is some(cap) { row.push("capped: at most {limit(cap, before)}") }
     rows.push(row)
-    is_stuck = day.cap is not none and before < 10
+    stuck = why_stuck(day, before, plan.timer_step)
     before = day.minutes
   }
 
@@ -74,7 +73,7 @@ pub fn of_schedule(schedule: Schedule, today: Today) -> Text {
     )
   }
 
-  if is_stuck { text.add(stuck) }
+  text.add(stuck)
   if plan.is_out_of_reach() { text.add(out_of_reach) }
   text
 }
@@ -90,12 +89,15 @@ fn basis(plan: Plan) -> List<List<Text>> {
   // This is rounded down as the plan is, or a plan of 119 minutes could appear beside 120.0.
   wanted = (plan.wanted * 10.0).floor() / 10.0
   now = plan.today.pump_minutes
-  [
+  var rows: List<List<Text>> = [
     ["  Sludge age", "{age}, from {plan.average.days_used} of the last 7 days"],
     ["  Target age", days(plan.target_age)],
     ["  Target needs", "{wanted.to_fixed(1)} minutes, {volume(plan, wanted)}"],
-    ["  Today", "{minutes(now)}, {volume(plan, F64(now))}"],
   ]
+
+  if plan.timer_step > 1 { rows.push(["  Timer step", minutes(plan.timer_step)]) }
+  rows.push(["  Today", "{minutes(now)}, {volume(plan, F64(now))}"])
+  rows
 }
 
 fn weekday(date: Date) -> Text { zone.format("%A", date.start_of_day()) }
@@ -110,15 +112,24 @@ fn change(now: Int, next: Int) -> Text {
   "{if next > now { "up" } else { "down" }} {percent.to_fixed(1)}%"
 }
 
-fn reason(cap: Cap, now: Int, next: Int) -> Text {
+fn reason(cap: Cap, now: Int, next: Int, timer_step: TimerStep) -> Text {
+  step = if next % timer_step == 0 { timer_step } else { 1 }
   why = match cap {
-    :rise => "{minutes(next + 1)} would be more than 10% above today's {now}"
-    :fall => "{minutes(next - 1)} would be more than 10% below today's {now}"
+    :rise => "{minutes(next + step)} would be more than 10% above today's {now}"
+    :fall => "{minutes(next - step)} would be more than 10% below today's {now}"
     :whole_day => "the pump can't run for more than {pump.minutes_per_day} minutes a day"
   }
 
-  if now >= 10 { return "Capped: {why}.\n" }
-  "Capped: {why}.\n{stuck}"
+  "Capped: {why}.\n"
+}
+
+// Says why a capped day can't move from the day before's minutes, or nothing if it can.
+fn why_stuck(day: Setting, before: Int, timer_step: TimerStep) -> Text {
+  step = if before % timer_step == 0 { timer_step } else { 1 }
+  if day.cap is none or before >= 10 * step { return "" }
+
+  least = if step == 1 { "any change" } else { "a step of {step}" }
+  "Below {10 * step} minutes a day, {least} is over 10%, so no plan can move the pump.\n"
 }
 
 // Names the limit that holds a scheduled day, from the minutes of the day before it.

@@ -1,8 +1,10 @@
 import ./readings { Positive }
 import ./samples { days_ago, today, typical }
 
-fn shown(entry: Entry, target_age: Positive) -> Text {
-  of_plan(plan.for_tomorrow([entry], entry, target_age) else panic("the day is complete"))
+const stuck = "Below 10 minutes a day, any change is over 10%, so no plan can move the pump.\n"
+
+fn shown(entry: Entry, target_age: Positive, step: TimerStep = 1) -> Text {
+  of_plan(plan.for_tomorrow([entry], entry, target_age, step) else panic("the day is complete"))
 }
 
 fn running(pump_minutes: pump.Minutes) -> Entry { Entry { ..typical, pump_minutes } }
@@ -95,8 +97,13 @@ test "a changed flow is explained for any flow and any day" (
     == (offered is none)
 }
 
-fn scheduled(entry: Entry, target_age: Positive, length: schedule.Length) -> Text {
-  first = plan.for_tomorrow([entry], entry, target_age) else panic("the day is complete")
+fn scheduled(
+  entry: Entry,
+  target_age: Positive,
+  length: schedule.Length,
+  step: TimerStep = 1,
+) -> Text {
+  first = plan.for_tomorrow([entry], entry, target_age, step) else panic("the day is complete")
   of_schedule(Schedule(first, length), Date { year: 2027, month: 1, day: 8 })
 }
 
@@ -149,4 +156,27 @@ test "the week shows pump-only days, and leaves them out of the average" {
     Average       4000   3000    7500     10  10000                133  2 used
 
     """)
+}
+
+test "a plan shows the timer's step, and its cap names the next step" {
+  expect shown(typical, 10, step: 5) == """
+      Sludge age    12.0 days, from 1 of the last 7 days
+      Target age    10 days
+      Target needs  146.6 minutes, 146.6 m³
+      Timer step    5 minutes
+      Today         120 minutes, 120.0 m³
+      Tomorrow      130 minutes, 130.0 m³ (up 8.3%)
+    Capped: 135 minutes would be more than 10% above today's 120.
+
+    """
+  expect shown(running(160), 10, step: 10)
+    .ends_with("(down 6.3%)\nCapped: 140 minutes would be more than 10% below today's 160.\n")
+  expect shown(running(20), 10, step: 15).contains("Capped: 23 minutes would be more than 10%")
+}
+
+test "a pump under ten steps is said to be stuck" {
+  why = "Below 150 minutes a day, a step of 15 is over 10%, so no plan can move the pump.\n"
+  expect shown(typical, 10, step: 15).ends_with("above today's 120.\n{why}")
+  expect scheduled(running(48), 10, 4, step: 15).ends_with("never be uncapped.\n{why}")
+  expect not shown(running(each(48, 125, 150)), 5, step: 15).contains("no plan can move the pump")
 }

@@ -11,7 +11,7 @@ pub type Schedule { pub readonly plan: Plan, pub readonly days: List<Setting> }
   // The first day is the plan, and each later one steps toward the same needed minutes.
   claim identical(@days[0], @plan.setting)
   claim every at in 1..@days.size {
-    identical(@days[at], pump.step_toward(@plan.wanted, @days[at - 1].minutes))
+    identical(@days[at], pump.step_toward(@plan.wanted, @days[at - 1].minutes, @plan.timer_step))
   }
 
 pub fn Schedule.new(plan: Plan, length: Length) -> Schedule {
@@ -19,7 +19,7 @@ pub fn Schedule.new(plan: Plan, length: Length) -> Schedule {
 
   var days: List<Setting> = [plan.setting]
   for at in 1..length {
-    days.push(pump.step_toward(plan.wanted, days[at - 1].minutes))
+    days.push(pump.step_toward(plan.wanted, days[at - 1].minutes, plan.timer_step))
   }
 
   Schedule { plan, days }
@@ -36,7 +36,7 @@ pub fn Schedule.volume(self) -> F64 {
 pub fn Schedule.days_until_uncapped(self) -> Int? {
   var day = @plan.setting, count = 1
   while day.cap is not none {
-    next = pump.step_toward(@plan.wanted, day.minutes)
+    next = pump.step_toward(@plan.wanted, day.minutes, @plan.timer_step)
 
     // A capped step that doesn't move the pump would be repeated forever.
     if next.cap is not none and next.minutes == day.minutes { return none }

@@ -1,10 +1,11 @@
 import ./model { Age, Sample }
-import ./pump { Minutes }
+import ./pump { Minutes, TimerStep }
 import ./readings { Amount, Entry, Positive }
 import ./samples { typical }
 
-fn from(today: Entry, target_age: Positive, length: Length) -> Schedule {
-  Schedule(plan.for_tomorrow([today], today, target_age) else panic("the day is complete"), length)
+fn from(today: Entry, target_age: Positive, length: Length, step: TimerStep = 1) -> Schedule {
+  first = plan.for_tomorrow([today], today, target_age, step) else panic("the day is complete")
+  Schedule(first, length)
 }
 
 fn running(pump_minutes: Minutes) -> Entry { Entry { ..typical, pump_minutes } }
@@ -43,11 +44,20 @@ test "a step that reaches the needed minutes is uncapped the day after, without 
   expect from(running(133), 10, 2).days_until_uncapped() == 2
 }
 
+test "each day is in the timer's steps, once the pump can reach one" {
+  rising = from(typical, 10, 3, step: 5)
+  expect rising.minutes() == [130, 140, 145] and rising.caps() == [:rise, :rise, none]
+  expect from(typical, 20, 5, step: 10).minutes() == [110, 100, 90, 90, 90]
+  expect from(typical, 20, 5, step: 10).days_until_uncapped() is none
+  expect from(running(48), 10, 4, step: 15).minutes() == [52, 57, 60, 60]
+}
+
 test "even the longest climb or fall ends well within the calendar's spare year" {
   targets: List<Positive> = [1.1, 1.11, 10, 70, 121]
+  step: TimerStep = each(1, 5, 10, 15)
   for minutes in 0..=1440 {
     for target_age in targets {
-      if from(running(minutes), target_age, 2).days_until_uncapped() is some(count) {
+      if from(running(minutes), target_age, 2, step).days_until_uncapped() is some(count) {
         expect count <= 70
       }
     }
