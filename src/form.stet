@@ -79,7 +79,13 @@ fn Field.text_in_entry(self, entry: Entry) -> Text {
 }
 
 // What's known of a day before its readings are asked for. `earlier` is oldest first.
-data Known { existing: Record?, earlier: List<Record>, day_before: Pumping?, planned: Minutes? }
+data Known {
+  existing: Record?,
+  earlier: List<Record>,
+  day_before: Pumping?,
+  planned: Minutes?,
+  timer_step: TimerStep,
+}
 
 // Asks for a day's readings. The pump's are asked for again until they're near the neighboring
 // entries', or the operator says to save them anyway.
@@ -117,7 +123,7 @@ pub fn entry(basin: Basin, date: Date) -> Entry {
       last Known.ask<Positive>(_, :pump_flow) returned flow
         and if basin.planned_for(date) is some(planned)
             and basin.pumping_on_day_before(date) is some(day_before) {
-              offers.planned == plan.minutes_at(flow, planned, day_before)
+              offers.planned == plan.minutes_at(flow, planned, day_before, basin.timer_step)
             } else {
               offers.planned is none
             }
@@ -129,6 +135,7 @@ pub fn entry(basin: Basin, date: Date) -> Entry {
     earlier: basin.records_before(date),
     day_before: basin.pumping_on_day_before(date),
     planned: basin.planned_for(date),
+    timer_step: basin.timer_step,
   }
 
   volume = known.ask(:volume, positive)
@@ -175,7 +182,8 @@ fn Known.at_flow(self, pump_flow: Positive) -> Known {
   claim result.existing == @existing
   claim if @existing is none {
     if @planned is some(planned) {
-      @day_before is some(before) and result.planned == plan.minutes_at(pump_flow, planned, before)
+      @day_before is some(before)
+        and result.planned == plan.minutes_at(pump_flow, planned, before, @timer_step)
     } else {
       result.planned is none
     }
@@ -184,7 +192,7 @@ fn Known.at_flow(self, pump_flow: Positive) -> Known {
   if @existing is not none { return self }
   planned = @planned else return self
   before = @day_before else panic("a plan is made from the day before")
-  offered = plan.minutes_at(pump_flow, planned, before)
+  offered = plan.minutes_at(pump_flow, planned, before, @timer_step)
   if pump_flow != before.flow {
     dialog.show(report.of_changed_flow(pump_flow, planned, before, offered))
   }

@@ -957,6 +957,24 @@ test "a schedule is in whole steps, and is recorded and offered so" with scenari
   })
 }
 
+test "the minutes offered for a changed flow are in whole steps" with scenarios {
+  with_step(5, () => {
+    _ = session_on(8, "{up_to_pump},60,120,y")
+    (flow, offered) = each((60, 130), (62, 125), (90, 85))
+    expect session_on(9, "{up_to_pump},{flow},,y").contains("that day [{offered}]:\nSaved the")
+  })
+}
+
+test "a plan from before the step was set is still offered at the same flow" with scenarios {
+  after_friday(() => {
+    _ = session_on(9, "1,7,5")
+    printed = session_on(9, "{up_to_pump},60,,y")
+    expect printed.contains("that day [132]:\nSaved the readings")
+    expect printed.contains("capped plan? [y/n]\nAccepted: run the pump for 145 minutes")
+    expect plans() == [(9, 132), (10, 145)]
+  })
+}
+
 test "a new step withdraws a schedule, and tomorrow is planned again" with scenarios {
   after_weekend(() => {
     printed = session_on(8, "1,7,5,y")
@@ -1102,7 +1120,7 @@ test "the minutes offered at any flow match a model, and keep the volume within 
     expect not session("1,1,,3000,7500,10,10000,{flow},,n", on_tuesday).contains(save_anyway)
     saved = plant.load("wasting.json").basins[0].entry_on(days_ago(-1)) else panic("it was saved")
 
-    expect model.offer(flow, planned, monday.entry().pumping()) == Int(saved.pump_minutes)
+    expect model.offer(flow, planned, monday.entry().pumping(), 1) == Int(saved.pump_minutes)
     expect 90 * monday.wasted() <= 100 * pump * saved.pump_minutes <= 110 * monday.wasted()
   })
 }

@@ -72,17 +72,17 @@ fn step(used: [Sample], now: Sample, target: Int, before: Int) -> Outcome {
 }
 
 // Tries every number of minutes at a new flow. Of those within ten percent of the day before, it
-// picks the most that waste no more than the plan, or else the fewest.
-pub fn offer(flow: Amount, planned: Int, day_before: Pumping) -> Int? {
+// keeps any that the timer can be set to, if the flow has changed. Then it picks the most that
+// waste no more than the plan, or else the fewest.
+pub fn offer(flow: Amount, planned: Int, day_before: Pumping, timer_step: Int) -> Int? {
   before = i128(day_before.flow.units) * day_before.minutes
   wanted = i128(day_before.flow.units) * planned
-  var offered: Int? = none
+  var allowed = List<Int>()
   for minutes in 0..=1440 {
-    wasted = i128(flow.units) * minutes
-    if 10 * (wasted - before).abs() <= before and (offered is none or wasted <= wanted) {
-      offered = minutes
-    }
+    if 10 * (i128(flow.units) * minutes - before).abs() <= before { allowed.push(minutes) }
   }
 
-  offered
+  settable = allowed.filter(minutes => minutes % timer_step == 0)
+  if flow != day_before.flow and not settable.is_empty() { allowed = settable }
+  allowed.last_where(minutes => i128(flow.units) * minutes <= wanted) else allowed.first()
 }

@@ -54,8 +54,13 @@ pub fn for_tomorrow(
 }
 
 // Returns the minutes that carry out a plan at this pump flow, or none if no minutes waste within
-// ten percent of the day before. They waste no more than the plan, unless that's too big a fall.
-pub fn minutes_at(pump_flow: Positive, planned: Minutes, day_before: Pumping) -> Minutes? {
+// ten percent of the day before. At a changed flow they're in the timer's steps, if any step does.
+pub fn minutes_at(
+  pump_flow: Positive,
+  planned: Minutes,
+  day_before: Pumping,
+  timer_step: TimerStep,
+) -> Minutes? {
   claim never panics
 
   // There are minutes whenever any are within ten percent, and they're within it.
@@ -64,10 +69,19 @@ pub fn minutes_at(pump_flow: Positive, planned: Minutes, day_before: Pumping) ->
     if is_safe(other, pump_flow, day_before) { result is not none }
   }
 
-  // No safe minutes are closer to the plan from below, and it's only passed by the fewest.
+  // At a changed flow, they're a whole step whenever any step is safe.
+  spec is_stepped = pump_flow != day_before.flow and any other in 0..=1440 {
+    other % timer_step == 0 and is_safe(other, pump_flow, day_before)
+  }
+
+  claim if is_stepped and result is some(offered) { offered % timer_step == 0 }
+
+  // No such safe minutes are closer to the plan from below, and it's only passed by the fewest.
   spec volume = day_before.flow.units * planned
   claim every other in 0..=1440 {
-    if result is some(offered) and is_safe(other, pump_flow, day_before) {
+    if result is some(offered)
+        and is_safe(other, pump_flow, day_before)
+        and (other % timer_step == 0 or not is_stepped) {
       (other <= offered or other * pump_flow.units > volume)
         and (other >= offered or offered * pump_flow.units <= volume)
     }
@@ -78,14 +92,30 @@ pub fn minutes_at(pump_flow: Positive, planned: Minutes, day_before: Pumping) ->
     result == planned
   }
 
-  flow = i128(pump_flow.units)
+  if pump_flow != day_before.flow
+      and in_steps(timer_step, pump_flow, planned, day_before) is some(stepped) {
+    return stepped
+  }
+
+  in_steps(1, pump_flow, planned, day_before)
+}
+
+// Picks from the whole steps that waste within ten percent of the day before. They waste no more
+// than the plan, unless that's too big a fall.
+fn in_steps(
+  step: TimerStep,
+  pump_flow: Positive,
+  planned: Minutes,
+  day_before: Pumping,
+) -> Minutes? {
+  per_step = i128(pump_flow.units) * step
   flow_before = i128(day_before.flow.units)
   wasted_before = flow_before * day_before.minutes
-  fewest = (9 * wasted_before + 10 * flow - 1) / (10 * flow)  // rounded up
-  most = min(11 * wasted_before / (10 * flow), pump.minutes_per_day)
+  fewest = (9 * wasted_before + 10 * per_step - 1) / (10 * per_step)  // rounded up
+  most = min(11 * wasted_before / (10 * per_step), pump.minutes_per_day / step)
   if fewest > most { return none }
 
-  Int((flow_before * planned / flow).clamp(fewest, most))
+  step * Int((flow_before * planned / per_step).clamp(fewest, most))
 }
 
 // Whether these minutes, at this flow, waste within ten percent of the day before.

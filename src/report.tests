@@ -91,8 +91,9 @@ test "a changed flow is explained for any flow and any day" (
   flow: Positive,
   planned: Minutes,
   day_before: Pumping,
+  step: TimerStep,
 ) {
-  offered = plan.minutes_at(flow, planned, day_before)
+  offered = plan.minutes_at(flow, planned, day_before, step)
   expect of_changed_flow(flow, planned, day_before, offered).contains("no minutes are offered")
     == (offered is none)
 }
