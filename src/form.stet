@@ -197,6 +197,11 @@ fn Known.at_flow(self, pump_flow: Positive) -> Known {
     dialog.show(report.of_changed_flow(pump_flow, planned, before, offered))
   }
 
+  // Even at the same flow, the plan may be from before the step was set.
+  if offered is some(count) and count % @timer_step != 0 {
+    dialog.show(report.timer_warning(count, @timer_step))
+  }
+
   Known { ..self, planned: offered }
 }
 

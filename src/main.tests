@@ -961,15 +961,30 @@ test "the minutes offered for a changed flow are in whole steps" with scenarios 
   with_step(5, () => {
     _ = session_on(8, "{up_to_pump},60,120,y")
     (flow, offered) = each((60, 130), (62, 125), (90, 85))
-    expect session_on(9, "{up_to_pump},{flow},,y").contains("that day [{offered}]:\nSaved the")
+    printed = session_on(9, "{up_to_pump},{flow},,y")
+    expect printed.contains("that day [{offered}]:\nSaved the readings")
+    expect not printed.contains("can't be set")
+  })
+}
+
+test "if no step is within ten percent at a changed flow, the offer says so" with scenarios {
+  with_step(15, () => {
+    _ = session_on(8, "{up_to_pump},60,120,y")
+    expect session_on(9, "{up_to_pump},200,,y").contains("""
+      At 200 m³ an hour, run the pump for 36 minutes.
+      The timer can't be set to 36 minutes, as its step is 15.
+      Waste pump minutes that day [36]:
+      Saved the readings for 2027-01-09.
+      """)
   })
 }
 
 test "a plan from before the step was set is still offered at the same flow" with scenarios {
   after_friday(() => {
-    _ = session_on(9, "1,7,5")
+    warning = "The timer can't be set to 132 minutes, as its step is 5."
+    expect session_on(9, "1,7,5,4").contains("2027-01-09 is 132 minutes.\n{warning}\n")
     printed = session_on(9, "{up_to_pump},60,,y")
-    expect printed.contains("that day [132]:\nSaved the readings")
+    expect printed.contains("{warning}\nWaste pump minutes that day [132]:\nSaved the readings")
     expect printed.contains("capped plan? [y/n]\nAccepted: run the pump for 145 minutes")
     expect plans() == [(9, 132), (10, 145)]
   })

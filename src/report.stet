@@ -15,6 +15,9 @@ pub const missing = "-"
 pub const left_out =
   "That day is left out of the average: a concentration is missing or not above 0."
 
+const not_rounded =
+  "Rounding to a step would change the wasting by over 10%, or move it away from the target.\n"
+
 const out_of_reach =
   "The effluent carries off too many solids to reach the target, even with no wasting.\n"
 
@@ -28,6 +31,23 @@ pub fn days(age: Amount) -> Text {
 
 pub fn minutes(count: Int) -> Text { "{count} {if count == 1 { "minute" } else { "minutes" }}" }
 
+// Says that the timer can't be set to these minutes, or nothing if it can.
+pub fn timer_warning(count: Minutes, timer_step: TimerStep) -> Text {
+  if count % timer_step == 0 { return "" }
+  "The timer can't be set to {minutes(count)}, as its step is {timer_step}.\n"
+}
+
+// Warns of each of these days' minutes that the timer can't be set to, and says why they're so.
+fn off_step(settings: [Setting], timer_step: TimerStep) -> Text {
+  var text = ""
+  for setting in settings {
+    warning = timer_warning(setting.minutes, timer_step)
+    if not text.contains(warning) { text.add(warning) }
+  }
+
+  if text.is_empty() { text } else { text + not_rounded }
+}
+
 pub fn of_plan(plan: Plan) -> Text {
   now = plan.today.pump_minutes
   next = plan.setting.minutes
@@ -39,7 +59,7 @@ pub fn of_plan(plan: Plan) -> Text {
   if plan.setting.cap is some(cap) { text.add(reason(cap, now, next, plan.timer_step)) }
   text.add(why_stuck(plan.setting, now, plan.timer_step))
   if plan.is_out_of_reach() { text.add(out_of_reach) }
-  text
+  text + off_step([plan.setting], plan.timer_step)
 }
 
 pub fn of_schedule(schedule: Schedule, today: Today) -> Text {
@@ -75,7 +95,7 @@ pub fn of_schedule(schedule: Schedule, today: Today) -> Text {
 
   text.add(stuck)
   if plan.is_out_of_reach() { text.add(out_of_reach) }
-  text
+  text + off_step(schedule.days, plan.timer_step)
 }
 
 // Returns the rows that say what a plan starts from, and what it heads for.
@@ -228,6 +248,7 @@ pub fn of_accepted(basin: Basin, today: Today) -> Text {
   for date in [today, tomorrow] + later {
     count = basin.planned_for(date) else continue
     text.add("The accepted plan for {date} is {minutes(count)}.\n")
+    text.add(timer_warning(count, basin.timer_step))
   }
 
   text

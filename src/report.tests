@@ -178,6 +178,25 @@ test "a plan shows the timer's step, and its cap names the next step" {
 test "a pump under ten steps is said to be stuck" {
   why = "Below 150 minutes a day, a step of 15 is over 10%, so no plan can move the pump.\n"
   expect shown(typical, 10, step: 15).ends_with("above today's 120.\n{why}")
-  expect scheduled(running(48), 10, 4, step: 15).ends_with("never be uncapped.\n{why}")
+  expect scheduled(running(48), 10, 4, step: 15).contains("never be uncapped.\n{why}")
   expect not shown(running(each(48, 125, 150)), 5, step: 15).contains("no plan can move the pump")
+}
+
+test "a plan that the timer can't be set to says so, and why" {
+  expect shown(running(146), 10, step: 5).ends_with("""
+      Tomorrow      146 minutes, 146.0 m³ (no change)
+    The timer can't be set to 146 minutes, as its step is 5.
+    Rounding to a step would change the wasting by over 10%, or move it away from the target.
+
+    """)
+}
+
+test "a schedule names each number of minutes that the timer can't be set to, once" {
+  expect scheduled(running(48), 10, 4, step: 15).ends_with("""
+    no plan can move the pump.
+    The timer can't be set to 52 minutes, as its step is 15.
+    The timer can't be set to 57 minutes, as its step is 15.
+    {not_rounded}
+    """)
+  expect scheduled(running(146), 10, 3, step: 5).count("can't be set") == 1
 }
