@@ -104,8 +104,14 @@ test "a correction is only let off if the pump's flow and minutes both stay" {
 
 type DaysAgo = Int where -1 <= it <= 8
 
-test "plans match an exact model" (earlier: List<(DaysAgo, Sample)>, now: Sample, target: Age) {
+test "plans match an exact model" (
+  earlier: List<(DaysAgo, Sample)>,
+  now: Sample,
+  target: Age,
+  step: TimerStep,
+) {
   var basin = Basin("North", Amount(target)), latest = Map<Int, Sample>()
+  basin.set_timer_step(step)
   for (ago, sample) in earlier + [(0, now)] {
     basin.record(days_ago(ago), sample.entry())
     latest[ago] = sample
@@ -117,7 +123,7 @@ test "plans match an exact model" (earlier: List<(DaysAgo, Sample)>, now: Sample
   } else {
     planned = basin.plan_tomorrow(today)
     expect planned.average.days_used == used.size
-    expected = model.plan(used, now, target)
+    expected = model.plan(used, now, target, step)
     expect planned.setting.minutes == expected.minutes
     expect (planned.setting.cap is not none) == expected.is_capped
   }

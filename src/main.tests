@@ -8,6 +8,7 @@ import server/scenarios {
 import ./basin
 import ./model { Age, Sample }
 import ./plant
+import ./pump { TimerStep }
 import ./readings
 import ./samples { days_ago }
 import ./schedule
@@ -1124,18 +1125,22 @@ test "a console that's left open overnight moves on to the new local date" with 
 test "the minutes offered at any flow match a model, and keep the volume within ten percent" (
   monday: Sample,
   pump: model.Percent,
+  step: TimerStep,
 ) with scenarios {
   with_north(() => {
     complete = Sample { ..monday, effluent: 10 }
-    _ = session("1,1,{answers_for(complete)},y")
-    planned = model.plan([complete], complete, 12).minutes
+    _ = session("1,7,{step},1,{answers_for(complete)},y")
+    planned = model.plan([complete], complete, 12, step).minutes
 
     // The blank takes whatever is offered. These flows are close enough that something always is.
     flow = Sample { ..monday, pump }.entry().pump_flow
-    expect not session("1,1,,3000,7500,10,10000,{flow},,n", on_tuesday).contains(save_anyway)
+    printed = session("1,1,,3000,7500,10,10000,{flow},,n", on_tuesday)
+    expect not printed.contains(save_anyway)
     saved = plant.load("wasting.json").basins[0].entry_on(days_ago(-1)) else panic("it was saved")
+    expect printed.contains("its step is {step}.\nWaste pump minutes")
+      == (saved.pump_minutes % step != 0)
 
-    expect model.offer(flow, planned, monday.entry().pumping(), 1) == Int(saved.pump_minutes)
+    expect model.offer(flow, planned, monday.entry().pumping(), step) == Int(saved.pump_minutes)
     expect 90 * monday.wasted() <= 100 * pump * saved.pump_minutes <= 110 * monday.wasted()
   })
 }
@@ -1149,6 +1154,7 @@ type Task =
   | plan
   | set_target(Age)
   | schedule(schedule.Length)
+  | set_step(TimerStep)
 
 // One visit to the console, which may come some days after the last, and may work on an older date.
 // If an entry is questioned, `retyped` is the minutes to give after a no. Then the answer is yes.
@@ -1169,6 +1175,7 @@ type Visits = List<Visit> where it.size <= 14
 // day that it's for. `pumps` has the flow and minutes of every entry, in full or pump only.
 data Logbook {
   target: Int,
+  step: Int = 1,
   days: Map<Int, Sample> = Map(),
   pumps: Map<Int, (Int, Int)> = Map(),
   plans: Map<Int, Int> = Map(),
@@ -1278,6 +1285,11 @@ fn Logbook.visit(edit self, visit: Visit, today: Int) -> Text {
       @withdraw(today + 1, @plans.keys().max() else today)
       "5,{age}"
     }
+    :set_step(step) => {
+      @step = step
+      @withdraw(today + 1, @plans.keys().max() else today)
+      "7,{step}"
+    }
     :schedule(length) => if @days.has(today) and not @used(today).is_empty() {
       "6,{length}"
     } else {
@@ -1303,12 +1315,12 @@ fn Logbook.plan(edit self, visit: Visit, today: Int) -> Text {
   now = @days.get(today) else return "{no_plan} Today's"
   if used.is_empty() { return "{no_plan} None" }
   if visit.task is :schedule(length) {
-    return @schedule(model.steps(used, now, @target, length), visit.says_yes, today)
+    return @schedule(model.steps(used, now, @target, @step, length), visit.says_yes, today)
   }
 
   if @pumps.has(today + 1) { return "{tomorrow} has already been entered" }
 
-  outcome = model.plan(used, now, @target)
+  outcome = model.plan(used, now, @target, @step)
   is_accepted = visit.says_yes or not outcome.is_capped
   is_kept =
     is_accepted and @schedules.get(today) is some(booking) and booking.minutes[1] == outcome.minutes
@@ -1343,6 +1355,7 @@ fn expect_saved(books: [Logbook], today: Int) {
   expect saved.size == books.size
   for at, book in books {
     expect saved[at].target_age == readings.Amount(book.target)
+      and saved[at].timer_step == book.step
     scheduled = book.scheduled()
     for day in -9..=today + 8 {
       date = days_ago(-day)
@@ -1375,6 +1388,15 @@ fn follow_logbooks(visits: [Visit]) {
     expect printed.contains(outcome)
     expect_saved(books, today)
 
+    // The timer can be set to each plan that was just accepted, or else the operator was told.
+    if outcome.starts_with("Accepted") {
+      length = if visit.task is :schedule(days) { days } else { 1 }
+      for ahead in 1..=length {
+        minutes = books[site].plans[day + ahead]
+        expect minutes % books[site].step == 0 or printed.contains("can't be set to {minutes} ")
+      }
+    }
+
     is_planned_again = outcome.starts_with("Accepted") or outcome.starts_with("Declined")
     named = scheduled.filter(
       at => not books[site].plans.has(at) and not (at == day + 1 and is_planned_again)
@@ -1397,11 +1419,13 @@ test "whatever follows a schedule agrees with a logbook" (
   first: Visit,
   monday: Sample,
   length: schedule.Length,
+  step: TimerStep,
   later: VisitsNear,
 ) with scenarios {
   with_north(() => {
     start = Visit { ..first, days_later: none, days_back: none, site: :north, says_yes: true }
     var visits: List<Visit> = [
+      Visit { ..start, task: :set_step(step) },
       Visit { ..start, task: :enter_today(Sample { ..monday, effluent: 10 }) },
       Visit { ..start, task: :schedule(length) },
     ]

@@ -34,23 +34,30 @@ pub fn Sample.wasted(self) -> Int { @pump * @minutes }
 
 pub data Outcome { minutes: Int, is_capped: Bool }
 
-pub fn plan(used: [Sample], now: Sample, target: Int) -> Outcome {
-  step(used, now, target, now.minutes)
+pub fn plan(used: [Sample], now: Sample, target: Int, timer_step: Int) -> Outcome {
+  step(used, now, target, timer_step, now.minutes)
 }
 
 // Returns this many days of a schedule.
-pub fn steps(used: [Sample], now: Sample, target: Int, count: Int) -> List<Outcome> {
+pub fn steps(
+  used: [Sample],
+  now: Sample,
+  target: Int,
+  timer_step: Int,
+  count: Int,
+) -> List<Outcome> {
   var days = List<Outcome>()
   for _ in 0..count {
-    days.push(step(used, now, target, days.last()?.minutes else now.minutes))
+    days.push(step(used, now, target, timer_step, days.last()?.minutes else now.minutes))
   }
 
   days
 }
 
 // Picks the most minutes within ten percent of the day before's that leave the sludge no younger
-// than the target, or else the fewest.
-fn step(used: [Sample], now: Sample, target: Int, before: Int) -> Outcome {
+// than the target, or else the fewest. It tries the timer's steps first, apart from those on the
+// wrong side of the day before's minutes, and those that overshoot a rise.
+fn step(used: [Sample], now: Sample, target: Int, timer_step: Int, before: Int) -> Outcome {
   n = used.size
   held = used.sum(day => 40 * day.volume) * used.sum(day => 30 * day.mixed)
   lost = used.sum(day => 100 * day.flow) * used.sum(day => day.effluent)
@@ -64,10 +71,21 @@ fn step(used: [Sample], now: Sample, target: Int, before: Int) -> Outcome {
   // Both are multiplied by 100 n², and the pump moves `now.pump` hundredths of a m³ a minute.
   to_waste = 100 * (held - target * lost)
   per_minute = target * now.pump * returned * n
+  settable = allowed.filter(
+    minutes => minutes % timer_step == 0
+      and if to_waste < before * per_minute {
+        minutes <= before
+      } else {
+        minutes >= before and minutes * per_minute <= to_waste
+      }
+  )
+
+  choices = if settable.is_empty() { allowed } else { settable }
+  picked = choices.last_where(minutes => minutes * per_minute <= to_waste) else choices[0]
   Outcome {
-    minutes: allowed.last_where(minutes => minutes * per_minute <= to_waste) else allowed[0],
+    minutes: picked,
     is_capped: allowed.all(minutes => minutes * per_minute < to_waste)
-      or allowed.all(minutes => minutes * per_minute > to_waste),
+      or picked * per_minute > to_waste,
   }
 }
 

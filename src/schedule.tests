@@ -65,9 +65,10 @@ test "even the longest climb or fall ends well within the calendar's spare year"
 }
 
 test "schedules match an exact model" (now: Sample, target: Age, length: Length) {
+  step: TimerStep = each(1, 5, 10, 15)
   complete = Sample { ..now, effluent: 10 }
-  made = from(complete.entry(), Amount(target), length)
-  expected = model.steps([complete], complete, target, 30)
+  made = from(complete.entry(), Amount(target), length, step)
+  expected = model.steps([complete], complete, target, step, 30)
   expect made.days.map(day => model.Outcome {
     minutes: day.minutes,
     is_capped: day.cap is not none,
