@@ -130,6 +130,13 @@ pub fn entry(basin: Basin, date: Date) -> Entry {
     }
   }
 
+  // If the timer can't be set to them, the operator has been told.
+  claim before Known.ask<Minutes>(offers, _) {
+    if offers.existing is none and offers.planned is some(offered) {
+      offered % basin.timer_step == 0 or is_warned(offered, basin.timer_step)
+    }
+  }
+
   known = Known {
     existing: basin.record_on(date),
     earlier: basin.records_before(date),
@@ -159,6 +166,12 @@ pub fn entry(basin: Basin, date: Date) -> Entry {
     far = basin.far_neighbors(date, typed)
     if far.is_empty() or confirm_doubtful(typed, far) { return typed }
   }
+}
+
+spec fn is_warned(count: Minutes, timer_step: TimerStep) -> Bool {
+  last report.timer_warning(warned, size) returned lines
+    and (warned, size) == (count, timer_step)
+    and dialog.show(lines) called
 }
 
 // Whether the last entry that the operator was asked about is this one, and they said yes.

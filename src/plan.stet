@@ -54,7 +54,8 @@ pub fn for_tomorrow(
 }
 
 // Returns the minutes that carry out a plan at this pump flow, or none if no minutes waste within
-// ten percent of the day before. At a changed flow they're in the timer's steps, if any step does.
+// ten percent of the day before. They waste no more than the plan, unless that's too big a fall. At
+// a changed flow they're in the timer's steps, unless no step is within ten percent.
 pub fn minutes_at(
   pump_flow: Positive,
   planned: Minutes,
@@ -92,30 +93,24 @@ pub fn minutes_at(
     result == planned
   }
 
-  if pump_flow != day_before.flow
-      and in_steps(timer_step, pump_flow, planned, day_before) is some(stepped) {
-    return stepped
-  }
-
-  in_steps(1, pump_flow, planned, day_before)
-}
-
-// Picks from the whole steps that waste within ten percent of the day before. They waste no more
-// than the plan, unless that's too big a fall.
-fn in_steps(
-  step: TimerStep,
-  pump_flow: Positive,
-  planned: Minutes,
-  day_before: Pumping,
-) -> Minutes? {
-  per_step = i128(pump_flow.units) * step
+  flow = i128(pump_flow.units)
   flow_before = i128(day_before.flow.units)
   wasted_before = flow_before * day_before.minutes
-  fewest = (9 * wasted_before + 10 * per_step - 1) / (10 * per_step)  // rounded up
-  most = min(11 * wasted_before / (10 * per_step), pump.minutes_per_day / step)
+  fewest = (9 * wasted_before + 10 * flow - 1) / (10 * flow)  // rounded up
+  most = min(11 * wasted_before / (10 * flow), pump.minutes_per_day)
   if fewest > most { return none }
 
-  step * Int((flow_before * planned / per_step).clamp(fewest, most))
+  exact = Int((flow_before * planned / flow).clamp(fewest, most))
+  if pump_flow == day_before.flow { return exact }
+
+  below = exact - exact % timer_step
+  above = below + timer_step
+  prove every other in 0..=1440 {
+    is_safe(other, pump_flow, day_before) == (fewest <= other <= most)
+  }
+
+  prove every other in 0..=1440 { other % timer_step != 0 or other <= below or other >= above }
+  if below >= fewest { below } else if above <= most { above } else { exact }
 }
 
 // Whether these minutes, at this flow, waste within ten percent of the day before.

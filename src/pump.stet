@@ -21,6 +21,47 @@ pub data Setting { capped_rate: F64, minutes: Minutes, cap: Cap? }
 // Returns the setting for tomorrow, in whole steps of the timer. If rounding to a step would break
 // the ten percent or move away from the wanted rate, it's in whole minutes instead.
 pub fn step_toward(wanted: Rate, today: Minutes, timer_step: TimerStep) -> Setting {
+  claim never panics
+
+  // A step of 1 changes nothing.
+  claim if timer_step == 1 { identical(result, to_the_minute(wanted, today)) }
+
+  // Rounding to a step never changes the rate by more than ten percent.
+  claim 90 * today <= 100 * result.minutes <= 110 * today
+
+  // The timer can be set to it, if it could be set to today's or to any minutes that would do.
+  claim if today % timer_step == 0 { result.minutes % timer_step == 0 }
+  claim every other in 0..=1440 {
+    if other % timer_step == 0
+        and 90 * today <= 100 * other <= 110 * today
+        and if wanted < F64(today) {
+          other <= today
+        } else {
+          today <= other and F64(other) <= wanted
+        } {
+      result.minutes % timer_step == 0
+    }
+  }
+
+  // Rounding never wastes more than the capped rate, and gives up less than a step.
+  spec step = if result.minutes % timer_step == 0 { Int(timer_step) } else { 1 }
+  claim F64(result.minutes) <= result.capped_rate < F64(result.minutes + step)
+
+  // The pump never moves away from the wanted rate, or a whole step past it.
+  claim if wanted >= F64(today) { today <= result.minutes and F64(result.minutes) <= wanted }
+  claim if wanted <= F64(today) {
+    result.minutes <= today and wanted < F64(result.minutes + step)
+  }
+
+  // Rounding down isn't a cap. Any cap's reason is true: one more step would break that limit.
+  claim result.cap == to_the_minute(wanted, today).cap or wanted < F64(result.minutes)
+  claim match result.cap {
+    none => result.capped_rate == wanted
+    some(:rise) => result.capped_rate < wanted and 100 * (result.minutes + step) > 110 * today
+    some(:fall) => result.capped_rate > wanted and 100 * (result.minutes - step) < 90 * today
+    some(:whole_day) => result.capped_rate < wanted and result.minutes == 1440
+  }
+
   exact = to_the_minute(wanted, today)
   below = exact.minutes - exact.minutes % timer_step
   if below == exact.minutes { return exact }

@@ -33,12 +33,16 @@ pub fn minutes(count: Int) -> Text { "{count} {if count == 1 { "minute" } else {
 
 // Says that the timer can't be set to these minutes, or nothing if it can.
 pub fn timer_warning(count: Minutes, timer_step: TimerStep) -> Text {
+  claim result.is_empty() == (count % timer_step == 0)
+
   if count % timer_step == 0 { return "" }
   "The timer can't be set to {minutes(count)}, as its step is {timer_step}.\n"
 }
 
 // Warns of each of these days' minutes that the timer can't be set to, and says why they're so.
 fn off_step(settings: [Setting], timer_step: TimerStep) -> Text {
+  claim every setting in settings { result.contains(timer_warning(setting.minutes, timer_step)) }
+
   var text = ""
   for setting in settings {
     warning = timer_warning(setting.minutes, timer_step)
@@ -49,6 +53,8 @@ fn off_step(settings: [Setting], timer_step: TimerStep) -> Text {
 }
 
 pub fn of_plan(plan: Plan) -> Text {
+  claim result.contains(timer_warning(plan.setting.minutes, plan.timer_step))
+
   now = plan.today.pump_minutes
   next = plan.setting.minutes
   tomorrow: List<Text> = [
@@ -63,6 +69,10 @@ pub fn of_plan(plan: Plan) -> Text {
 }
 
 pub fn of_schedule(schedule: Schedule, today: Today) -> Text {
+  claim every day in schedule.days {
+    result.contains(timer_warning(day.minutes, schedule.plan.timer_step))
+  }
+
   plan = schedule.plan
   var rows = List<List<Text>>(), before = plan.today.pump_minutes, stuck = ""
   for at, day in schedule.days {
