@@ -1,6 +1,6 @@
 #!/usr/bin/env python3
 # Schedules a week and comes back from it, in a plant that has scheduled every weekend of 20 basins
-# for 30 years. Then it changes the target on the first of those Fridays.
+# for 30 years. Then it changes the target on the first of those Fridays, and another basin's step.
 import datetime
 import json
 import os
@@ -45,7 +45,14 @@ assert printed.count("pump only") == 5 and "withdrawn" not in printed, printed
 printed = session(first_friday, "20,5,20")
 assert printed.count("withdrawn") == 1 and "2027-01-15 is withdrawn" in printed, printed
 
+printed = session(friday, "19,7,5,y,6,7,y,4")
+assert "Accepted: run the pump for 130 minutes" in printed, printed
+assert "2027-01-15 is 145 minutes." in printed and "can't be set" not in printed, printed
+
+printed = session("2027-01-14", "19,1,y,,3000,7500,10,10000,90,,n")
+assert "Waste pump minutes that day [95]:" in printed, printed
+
 with open("wasting.json") as file:
     sizes = [(len(each["pump_only"]), len(each["scheduled"])) for each in json.load(file)["basins"]]
 before = (len(pump_only), len(scheduled))
-assert sizes == [before] * 19 + [(before[0] + 5, before[1] + 6)], sizes
+assert sizes == [before] * 18 + [(before[0] + 5, before[1] + 6)] * 2, sizes
