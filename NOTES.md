@@ -21,8 +21,8 @@
 14. A basin with a step of 1 gets the same plans, schedules and offers as before there were steps.
 
 ## Other rules
-- Each cap is the last whole minute inside its limit. From 95 minutes they're 86 and 104, since 85 would be a fall of 10.5%.
-- No plan starts a stopped pump, or moves one that runs under ten minutes, or for a whole number of timer steps that's under ten. The plan says why, and the operator chooses those minutes.
+- Each cap is the last whole step inside its limit. From 95 minutes, with a step of 1, they're 86 and 104, since 85 would be a fall of 10.5%.
+- No plan starts a stopped pump, or moves one that runs under ten minutes, or for a whole number of timer steps that's under ten. A capped plan says why, and the operator chooses those minutes.
 - Each basin has its own timer step of 1, 5, 10 or 15 minutes. A new basin, or one from an older file, has 1. A plan or a schedule shows a step that's over 1. An entry may have any whole minutes.
 - A plan is rounded down to the step, which isn't a cap, and may take a fall past the needed minutes. If that would be a fall of over ten percent, the plan is the step above instead, and is capped. So with a step of 10, 146.6 needed minutes are 140 after a day of 150, and a capped 150 after a day of 160.
 - If that rounding would move the pump away from the needed minutes, or no step is within ten percent, the plan is the one that a step of 1 gives. That can only follow a day whose minutes aren't a whole step.

@@ -9,7 +9,7 @@ A terminal calculator for operators of an activated-sludge plant. Pick a basin, 
 
 Readings are kept in `wasting.json` in the current folder, or in the file that `--file FILE` names. `--date 2027-01-04` works as if today were that date, which is how to fill in or correct an older day. If that changes what a later plan came from, the plan is withdrawn, so plan again afterward.
 
-Add a basin and give its target. Then, each morning, pick it and enter today's readings. Its menu also lets you recall and correct yesterday's, see the week, change the target, and schedule several days ahead.
+Add a basin and give its target. Then, each morning, pick it and enter today's readings. Its menu also lets you recall and correct yesterday's, see the week, change the target, schedule several days ahead, and set the pump timer's step.
 
 - A blank line keeps the value in brackets, and `-` is a missing concentration.
 - Up recalls what was entered on earlier days.
@@ -44,9 +44,19 @@ It exits with 1 if the input ends at a question, and with 2 for a wrong option o
 
 When you next enter a day, it lists the scheduled days since your last entry, and asks whether the pump ran as scheduled. A yes records them as pump-only days, which count as entries but are never averaged or planned from. A no withdraws the schedule. Either is saved with that day's readings.
 
-Saving a target, or an entry that a schedule rests on, withdraws its days after today, and the console names them. So schedule after Friday's readings are right. NOTES.md has the exact rules.
+Saving a target, a step, or an entry that a schedule rests on, withdraws its days after today, and the console names them. So schedule after Friday's readings are right. NOTES.md has the exact rules.
 
-Files from before there were schedules load as they are. But an older build of this program drops schedules and pump-only days when it saves, so update every console that shares a file.
+## The pump's timer
+
+If a basin's timer clicks in steps of 5, 10 or 15 minutes, choose "Set the pump timer's step". Its plans, its schedules and the minutes offered at a changed flow are then rounded down to the step, which needs no yes. You can still enter any whole minutes.
+
+The ten percent, and heading for the target, come before the step:
+
+- A fall that rounding down would take past ten percent stops at the step above. In a plan, that's a cap.
+- If no step is within ten percent, you get whole minutes, and are told that the timer can't be set to them. The same goes if rounding would move a plan away from the target, as from 146 minutes to 145 when it needs 146.6.
+- Below ten steps a day, one step is over ten percent. So with a step of 15, no plan moves a pump from 120 minutes, and a capped one says why.
+
+Files from before there were schedules or steps load as they are, with a step of 1. But an older build of this program refuses a file that this one has saved, so update every console that shares a file.
 
 ## The arithmetic
 
@@ -54,7 +64,7 @@ Files from before there were schedules load as they are. But an older build of t
     sludge age = ──────────────────────────────────────────────────────────────
                   waste flow × return solids + effluent flow × effluent solids
 
-Each term is its average over today and the six days before. A day's waste flow is its pump flow times its pump minutes. The plan solves this for the waste flow that gives the target age, turns that into minutes at today's pump flow, caps them and rounds down.
+Each term is its average over today and the six days before. A day's waste flow is its pump flow times its pump minutes. The plan solves this for the waste flow that gives the target age, turns that into minutes at today's pump flow, caps them and rounds down to the timer's step.
 
 ## What's proved
 
@@ -62,7 +72,7 @@ The plan:
 
 - Tomorrow's minutes are within ten percent of the minutes entered for today, after rounding. At the same pump flow, so is the volume. A saved plan's minutes stay within ten percent of the day before's, whatever is corrected later.
 - The minutes are whole, from 0 to 1440, and never more than the capped rate allows.
-- The pump never moves away from the minutes that the target needs. It gets them, rounded down, unless there's a cap, and then one more minute toward them would break the limit that the cap names.
+- The pump never moves away from the minutes that the target needs. It gets them, rounded down to the step, unless there's a cap, and then one more step toward them would break the limit that the cap names. For a plan that the timer can't be set to, a step here is one minute. Rounding down adds no cap.
 - The minutes that the target needs come from the formula above, with that basin's target and average, and today's pump flow. That's in floating point, rounded to nine decimals. How close it comes to the exact answer is only tested.
 - There's a plan just when today's readings are entered and one of the last seven days can be used.
 
@@ -76,7 +86,7 @@ Accepting a plan:
 
 - A capped plan is accepted only after a yes to a question that was asked for that plan, once it had been handed over to be printed. After a no, the basin is saved with no plan for tomorrow. Nothing else makes a plan, apart from accepting a schedule.
 - Once a day has been entered, its plan is never replaced, and only saving the readings of a day can drop it.
-- No choice changes the target or the seven days that a plan came from and keeps the plan, if it's for a day after today that hasn't been entered. For a scheduled day, those are the seven that its schedule came from, and the days since.
+- No choice changes the target, the step or the seven days that a plan came from and keeps the plan, if it's for a day after today that hasn't been entered. For a scheduled day, those are the seven that its schedule came from, and the days since.
 - On plain lines, a yes is a line that reads `y` or `yes`, ignoring case and the spaces around it. On a terminal, the answer is the one that extra/prompt gives, and it's asked with no default. Which keys extra/prompt takes for a yes is only tested.
 
 Schedules:
@@ -90,11 +100,18 @@ Schedules:
 Entering the pump:
 
 - A new or changed pump entry that's typed, and is more than ten percent from the basin's nearest entry on either side, pump only or not, is saved only after a yes to that very entry, once it had been handed over to be printed with each entry that it's far from. No other entry is asked about. The volumes are compared exactly.
-- The minutes offered for a new day, at the flow that was just entered, waste within ten percent of the day before. Of the whole minutes from 0 to 1440 that do, they're the most that waste no more than the accepted plan, or else the fewest. None are offered just when there's no plan or no such minutes. That's proved of the value that's handed to the question. Showing it in brackets, and taking it for a blank line, is only tested.
+- The minutes offered for a new day, at the flow that was just entered, waste within ten percent of the day before. At a changed flow they're a whole step, if any step does. Of those steps, or else of the whole minutes from 0 to 1440 that do, they're the most that waste no more than the accepted plan, or else the fewest. None are offered just when there's no plan or no such minutes. That's proved of the value that's handed to the question. Showing it in brackets, and taking it for a blank line, is only tested.
+
+The timer's step:
+
+- A new plan, and each day of a new schedule, is in whole steps of its basin's timer if the day before is. It also is if any step is within ten percent and on the right side: no higher than the day before for a fall, and otherwise between the day before and the needed minutes.
+- The text of a plan or a schedule has a warning for any of its days that the timer can't be set to. If it can't be set to a new day's offer, a warning is handed over to be printed before the question. What a warning says, and the one in the week's view, are only tested.
+- With a step of 1, plans and schedules are those of the whole-minute rule, which is unchanged, and the offers meet the same rule as before.
+- At the day before's flow, an accepted plan's own minutes are offered, whatever the step is now.
 
 Saving:
 
-- Each reading goes in the field that it was asked for, under the date that's being entered. No other day's readings change, and nor does the target. Setting the target changes no readings.
+- Each reading goes in the field that it was asked for, under the date that's being entered. No other day's readings change, and nor does the target. Setting the target or the step saves the value that was given, and changes no readings.
 - The changed basin is the one that's stored, and the others stay as they were. The change is refused just when the basin is no longer as the operator saw it.
 - No change removes or renames a basin, removes a day's entry, or gives two basins the same name.
 - Files are only written by one function, which holds the file's lock. These proofs stop at the basins in memory, so that the file then holds them is only tested.
@@ -107,11 +124,11 @@ The proofs are about calls that return. Only the capping and rounding of the min
 - That the menus lead to the right basin and date, and which date is today.
 - Turning what's typed into a number, the other values offered in brackets and by Up, and the wording and numbers that are printed.
 - That a doubtful entry is asked about once, and that a no asks for just the pump again, with the same offers.
-- That tomorrow's plan is worked out again after an entry or a target is saved, and when a correction withdraws the plan for today or for a day that's been entered.
+- That tomorrow's plan is worked out again after an entry, a target or a step is saved, and when a correction withdraws the plan for today or for a day that's been entered.
 - A schedule's total and its first uncapped date, and that one with no cap is saved unasked.
 - That a change withdraws all the days of a schedule that it should and no others, beyond what's proved above, and which dates are named.
 - That the file reads back as it was saved, that a crash or a failing disk leaves the old file or the new one, and that two consoles don't lose each other's changes.
 
 ## What's checked as it runs
 
-The ranges of the readings are checked when they're typed. Each time the file is read they're checked again, and so are each saved plan's and scheduled day's ten percent, that no schedule has a gap, that no pump-only day has readings, and that no two basins have the same name. A file that fails is reported, and left as it is.
+The ranges of the readings, and the step, are checked when they're typed. Each time the file is read they're checked again, and so are each saved plan's and scheduled day's ten percent, that no schedule has a gap, that no pump-only day has readings, and that no two basins have the same name. A file that fails is reported, and left as it is.
