@@ -72,7 +72,9 @@ The plan:
 
 - Tomorrow's minutes are within ten percent of the minutes entered for today, after rounding. At the same pump flow, so is the volume. A saved plan's minutes stay within ten percent of the day before's, whatever is corrected later.
 - The minutes are whole, from 0 to 1440, and never more than the capped rate allows.
-- The pump never moves away from the minutes that the target needs. It gets them, rounded down to the step, unless there's a cap, and then one more step toward them would break the limit that the cap names. For a plan that the timer can't be set to, a step here is one minute. Rounding down adds no cap.
+- A plan never raises the minutes when the target needs fewer, or lowers them when it needs more.
+- A plan with no cap is the needed minutes, rounded down to the step. So a fall can pass them by less than a step, and may end further from them than it began. Rounding down adds no cap.
+- In a capped plan, one more step would break the limit that the cap names. Here and above, if the timer can't be set to the plan, a step means one minute.
 - The minutes that the target needs come from the formula above, with that basin's target and average, and today's pump flow. That's in floating point, rounded to nine decimals. How close it comes to the exact answer is only tested.
 - There's a plan just when today's readings are entered and one of the last seven days can be used.
 
@@ -100,14 +102,17 @@ Schedules:
 Entering the pump:
 
 - A new or changed pump entry that's typed, and is more than ten percent from the basin's nearest entry on either side, pump only or not, is saved only after a yes to that very entry, once it had been handed over to be printed with each entry that it's far from. No other entry is asked about. The volumes are compared exactly.
-- The minutes offered for a new day, at the flow that was just entered, waste within ten percent of the day before. At a changed flow they're a whole step, if any step does. Of those steps, or else of the whole minutes from 0 to 1440 that do, they're the most that waste no more than the accepted plan, or else the fewest. None are offered just when there's no plan or no such minutes. That's proved of the value that's handed to the question. Showing it in brackets, and taking it for a blank line, is only tested.
+- The minutes offered for a new day, at the flow that was just entered, waste within ten percent of the day before. Minutes are offered whenever there's an accepted plan and any from 0 to 1440 are within that.
+- At the day before's flow, the offer is the plan's own minutes, whatever the step is now.
+- At a changed flow, it's picked from the timer's steps that are within ten percent, or from whole minutes if no step is. It's the most that waste no more than the plan, or the fewest if all of them waste more.
+- So an offer, unlike a plan, isn't held to the capped rate or to the target's direction. With a step over 1, a planned cut can be offered as a rise, with no warning.
+- These rules are proved of the offer that's handed to the question. Showing it in brackets, and taking it for a blank line, is only tested.
 
 The timer's step:
 
-- A new plan, and each day of a new schedule, is in whole steps of its basin's timer if the day before is. It also is if any step is within ten percent and on the right side: no higher than the day before for a fall, and otherwise between the day before and the needed minutes.
+- A new plan, and each day of a new schedule, is in whole steps of its basin's timer if the day before is. Otherwise it's in whole steps whenever one fits. A step fits if it's within ten percent of the day before, and is no higher than that day for a fall, or between that day and the needed minutes for a rise.
 - The text of a plan or a schedule has a warning for any of its days that the timer can't be set to. If it can't be set to a new day's offer, a warning is handed over to be printed before the question. What a warning says, and the one in the week's view, are only tested.
-- With a step of 1, plans and schedules are those of the whole-minute rule, which is unchanged, and the offers meet the same rule as before.
-- At the day before's flow, an accepted plan's own minutes are offered, whatever the step is now.
+- With a step of 1, plans, schedules and offers follow the rules above in whole minutes. That they match those of a build from before there were steps isn't proved.
 
 Saving:
 
