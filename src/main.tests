@@ -980,6 +980,45 @@ test "if no step is within ten percent at a changed flow, the offer says so" wit
   })
 }
 
+// Whether a new day offered these minutes, just after saying that its timer can't be set to them.
+fn warned_of_offer(printed: Str, offered: Int, step: Int) -> Bool {
+  printed.contains("""
+    The timer can't be set to {offered} minutes, as its step is {step}.
+    Waste pump minutes that day [{offered}]:
+    """)
+}
+
+test "a wobbling flow meter doesn't walk the pump down" with scenarios {
+  with_step(15, () => {
+    _ = session_on(8, "1,5,9.5,1,{lab},60,150")
+    week = [(61, 147), (60, 150), (61, 147), (59, 150), (62, 142), (59, 150), (62, 142)]
+    for at, (flow, offered) in week {
+      printed = session_on(9 + at, "{up_to_pump},{flow},,y")
+      expect printed.contains("that day [{offered}]:\nSaved the readings")
+      expect warned_of_offer(printed, offered, step: 15) == (offered != 150)
+      expect printed.contains("Accepted: run the pump for 150 minutes")
+      expect not printed.contains("[y/n]")
+    }
+  })
+}
+
+test "under ten steps, a changed flow is offered whole minutes for an accepted cut or rise"
+    with scenarios {
+  (target, planned, (flow, offered, is_warned)) = each(
+    (20, 135, each((67, 121, true), (61, 133, true), (107, 76, true))),
+    (20, 135, each((60, 135, false), (30, 270, false))),
+    (7, 165, each((74, 133, true), (62, 150, false))),
+  )
+
+  with_step(15, () => {
+    expect session_on(8, "1,5,{target},1,{lab},60,150,y")
+      .contains("capped plan? [y/n]\nAccepted: run the pump for {planned} minutes")
+    printed = session_on(9, "{up_to_pump},{flow},,y")
+    expect printed.contains("that day [{offered}]:\nSaved the readings")
+    expect warned_of_offer(printed, offered, step: 15) == is_warned
+  })
+}
+
 test "a plan from before the step was set is still offered at the same flow" with scenarios {
   after_friday(() => {
     warning = "The timer can't be set to 132 minutes, as its step is 5."
