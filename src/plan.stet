@@ -113,6 +113,28 @@ pub fn minutes_at(
   if below >= fewest { below } else if above <= most { above } else { exact }
 }
 
+// The timer's step never does an offer a harm that whole minutes wouldn't.
+pub proof fn step_spares_the_offer(
+  pump_flow: Positive,
+  planned: Minutes,
+  day_before: Pumping,
+  timer_step: TimerStep,
+) {
+  // It doesn't turn an accepted cut into a rise, or even into no change.
+  claim if planned < day_before.minutes
+      and minutes_at(pump_flow, planned, day_before, timer_step) is some(offered)
+      and minutes_at(pump_flow, planned, day_before, 1) != offered {
+    pump_flow.units * offered < day_before.wasting()
+  }
+
+  // It doesn't cut the pump to minutes from which no plan can raise it.
+  claim if minutes_at(pump_flow, planned, day_before, timer_step) is some(offered)
+      and minutes_at(pump_flow, planned, day_before, 1) is some(whole)
+      and offered < whole {
+    pump.can_be_raised(offered, timer_step)
+  }
+}
+
 // Whether these minutes, at this flow, waste within ten percent of the day before.
 pub spec fn is_safe(minutes: Int, pump_flow: Positive, day_before: Pumping) -> Bool {
   readings.is_near(pump_flow.units * minutes, day_before.wasting())

@@ -74,6 +74,11 @@ pub fn step_toward(wanted: Rate, today: Minutes, timer_step: TimerStep) -> Setti
   if above <= today { capped(above, :fall) } else { exact }
 }
 
+// Whether a plan can raise the pump from these minutes, if the target needs all that it can get.
+pub spec fn can_be_raised(minutes: Minutes, timer_step: TimerStep) -> Bool {
+  step_toward(1440.0, minutes, timer_step).minutes > minutes
+}
+
 // Returns the whole minutes that come as close to the wanted rate as the limits allow.
 fn to_the_minute(wanted: Rate, today: Minutes) -> Setting {
   claim never panics
