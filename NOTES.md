@@ -19,6 +19,7 @@
 12. A pump-only day never counts in the average.
 13. Once I've set a step, the console never works out minutes for me that my timer can't be set to without telling me so.
 14. A basin with a step of 1 gets the same plans, schedules and offers as before there were steps.
+15. The timer's step never turns a cut that I accepted into a rise.
 
 ## Other rules
 - Each cap is the last whole step inside its limit. From 95 minutes, with a step of 1, they're 86 and 104, since 85 would be a fall of 10.5%.
@@ -33,7 +34,7 @@
 - There's no plan until today is entered and at least one of the last seven days can be used.
 - Only a concentration may be missing. The volume, the pump's flow and the target are above 0, and the effluent flow is 0 or more. Numbers have at most three decimals.
 - A new day offers the last volume and pump flow, and at the day before's flow, the accepted plan's minutes, whatever the step is now. It never offers an old concentration or effluent flow, and a blank concentration is then missing.
-- At another flow, a new day offers minutes for the plan's volume, which is its minutes at the day before's flow as that's now saved. Of the whole steps from 0 to 1440 minutes that waste within ten percent of the day before, it offers the most that waste no more than the plan. If all of them waste more, it offers the fewest, which is the cap at that flow. If there are no such steps, it picks from whole minutes in the same way, and if there are none of those, it says why. The accepted plan isn't changed.
+- At another flow, a new day offers minutes for the plan's volume, which is its minutes at the day before's flow as that's now saved. Of the whole steps from 0 to 1440 minutes that waste within ten percent of the day before, it offers the most that waste no more than the plan. If all of them waste more, it offers the fewest, which is the cap at that flow. If there are no such steps, or that offer would be under ten steps, it picks from whole minutes in the same way, and if there are none of those, it says why. The accepted plan isn't changed.
 - Before a day is saved, its wasted volume is compared with the nearest earlier entry and the nearest later one, however far away, even if they're left out of the average. Ten percent is measured from the earlier day of each pair, and exactly ten percent is fine.
 - If either pair is further apart, the console shows this day's volume and each entry that it's far from, and asks once, with no default. It doesn't ask about a correction that leaves the pump's flow and minutes as they were. Volumes are compared exactly, and shown to a tenth of a m³.
 - A no asks for the pump's flow and minutes again, with the same offers, keeps the other five readings, and checks again. Canceling saves nothing. A yes doesn't accept a capped plan.

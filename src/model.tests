@@ -91,7 +91,8 @@ fn step(used: [Sample], now: Sample, target: Int, timer_step: Int, before: Int) 
 
 // Tries every number of minutes at a new flow. Of those within ten percent of the day before, it
 // keeps any that the timer can be set to, if the flow has changed. Then it picks the most that
-// waste no more than the plan, or else the fewest.
+// waste no more than the plan, or else the fewest. Under ten steps, it starts again with a step
+// of 1.
 pub fn offer(flow: Amount, planned: Int, day_before: Pumping, timer_step: Int) -> Int? {
   before = i128(day_before.flow.units) * day_before.minutes
   wanted = i128(day_before.flow.units) * planned
@@ -102,5 +103,11 @@ pub fn offer(flow: Amount, planned: Int, day_before: Pumping, timer_step: Int) -
 
   settable = allowed.filter(minutes => minutes % timer_step == 0)
   if flow != day_before.flow and not settable.is_empty() { allowed = settable }
-  allowed.last_where(minutes => i128(flow.units) * minutes <= wanted) else allowed.first()
+  picked =
+    allowed.last_where(minutes => i128(flow.units) * minutes <= wanted) else try allowed.first()
+  if timer_step > 1 and picked < 10 * timer_step {
+    offer(flow, planned, day_before, 1)
+  } else {
+    picked
+  }
 }

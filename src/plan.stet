@@ -55,7 +55,8 @@ pub fn for_tomorrow(
 
 // Returns the minutes that carry out a plan at this pump flow, or none if no minutes waste within
 // ten percent of the day before. They waste no more than the plan, unless that's too big a fall. At
-// a changed flow they're in the timer's steps, unless no step is within ten percent.
+// a changed flow they're in the timer's steps, unless no step is within ten percent, or they'd be
+// under ten steps.
 pub fn minutes_at(
   pump_flow: Positive,
   planned: Minutes,
@@ -70,15 +71,19 @@ pub fn minutes_at(
     if is_safe(other, pump_flow, day_before) { result is not none }
   }
 
-  // At a changed flow, they're a whole step whenever any step is safe.
-  spec is_stepped = pump_flow != day_before.flow and any other in 0..=1440 {
-    other % timer_step == 0 and is_safe(other, pump_flow, day_before)
+  // At a changed flow, they're a whole step whenever a safe one of ten steps or more is within the
+  // plan's volume, or is the fewest that's safe.
+  spec volume = day_before.flow.units * planned
+  spec is_stepped = pump_flow != day_before.flow and any other in 10 * timer_step..=1440 {
+    other % timer_step == 0
+      and is_safe(other, pump_flow, day_before)
+      and (other * pump_flow.units <= volume
+        or not is_safe(other - timer_step, pump_flow, day_before))
   }
 
   claim if is_stepped and result is some(offered) { offered % timer_step == 0 }
 
   // No such safe minutes are closer to the plan from below, and it's only passed by the fewest.
-  spec volume = day_before.flow.units * planned
   claim every other in 0..=1440 {
     if result is some(offered)
         and is_safe(other, pump_flow, day_before)
@@ -110,7 +115,10 @@ pub fn minutes_at(
   }
 
   prove every other in 0..=1440 { other % timer_step != 0 or other <= below or other >= above }
-  if below >= fewest { below } else if above <= most { above } else { exact }
+  stepped = if below >= fewest { below } else if above <= most { above } else { exact }
+
+  // Under ten steps, one step is over ten percent, so rounding to it could undo the whole plan.
+  if stepped < 10 * timer_step { exact } else { stepped }
 }
 
 // The timer's step never does an offer a harm that whole minutes wouldn't.

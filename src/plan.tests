@@ -110,6 +110,14 @@ test "at another flow, the minutes are in the timer's steps, unless none is with
   expect minutes_at(200, 120, typical.pumping(), 15) == 36
 }
 
+test "at another flow, ten steps are offered as they are, and fewer give way to whole minutes" {
+  day_before = Pumping { flow: 60, minutes: 150 }
+  expect minutes_at(59, 150, day_before, 15) == 150
+  expect minutes_at(61, 150, day_before, 15) == 147
+  expect minutes_at(58, 135, day_before, 15) == 150
+  expect minutes_at(67, 45, Pumping { flow: 60, minutes: 50 }, 5) == 41
+}
+
 test "at the same flow, a plan keeps its minutes whatever the step" (step: TimerStep) {
   expect minutes_at(60, 132, typical.pumping(), step) == 132
 }
