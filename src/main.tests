@@ -934,6 +934,51 @@ test "a plan that's only rounded to the step is accepted unasked" with scenarios
   })
 }
 
+const why_not_rounded =
+  "Rounding down to a step would leave under ten steps, from which no plan can raise the pump."
+
+test "a fall isn't rounded down to under ten steps, so the pump can rise again" with scenarios {
+  with_step(15, () => {
+    expect session_on(8, "{up_to_pump},60,150").contains("""
+        Tomorrow      146 minutes, 146.0 m³ (down 2.7%)
+      The timer can't be set to 146 minutes, as its step is 15.
+      {why_not_rounded}
+      Accepted: run the pump for 146 minutes on 2027-01-09.
+      """)
+
+    saturday = session_on(9, "1,1,4000,3400,7500,10,10000,60,146")
+    expect saturday.contains("Target needs  157.3 minutes")
+    expect saturday.contains("(up 2.7%)\nAccepted: run the pump for 150 minutes on 2027-01-10.")
+  })
+}
+
+test "a fall from exactly ten steps is planned in whole minutes" with scenarios {
+  with_step(10, () => {
+    printed = session_on(8, "1,5,15,1,{lab},60,100")
+    expect printed.contains("Target needs  93.3 minutes")
+    expect printed.contains("""
+      The timer can't be set to 93 minutes, as its step is 10.
+      {why_not_rounded}
+      Accepted: run the pump for 93 minutes on 2027-01-09.
+      """)
+  })
+}
+
+test "a scheduled day isn't rounded down to under ten steps" with scenarios {
+  with_step(15, () => {
+    expect session_on(8, "{up_to_pump},60,165,y,6,3,y").contains("""
+        Saturday  2027-01-09  150 minutes  150 m³  capped: at most 10% below 165
+        Sunday    2027-01-10  146 minutes  146 m³
+        Monday    2027-01-11  146 minutes  146 m³
+        Total                              442 m³
+      The timer can't be set to 146 minutes, as its step is 15.
+      {why_not_rounded}
+      {accept_schedule}
+      """)
+    expect plans() == [(9, 150), (10, 146), (11, 146)]
+  })
+}
+
 test "a schedule is in whole steps, and is recorded and offered so" with scenarios {
   with_step(5, () => {
     printed = session_on(8, "{up_to_pump},60,120,y,6,3,y")
