@@ -74,6 +74,14 @@ pub fn step_toward(wanted: Rate, today: Minutes, timer_step: TimerStep) -> Setti
   if above <= today { capped(above, :fall) } else { exact }
 }
 
+// Rounding down to the timer's step never cuts the pump to minutes from which no plan can raise it.
+pub proof fn step_never_strands(wanted: Rate, today: Minutes, timer_step: TimerStep) {
+  spec planned = step_toward(wanted, today, timer_step).minutes
+  claim if planned < today and planned < step_toward(wanted, today, 1).minutes {
+    can_be_raised(planned, timer_step)
+  }
+}
+
 // Whether a plan can raise the pump from these minutes, if the target needs all that it can get.
 pub spec fn can_be_raised(minutes: Minutes, timer_step: TimerStep) -> Bool {
   step_toward(1440.0, minutes, timer_step).minutes > minutes
