@@ -1,8 +1,7 @@
 # Notes
 
 ## Open questions about the spec
-1. What should a plan be when rounding to the timer's step would break rule 1 or rule 3? With a step of 15, no step is within ten percent of 20 minutes. With a step of 5, rounding 146.6 down after a day of 146 would move the pump away from its target. For now the rules win: the plan is in whole minutes, and says that the timer can't be set to them.
-2. Should a pump that runs for under ten of its timer's steps ever be moved? One step is then over ten percent, so with a step of 15, a pump at 120 minutes stays there. For now the plan is capped and says why, and the operator chooses those minutes.
+1. Should whole minutes be held to rules 15 and 16 as well? For now those are only about what the timer's step adds, and minutes that a step of 1 gives are used as they are. So with a step of 15, a day of 150 minutes that needs 135.5 still plans 135, unasked, and no plan can raise it. And an offer of under ten minutes can still be a slight rise after a cut, as rule 9 comes first: from 10 minutes to 9 at flow 60, flow 67 offers 9.
 
 ## Rules that must always hold
 1. Tomorrow's wasting is never more than ten percent above or below today's.
@@ -20,6 +19,7 @@
 13. Once I've set a step, the console never works out minutes for me that my timer can't be set to without telling me so.
 14. A basin with a step of 1 gets the same plans, schedules and offers as before there were steps.
 15. The timer's step never turns a cut that I accepted into a rise.
+16. Rounding down to the timer's step never cuts the pump to minutes from which no plan can raise it.
 
 ## Other rules
 - Each cap is the last whole step inside its limit. From 95 minutes, with a step of 1, they're 86 and 104, since 85 would be a fall of 10.5%.
@@ -27,6 +27,7 @@
 - Each basin has its own timer step of 1, 5, 10 or 15 minutes. A new basin, or one from an older file, has 1. A plan or a schedule shows a step that's over 1. An entry may have any whole minutes.
 - A plan is rounded down to the step, which isn't a cap, and may take a fall past the needed minutes. If that would be a fall of over ten percent, the plan is the step above instead, and is capped. So with a step of 10, 146.6 needed minutes are 140 after a day of 150, and a capped 150 after a day of 160.
 - If that rounding would move the pump away from the needed minutes, or no step is within ten percent, the plan is the one that a step of 1 gives. That can only follow a day whose minutes aren't a whole step.
+- If an uncapped fall would be rounded down to under ten steps, the plan is also the one that a step of 1 gives, and says why. So with a step of 15, 146.6 needed minutes are 146 after a day of 150. A rise, or a fall that's capped, may still end under ten steps.
 - If the timer can't be set to a plan, a scheduled day or a new day's offer, the console says so with those minutes, and in the week's view. That includes a plan from before the step was set. It needs no yes.
 - Today's rate is the pump minutes times the pump flow that were entered for today, and not what was planned. A plan is in minutes at that flow.
 - Units are metric: m³, mg/L, effluent flow in m³ a day, and waste pump flow in m³ an hour. Sludge is wasted from the return line, and the clarifier's solids don't count toward the age.

@@ -56,7 +56,8 @@ pub fn steps(
 
 // Picks the most minutes within ten percent of the day before's that leave the sludge no younger
 // than the target, or else the fewest. It tries the timer's steps first, apart from those on the
-// wrong side of the day before's minutes, and those that overshoot a rise.
+// wrong side of the day before's minutes, and those that overshoot a rise. If it picks an uncapped
+// fall to under ten steps, it starts again with a step of 1.
 fn step(used: [Sample], now: Sample, target: Int, timer_step: Int, before: Int) -> Outcome {
   n = used.size
   held = used.sum(day => 40 * day.volume) * used.sum(day => 30 * day.mixed)
@@ -82,11 +83,13 @@ fn step(used: [Sample], now: Sample, target: Int, timer_step: Int, before: Int) 
 
   choices = if settable.is_empty() { allowed } else { settable }
   picked = choices.last_where(minutes => minutes * per_minute <= to_waste) else choices[0]
-  Outcome {
-    minutes: picked,
-    is_capped: allowed.all(minutes => minutes * per_minute < to_waste)
-      or picked * per_minute > to_waste,
+  is_capped =
+    allowed.all(minutes => minutes * per_minute < to_waste) or picked * per_minute > to_waste
+  if timer_step > 1 and not is_capped and picked < before and picked < 10 * timer_step {
+    return step(used, now, target, 1, before)
   }
+
+  Outcome { minutes: picked, is_capped }
 }
 
 // Tries every number of minutes at a new flow. Of those within ten percent of the day before, it

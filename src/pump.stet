@@ -16,10 +16,16 @@ pub type Rate = F64 where it >= 0.0
 // The limit that kept a plan from the rate that was wanted.
 pub type Cap = rise | fall | whole_day
 
-pub data Setting { capped_rate: F64, minutes: Minutes, cap: Cap? }
+pub data Setting {
+  capped_rate: F64,
+  minutes: Minutes,
+  cap: Cap?,
+  step_would_strand: Bool = false,  // It isn't rounded, since no plan could then raise the pump.
+}
 
 // Returns the setting for tomorrow, in whole steps of the timer. If rounding to a step would break
-// the ten percent or move away from the wanted rate, it's in whole minutes instead.
+// the ten percent, move away from the wanted rate or take a fall under ten steps, it's in whole
+// minutes instead.
 pub fn step_toward(wanted: Rate, today: Minutes, timer_step: TimerStep) -> Setting {
   claim never panics
 
@@ -29,10 +35,23 @@ pub fn step_toward(wanted: Rate, today: Minutes, timer_step: TimerStep) -> Setti
   // Rounding to a step never changes the rate by more than ten percent.
   claim 90 * today <= 100 * result.minutes <= 110 * today
 
-  // The timer can be set to it, if it could be set to today's or to any minutes that would do.
-  claim if today % timer_step == 0 { result.minutes % timer_step == 0 }
+  // A fall that would be rounded down, with no cap, to under ten steps is left as a step of 1 has
+  // it.
+  spec whole = to_the_minute(wanted, today).minutes
+  spec rounded = whole / timer_step * timer_step
+  claim result.step_would_strand
+    == (rounded < whole < today and rounded < 10 * timer_step and 90 * today <= 100 * rounded)
+  claim if result.step_would_strand { result.minutes == whole and result.cap is none }
+
+  // Otherwise the timer can be set to it, if it could be set to today's or to any minutes that
+  // would do.
+  claim if today % timer_step == 0 and not result.step_would_strand {
+    result.minutes % timer_step == 0
+  }
+
   claim every other in 0..=1440 {
-    if other % timer_step == 0
+    if not result.step_would_strand
+        and other % timer_step == 0
         and 90 * today <= 100 * other <= 110 * today
         and if wanted < F64(today) {
           other <= today
@@ -66,8 +85,13 @@ pub fn step_toward(wanted: Rate, today: Minutes, timer_step: TimerStep) -> Setti
   below = exact.minutes - exact.minutes % timer_step
   if below == exact.minutes { return exact }
 
-  fewest = if wanted < F64(today) { today - today / 10 } else { today }
-  if below >= fewest { return Setting { ..exact, minutes: below } }
+  is_fall = wanted < F64(today)
+  fewest = if is_fall { today - today / 10 } else { today }
+  if below >= fewest {
+    // Under ten steps, the step back up would be over ten percent.
+    if is_fall and below < 10 * timer_step { return Setting { ..exact, step_would_strand: true } }
+    return Setting { ..exact, minutes: below }
+  }
 
   // The step above wastes more than is wanted, so it's a cap, and only one that holds back a fall.
   above = below + timer_step

@@ -52,6 +52,18 @@ test "rounding to a step doesn't take a fall past ten percent" {
   expect outcome(130.0, today: 135, step: 15) == (135, :fall)
 }
 
+test "a fall is rounded down to ten steps, and to no fewer" {
+  expect outcome(155.5, today: 165, step: 15) == (150, none)
+  expect outcome(146.6, today: each(147, 150), step: 15) == (146, none)
+  expect outcome(130.0, today: 131, step: 15) == (130, none)
+}
+
+test "a rise, a capped fall or a fall that needs no rounding may end under ten steps" {
+  expect outcome(143.0, today: 131, step: 15) == (135, none)
+  expect outcome(130.0, today: each(140, 150), step: 15) == (135, :fall)
+  expect outcome(135.5, today: 150, step: 15) == (135, none)
+}
+
 test "under ten steps, one step is too big a change" {
   expect outcome(500.0, today: 135, step: 15) == (135, :rise)
   expect outcome(0.0, today: 45, step: 5) == (45, :fall)

@@ -18,6 +18,9 @@ pub const left_out =
 const not_rounded =
   "Rounding to a step would change the wasting by over 10%, or move it away from the target.\n"
 
+const would_strand =
+  "Rounding down to a step would leave under ten steps, from which no plan can raise the pump.\n"
+
 const out_of_reach =
   "The effluent carries off too many solids to reach the target, even with no wasting.\n"
 
@@ -43,13 +46,16 @@ pub fn timer_warning(count: Minutes, timer_step: TimerStep) -> Text {
 fn off_step(settings: [Setting], timer_step: TimerStep) -> Text {
   claim every setting in settings { result.contains(timer_warning(setting.minutes, timer_step)) }
 
-  var text = ""
+  var text = "", reasons = ""
   for setting in settings {
     warning = timer_warning(setting.minutes, timer_step)
-    if not text.contains(warning) { text.add(warning) }
+    if text.contains(warning) { continue }
+    text.add(warning)
+    why = if setting.step_would_strand { would_strand } else { not_rounded }
+    if not reasons.contains(why) { reasons.add(why) }
   }
 
-  if text.is_empty() { text } else { text + not_rounded }
+  text + reasons
 }
 
 pub fn of_plan(plan: Plan) -> Text {
