@@ -698,6 +698,37 @@ test "correcting the minutes that a schedule started from withdraws today too" w
   })
 }
 
+test "correcting the flow that a schedule started from withdraws today too" with scenarios {
+  after_weekend(() => {
+    expect withdrawn(session_on(9, "1,2,,,,,,61,")) == [9, 10, 11]
+    expect plans() == []
+  })
+}
+
+// Runs a scene in which Friday has 180 minutes at flow 30, and its plan of 198 has been accepted.
+fn after_slow_friday(scene: fn()) {
+  with_north(() => {
+    _ = session_on(8, "1,5,10,1,{lab},30,180,y")
+    expect plans() == [(9, 198)]
+    scene()
+  })
+}
+
+test "correcting yesterday's flow or minutes withdraws today's plan, and says so" with scenarios {
+  after_slow_friday(() => {
+    (pump, flow) = each(("60,", 60), (",181", 30))
+    expect withdrawn(session_on(9, "1,2,,,,,,{pump}")) == [9] and plans() == []
+    expect session_on(9, "{up_to_pump},{flow},180,y").contains("Waste pump minutes that day:\n")
+  })
+}
+
+test "correcting only yesterday's lab result keeps today's plan" with scenarios {
+  after_slow_friday(() => {
+    expect withdrawn(session_on(9, "1,2,,3100,,,,,")) == []
+    expect session_on(9, "{up_to_pump},30,,y").contains("Waste pump minutes that day [198]:")
+  })
+}
+
 test "planning tomorrow again keeps a schedule after a yes, and none after a no" with scenarios {
   after_weekend(() => {
     before = read_file("wasting.json")
