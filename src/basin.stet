@@ -64,6 +64,15 @@ pub type Basin {
     }
   }
 
+  // A plan is in minutes of one pump, so it never outlasts a correction to how that pump ran.
+  claim every method {
+    every date: Date {
+      if (old self).pumping_on(date) is some(was) and @pumping_on(date) != was {
+        @planned_after(date) is none
+      }
+    }
+  }
+
   // Once a day has been entered, its plan has been run. Only a correction to the day before can
   // drop it, and nothing gives it a new one.
   claim every method except [record] {

@@ -1282,7 +1282,11 @@ data Visit {
   says_yes: Bool,
   ran_as_scheduled: Bool,
   types_planned_minutes: Bool,
+  corrects: Correction?,
 }
+
+// All that a visit changes, if its day already has readings.
+type Correction = lab_result | flow | minutes
 
 type Visits = List<Visit> where it.size <= 14
 
@@ -1348,6 +1352,14 @@ fn Logbook.enter(edit self, day: Int, typed: Sample, visit: Visit, today: Int) -
     sample.minutes = model.Running.of(planned) else typed.minutes
   }
 
+  if @days.get(day) is some(saved) and visit.corrects is some(correction) {
+    sample = match correction {
+      :lab_result => Sample { ..saved, mixed: sample.mixed }
+      :flow => Sample { ..saved, pump: sample.pump }
+      :minutes => Sample { ..saved, minutes: sample.minutes }
+    }
+  }
+
   answers.add(answers_for(sample))
   if @is_doubtful(day, sample) and visit.retyped is some(minutes) {
     sample.minutes = minutes
@@ -1355,7 +1367,8 @@ fn Logbook.enter(edit self, day: Int, typed: Sample, visit: Visit, today: Int) -
   }
 
   if @is_doubtful(day, sample) { answers.add(",Y") }
-  if @days.get(day)?.minutes != sample.minutes and not @scheduled().has(day + 1) { @drop(day + 1) }
+  is_pump_corrected = @pumps.get(day) is some(was) and was != (sample.pump, sample.minutes)
+  if is_pump_corrected { @withdraw_schedule_from(day + 1) }
   @days[day] = sample
   @pumps[day] = (sample.pump, sample.minutes)
 
@@ -1492,6 +1505,7 @@ fn follow_logbooks(visits: [Visit]) {
     day = today - (visit.days_back else 0)
     site = Int(visit.site)
     scheduled = books[site].scheduled()
+    planned = books[site].plans.keys().sorted()
     answers = books[site].visit(visit, day)
 
     // If the plan isn't asked about, the last answer goes to the menu, which ignores it.
@@ -1518,6 +1532,16 @@ fn follow_logbooks(visits: [Visit]) {
     )
     expect printed.lines().filter(line => line.ends_with("from the schedule.")).join("")
       == named.map(at => "The plan for {days_ago(-at)} is withdrawn from the schedule.").join("")
+
+    // No plan for one day goes without a word if it's still to be run, unless it's tomorrow's.
+    lost = planned.filter(
+      at => not books[site].plans.has(at)
+        and not books[site].pumps.has(at)
+        and not scheduled.has(at)
+    )
+    for at in lost.filter(at => at >= day and at != day + 1) {
+      expect printed.contains("The plan for {days_ago(-at)} is withdrawn, as")
+    }
   }
 }
 
@@ -1552,6 +1576,26 @@ test "whatever follows a schedule agrees with a logbook" (
     }
 
     follow_logbooks(visits)
+  })
+}
+
+// Nor do they often correct the day that a plan starts from, so these do, that day or the next.
+test "a correction to a planned day agrees with a logbook" (
+  visit: Visit,
+  monday: Sample,
+  typed: Sample,
+  length: schedule.Length?,
+) with scenarios {
+  with_north(() => {
+    start = Visit { ..visit, days_later: none, days_back: none, says_yes: true }
+    follow_logbooks([
+      Visit { ..start, task: :enter_today(Sample { ..monday, effluent: 10 }) },
+      Visit { ..start, task: if length is some(days) { :schedule(days) } else { :plan } },
+      each(
+        Visit { ..start, task: :enter_today(typed) },
+        Visit { ..start, task: :correct_yesterday(typed), days_later: 1 },
+      ),
+    ])
   })
 }
 
