@@ -41,8 +41,8 @@
 - A no asks for the pump's flow and minutes again, with the same offers, keeps the other five readings, and checks again. Canceling saves nothing. A yes doesn't accept a capped plan.
 - If the effluent alone carries off too much for the target, the plan heads for no wasting, and says so.
 - A plan that isn't capped is accepted without a question. Declining a capped one keeps the readings, and leaves tomorrow with no plan.
-- Saving an entry, a target or a step withdraws tomorrow's plan and works it out again. Correcting yesterday's lab result keeps today's plan, as does any correction but one to yesterday's pump minutes. With `--date`, any later plan that came from that entry, target or step is withdrawn too, if its day hasn't been entered. The console says so, and that day has to be planned again.
-- If tomorrow has already been entered, as it may have with `--date`, its plan is printed but not saved. The one that was accepted for it is kept, unless the pump minutes that it started from are corrected.
+- Saving an entry, a target or a step withdraws tomorrow's plan and works it out again. Correcting yesterday's lab result keeps today's plan, as does any correction but one to yesterday's pump minutes or flow. If that withdraws today's plan before today is entered, the console says so. With `--date`, any later plan that came from that entry, target or step is withdrawn too, if its day hasn't been entered. The console says so, and that day has to be planned again.
+- If tomorrow has already been entered, as it may have with `--date`, its plan is printed but not saved. The one that was accepted for it is kept, unless the pump minutes or flow that it started from are corrected.
 - A schedule has 2 to 7 days, and 3 are offered. If there can be no plan for tomorrow, the console says why instead. Its first day is tomorrow's plan. Each later day heads for the same needed minutes, at today's pump flow, and is capped and rounded from the day before it.
 - A schedule is printed with each day's weekday, date, minutes, volume and cap, and the total volume. If its last day is capped, it gives the first date on which such steps would be uncapped, or says never.
 - A schedule with a capped day is asked about once, with no default, and any other is accepted unasked. A no, or canceling, changes nothing. If any of its days has been entered, it's printed but not saved.
@@ -51,7 +51,7 @@
 - A plan for one day is never asked about on return. A schedule that has been cut down to one day still is.
 - No plan starts from a pump-only day, and the week marks it "pump only". Otherwise it counts as an entry, in all these rules. Entering it offers its own flow and minutes and the last volume, and makes it a full entry.
 - Saving a target or a step withdraws a schedule's days after today. So does saving an entry for one of its own days, or for one of the seven that it came from. As with any plan, a day that has been entered keeps its own.
-- Saving a day with other minutes than a schedule stepped from withdraws all its days after that one, even today and days that have been entered. Those keep their records.
+- Saving a day with other minutes than a schedule stepped from, or correcting that day's saved pump flow, withdraws all its days after that one, even today and days that have been entered. Those keep their records. Giving a pump-only day another flow is such a correction, but a scheduled day's first entry isn't.
 - Planning tomorrow again on the day that a schedule was made keeps it, if the plan has the same minutes and isn't declined. Otherwise it's all withdrawn, and its dates are named. On any other day, a new plan takes tomorrow out of the schedule.
 - Each date that's withdrawn from a schedule is named, unless it's tomorrow and is planned again at once.
 - A change is refused if another console changed that basin while it was being typed.

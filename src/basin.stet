@@ -452,7 +452,8 @@ fn Basin.neighbor_after(self, date: Date) -> PumpDay? {
 }
 
 // Enters a day's readings, or corrects them. The plan for the day after may already be running, so
-// it's kept, unless the minutes that it started from were wrong. The rest of its schedule goes too.
+// it's kept, unless the pump's minutes or flow that it started from were wrong. The rest of its
+// schedule goes too.
 pub fn Basin.record(edit self, date: Date, entry: Entry) {
   proved require @can_record(date)
   claim every day: Date {
@@ -463,8 +464,12 @@ pub fn Basin.record(edit self, date: Date, entry: Entry) {
     @entry_on(day) == if day == date { entry } else { (old self).entry_on(day) }
   }
 
-  start = @pumping_on(date)?.minutes else @scheduled.get(date)?.minutes
-  is_same_start = start == entry.pump_minutes
+  is_same_start = if @pumping_on(date) is some(saved) {
+    saved == entry.pumping()
+  } else {
+    @scheduled.get(date)?.minutes == entry.pump_minutes
+  }
+
   if not is_same_start { withdraw_schedule(edit @scheduled, after: date) }
   next_minutes = if is_same_start and @days.get(date) is some(day) {
     day.next_minutes

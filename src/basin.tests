@@ -37,14 +37,17 @@ test "a correction or a new target changes the plan" {
   expect basin.plan_tomorrow(today).setting.minutes == 114
 }
 
-test "an accepted plan outlasts a correction, unless that's to the pump's minutes" {
+test "an accepted plan outlasts a correction, unless that's to the pump's minutes or flow" {
   var basin = Basin("North", 5)
   basin.record(today, typical)
   basin.accept(today, basin.plan_tomorrow(today))
   basin.record(today, Entry { ..typical, mixed_liquor: 2900 })
   expect basin.planned_for(days_ago(-1)) == 132
 
-  basin.record(today, Entry { ..typical, pump_minutes: 12 })
+  basin.record(
+    today,
+    each(Entry { ..typical, pump_minutes: 12 }, Entry { ..typical, pump_flow: 6 }),
+  )
   expect basin.planned_for(days_ago(-1)) is none
 }
 
@@ -242,4 +245,12 @@ test "a pump-only day is a neighbor, keeps its plan, and can become a full entry
   basin.record(days_ago(-1), typical)
   expect basin.record_on(days_ago(-1)) == :full(typical) and basin.plans() == [132]
   expect basin.record_on(days_ago(-2)) == :pump_only(Pumping { flow: 60, minutes: 145 })
+}
+
+test "readings with another flow than a pump-only day's withdraw the scheduled days after it" {
+  var basin = scheduled_basin()
+  basin.record_as_scheduled(days_ago(-3))
+  (pump_flow, kept) = each((60, 4), (61, 1))
+  basin.record(days_ago(-1), Entry { ..typical, pump_flow: Amount(pump_flow), pump_minutes: 132 })
+  expect basin.plans() == scheduled_basin().plans()[..kept]
 }

@@ -722,6 +722,13 @@ test "correcting yesterday's flow or minutes withdraws today's plan, and says so
   })
 }
 
+test "the plan for today isn't named once today has been entered" with scenarios {
+  after_slow_friday(() => {
+    _ = session_on(9, "{up_to_pump},30,,y")
+    expect withdrawn(session_on(9, "1,2,,,,,,31,,y")) == [] and plans() == [(10, 217)]
+  })
+}
+
 test "correcting only yesterday's lab result keeps today's plan" with scenarios {
   after_slow_friday(() => {
     expect withdrawn(session_on(9, "1,2,,3100,,,,,")) == []

@@ -200,7 +200,8 @@ pub fn of_unrecorded(unrecorded: [PumpDay]) -> Text {
 }
 
 // Lists the plans that a change has withdrawn. A scheduled day is named unless it's tomorrow and is
-// planned again at once. A plan for one day is only named if it's for after tomorrow.
+// planned again at once. A plan for one day is only named if it's for after tomorrow, or for
+// today before that's been entered.
 pub fn withdrawals(before: Basin, after: Basin, today: Today) -> List<Text> {
   tomorrow = calendar.tomorrow(today)
   var lines = List<Text>()
@@ -210,7 +211,7 @@ pub fn withdrawals(before: Basin, after: Basin, today: Today) -> List<Text> {
     if before.is_scheduled(date) {
       if date == tomorrow and after.can_plan_tomorrow(today) { continue }
       lines.push("The plan for {date} is withdrawn from the schedule.")
-    } else if date > tomorrow {
+    } else if date > tomorrow or (date == today and after.pumping_on(today) is none) {
       lines.push("The plan for {date} is withdrawn, as it came from what was just changed.")
     }
   }
