@@ -752,6 +752,25 @@ test "a plan with other minutes doesn't keep the days that stepped from the old 
   })
 }
 
+const nothing_changed = "Nothing changed."
+
+test "keeping every value of a day, the target or the step keeps a schedule" with scenarios {
+  with_north(() => {
+    _ = session_on(7, "1,5,10,1,{lab},60,120,y")
+    _ = session_on(8, "{up_to_pump},60,120,y,6,3,y")
+    before = read_file("wasting.json")
+
+    for kept in ["2,,,,,,,", "1,,,,,,,", "1,4000.0,3000,7500,10,10000,60,120", "5,", "5,10", "7,"] {
+      printed = session_on(8, "1,{kept},4")
+      expect printed.contains("]:\n{nothing_changed}\nNorth\n  1. Enter")
+      expect printed.count("The accepted plan for") == 4 and read_file("wasting.json") == before
+    }
+
+    expect plans() == [(8, 132), (9, 132), (10, 145), (11, 146)]
+    expect withdrawn(session_on(8, "1,2,,3100,,,,,,y")) == [10, 11]
+  })
+}
+
 test "a shorter schedule replaces all of the one that was made that day" with scenarios {
   after_weekend(() => {
     expect withdrawn(session_on(8, "1,6,2,y")) == [11] and plans() == [(9, 132), (10, 145)]
