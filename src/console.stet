@@ -50,6 +50,14 @@ fn Session.visit(self, name: Str) {
     last Session.today returned today and changed.has_no_stale_plan(seen, today)
   }
 
+  // Nor does any withdraw plans for a change, unless a reading, the target or the step has changed.
+  claim before Basin.withdraw_plans(changed, _, _) {
+    last Plant.find returned some(seen)
+      and not (changed.has_same_entries(seen)
+        and changed.target_age == seen.target_age
+        and changed.timer_step == seen.timer_step)
+  }
+
   loop {
     labels: List<Text> = Action.all.map(action => action.label)
     action = Action.all[dialog.choose(name, labels) else return]

@@ -1312,7 +1312,7 @@ data Visit {
 }
 
 // All that a visit changes, if its day already has readings.
-type Correction = lab_result | flow | minutes
+type Correction = nothing | lab_result | flow | minutes
 
 type Visits = List<Visit> where it.size <= 14
 
@@ -1380,6 +1380,7 @@ fn Logbook.enter(edit self, day: Int, typed: Sample, visit: Visit, today: Int) -
 
   if @days.get(day) is some(saved) and visit.corrects is some(correction) {
     sample = match correction {
+      :nothing => saved
       :lab_result => Sample { ..saved, mixed: sample.mixed }
       :flow => Sample { ..saved, pump: sample.pump }
       :minutes => Sample { ..saved, minutes: sample.minutes }
@@ -1393,6 +1394,7 @@ fn Logbook.enter(edit self, day: Int, typed: Sample, visit: Visit, today: Int) -
   }
 
   if @is_doubtful(day, sample) { answers.add(",Y") }
+  if @days.get(day) == sample { return answers }
   is_pump_corrected = @pumps.get(day) is some(was) and was != (sample.pump, sample.minutes)
   if is_pump_corrected { @withdraw_schedule_from(day + 1) }
   @days[day] = sample
@@ -1435,13 +1437,13 @@ fn Logbook.visit(edit self, visit: Visit, today: Int) -> Text {
     :correct_yesterday(sample) => "2,{@enter(today - 1, sample, visit, today)}"
     :plan => "3"
     :set_target(age) => {
+      if age != @target { @withdraw(today + 1, @plans.keys().max() else today) }
       @target = age
-      @withdraw(today + 1, @plans.keys().max() else today)
       "5,{age}"
     }
     :set_step(step) => {
+      if step != @step { @withdraw(today + 1, @plans.keys().max() else today) }
       @step = step
-      @withdraw(today + 1, @plans.keys().max() else today)
       "7,{step}"
     }
     :schedule(length) => if @days.has(today) and not @used(today).is_empty() {
@@ -1530,16 +1532,18 @@ fn follow_logbooks(visits: [Visit]) {
     today += visit.days_later else 0
     day = today - (visit.days_back else 0)
     site = Int(visit.site)
-    scheduled = books[site].scheduled()
-    planned = books[site].plans.keys().sorted()
+    was = books[site]
+    scheduled = was.scheduled()
     answers = books[site].visit(visit, day)
+    is_unchanged = visit.task is not :plan | :schedule(_) and books[site] == was
 
     // If the plan isn't asked about, the last answer goes to the menu, which ignores it.
     accepts = if visit.says_yes { "y" } else { "n" }
     printed = session("{site + 1},{answers},{accepts}", "--date {days_ago(-day)}")
     expect printed.count(save_anyway) == answers.count(",N") + answers.count(",Y")
     expect printed.count(did_it_run) == answers.count("yes") + answers.count("no")
-    outcome = books[site].plan(visit, day)
+    expect printed.contains(nothing_changed) == is_unchanged
+    outcome = if is_unchanged { nothing_changed } else { books[site].plan(visit, day) }
     expect printed.contains(outcome)
     expect_saved(books, today)
 
@@ -1560,7 +1564,7 @@ fn follow_logbooks(visits: [Visit]) {
       == named.map(at => "The plan for {days_ago(-at)} is withdrawn from the schedule.").join("")
 
     // No plan for one day goes without a word if it's still to be run, unless it's tomorrow's.
-    lost = planned.filter(
+    lost = was.plans.keys().filter(
       at => not books[site].plans.has(at)
         and not books[site].pumps.has(at)
         and not scheduled.has(at)
