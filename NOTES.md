@@ -20,6 +20,7 @@
 14. A basin with a step of 1 gets the same plans, schedules and offers as before there were steps.
 15. The timer's step never turns a cut that I accepted into a rise.
 16. Rounding down to the timer's step never cuts the pump to minutes from which no plan can raise it.
+17. Saving what hasn't changed never costs me a plan or a schedule.
 
 ## Other rules
 - Each cap is the last whole step inside its limit. From 95 minutes, with a step of 1, they're 86 and 104, since 85 would be a fall of 10.5%.
@@ -41,6 +42,7 @@
 - A no asks for the pump's flow and minutes again, with the same offers, keeps the other five readings, and checks again. Canceling saves nothing. A yes doesn't accept a capped plan.
 - If the effluent alone carries off too much for the target, the plan heads for no wasting, and says so.
 - A plan that isn't capped is accepted without a question. Declining a capped one keeps the readings, and leaves tomorrow with no plan.
+- Keeping the target, the step or every value of a day that has readings, by blank lines or by typing the same numbers, changes nothing. The console says so and returns to the menu, without planning. Giving a pump-only day its readings is a change. In the rules below, saving means a change.
 - Saving an entry, a target or a step withdraws tomorrow's plan and works it out again. Correcting yesterday's lab result keeps today's plan, as does any correction but one to yesterday's pump minutes or flow. If that withdraws today's plan before today is entered, the console says so. With `--date`, any later plan that came from that entry, target or step is withdrawn too, if its day hasn't been entered. The console says so, and that day has to be planned again.
 - If tomorrow has already been entered, as it may have with `--date`, its plan is printed but not saved. The one that was accepted for it is kept, unless the pump minutes or flow that it started from are corrected.
 - A schedule has 2 to 7 days, and 3 are offered. If there can be no plan for tomorrow, the console says why instead. Its first day is tomorrow's plan. Each later day heads for the same needed minutes, at today's pump flow, and is capped and rounded from the day before it.
@@ -54,7 +56,7 @@
 - Saving a day with other minutes than a schedule stepped from, or correcting that day's saved pump flow, withdraws all its days after that one, even today and days that have been entered. Those keep their records. Giving a pump-only day another flow is such a correction, but a scheduled day's first entry isn't.
 - Planning tomorrow again on the day that a schedule was made keeps it, if the plan has the same minutes and isn't declined. Otherwise it's all withdrawn, and its dates are named. On any other day, a new plan takes tomorrow out of the schedule.
 - Each date that's withdrawn from a schedule is named, unless it's tomorrow and is planned again at once.
-- A change is refused if another console changed that basin while it was being typed.
+- A change is refused if another console changed that basin while it was being typed. So is keeping every value, since they may no longer be the saved ones.
 - Basin names differ by more than case. A basin can't be renamed or removed, and no entry is ever deleted.
 - Today is the local date when a choice is made from the basin's menu.
 - A damaged file is reported, and never overwritten. A file in which two basins have the same name, even in different cases, counts as damaged, until one of them is renamed in it by hand.

@@ -93,6 +93,11 @@ fn Session.add_basin(self) {
 }
 
 fn Session.enter(self, seen: Basin, date: Date, today: Today) {
+  // Keeping every value leaves the basin as it was, with all its plans.
+  claim before Session.save(_, _, changed) {
+    last form.entry returned typed and (seen.entry_on(date) != typed or identical(changed, seen))
+  }
+
   // What was typed is saved for that date, and no other day's readings change.
   claim if succeeds { Session.save returned _ }
   claim before Session.save(_, _, changed) {
@@ -127,6 +132,7 @@ fn Session.enter(self, seen: Basin, date: Date, today: Today) {
   Console.print("Readings for {seen.name} on {date}")
   Console.print("A blank line keeps a value in brackets. Type - for a missing concentration.")
   entry = form.entry(basin, date)
+  if seen.entry_on(date) == entry { return @leave_unchanged(seen) }
 
   basin.record(date, entry)
   basin.withdraw_plans(:entry(date), today)
@@ -262,13 +268,17 @@ fn Session.set_target(self, seen: Basin, today: Today) {
   claim before Session.save(_, _, changed) {
     last form.target_age returned typed
       and changed.target_age == typed
+      and (typed != seen.target_age or identical(changed, seen))
       and changed.has_same_entries(seen)
   }
 
   claim before Session.save(_, was, changed) { changed.has_no_stale_plan(was, today) }
 
+  age = form.target_age(seen.target_age)
+  if age == seen.target_age { return @leave_unchanged(seen) }
+
   var basin = seen
-  basin.set_target(form.target_age(seen.target_age))
+  basin.set_target(age)
   basin.withdraw_plans(:target, today)
   @save(seen, basin)
   Console.print("The target for {basin.name} is {report.days(basin.target_age)}.")
@@ -281,19 +291,31 @@ fn Session.set_timer_step(self, seen: Basin, today: Today) {
   claim before Session.save(_, _, changed) {
     last form.timer_step returned typed
       and changed.timer_step == typed
+      and (typed != seen.timer_step or identical(changed, seen))
       and changed.target_age == seen.target_age
       and changed.has_same_entries(seen)
   }
 
   claim before Session.save(_, was, changed) { changed.has_no_stale_plan(was, today) }
 
+  step = form.timer_step(seen.timer_step)
+  if step == seen.timer_step { return @leave_unchanged(seen) }
+
   var basin = seen
-  basin.set_timer_step(form.timer_step(seen.timer_step))
+  basin.set_timer_step(step)
   basin.withdraw_plans(:timer_step, today)
   @save(seen, basin)
   Console.print("The timer's step for {basin.name} is {report.minutes(basin.timer_step)}.")
   for line in report.withdrawals(seen, basin, today) { Console.print(line) }
   @plan(basin, today)
+}
+
+// Ends a task in which every value was kept. The basin is still stored, as it is, since another
+// console may have changed those values meanwhile, or an earlier save may not have reached the
+// disk.
+fn Session.leave_unchanged(self, seen: Basin) {
+  @save(seen, seen)
+  Console.print("Nothing changed.")
 }
 
 fn Session.save(self, seen: Basin, changed: Basin) {

@@ -20,6 +20,7 @@ const on_tuesday = "--date 2027-01-05"
 const typical = "4000,3000,7500,10,10000,60,120"
 
 const save_anyway = "Save it anyway? [y/n]"
+const nothing_changed = "Nothing changed."
 
 // Turns answers that are separated by commas into lines.
 fn lines(answers: Str) -> Text { "{answers.replace(",", "\n")}\n" }
@@ -90,7 +91,8 @@ test "the target is changed, or kept by a blank line" with scenarios {
   with_north(() => {
     expect session("1,5,9")
       .contains("Target sludge age, days [12]:\nThe target for North is 9 days.")
-    expect session("1,5,").contains("Target sludge age, days [9]:\nThe target for North is 9 days.")
+    expect session("1,5,").contains("Target sludge age, days [9]:\n{nothing_changed}")
+    expect saved_north().target_age == 9
   })
 }
 
@@ -215,7 +217,7 @@ test "blank lines keep every reading exactly" (entry: readings.Entry) with scena
       saved.replace(seen, north)
     })
 
-    expect session("1,2,,,,,,,", on_tuesday).contains("Saved the readings for 2027-01-04.")
+    expect session("1,2,,,,,,,", on_tuesday).contains(nothing_changed)
     expect plant.load("wasting.json").basins[0].entry_on(days_ago(0)) == entry
   })
 }
@@ -752,8 +754,6 @@ test "a plan with other minutes doesn't keep the days that stepped from the old 
   })
 }
 
-const nothing_changed = "Nothing changed."
-
 test "keeping every value of a day, the target or the step keeps a schedule" with scenarios {
   with_north(() => {
     _ = session_on(7, "1,5,10,1,{lab},60,120,y")
@@ -940,19 +940,18 @@ test "each basin keeps its own step, which is 1, 5, 10 or 15" with scenarios {
     expect printed.contains("  7. Set the pump timer's step\n  8. Back to the basins\n")
     expect printed.count("Pump timer's step, minutes [1]:\nEnter 1, 5, 10 or 15.") == 6
     expect printed.contains("The timer's step for North is 5 minutes.")
-    expect session("1,7,").contains("[5]:\nThe timer's step for North is 5 minutes.")
-    expect session("2,7,").contains("[1]:\nThe timer's step for South is 1 minute.")
+    expect session("1,7,").contains("[5]:\n{nothing_changed}")
+    expect session("2,7,").contains("[1]:\n{nothing_changed}")
 
     step = each(1, 10, 15)
-    _ = session("1,7,{step}")
+    expect session("1,7,{step}").contains("North is {step.with_noun("minute", "minutes")}.")
     expect saved_north().timer_step == step
   })
 }
 
-test "saving a step withdraws plans, even if it's the same and the new plan is never answered"
-    with scenarios {
+test "a new step withdraws plans, even if the new plan is never answered" with scenarios {
   after_weekend(() => {
-    outcome = run_command("--date 2027-01-08", input: lines("1,7,{each("", "5")}"))
+    outcome = run_command("--date 2027-01-08", input: lines("1,7,{each(5, 10)}"))
     expect outcome.exit_code == 1 and withdrawn(outcome.stdout) == [10, 11] and plans() == []
   })
 }
@@ -961,7 +960,7 @@ test "a file from before there were steps has a step of 1, and shows none" with 
   with_north(() => {
     write_file("wasting.json", older_file)
     expect saved_north().timer_step == 1
-    printed = session_on(8, "{up_to_pump},60,120,y,6,3,y")
+    printed = session_on(8, "1,3,y,6,3,y")
     expect printed.contains("Accepted: run the pump for 132 minutes")
     expect plans() == [(9, 132), (10, 145), (11, 146)]
     expect not printed.contains("Timer step") and not printed.contains("can't be set")
@@ -1194,7 +1193,9 @@ test "a console doesn't overwrite a change that it hasn't seen" with scenarios {
     (start, question, rest) = each(
       ("1,1,9000", "Mixed-liquor", ",,,,,"),
       ("1,3", "Accept this capped plan?", "y"),
-      ("1,7", "Pump timer's step", "5"),
+      ("1,7", "Pump timer's step", each("5", "")),
+      ("1,5", "Target sludge age", ""),
+      ("1,1,4000", "Mixed-liquor", "5000,,,,,"),
     )
 
     slow = start_command(on_monday)
