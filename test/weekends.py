@@ -1,6 +1,7 @@
 #!/usr/bin/env python3
 # Schedules a week and comes back from it, in a plant that has scheduled every weekend of 20 basins
 # for 30 years. Then it changes the target on the first of those Fridays, and another basin's step.
+# Last, it keeps a third basin's values, and corrects the flow that its schedule started from.
 import datetime
 import json
 import os
@@ -51,6 +52,13 @@ assert "2027-01-15 is 145 minutes." in printed and "can't be set" not in printed
 
 printed = session("2027-01-14", "19,1,y,,3000,7500,10,10000,90,,n")
 assert "Waste pump minutes that day [95]:" in printed, printed
+
+printed = session(friday, "18,6,7,y,2,,,,,,,,1,,,,,,,,5,,7,,4")
+assert printed.count("Nothing changed.") == 4 and "withdrawn" not in printed, printed
+assert printed.count("The accepted plan for") == 7, printed
+
+printed = session("2027-01-09", "18,2,,,,,,61,")
+assert printed.count("withdrawn") == 7 and "2027-01-09 is withdrawn" in printed, printed
 
 with open("wasting.json") as file:
     sizes = [(len(each["pump_only"]), len(each["scheduled"])) for each in json.load(file)["basins"]]
