@@ -1,7 +1,8 @@
 # Notes
 
 ## Open questions about the spec
-1. Should whole minutes be held to rules 15 and 16 as well? For now those are only about what the timer's step adds, and minutes that a step of 1 gives are used as they are. So with a step of 15, a day of 150 minutes that needs 135.5 still plans 135, unasked, and no plan can raise it. And an offer of under ten minutes can still be a slight rise after a cut, as rule 9 comes first: from 10 minutes to 9 at flow 60, flow 67 offers 9.
+1. Should whole minutes be held to rules 15 and 16 as well? For now those are only about what the timer's step adds, and minutes that a step of 1 gives are used as they are. So with a step of 15, a day of 150 minutes that needs 135.5 still plans 135, unasked, and no plan can raise it. Nor can one after a capped fall to 135, which needs a yes. And an offer of under ten minutes can still be a slight rise after a cut, as rule 9 comes first: from 10 minutes to 9 at flow 60, flow 67 offers 9.
+2. Should a scheduled day's first entry, with its scheduled minutes but another pump flow, withdraw the scheduled day after it? It corrects nothing, so for now entering yesterday that way keeps today's minutes, and they're offered at yesterday's flow.
 
 ## Rules that must always hold
 1. Tomorrow's wasting is never more than ten percent above or below today's.

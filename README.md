@@ -12,6 +12,8 @@ Readings are kept in `wasting.json` in the current folder, or in the file that `
 Add a basin and give its target. Then, each morning, pick it and enter today's readings. Its menu also lets you recall and correct yesterday's, see the week, change the target, schedule several days ahead, and set the pump timer's step.
 
 - A blank line keeps the value in brackets, and `-` is a missing concentration.
+- If you keep every value of a day that has readings, or keep the target or the step, it says that nothing changed, and every plan and schedule stays.
+- Correcting a day's pump flow or minutes withdraws the plan for the day after it, and the rest of its schedule. Correcting yesterday's lab result keeps today's plan.
 - Up recalls what was entered on earlier days.
 - Ctrl-C cancels a question. At a menu it quits, and Esc goes back.
 - If a day's wasting is over ten percent from the nearest entry on either side, it needs a yes before it's saved. A no asks for the pump's flow and minutes again.
@@ -44,7 +46,7 @@ It exits with 1 if the input ends at a question, and with 2 for a wrong option o
 
 When you next enter a day, it lists the scheduled days since your last entry, and asks whether the pump ran as scheduled. A yes records them as pump-only days, which count as entries but are never averaged or planned from. A no withdraws the schedule. Either is saved with that day's readings.
 
-Saving a target, a step, or an entry that a schedule rests on, withdraws its days after today, and the console names them. So schedule after Friday's readings are right. NOTES.md has the exact rules.
+Changing the target, the step, or an entry that a schedule rests on, withdraws its days after today, and the console names them. So schedule after Friday's readings are right. NOTES.md has the exact rules.
 
 ## The pump's timer
 
@@ -55,6 +57,8 @@ The ten percent, and heading for the target, come before the step:
 - A fall that rounding down would take past ten percent stops at the step above. In a plan, that's a cap.
 - If no step is within ten percent, you get whole minutes, and are told that the timer can't be set to them. The same goes if rounding would move a plan away from the target, as from 146 minutes to 145 when it needs 146.6.
 - Below ten steps a day, one step is over ten percent. So with a step of 15, no plan moves a pump from 120 minutes, and a capped one says why.
+- For that reason, a fall isn't rounded down to under ten steps. With a step of 15, a day of 150 minutes that needs 146.6 plans 146, with the warning. A capped fall still stops at a step, and a rise is still rounded down.
+- An offer at a changed flow that would be under ten steps is in whole minutes too, with the warning if the timer can't be set to them.
 
 Files from before there were schedules or steps load as they are, with a step of 1. But an older build of this program refuses a file that this one has saved, so update every console that shares a file.
 
@@ -73,7 +77,7 @@ The plan:
 - Tomorrow's minutes are within ten percent of the minutes entered for today, after rounding. At the same pump flow, so is the volume. A saved plan's minutes stay within ten percent of the day before's, whatever is corrected later.
 - The minutes are whole, from 0 to 1440, and never more than the capped rate allows.
 - A plan never raises the minutes when the target needs fewer, or lowers them when it needs more.
-- A plan with no cap is the needed minutes, rounded down to the step. So a fall can pass them by less than a step, and may end further from them than it began. Rounding down adds no cap.
+- A plan with no cap is the needed minutes, rounded down to the step, or to the minute in the cases under "The timer's step". So a fall can pass them by less than a step, and may end further from them than it began. Rounding down adds no cap.
 - In a capped plan, one more step would break the limit that the cap names. Here and above, if the timer can't be set to the plan, a step means one minute.
 - The minutes that the target needs come from the formula above, with that basin's target and average, and today's pump flow. That's in floating point, rounded to nine decimals. How close it comes to the exact answer is only tested.
 - There's a plan just when today's readings are entered and one of the last seven days can be used.
@@ -88,6 +92,8 @@ Accepting a plan:
 
 - A capped plan is accepted only after a yes to a question that was asked for that plan, once it had been handed over to be printed. After a no, the basin is saved with no plan for tomorrow. Nothing else makes a plan, apart from accepting a schedule.
 - Once a day has been entered, its plan is never replaced, and only saving the readings of a day can drop it.
+- No plan outlasts a correction to the pump flow or minutes of the day before it.
+- Keeping the target, the step or every value of a day that has readings leaves the basin just as it was, with all its plans and schedules.
 - No choice changes the target, the step or the seven days that a plan came from and keeps the plan, if it's for a day after today that hasn't been entered. For a scheduled day, those are the seven that its schedule came from, and the days since.
 - On plain lines, a yes is a line that reads `y` or `yes`, ignoring case and the spaces around it. On a terminal, the answer is the one that extra/prompt gives, and it's asked with no default. Which keys extra/prompt takes for a yes is only tested.
 
@@ -104,14 +110,16 @@ Entering the pump:
 - A new or changed pump entry that's typed, and is more than ten percent from the basin's nearest entry on either side, pump only or not, is saved only after a yes to that very entry, once it had been handed over to be printed with each entry that it's far from. No other entry is asked about. The volumes are compared exactly.
 - The minutes offered for a new day, at the flow that was just entered, waste within ten percent of the day before. Minutes are offered whenever there's an accepted plan and any from 0 to 1440 are within that.
 - At the day before's flow, the offer is the plan's own minutes, whatever the step is now.
-- At a changed flow, it's picked from the timer's steps that are within ten percent, or from whole minutes if no step is. It's the most that waste no more than the plan, or the fewest if all of them waste more.
-- So an offer, unlike a plan, isn't held to the capped rate or to the target's direction. With a step over 1, a planned cut can be offered as a rise, with no warning.
+- At a changed flow, it's picked from the timer's steps that are within ten percent, or from whole minutes if no step is, or if that pick is under ten steps. It's the most that waste no more than the plan, or the fewest if all of them waste more.
+- So an offer, unlike a plan, isn't held to the capped rate or to the target's direction. But after a planned cut, an offer that differs from a step of 1's wastes less than the day before. And if an offer is fewer minutes than a step of 1 gives, a plan can raise the pump from it.
 - These rules are proved of the offer that's handed to the question. Showing it in brackets, and taking it for a blank line, is only tested.
 
 The timer's step:
 
 - A new plan, and each day of a new schedule, is in whole steps of its basin's timer if the day before is. Otherwise it's in whole steps whenever one fits. A step fits if it's within ten percent of the day before, and is no higher than that day for a fall, or between that day and the needed minutes for a rise.
-- The text of a plan or a schedule has a warning for any of its days that the timer can't be set to. If it can't be set to a new day's offer, a warning is handed over to be printed before the question. What a warning says, and the one in the week's view, are only tested.
+- The one exception is a fall that rounding down would leave within ten percent, but under ten steps. That's the minutes that a step of 1 gives, with no cap.
+- If a plan or a scheduled day cuts the pump to fewer minutes than a step of 1 would, a plan can raise it from there. A cut that a step of 1 makes too, or one that's capped at a step, may still leave it where none can.
+- The text of a plan or a schedule has a warning for any of its days that the timer can't be set to. If it can't be set to a new day's offer, a warning is handed over to be printed before the question. What a warning and its reason say, and the one in the week's view, are only tested.
 - With a step of 1, plans, schedules and offers follow the rules above in whole minutes. That they match those of a build from before there were steps isn't proved.
 
 Saving:
@@ -129,7 +137,7 @@ The proofs are about calls that return. Only the capping and rounding of the min
 - That the menus lead to the right basin and date, and which date is today.
 - Turning what's typed into a number, the other values offered in brackets and by Up, and the wording and numbers that are printed.
 - That a doubtful entry is asked about once, and that a no asks for just the pump again, with the same offers.
-- That tomorrow's plan is worked out again after an entry, a target or a step is saved, and when a correction withdraws the plan for today or for a day that's been entered.
+- That tomorrow's plan is worked out again after an entry, a target or a step is changed, that a corrected lab result keeps the plan for today, and that the console says when it's withdrawn.
 - A schedule's total and its first uncapped date, and that one with no cap is saved unasked.
 - That a change withdraws all the days of a schedule that it should and no others, beyond what's proved above, and which dates are named.
 - That the file reads back as it was saved, that a crash or a failing disk leaves the old file or the new one, and that two consoles don't lose each other's changes.
