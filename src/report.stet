@@ -47,7 +47,11 @@ fn off_step(settings: [Setting], timer_step: TimerStep) -> Text {
   claim every setting in settings { result.contains(timer_warning(setting.minutes, timer_step)) }
 
   var text = "", reasons = ""
-  for setting in settings {
+  for at, setting in settings {
+    invariant every done in settings[..at] {
+      text.contains(timer_warning(done.minutes, timer_step))
+    }
+
     warning = timer_warning(setting.minutes, timer_step)
     if text.contains(warning) { continue }
     text.add(warning)
