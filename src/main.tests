@@ -1139,6 +1139,119 @@ test "a new step withdraws a schedule, and tomorrow is planned again" with scena
   })
 }
 
+test "correcting Friday after Monday is entered keeps the weekend's record" with scenarios {
+  after_weekend(() => {
+    expect session_on(11, "1,1,y,{lab},60,").contains("that day [146]:\nSaved the readings")
+    friday = session_on(8, "1,1,,3100,,,,,")
+    expect withdrawn(friday) == [12] and friday.contains("Plan for North on 2027-01-09")
+    expect friday.contains("2027-01-09 has already been entered, so this plan isn't saved.")
+
+    monday = session_on(11, "1,4,3")
+    expect monday.contains("132  pump only\n") and monday.contains("145  pump only\n")
+    expect pump_only_days() == [(9, 132), (10, 145)]
+    expect monday.contains("Target needs  149.3 minutes")
+    expect monday.contains("%)\nAccepted: run the pump for 149 minutes on 2027-01-12.")
+  })
+}
+
+test "correcting Friday before Monday is entered loses the weekend's record" with scenarios {
+  after_weekend(() => {
+    friday = session_on(8, "1,1,,3100,,,,,,y")
+    expect friday.contains("capped plan? [y/n]\nAccepted: run the pump for 132 minutes")
+    expect withdrawn(friday) == [10, 11]
+
+    monday = session_on(11, "{up_to_pump},60,146,y,4")
+    expect not monday.contains(did_it_run)
+    expect monday.contains("that day:\nThis entry wastes 146 m³.")
+    expect monday.contains("from:\n  120 m³ on 2027-01-08\n{save_anyway}\nSaved the readings")
+    expect monday.contains("\n2027-01-09\n2027-01-10\n2027-01-11  ")
+  })
+}
+
+test "a scheduled day's first entry isn't a correction, even at another flow" with scenarios {
+  after_weekend(() => {
+    saturday = session_on(10, "1,2,{lab},59,132")
+    expect saturday.contains("that day [134]:\nSaved the readings") and withdrawn(saturday) == [11]
+    expect session_on(10, "{up_to_pump},,")
+      .contains("an hour [59]:\nWaste pump minutes that day [145]:\nSaved the readings")
+  })
+}
+
+test "whole minutes may leave the pump where no plan can move it, and a yes gets it out"
+    with scenarios {
+  with_step(15, () => {
+    friday = session_on(8, "1,1,4000,2790,7500,10,10000,60,150")
+    expect friday.contains("Target needs  135.4 minutes")
+    expect friday.contains("(down 10.0%)\nAccepted: run the pump for 135 minutes on 2027-01-09.")
+
+    saturday = session_on(9, "1,1,4000,3400,7500,10,10000,60,135,y")
+    expect saturday.contains("Target needs  151.7 minutes")
+    expect saturday.contains("""
+      so no plan can move the pump.
+      Accept this capped plan? [y/n]
+      Accepted: run the pump for 135 minutes on 2027-01-10.
+      """)
+
+    sunday = session_on(10, "1,1,4000,3400,7500,10,10000,60,150,y")
+    expect sunday.contains("{save_anyway}\nSaved the readings")
+    expect sunday.contains("Target needs  157.1 minutes")
+    expect sunday.contains("(no change)\nAccepted: run the pump for 150 minutes on 2027-01-11.")
+  })
+}
+
+test "under ten minutes, an offer may be a slight rise after a cut" with scenarios {
+  with_north(() => {
+    expect session_on(8, "1,5,100,1,{lab},60,10,y")
+      .contains("capped plan? [y/n]\nAccepted: run the pump for 9 minutes")
+    expect session_on(9, "{up_to_pump},67,,y").contains("that day [9]:\nSaved the readings")
+  })
+}
+
+test "a schedule gives each warning once, and then each reason for not rounding" with scenarios {
+  with_step(15, () => {
+    printed = session_on(8, "1,5,13.3,1,{lab},60,119,y,6,3,y,4")
+    expect printed.contains("Target needs  106.9 minutes")
+    expect printed.contains("""
+        Saturday  2027-01-09  108 minutes  108 m³  capped: at most 10% below 119
+        Sunday    2027-01-10  106 minutes  106 m³
+        Monday    2027-01-11  106 minutes  106 m³
+        Total                              320 m³
+      The timer can't be set to 108 minutes, as its step is 15.
+      The timer can't be set to 106 minutes, as its step is 15.
+      Rounding to a step would change the wasting by over 10%, or move it away from the target.
+      {why_not_rounded}
+      {accept_schedule}
+      """)
+    expect printed.contains("""
+      The accepted plan for 2027-01-09 is 108 minutes.
+      The timer can't be set to 108 minutes, as its step is 15.
+      The accepted plan for 2027-01-10 is 106 minutes.
+      The timer can't be set to 106 minutes, as its step is 15.
+      The accepted plan for 2027-01-11 is 106 minutes.
+      The timer can't be set to 106 minutes, as its step is 15.
+      """)
+  })
+}
+
+test "a schedule runs across a leap day" with scenarios {
+  with_north(() => {
+    expect session("1,5,10,1,{lab},60,120,y,6,3,y", "--date 2028-02-28").contains("""
+        Tuesday    2028-02-29  132 minutes  132 m³  capped: at most 10% above 120
+        Wednesday  2028-03-01  145 minutes  145 m³  capped: at most 10% above 132
+        Thursday   2028-03-02  146 minutes  146 m³
+      """)
+
+    thursday = session("1,1,y,{lab},60,", "--date 2028-03-02")
+    expect thursday.contains("""
+      Scheduled since the last entry:
+        Tuesday    2028-02-29  132 minutes at 60 m³ an hour
+        Wednesday  2028-03-01  145 minutes at 60 m³ an hour
+      {did_it_run}
+      """)
+    expect thursday.contains("that day [146]:\nSaved the readings")
+  })
+}
+
 test "a crash or a failing disk leaves the old readings or the new ones" with scenarios {
   with_north(() => {
     _ = session("1,1,{typical}")
