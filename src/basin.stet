@@ -63,15 +63,16 @@ pub type Basin {
   claim every method except [set_timer_step] { @timer_step == old @timer_step }
   claim every method except [accept, accept_schedule] {
     every date: Date {
-      @planned_after(date) is none or @planned_after(date) == (old self).planned_after(date)
+      @planned_for(date) is none or @planned_for(date) == (old self).planned_for(date)
     }
   }
 
   // A plan is in minutes of one pump, so it never outlasts a correction to how that pump ran.
   claim every method {
     every date: Date {
-      if (old self).pumping_on(date) is some(was) and @pumping_on(date) != was {
-        @planned_after(date) is none
+      if (old self).pumping_on_day_before(date) is some(was)
+          and @pumping_on_day_before(date) != was {
+        @planned_for(date) is none
       }
     }
   }
@@ -80,13 +81,12 @@ pub type Basin {
   // drop it, and nothing gives it a new one.
   claim every method except [record] {
     every date: Date {
-      if @pumping_on_day_after(date) is not none {
-        @planned_after(date) == (old self).planned_after(date)
-      }
+      if @pumping_on(date) is not none { @planned_for(date) == (old self).planned_for(date) }
     }
   }
 
 // `next_minutes` is the plan that was accepted for the day after, unless that's a scheduled day.
+// It's only saved under the day before: functions and claims know a plan by the day that it's for.
 type Day { entry: Entry, next_minutes: Minutes? = none }
   // An accepted plan stays within ten percent of the day before it, whatever is corrected later.
   claim if @next_minutes is some(next) {
@@ -143,10 +143,6 @@ pub fn Basin.pumping_on_day_before(self, date: Date) -> Pumping? {
   }
 
   @pumping_on(try date.plus_days(-1))
-}
-
-pub fn Basin.pumping_on_day_after(self, date: Date) -> Pumping? {
-  @pumping_on(try date.plus_days(1))
 }
 
 pub fn Basin.week_ending(self, today: Today) -> List<Entry> {
@@ -230,7 +226,10 @@ pub fn Basin.record(edit self, date: Date, entry: Entry) {
     @scheduled.get(date)?.minutes == entry.pump_minutes
   }
 
-  if not is_same_start { withdraw_schedule(edit @scheduled, after: date) }
+  if not is_same_start and date.plus_days(1) is some(next) {
+    withdraw_schedule(edit @scheduled, next)
+  }
+
   next_minutes = if is_same_start and @days.get(date) is some(day) {
     day.next_minutes
   } else {

@@ -150,7 +150,7 @@ test "a schedule replaces tomorrow's plan, and all of one that was made that day
 
   basin.accept_schedule(today, Schedule(basin.plan_tomorrow(today), 2))
   expect basin.plans() == [132, 145]
-  basin.withdraw_plan(today)
+  basin.withdraw_from(days_ago(-1))
   expect basin.plans() == []
 }
 
@@ -167,13 +167,13 @@ test "planning tomorrow again keeps a schedule, unless its minutes differ" {
 test "a setting, one of its own days or one of its seven withdraws a schedule's days after today" {
   var basin = scheduled_basin()
   source: Source = each(:target, :timer_step, :entry(days_ago(each(6, 0, -1, -2))))
-  basin.withdraw_plans(source, days_ago(-2))
+  basin.withdraw_stale(source, days_ago(-2))
   expect basin.plans() == [132, 145]
 }
 
 test "an entry from before a schedule's seven days leaves it alone" {
   var basin = scheduled_basin()
-  basin.withdraw_plans(:entry(days_ago(7)), days_ago(7))
+  basin.withdraw_stale(:entry(days_ago(7)), days_ago(7))
   expect basin == scheduled_basin()
 }
 
@@ -239,7 +239,7 @@ test "a pump-only day is a neighbor, keeps its plan, and can become a full entry
   expect basin.far_days(100) == [-1]
   expect basin.far_neighbors(days_ago(-3), typical).map(day => day.date) == [days_ago(-2)]
 
-  basin.withdraw_plans(:target, today)
+  basin.withdraw_stale(:target, today)
   expect basin.plans() == [132, 145]
 
   basin.record(days_ago(-1), typical)

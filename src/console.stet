@@ -51,7 +51,7 @@ fn Session.visit(self, name: Str) {
   }
 
   // Nor does any withdraw plans for a change, unless a reading, the target or the step has changed.
-  claim before Basin.withdraw_plans(changed, _, _) {
+  claim before Basin.withdraw_stale(changed, _, _) {
     last Plant.find returned some(seen)
       and not (changed.has_same_entries(seen)
         and changed.target_age == seen.target_age
@@ -135,7 +135,7 @@ fn Session.enter(self, seen: Basin, date: Date, today: Today) {
   if seen.entry_on(date) == entry { return @leave_unchanged(seen) }
 
   basin.record(date, entry)
-  basin.withdraw_plans(:entry(date), today)
+  basin.withdraw_stale(:entry(date), today)
   @save(seen, basin)
   Console.print("Saved the readings for {date}.")
   if entry.readings() is none { Console.print(report.left_out) }
@@ -159,7 +159,7 @@ fn Session.plan(self, seen: Basin, today: Today) {
   claim if succeeds
       and seen.entry_on(today) is not none
       and readings.average(seen.week_ending(today)) is not none
-      and seen.pumping_on_day_after(today) is none {
+      and seen.pumping_on(calendar.tomorrow(today)) is none {
     Session.save returned _
   }
 
@@ -170,9 +170,9 @@ fn Session.plan(self, seen: Basin, today: Today) {
       and changed.target_age == seen.target_age
       and last Basin.plan_tomorrow returned made
       and if made.setting.cap is none or last dialog.confirm returned true {
-        changed.planned_after(today) == made.setting.minutes
+        changed.planned_for(calendar.tomorrow(today)) == made.setting.minutes
       } else {
-        changed.planned_after(today) is none
+        changed.planned_for(calendar.tomorrow(today)) is none
       }
   }
 
@@ -183,7 +183,7 @@ fn Session.plan(self, seen: Basin, today: Today) {
 
   Console.print("Plan for {seen.name} on {tomorrow}")
   dialog.show(report.of_plan(plan))
-  if seen.pumping_on_day_after(today) is not none {
+  if seen.pumping_on(tomorrow) is not none {
     return Console.print("{tomorrow} has already been entered, so this plan isn't saved.")
   }
 
@@ -195,7 +195,7 @@ fn Session.plan(self, seen: Basin, today: Today) {
       "Accepted: run the pump for {report.minutes(plan.setting.minutes)} on {tomorrow}."
     )
   } else {
-    basin.withdraw_plan(today)
+    basin.withdraw_from(tomorrow)
     @save(seen, basin)
     Console.print("Declined: there's no plan for {tomorrow}.")
   }
@@ -229,7 +229,9 @@ fn Session.schedule(self, seen: Basin, today: Today) {
       and (not made.is_capped() or last dialog.confirm returned true)
       and every date: Date {
         ahead = time.days_between(today, date)
-        if 0 <= ahead < made.days.size { changed.planned_after(date) == made.days[ahead].minutes }
+        if 1 <= ahead <= made.days.size {
+          changed.planned_for(date) == made.days[ahead - 1].minutes
+        }
       }
   }
 
@@ -279,7 +281,7 @@ fn Session.set_target(self, seen: Basin, today: Today) {
 
   var basin = seen
   basin.set_target(age)
-  basin.withdraw_plans(:target, today)
+  basin.withdraw_stale(:target, today)
   @save(seen, basin)
   Console.print("The target for {basin.name} is {report.days(basin.target_age)}.")
   for line in report.withdrawals(seen, basin, today) { Console.print(line) }
@@ -303,7 +305,7 @@ fn Session.set_timer_step(self, seen: Basin, today: Today) {
 
   var basin = seen
   basin.set_timer_step(step)
-  basin.withdraw_plans(:timer_step, today)
+  basin.withdraw_stale(:timer_step, today)
   @save(seen, basin)
   Console.print("The timer's step for {basin.name} is {report.minutes(basin.timer_step)}.")
   for line in report.withdrawals(seen, basin, today) { Console.print(line) }

@@ -7,19 +7,17 @@ pub table NoPlan    | message: Str {
   no_usable_day     | "None of the last seven days has all three concentrations above 0."
 }
 
-pub fn Basin.planned_for(self, date: Date) -> Minutes? { @planned_after(try date.plus_days(-1)) }
-
-// Returns the minutes that were accepted for the day after this date.
-pub fn Basin.planned_after(self, date: Date) -> Minutes? {
-  @scheduled_after(date)?.minutes else (try @days.get(date)).next_minutes
+// Returns the minutes that were accepted for this date, by themselves or in a schedule.
+pub fn Basin.planned_for(self, date: Date) -> Minutes? {
+  @scheduled.get(date)?.minutes else (try @days.get(try date.plus_days(-1))).next_minutes
 }
-
-fn Basin.scheduled_after(self, date: Date) -> Scheduled? { @scheduled.get(try date.plus_days(1)) }
 
 pub fn Basin.is_scheduled(self, date: Date) -> Bool { @scheduled.has(date) }
 
-// Returns the day whose readings the plan for the day after this date was made from.
-fn Basin.made_on(self, date: Date) -> Date { @scheduled_after(date)?.made_on else date }
+// Returns how many days before this date its plan was made.
+fn Basin.days_ahead(self, date: Date) -> Int {
+  if @scheduled.get(date) is some(day) { time.days_between(day.made_on, date) } else { 1 }
+}
 
 // Returns the dates that have an accepted plan, oldest first.
 pub fn Basin.planned_dates(self) -> List<Date> {
@@ -53,19 +51,20 @@ pub fn Basin.plan_tomorrow(self, today: Today) -> Plan fails NoPlan {
 // Whether there's a plan for tomorrow that could be accepted.
 pub fn Basin.can_plan_tomorrow(self, today: Today) -> Bool {
   _ = @plan_tomorrow(today) catch _ { return false }
-  @pumping_on_day_after(today) is none
+  @pumping_on(calendar.tomorrow(today)) is none
 }
 
 // Makes this tomorrow's plan. It takes the place of any schedule, unless that was made today and
 // starts with the same minutes.
 pub fn Basin.accept(edit self, today: Today, accepted: Plan) {
   proved require @entry_on(today) == accepted.today
-  proved require @pumping_on_day_after(today) is none
-  claim @planned_after(today) == accepted.setting.minutes
+  proved require @pumping_on(calendar.tomorrow(today)) is none
+  claim @planned_for(calendar.tomorrow(today)) == accepted.setting.minutes
 
+  tomorrow = calendar.tomorrow(today)
   minutes = accepted.setting.minutes
-  if @scheduled_after(today) == (Scheduled { minutes, made_on: today }) { return }
-  @withdraw_plan(today)
+  if @scheduled.get(tomorrow) == (Scheduled { minutes, made_on: today }) { return }
+  @withdraw_from(tomorrow)
   @days[today] = Day { entry: accepted.today, next_minutes: minutes }
 }
 
@@ -89,10 +88,10 @@ pub fn Basin.accept_schedule(edit self, today: Today, accepted: Schedule) {
   proved require @first_entered(today, accepted.days.size) is none
   claim every date: Date {
     ahead = time.days_between(today, date)
-    if 0 <= ahead < accepted.days.size { @planned_after(date) == accepted.days[ahead].minutes }
+    if 1 <= ahead <= accepted.days.size { @planned_for(date) == accepted.days[ahead - 1].minutes }
   }
 
-  @withdraw_plan(today)
+  @withdraw_from(calendar.tomorrow(today))
   spec cleared = @scheduled
   for at, day in accepted.days {
     invariant every date: Date {

@@ -112,21 +112,18 @@ pub fn Basin.withdraw_unrecorded(edit self, date: Date) {
   claim every day: Date { not @is_unrecorded(day, date) }
   claim @can_record(date)
 
-  if @unrecorded_before(date).is_empty() { return }
-  earlier = @neighbor_before(date) else panic("the days come after an entry")
+  first = @unrecorded_before(date).first()?.date else return
   proof all_unbroken(self)
   prove every day: Date {
     if @is_unrecorded(day, date) or (day == date and @scheduled.has(day)) {
-      earlier.date < day
+      first <= day
         and @scheduled.get(day) is some(each)
-        and each.made_on <= earlier.date
-        and earlier.date.plus_days(1) is some(first)
         and @scheduled.get(first)?.made_on == each.made_on
         and @pumping_on(first) is none
     }
   }
 
-  @withdraw_plan(earlier.date)
+  @withdraw_from(first)
 }
 
 // Whether each day between this one and the entry that its schedule was made from is in the same
