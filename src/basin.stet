@@ -208,8 +208,7 @@ fn Basin.neighbor_after(self, date: Date) -> PumpDay? {
 }
 
 // Enters a day's readings, or corrects them. The plan for the day after may already be running, so
-// it's kept, unless the pump's minutes or flow that it started from were wrong. The rest of its
-// schedule goes too.
+// it's kept, unless this undoes it.
 pub fn Basin.record(edit self, date: Date, entry: Entry) {
   proved require @can_record(date)
   claim every day: Date {
@@ -220,23 +219,13 @@ pub fn Basin.record(edit self, date: Date, entry: Entry) {
     @entry_on(day) == if day == date { entry } else { (old self).entry_on(day) }
   }
 
-  is_same_start = if @pumping_on(date) is some(saved) {
-    saved == entry.pumping()
-  } else {
-    @scheduled.get(date)?.minutes == entry.pump_minutes
+  is_undone = @undoes_next_plan(date, entry.pumping())
+  if is_undone {
+    next = date.plus_days(1) else panic("the calendar has a year to spare at each end")
+    remove_plans(edit @days, edit @scheduled, next)
   }
 
-  if not is_same_start and date.plus_days(1) is some(next) {
-    withdraw_schedule(edit @scheduled, next)
-  }
-
-  next_minutes = if is_same_start and @days.get(date) is some(day) {
-    day.next_minutes
-  } else {
-    none
-  }
-
-  @days[date] = Day { entry, next_minutes }
+  @days[date] = Day { entry, next_minutes: @days.get(date)?.next_minutes }
   _ = @pump_only.swap_remove(date)
   prove every day: Date {
     @pump_only.get(day) == if day == date { none } else { (old @pump_only).get(day) }
@@ -245,7 +234,7 @@ pub fn Basin.record(edit self, date: Date, entry: Entry) {
   prove every later, day in @scheduled {
     (old @scheduled).get(later) == day
       and later.plus_days(-1) is some(before)
-      and (before != date or is_same_start)
+      and (before != date or not is_undone)
       and (day.made_on == before or @scheduled.get(before) == (old @scheduled).get(before))
   }
 }

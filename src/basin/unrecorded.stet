@@ -107,25 +107,6 @@ pub fn Basin.record_as_scheduled(edit self, date: Date) {
   }
 }
 
-// Records none of them, and withdraws their schedule from the first of them on.
-pub fn Basin.withdraw_unrecorded(edit self, date: Date) {
-  claim every day: Date { not @is_unrecorded(day, date) }
-  claim @can_record(date)
-
-  first = @unrecorded_before(date).first()?.date else return
-  proof all_unbroken(self)
-  prove every day: Date {
-    if @is_unrecorded(day, date) or (day == date and @scheduled.has(day)) {
-      first <= day
-        and @scheduled.get(day) is some(each)
-        and @scheduled.get(first)?.made_on == each.made_on
-        and @pumping_on(first) is none
-    }
-  }
-
-  @withdraw_from(first)
-}
-
 // Whether each day between this one and the entry that its schedule was made from is in the same
 // schedule, and was entered before it.
 spec fn Basin.is_unbroken(self, date: Date) -> Bool {

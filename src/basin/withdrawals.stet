@@ -1,39 +1,14 @@
-// Withdrawing plans that were accepted.
+// All that withdraws an accepted plan. There are three causes.
+//
+// 1. The target, the step or an entry that it came from changes: `withdraw_stale`.
+// 2. The pump didn't run as it assumed on the day before: `undoes_next_plan`, which `record` asks.
+// 3. The operator replaces it, declines a new one or says that it didn't run: `withdraw_from`.
+//
+// Only the second withdraws the plan of a day that has been entered.
 part of basin
 
 // Something that plans are made from.
 pub type Source = entry(Date) | target | timer_step
-
-// Withdraws the plan for this date, and the rest of its schedule, unless that day has been entered.
-pub fn Basin.withdraw_from(edit self, first: Date) {
-  claim if @pumping_on(first) is none { @planned_for(first) is none }
-  claim every date, day in @scheduled {
-    (old @scheduled).get(date) == day
-      and (date < first
-        or @pumping_on(first) is not none
-        or day.made_on != (old @scheduled).get(first)?.made_on)
-  }
-
-  proof all_unbroken(self)
-  if @pumping_on(first) is not none { return }
-  if first.plus_days(-1) is some(before) and edit @days.get(before) is some(day) {
-    day.next_minutes = none
-  }
-
-  withdraw_schedule(edit @scheduled, first)
-}
-
-// If this date is scheduled, withdraws its schedule from that day on.
-fn withdraw_schedule(edit scheduled: Map<Date, Scheduled>, first: Date) {
-  claim every date: Date {
-    is_withdrawn =
-      first <= date and (old scheduled).get(date)?.made_on == (old scheduled).get(first)?.made_on
-    scheduled.get(date) == if is_withdrawn { none } else { (old scheduled).get(date) }
-  }
-
-  made_on = scheduled.get(first)?.made_on else return
-  scheduled.retain((date, day) => date < first or day.made_on != made_on)
-}
 
 // Withdraws each plan that's still to be run after today, and that was made from this source. There
 // may be more than tomorrow's, since the operator can work on an older date.
@@ -122,4 +97,67 @@ spec fn Basin.plan_rests_on(self, date: Date, day: Date) -> Bool {
     } else {
       time.days_between(day, date) <= 7
     }
+}
+
+// Whether saving this pump for this date withdraws the next day's plan, and the rest of its
+// schedule. A plan is in minutes of one pump, so any correction to a saved pump does. A scheduled
+// day's first entry corrects nothing, and a schedule holds no flow for it to differ from. So there,
+// only other minutes do, since the next day's ten percent was measured from the scheduled ones.
+fn Basin.undoes_next_plan(self, date: Date, pumping: Pumping) -> Bool {
+  if @pumping_on(date) is some(saved) {
+    saved != pumping
+  } else {
+    @scheduled.get(date)?.minutes != pumping.minutes
+  }
+}
+
+// Withdraws the plan for this date, and the rest of its schedule, unless that day has been entered.
+pub fn Basin.withdraw_from(edit self, first: Date) {
+  claim if @pumping_on(first) is none { @planned_for(first) is none }
+  claim every date, day in @scheduled {
+    (old @scheduled).get(date) == day
+      and (date < first
+        or @pumping_on(first) is not none
+        or day.made_on != (old @scheduled).get(first)?.made_on)
+  }
+
+  proof all_unbroken(self)
+  if @pumping_on(first) is none { remove_plans(edit @days, edit @scheduled, first) }
+}
+
+// Withdraws the scheduled days that weren't recorded before this date, as the pump didn't run so.
+// The rest of their schedule goes too.
+pub fn Basin.withdraw_unrecorded(edit self, date: Date) {
+  claim every day: Date { not @is_unrecorded(day, date) }
+  claim @can_record(date)
+
+  first = @unrecorded_before(date).first()?.date else return
+  proof all_unbroken(self)
+  prove every day: Date {
+    if @is_unrecorded(day, date) or (day == date and @scheduled.has(day)) {
+      first <= day
+        and @scheduled.get(day) is some(each)
+        and @scheduled.get(first)?.made_on == each.made_on
+        and @pumping_on(first) is none
+    }
+  }
+
+  @withdraw_from(first)
+}
+
+// Removes the plan for the first date, and the rest of its schedule. This takes a basin's fields,
+// so that the claims on its methods needn't let off any but `record`.
+fn remove_plans(edit days: Map<Date, Day>, edit scheduled: Map<Date, Scheduled>, first: Date) {
+  claim every date: Date {
+    is_withdrawn =
+      first <= date and (old scheduled).get(date)?.made_on == (old scheduled).get(first)?.made_on
+    scheduled.get(date) == if is_withdrawn { none } else { (old scheduled).get(date) }
+  }
+
+  if first.plus_days(-1) is some(before) and edit days.get(before) is some(day) {
+    day.next_minutes = none
+  }
+
+  made_on = scheduled.get(first)?.made_on else return
+  scheduled.retain((date, day) => date < first or day.made_on != made_on)
 }
