@@ -2,7 +2,7 @@
 import time { Date }
 import ./basin { Basin, Name, PumpDay, Record }
 import ./dialog
-import ./plan
+import ./offer
 import ./plant { Plant, Refusal }
 import ./pump { Minutes, TimerStep }
 import ./readings { Amount, Entry, NotNegative, Positive, Pumping }
@@ -113,7 +113,7 @@ pub fn entry(basin: Basin, date: Date) -> Entry {
       and if offers.existing is none and offers.planned is some(offered) {
         last Known.ask<Positive>(_, :pump_flow) returned flow
           and basin.pumping_on_day_before(date) is some(day_before)
-          and plan.is_safe(offered, flow, day_before)
+          and offer.is_safe(offered, flow, day_before)
       }
   }
 
@@ -123,7 +123,7 @@ pub fn entry(basin: Basin, date: Date) -> Entry {
       last Known.ask<Positive>(_, :pump_flow) returned flow
         and if basin.planned_for(date) is some(planned)
             and basin.pumping_on_day_before(date) is some(day_before) {
-              offers.planned == plan.minutes_at(flow, planned, day_before, basin.timer_step)
+              offers.planned == offer.minutes_at(flow, planned, day_before, basin.timer_step)
             } else {
               offers.planned is none
             }
@@ -196,7 +196,7 @@ fn Known.at_flow(self, pump_flow: Positive) -> Known {
   claim if @existing is none {
     if @planned is some(planned) {
       @day_before is some(before)
-        and result.planned == plan.minutes_at(pump_flow, planned, before, @timer_step)
+        and result.planned == offer.minutes_at(pump_flow, planned, before, @timer_step)
     } else {
       result.planned is none
     }
@@ -205,7 +205,7 @@ fn Known.at_flow(self, pump_flow: Positive) -> Known {
   if @existing is not none { return self }
   planned = @planned else return self
   before = @day_before else panic("a plan is made from the day before")
-  offered = plan.minutes_at(pump_flow, planned, before, @timer_step)
+  offered = offer.minutes_at(pump_flow, planned, before, @timer_step)
   if pump_flow != before.flow {
     dialog.show(report.of_changed_flow(pump_flow, planned, before, offered))
   }

@@ -1,3 +1,4 @@
+import ./offer
 import ./readings { Positive }
 import ./samples { days_ago, today, typical }
 
@@ -93,7 +94,7 @@ test "a changed flow is explained for any flow and any day" (
   day_before: Pumping,
   step: TimerStep,
 ) {
-  offered = plan.minutes_at(flow, planned, day_before, step)
+  offered = offer.minutes_at(flow, planned, day_before, step)
   expect of_changed_flow(flow, planned, day_before, offered).contains("no minutes are offered")
     == (offered is none)
 }
