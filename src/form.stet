@@ -211,7 +211,7 @@ fn Known.at_flow(self, pump_flow: Positive) -> Known {
   }
 
   // Even at the same flow, the plan may be from before the step was set.
-  if offered is some(count) and count % @timer_step != 0 {
+  if offered is some(count) and not pump.is_on_step(count, @timer_step) {
     dialog.show(report.timer_warning(count, @timer_step))
   }
 

@@ -58,17 +58,19 @@ pub fn minutes_at(
   exact = Int((flow_before * planned / flow).clamp(fewest, most))
   if pump_flow == day_before.flow { return exact }
 
-  below = exact - exact % timer_step
-  above = below + timer_step
   prove every other in 0..=1440 {
     is_safe(other, pump_flow, day_before) == (fewest <= other <= most)
   }
 
-  prove every other in 0..=1440 { other % timer_step != 0 or other <= below or other >= above }
-  stepped = if below >= fewest { below } else if above <= most { above } else { exact }
+  spec below = exact - exact % timer_step
+  prove every other in 0..=1440 {
+    other % timer_step != 0 or other <= below or other >= below + timer_step
+  }
 
-  // Under ten steps, one step is over ten percent, so rounding to it could undo the whole plan.
-  if stepped < 10 * timer_step { exact } else { stepped }
+  stepped = pump.round_to_step(exact, timer_step, Int(fewest), Int(most)) else return exact
+
+  // Where one step is over ten percent, rounding to it could undo the whole plan.
+  if stepped < pump.fewest_movable(timer_step) { exact } else { stepped }
 }
 
 // The timer's step never does an offer a harm that whole minutes wouldn't.

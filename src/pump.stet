@@ -1,4 +1,4 @@
-// Limits how fast the wasting rate may change.
+// Limits how fast the wasting rate may change, and rounds minutes to the step of the pump's timer.
 //
 // The pump's flow is the same tomorrow as today, so the volume that it wastes is in proportion to
 // the time that it runs. Rates are therefore measured here in minutes of pumping a day.
@@ -21,6 +21,24 @@ pub data Setting {
   minutes: Minutes,
   cap: Cap?,
   step_would_strand: Bool = false,  // It isn't rounded, since no plan could then raise the pump.
+}
+
+pub fn is_on_step(minutes: Minutes, step: TimerStep) -> Bool { minutes % step == 0 }
+
+// Returns the fewest minutes that one step can change. Under these, it's over ten percent.
+pub fn fewest_movable(step: TimerStep) -> Minutes { 10 * step }
+
+// Rounds down to a step, or up if that would be under `fewest`. Returns none if that in turn would
+// be over `most`.
+pub fn round_to_step(
+  minutes: Minutes,
+  step: TimerStep,
+  fewest: Minutes,
+  most: Minutes,
+) -> Minutes? {
+  below = minutes - minutes % step
+  above = below + step
+  if below >= fewest { below } else if above <= most { above } else { none }
 }
 
 // Returns the setting for tomorrow, in whole steps of the timer. If rounding to a step would break
@@ -82,20 +100,20 @@ pub fn step_toward(wanted: Rate, today: Minutes, timer_step: TimerStep) -> Setti
   }
 
   exact = to_the_minute(wanted, today)
-  below = exact.minutes - exact.minutes % timer_step
-  if below == exact.minutes { return exact }
+  if is_on_step(exact.minutes, timer_step) { return exact }
 
+  // A rise isn't rounded to below today's minutes, and nothing is rounded up to above them.
   is_fall = wanted < F64(today)
   fewest = if is_fall { today - today / 10 } else { today }
-  if below >= fewest {
-    // Under ten steps, the step back up would be over ten percent.
-    if is_fall and below < 10 * timer_step { return Setting { ..exact, step_would_strand: true } }
-    return Setting { ..exact, minutes: below }
+  stepped = round_to_step(exact.minutes, timer_step, fewest, most: today) else return exact
+
+  // The step above wastes more than is wanted, so it's a cap.
+  if stepped > exact.minutes { return capped(stepped, :fall) }
+  if is_fall and stepped < fewest_movable(timer_step) {
+    return Setting { ..exact, step_would_strand: true }
   }
 
-  // The step above wastes more than is wanted, so it's a cap, and only one that holds back a fall.
-  above = below + timer_step
-  if above <= today { capped(above, :fall) } else { exact }
+  Setting { ..exact, minutes: stepped }
 }
 
 // Rounding down to the timer's step never cuts the pump to minutes from which no plan can raise it.

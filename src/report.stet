@@ -38,7 +38,7 @@ pub fn minutes(count: Int) -> Text { "{count} {if count == 1 { "minute" } else {
 pub fn timer_warning(count: Minutes, timer_step: TimerStep) -> Text {
   claim result.is_empty() == (count % timer_step == 0)
 
-  if count % timer_step == 0 { return "" }
+  if pump.is_on_step(count, timer_step) { return "" }
   "The timer can't be set to {minutes(count)}, as its step is {timer_step}.\n"
 }
 
@@ -166,10 +166,10 @@ fn reason(cap: Cap, now: Int, next: Int, timer_step: TimerStep) -> Text {
 // Says why a capped day can't move from the day before's minutes, or nothing if it can.
 fn why_stuck(day: Setting, before: Int, timer_step: TimerStep) -> Text {
   step = if before % timer_step == 0 { timer_step } else { 1 }
-  if day.cap is none or before >= 10 * step { return "" }
+  if day.cap is none or before >= pump.fewest_movable(step) { return "" }
 
   least = if step == 1 { "any change" } else { "a step of {step}" }
-  "Below {10 * step} minutes a day, {least} is over 10%, so no plan can move the pump.\n"
+  "Below {pump.fewest_movable(step)} minutes a day, {least} is over 10%, so no plan can move the pump.\n"
 }
 
 // Names the limit that holds a scheduled day, from the minutes of the day before it.
