@@ -16,11 +16,16 @@ pub type Rate = F64 where it >= 0.0
 // The limit that kept a plan from the rate that was wanted.
 pub type Cap = rise | fall | whole_day
 
-pub data Setting {
-  capped_rate: F64,
-  minutes: Minutes,
-  cap: Cap?,
-  step_would_strand: Bool = false,  // It isn't rounded, since no plan could then raise the pump.
+// Why a setting is left in whole minutes that the timer can't be set to.
+pub type Unrounded =
+  | no_step_fits  // Rounding would break the ten percent, or move away from the wanted rate.
+  | would_strand  // Rounding would take a fall to where no plan can raise the pump.
+
+pub data Setting { capped_rate: F64, minutes: Minutes, cap: Cap?, unrounded: Unrounded? = none }
+
+// Returns the step that this setting was worked out in: the timer's, or else a minute.
+pub fn Setting.step(self, timer_step: TimerStep) -> TimerStep {
+  if @unrounded is none { timer_step } else { 1 }
 }
 
 pub fn is_on_step(minutes: Minutes, step: TimerStep) -> Bool { minutes % step == 0 }
@@ -53,22 +58,25 @@ pub fn step_toward(wanted: Rate, today: Minutes, timer_step: TimerStep) -> Setti
   // Rounding to a step never changes the rate by more than ten percent.
   claim 90 * today <= 100 * result.minutes <= 110 * today
 
+  // It gives a reason for not rounding just when the timer can't be set to it.
+  claim (result.unrounded is none) == (result.minutes % timer_step == 0)
+
   // A fall that would be rounded down, with no cap, to under ten steps is left as a step of 1 has
   // it.
   spec whole = to_the_minute(wanted, today).minutes
   spec rounded = whole / timer_step * timer_step
-  claim result.step_would_strand
+  claim (result.unrounded == :would_strand)
     == (rounded < whole < today and rounded < 10 * timer_step and 90 * today <= 100 * rounded)
-  claim if result.step_would_strand { result.minutes == whole and result.cap is none }
+  claim if result.unrounded == :would_strand { result.minutes == whole and result.cap is none }
 
   // Otherwise the timer can be set to it, if it could be set to today's or to any minutes that
   // would do.
-  claim if today % timer_step == 0 and not result.step_would_strand {
+  claim if today % timer_step == 0 and result.unrounded != :would_strand {
     result.minutes % timer_step == 0
   }
 
   claim every other in 0..=1440 {
-    if not result.step_would_strand
+    if result.unrounded != :would_strand
         and other % timer_step == 0
         and 90 * today <= 100 * other <= 110 * today
         and if wanted < F64(today) {
@@ -105,12 +113,13 @@ pub fn step_toward(wanted: Rate, today: Minutes, timer_step: TimerStep) -> Setti
   // A rise isn't rounded to below today's minutes, and nothing is rounded up to above them.
   is_fall = wanted < F64(today)
   fewest = if is_fall { today - today / 10 } else { today }
-  stepped = round_to_step(exact.minutes, timer_step, fewest, most: today) else return exact
+  stepped = round_to_step(exact.minutes, timer_step, fewest, most: today)
+    else return Setting { ..exact, unrounded: :no_step_fits }
 
   // The step above wastes more than is wanted, so it's a cap.
   if stepped > exact.minutes { return capped(stepped, :fall) }
   if is_fall and stepped < fewest_movable(timer_step) {
-    return Setting { ..exact, step_would_strand: true }
+    return Setting { ..exact, unrounded: :would_strand }
   }
 
   Setting { ..exact, minutes: stepped }

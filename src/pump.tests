@@ -82,3 +82,15 @@ test "rounding to a step doesn't move the pump away from the wanted rate" {
   expect outcome(500.0, today: 48, step: 15) == (52, :rise)
   expect outcome(0.0, today: 42, step: 15) == (38, :fall)
 }
+
+test "a setting that isn't rounded says why, and is in steps of a minute" {
+  (wanted, today, unrounded, step): (Rate, Minutes, Unrounded?, Int) = each(
+    (155.5, 165, none, 15),
+    (146.6, 150, :would_strand, 1),
+    (500.0, 20, :no_step_fits, 1),
+    (146.6, 146, :no_step_fits, 1),
+  )
+
+  setting = step_toward(wanted, today, 15)
+  expect setting.unrounded == unrounded and setting.step(15) == step
+}

@@ -5,7 +5,7 @@ import zone
 import ./basin { Basin, PumpDay }
 import ./calendar { Today }
 import ./plan { Plan }
-import ./pump { Cap, Minutes, Setting, TimerStep }
+import ./pump { Cap, Minutes, Setting, TimerStep, Unrounded }
 import ./readings { Amount, Entry, Positive, Pumping }
 import ./schedule { Schedule }
 
@@ -14,12 +14,6 @@ pub const missing = "-"
 
 pub const left_out =
   "That day is left out of the average: a concentration is missing or not above 0."
-
-const not_rounded =
-  "Rounding to a step would change the wasting by over 10%, or move it away from the target.\n"
-
-const would_strand =
-  "Rounding down to a step would leave under ten steps, from which no plan can raise the pump.\n"
 
 const out_of_reach =
   "The effluent carries off too many solids to reach the target, even with no wasting.\n"
@@ -42,24 +36,36 @@ pub fn timer_warning(count: Minutes, timer_step: TimerStep) -> Text {
   "The timer can't be set to {minutes(count)}, as its step is {timer_step}.\n"
 }
 
-// Warns of each of these days' minutes that the timer can't be set to, and says why they're so.
+// Warns once of each number of minutes that the timer can't be set to. Then it says why they're so,
+// going by the first day that has each.
 fn off_step(settings: [Setting], timer_step: TimerStep) -> Text {
-  claim every setting in settings { result.contains(timer_warning(setting.minutes, timer_step)) }
-
-  var text = "", reasons = ""
-  for at, setting in settings {
-    invariant every done in settings[..at] {
-      text.contains(timer_warning(done.minutes, timer_step))
-    }
-
-    warning = timer_warning(setting.minutes, timer_step)
-    if text.contains(warning) { continue }
-    text.add(warning)
-    why = if setting.step_would_strand { would_strand } else { not_rounded }
-    if not reasons.contains(why) { reasons.add(why) }
+  proved require every setting in settings {
+    setting.unrounded is not none or setting.minutes % timer_step == 0
   }
 
-  text + reasons
+  claim every setting in settings { result.contains(timer_warning(setting.minutes, timer_step)) }
+
+  var warnings = "", warned = List<Minutes>(), reasons = List<Unrounded>()
+  for at, setting in settings {
+    invariant every count in warned { warnings.contains(timer_warning(count, timer_step)) }
+    invariant every done in settings[..at] { done.unrounded is none or warned.has(done.minutes) }
+
+    why = setting.unrounded else continue
+    if warned.has(setting.minutes) { continue }
+    warned.push(setting.minutes)
+    warnings.add(timer_warning(setting.minutes, timer_step))
+    reasons.push_unique(why)
+  }
+
+  warnings + reasons.map(why => why_unrounded(why)).join("")
+}
+
+fn why_unrounded(why: Unrounded) -> Text {
+  match why {
+    :no_step_fits =>
+      "Rounding to a step would change the wasting by over 10%, or move it away from the target.\n"
+    :would_strand => "Rounding down to a step would leave under ten steps, from which no plan can raise the pump.\n"
+  }
 }
 
 pub fn of_plan(plan: Plan) -> Text {
@@ -72,7 +78,7 @@ pub fn of_plan(plan: Plan) -> Text {
     "{minutes(next)}, {volume(plan, F64(next))} ({change(now, next)})",
   ]
   var text = unicode.format_table(basis(plan) + [tomorrow], [])
-  if plan.setting.cap is some(cap) { text.add(reason(cap, now, next, plan.timer_step)) }
+  text.add(reason(plan.setting, now, plan.timer_step))
   text.add(why_stuck(plan.setting, now, plan.timer_step))
   if plan.is_out_of_reach() { text.add(out_of_reach) }
   text + off_step([plan.setting], plan.timer_step)
@@ -152,11 +158,13 @@ fn change(now: Int, next: Int) -> Text {
   "{if next > now { "up" } else { "down" }} {percent.to_fixed(1)}%"
 }
 
-fn reason(cap: Cap, now: Int, next: Int, timer_step: TimerStep) -> Text {
-  step = if next % timer_step == 0 { timer_step } else { 1 }
+// Says which limit holds a plan back from today's minutes, or nothing if none does.
+fn reason(setting: Setting, now: Int, timer_step: TimerStep) -> Text {
+  cap = setting.cap else return ""
+  step = setting.step(timer_step)
   why = match cap {
-    :rise => "{minutes(next + step)} would be more than 10% above today's {now}"
-    :fall => "{minutes(next - step)} would be more than 10% below today's {now}"
+    :rise => "{minutes(setting.minutes + step)} would be more than 10% above today's {now}"
+    :fall => "{minutes(setting.minutes - step)} would be more than 10% below today's {now}"
     :whole_day => "the pump can't run for more than {pump.minutes_per_day} minutes a day"
   }
 
@@ -165,11 +173,12 @@ fn reason(cap: Cap, now: Int, next: Int, timer_step: TimerStep) -> Text {
 
 // Says why a capped day can't move from the day before's minutes, or nothing if it can.
 fn why_stuck(day: Setting, before: Int, timer_step: TimerStep) -> Text {
-  step = if before % timer_step == 0 { timer_step } else { 1 }
-  if day.cap is none or before >= pump.fewest_movable(step) { return "" }
+  step = day.step(timer_step)
+  movable = pump.fewest_movable(step)
+  if day.cap is none or day.minutes != before or before >= movable { return "" }
 
   least = if step == 1 { "any change" } else { "a step of {step}" }
-  "Below {pump.fewest_movable(step)} minutes a day, {least} is over 10%, so no plan can move the pump.\n"
+  "Below {movable} minutes a day, {least} is over 10%, so no plan can move the pump.\n"
 }
 
 // Names the limit that holds a scheduled day, from the minutes of the day before it.

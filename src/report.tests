@@ -183,6 +183,11 @@ test "a pump under ten steps is said to be stuck" {
   expect not shown(running(each(48, 125, 150)), 5, step: 15).contains("no plan can move the pump")
 }
 
+test "a pump that reaches a step from between two isn't said to be stuck" {
+  expect shown(running(131), 5, step: 15)
+    .ends_with("(up 3.1%)\nCapped: 150 minutes would be more than 10% above today's 131.\n")
+}
+
 test "a plan that the timer can't be set to says so, and why" {
   expect shown(running(146), 10, step: 5).ends_with("""
       Tomorrow      146 minutes, 146.0 m³ (no change)
@@ -197,7 +202,8 @@ test "a schedule names each number of minutes that the timer can't be set to, on
     no plan can move the pump.
     The timer can't be set to 52 minutes, as its step is 15.
     The timer can't be set to 57 minutes, as its step is 15.
-    {not_rounded}
+    Rounding to a step would change the wasting by over 10%, or move it away from the target.
+
     """)
   expect scheduled(running(146), 10, 3, step: 5).count("can't be set") == 1
 }
