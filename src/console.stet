@@ -3,7 +3,7 @@ import io
 import system
 import time { Date }
 import zone { Zone }
-import ./basin { Basin }
+import ./basin { Basin, Source }
 import ./calendar { Today }
 import ./dialog { NoAnswer, Quit }
 import ./form
@@ -106,8 +106,6 @@ fn Session.enter(self, seen: Basin, date: Date, today: Today) {
     }
   }
 
-  claim before Session.save(_, was, changed) { changed.has_no_stale_plan(was, today) }
-
   // The scheduled days before it are saved with it after a yes, and no other day's pump changes.
   claim before Session.save(_, _, changed) {
     every day: Date {
@@ -132,16 +130,8 @@ fn Session.enter(self, seen: Basin, date: Date, today: Today) {
   Console.print("Readings for {seen.name} on {date}")
   Console.print("A blank line keeps a value in brackets. Type - for a missing concentration.")
   entry = form.entry(basin, date)
-  if seen.entry_on(date) == entry { return @leave_unchanged(seen) }
-
   basin.record(date, entry)
-  basin.withdraw_stale(:entry(date), today)
-  @save(seen, basin)
-  Console.print("Saved the readings for {date}.")
-  if entry.readings() is none { Console.print(report.left_out) }
-  for line in report.withdrawals(seen, basin, today) { Console.print(line) }
-
-  @plan(basin, today)
+  @finish_change(seen, basin, :entry(date), today)
 }
 
 fn Session.plan(self, seen: Basin, today: Today) {
@@ -190,17 +180,12 @@ fn Session.plan(self, seen: Basin, today: Today) {
   var basin = seen
   if plan.setting.cap is none or dialog.confirm("Accept this capped plan?") {
     basin.accept(today, plan)
-    @save(seen, basin)
-    Console.print(
-      "Accepted: run the pump for {report.minutes(plan.setting.minutes)} on {tomorrow}."
-    )
+    minutes = report.minutes(plan.setting.minutes)
+    @save_and_tell(seen, basin, "Accepted: run the pump for {minutes} on {tomorrow}.\n", today)
   } else {
     basin.withdraw_from(tomorrow)
-    @save(seen, basin)
-    Console.print("Declined: there's no plan for {tomorrow}.")
+    @save_and_tell(seen, basin, "Declined: there's no plan for {tomorrow}.\n", today)
   }
-
-  for line in report.withdrawals(seen, basin, today) { Console.print(line) }
 }
 
 spec fn is_printed(plan: Plan) -> Bool {
@@ -254,9 +239,8 @@ fn Session.schedule(self, seen: Basin, today: Today) {
 
   var basin = seen
   basin.accept_schedule(today, schedule)
-  @save(seen, basin)
-  Console.print("Accepted: run the pump as scheduled for {schedule.days.size} days.")
-  for line in report.withdrawals(seen, basin, today) { Console.print(line) }
+  outcome = "Accepted: run the pump as scheduled for {schedule.days.size} days.\n"
+  @save_and_tell(seen, basin, outcome, today)
 }
 
 spec fn is_schedule_printed(schedule: Schedule) -> Bool {
@@ -274,18 +258,9 @@ fn Session.set_target(self, seen: Basin, today: Today) {
       and changed.has_same_entries(seen)
   }
 
-  claim before Session.save(_, was, changed) { changed.has_no_stale_plan(was, today) }
-
-  age = form.target_age(seen.target_age)
-  if age == seen.target_age { return @leave_unchanged(seen) }
-
   var basin = seen
-  basin.set_target(age)
-  basin.withdraw_stale(:target, today)
-  @save(seen, basin)
-  Console.print("The target for {basin.name} is {report.days(basin.target_age)}.")
-  for line in report.withdrawals(seen, basin, today) { Console.print(line) }
-  @plan(basin, today)
+  basin.set_target(form.target_age(seen.target_age))
+  @finish_change(seen, basin, :target, today)
 }
 
 fn Session.set_timer_step(self, seen: Basin, today: Today) {
@@ -298,26 +273,33 @@ fn Session.set_timer_step(self, seen: Basin, today: Today) {
       and changed.has_same_entries(seen)
   }
 
-  claim before Session.save(_, was, changed) { changed.has_no_stale_plan(was, today) }
-
-  step = form.timer_step(seen.timer_step)
-  if step == seen.timer_step { return @leave_unchanged(seen) }
-
   var basin = seen
-  basin.set_timer_step(step)
-  basin.withdraw_stale(:timer_step, today)
-  @save(seen, basin)
-  Console.print("The timer's step for {basin.name} is {report.minutes(basin.timer_step)}.")
-  for line in report.withdrawals(seen, basin, today) { Console.print(line) }
+  basin.set_timer_step(form.timer_step(seen.timer_step))
+  @finish_change(seen, basin, :timer_step, today)
+}
+
+// Ends a task that has set a day's readings, the target or the step.
+fn Session.finish_change(self, seen: Basin, take basin: Basin, source: Source, today: Today) {
+  proved require basin.follows(seen)
+
+  // If every value was kept, the basin is still stored as it is, since another console may have
+  // changed those values meanwhile, or an earlier save may not have reached the disk.
+  if not basin.differs_from(seen, source) {
+    @save(seen, seen)
+    return Console.print("Nothing changed.")
+  }
+
+  basin.withdraw_stale(source, today)
+  @save_and_tell(seen, basin, report.of_change(basin, source), today)
   @plan(basin, today)
 }
 
-// Ends a task in which every value was kept. The basin is still stored, as it is, since another
-// console may have changed those values meanwhile, or an earlier save may not have reached the
-// disk.
-fn Session.leave_unchanged(self, seen: Basin) {
-  @save(seen, seen)
-  Console.print("Nothing changed.")
+// Saves a change, and only then prints its outcome and the plans that it has withdrawn.
+fn Session.save_and_tell(self, seen: Basin, changed: Basin, outcome: Str, today: Today) {
+  proved require changed.follows(seen)
+
+  @save(seen, changed)
+  dialog.show(outcome + report.of_withdrawn(seen, changed, today))
 }
 
 fn Session.save(self, seen: Basin, changed: Basin) {

@@ -2,7 +2,7 @@
 import time { Date }
 import unicode
 import zone
-import ./basin { Basin, PumpDay }
+import ./basin { Basin, PumpDay, Source }
 import ./calendar { Today }
 import ./plan { Plan }
 import ./pump { Cap, Minutes, Setting, TimerStep, Unrounded }
@@ -12,8 +12,7 @@ import ./schedule { Schedule }
 // How a missing concentration is shown, and typed.
 pub const missing = "-"
 
-pub const left_out =
-  "That day is left out of the average: a concentration is missing or not above 0."
+const left_out = "That day is left out of the average: a concentration is missing or not above 0.\n"
 
 const out_of_reach =
   "The effluent carries off too many solids to reach the target, even with no wasting.\n"
@@ -212,24 +211,36 @@ pub fn of_unrecorded(unrecorded: [PumpDay]) -> Text {
   "Scheduled since the last entry:\n{unicode.format_table(rows, [])}"
 }
 
+// Says what has just been saved.
+pub fn of_change(basin: Basin, source: Source) -> Text {
+  match source {
+    :entry(date) => {
+      is_left_out = basin.entry_on(date) is some(entry) and entry.readings() is none
+      "Saved the readings for {date}.\n{if is_left_out { left_out } else { "" }}"
+    }
+    :target => "The target for {basin.name} is {days(basin.target_age)}.\n"
+    :timer_step => "The timer's step for {basin.name} is {minutes(basin.timer_step)}.\n"
+  }
+}
+
 // Lists the plans that a change has withdrawn. A scheduled day is named unless it's tomorrow and is
 // planned again at once. A plan for one day is only named if it's for after tomorrow, or for
 // today before that's been entered.
-pub fn withdrawals(before: Basin, after: Basin, today: Today) -> List<Text> {
+pub fn of_withdrawn(before: Basin, after: Basin, today: Today) -> Text {
   tomorrow = calendar.tomorrow(today)
-  var lines = List<Text>()
+  var text = ""
   for date in before.planned_dates() {
     if after.planned_for(date) is not none { continue }
 
     if before.is_scheduled(date) {
       if date == tomorrow and after.can_plan_tomorrow(today) { continue }
-      lines.push("The plan for {date} is withdrawn from the schedule.")
+      text.add("The plan for {date} is withdrawn from the schedule.\n")
     } else if date > tomorrow or (date == today and after.pumping_on(today) is none) {
-      lines.push("The plan for {date} is withdrawn, as it came from what was just changed.")
+      text.add("The plan for {date} is withdrawn, as it came from what was just changed.\n")
     }
   }
 
-  lines
+  text
 }
 
 // Says how long to run the pump at a flow that the plan wasn't made for, or why nothing is offered.

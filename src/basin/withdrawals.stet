@@ -10,6 +10,14 @@ part of basin
 // Something that plans are made from.
 pub type Source = entry(Date) | target | timer_step
 
+pub fn Basin.differs_from(self, other: Basin, source: Source) -> Bool {
+  match source {
+    :entry(date) => @entry_on(date) != other.entry_on(date)
+    :target => @target_age != other.target_age
+    :timer_step => @timer_step != other.timer_step
+  }
+}
+
 // Withdraws each plan that's still to be run after today, and that was made from this source. There
 // may be more than tomorrow's, since the operator can work on an older date.
 pub fn Basin.withdraw_stale(edit self, source: Source, today: Today) {
