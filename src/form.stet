@@ -169,7 +169,7 @@ pub fn entry(basin: Basin, date: Date) -> Entry {
 }
 
 spec fn is_warned(count: Minutes, timer_step: TimerStep) -> Bool {
-  last report.timer_warning(warned, size) returned lines
+  last report.of_timer_warning(warned, size) returned lines
     and (warned, size) == (count, timer_step)
     and dialog.show(lines) called
 }
@@ -212,7 +212,7 @@ fn Known.at_flow(self, pump_flow: Positive) -> Known {
 
   // Even at the same flow, the plan may be from before the step was set.
   if offered is some(count) and not pump.is_on_step(count, @timer_step) {
-    dialog.show(report.timer_warning(count, @timer_step))
+    dialog.show(report.of_timer_warning(count, @timer_step))
   }
 
   Known { ..self, planned: offered }

@@ -1,4 +1,6 @@
-// Puts plans and readings into words. Each function returns whole lines.
+// Puts plans and readings into words. A function whose name begins with `of_` returns whole lines,
+// each with its newline, and may return none of them. The others return phrases, or a table's
+// cells.
 import time { Date }
 import unicode
 import zone
@@ -28,7 +30,7 @@ pub fn days(age: Amount) -> Text {
 pub fn minutes(count: Int) -> Text { "{count} {if count == 1 { "minute" } else { "minutes" }}" }
 
 // Says that the timer can't be set to these minutes, or nothing if it can.
-pub fn timer_warning(count: Minutes, timer_step: TimerStep) -> Text {
+pub fn of_timer_warning(count: Minutes, timer_step: TimerStep) -> Text {
   claim result.is_empty() == (count % timer_step == 0)
 
   if pump.is_on_step(count, timer_step) { return "" }
@@ -37,29 +39,31 @@ pub fn timer_warning(count: Minutes, timer_step: TimerStep) -> Text {
 
 // Warns once of each number of minutes that the timer can't be set to. Then it says why they're so,
 // going by the first day that has each.
-fn off_step(settings: [Setting], timer_step: TimerStep) -> Text {
+fn of_off_step(settings: [Setting], timer_step: TimerStep) -> Text {
   proved require every setting in settings {
     setting.unrounded is not none or setting.minutes % timer_step == 0
   }
 
-  claim every setting in settings { result.contains(timer_warning(setting.minutes, timer_step)) }
+  claim every setting in settings {
+    result.contains(of_timer_warning(setting.minutes, timer_step))
+  }
 
   var warnings = "", warned = List<Minutes>(), reasons = List<Unrounded>()
   for at, setting in settings {
-    invariant every count in warned { warnings.contains(timer_warning(count, timer_step)) }
+    invariant every count in warned { warnings.contains(of_timer_warning(count, timer_step)) }
     invariant every done in settings[..at] { done.unrounded is none or warned.has(done.minutes) }
 
     why = setting.unrounded else continue
     if warned.has(setting.minutes) { continue }
     warned.push(setting.minutes)
-    warnings.add(timer_warning(setting.minutes, timer_step))
+    warnings.add(of_timer_warning(setting.minutes, timer_step))
     reasons.push_unique(why)
   }
 
-  warnings + reasons.map(why => why_unrounded(why)).join("")
+  warnings + reasons.map(why => of_unrounded(why)).join("")
 }
 
-fn why_unrounded(why: Unrounded) -> Text {
+fn of_unrounded(why: Unrounded) -> Text {
   match why {
     :no_step_fits =>
       "Rounding to a step would change the wasting by over 10%, or move it away from the target.\n"
@@ -68,7 +72,7 @@ fn why_unrounded(why: Unrounded) -> Text {
 }
 
 pub fn of_plan(plan: Plan) -> Text {
-  claim result.contains(timer_warning(plan.setting.minutes, plan.timer_step))
+  claim result.contains(of_timer_warning(plan.setting.minutes, plan.timer_step))
 
   now = plan.today.pump_minutes
   next = plan.setting.minutes
@@ -77,15 +81,15 @@ pub fn of_plan(plan: Plan) -> Text {
     "{minutes(next)}, {volume(plan, F64(next))} ({change(now, next)})",
   ]
   var text = unicode.format_table(basis(plan) + [tomorrow], [])
-  text.add(reason(plan.setting, now, plan.timer_step))
-  text.add(why_stuck(plan.setting, now, plan.timer_step))
+  text.add(of_cap(plan.setting, now, plan.timer_step))
+  text.add(of_stuck(plan.setting, now, plan.timer_step))
   if plan.is_out_of_reach() { text.add(out_of_reach) }
-  text + off_step([plan.setting], plan.timer_step)
+  text + of_off_step([plan.setting], plan.timer_step)
 }
 
 pub fn of_schedule(schedule: Schedule, today: Today) -> Text {
   claim every day in schedule.days {
-    result.contains(timer_warning(day.minutes, schedule.plan.timer_step))
+    result.contains(of_timer_warning(day.minutes, schedule.plan.timer_step))
   }
 
   plan = schedule.plan
@@ -101,7 +105,7 @@ pub fn of_schedule(schedule: Schedule, today: Today) -> Text {
     ]
     if day.cap is some(cap) { row.push("capped: at most {limit(cap, before)}") }
     rows.push(row)
-    stuck = why_stuck(day, before, plan.timer_step)
+    stuck = of_stuck(day, before, plan.timer_step)
     before = day.minutes
   }
 
@@ -120,7 +124,7 @@ pub fn of_schedule(schedule: Schedule, today: Today) -> Text {
 
   text.add(stuck)
   if plan.is_out_of_reach() { text.add(out_of_reach) }
-  text + off_step(schedule.days, plan.timer_step)
+  text + of_off_step(schedule.days, plan.timer_step)
 }
 
 // Returns the rows that say what a plan starts from, and what it heads for.
@@ -158,7 +162,7 @@ fn change(now: Int, next: Int) -> Text {
 }
 
 // Says which limit holds a plan back from today's minutes, or nothing if none does.
-fn reason(setting: Setting, now: Int, timer_step: TimerStep) -> Text {
+fn of_cap(setting: Setting, now: Int, timer_step: TimerStep) -> Text {
   cap = setting.cap else return ""
   step = setting.step(timer_step)
   why = match cap {
@@ -171,7 +175,7 @@ fn reason(setting: Setting, now: Int, timer_step: TimerStep) -> Text {
 }
 
 // Says why a capped day can't move from the day before's minutes, or nothing if it can.
-fn why_stuck(day: Setting, before: Int, timer_step: TimerStep) -> Text {
+fn of_stuck(day: Setting, before: Int, timer_step: TimerStep) -> Text {
   step = day.step(timer_step)
   movable = pump.fewest_movable(step)
   if day.cap is none or day.minutes != before or before >= movable { return "" }
@@ -289,7 +293,7 @@ pub fn of_accepted(basin: Basin, today: Today) -> Text {
   for date in [today, tomorrow] + later {
     count = basin.planned_for(date) else continue
     text.add("The accepted plan for {date} is {minutes(count)}.\n")
-    text.add(timer_warning(count, basin.timer_step))
+    text.add(of_timer_warning(count, basin.timer_step))
   }
 
   text
