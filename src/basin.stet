@@ -5,6 +5,7 @@ part basin/plans, basin/withdrawals, basin/unrecorded, basin/doubts
 import json { Json }
 import time { Date }
 import ./calendar { Today }
+import ./offer { Offer }
 import ./plan { Plan }
 import ./pump { Minutes, TimerStep }
 import ./readings { Entry, Positive, Pumping }

@@ -2,10 +2,10 @@
 import time { Date }
 import ./basin { Basin, Name, PumpDay, Record }
 import ./dialog
-import ./offer
+import ./offer { Offer }
 import ./plant { Plant, Refusal }
 import ./pump { Minutes, TimerStep }
-import ./readings { Amount, Entry, NotNegative, Positive, Pumping }
+import ./readings { Amount, Entry, NotNegative, Positive }
 import ./report
 import ./schedule { Length }
 
@@ -79,13 +79,7 @@ fn Field.text_in_entry(self, entry: Entry) -> Text {
 }
 
 // What's known of a day before its readings are asked for. `earlier` is oldest first.
-data Known {
-  existing: Record?,
-  earlier: List<Record>,
-  day_before: Pumping?,
-  planned: Minutes?,
-  timer_step: TimerStep,
-}
+data Known { existing: Record?, earlier: List<Record> }
 
 // Asks for a day's readings. The pump's are asked for again until they're near the neighboring
 // entries', or the operator says to save them anyway.
@@ -98,7 +92,7 @@ pub fn entry(basin: Basin, date: Date) -> Entry {
       and Known.ask<Amount?>(_, :effluent_solids) returned result.effluent_solids
       and Known.ask<NotNegative>(_, :effluent_flow) returned result.effluent_flow
       and last Known.ask<Positive>(_, :pump_flow) returned result.pump_flow
-      and last Known.ask<Minutes>(_, :pump_minutes) returned result.pump_minutes
+      and last Known.ask_minutes returned result.pump_minutes
   }
 
   // It asks just when the entry is doubtful, and the yes is to that entry, once it's been shown.
@@ -107,44 +101,37 @@ pub fn entry(basin: Basin, date: Date) -> Entry {
     basin.is_doubtful(date, typed) and far == basin.far_neighbors(date, typed)
   }
 
-  // The minutes that a new day offers are safe at the flow that was just entered.
-  claim before Known.ask<Minutes>(offers, _) {
-    offers.existing == basin.record_on(date)
-      and if offers.existing is none and offers.planned is some(offered) {
-        last Known.ask<Positive>(_, :pump_flow) returned flow
-          and basin.pumping_on_day_before(date) is some(day_before)
-          and offer.is_safe(offered, flow, day_before)
-      }
+  // Just a new day with an accepted plan has an offer: that plan, at the flow that was just
+  // entered.
+  claim before Known.ask_minutes(known, offered) {
+    known.existing == basin.record_on(date)
+      and last Known.ask<Positive>(_, :pump_flow) returned flow
+      and if basin.record_on(date) is none
+          and basin.planned_for(date) is some(planned)
+          and basin.pumping_on_day_before(date) is some(day_before) {
+            offered == offer.minutes_at(flow, planned, day_before, basin.timer_step)
+          } else {
+            offered is none
+          }
   }
 
-  // They're the minutes for the accepted plan at that flow, and there are none without a plan.
-  claim before Known.ask<Minutes>(offers, _) {
-    if basin.record_on(date) is none {
+  // At that flow, it wastes within ten percent of the day before.
+  claim before Known.ask_minutes(_, offered) {
+    if offered is some(count) {
       last Known.ask<Positive>(_, :pump_flow) returned flow
-        and if basin.planned_for(date) is some(planned)
-            and basin.pumping_on_day_before(date) is some(day_before) {
-              offers.planned == offer.minutes_at(flow, planned, day_before, basin.timer_step)
-            } else {
-              offers.planned is none
-            }
+        and basin.pumping_on_day_before(date) is some(day_before)
+        and offer.is_safe(count, flow, day_before)
     }
   }
 
-  // If the timer can't be set to them, the operator has been told.
-  claim before Known.ask<Minutes>(offers, _) {
-    if offers.existing is none and offers.planned is some(offered) {
-      offered % basin.timer_step == 0 or is_warned(offered, basin.timer_step)
+  // If the timer can't be set to it, the operator has been told.
+  claim before Known.ask_minutes(_, offered) {
+    if offered is some(count) {
+      count % basin.timer_step == 0 or is_warned(count, basin.timer_step)
     }
   }
 
-  known = Known {
-    existing: basin.record_on(date),
-    earlier: basin.records_before(date),
-    day_before: basin.pumping_on_day_before(date),
-    planned: basin.planned_for(date),
-    timer_step: basin.timer_step,
-  }
-
+  known = Known { existing: basin.record_on(date), earlier: basin.records_before(date) }
   volume = known.ask(:volume, positive)
   mixed_liquor = known.ask(:mixed_liquor, concentration)
   return_solids = known.ask(:return_solids, concentration)
@@ -152,7 +139,9 @@ pub fn entry(basin: Basin, date: Date) -> Entry {
   effluent_flow = known.ask(:effluent_flow, not_negative)
   loop {
     pump_flow = known.ask(:pump_flow, positive)
-    pump_minutes = known.at_flow(pump_flow).ask(:pump_minutes, minutes)
+    offer = basin.offer_for(date, pump_flow)
+    if offer is some(made) { print_offer(made, basin.timer_step) }
+    pump_minutes = known.ask_minutes(offer?.minutes)
     typed = Entry {
       volume,
       mixed_liquor,
@@ -189,37 +178,32 @@ fn confirm_doubtful(typed: Entry, far: [PumpDay]) -> Bool {
   dialog.confirm("Save it anyway?")
 }
 
-// A plan assumes the pump flow of the day before. At another flow, a new day offers the minutes for
-// the plan's volume instead, and the operator is told.
-fn Known.at_flow(self, pump_flow: Positive) -> Known {
-  claim result.existing == @existing
-  claim if @existing is none {
-    if @planned is some(planned) {
-      @day_before is some(before)
-        and result.planned == offer.minutes_at(pump_flow, planned, before, @timer_step)
-    } else {
-      result.planned is none
-    }
-  }
-
-  if @existing is not none { return self }
-  planned = @planned else return self
-  before = @day_before else panic("a plan is made from the day before")
-  offered = offer.minutes_at(pump_flow, planned, before, @timer_step)
-  if pump_flow != before.flow {
-    dialog.show(report.of_changed_flow(pump_flow, planned, before, offered))
-  }
+// Tells the operator if the flow has changed since the plan, and if the timer can't be set to the
+// offer.
+fn print_offer(offer: Offer, timer_step: TimerStep) {
+  if offer.flow != offer.day_before.flow { dialog.show(report.of_changed_flow(offer)) }
 
   // Even at the same flow, the plan may be from before the step was set.
-  if offered is some(count) and not pump.is_on_step(count, @timer_step) {
-    dialog.show(report.of_timer_warning(count, @timer_step))
+  if offer.minutes is some(count) and not pump.is_on_step(count, timer_step) {
+    dialog.show(report.of_timer_warning(count, timer_step))
   }
-
-  Known { ..self, planned: offered }
 }
 
 fn Known.ask<T: Owned>(self, field: Field, parse: fn(Str) -> T fails Invalid) -> T {
   ask(field.label, @default(field), @history(field), parse)
+}
+
+fn Known.ask_minutes(self, offered: Minutes?) -> Minutes {
+  ask(Field.pump_minutes.label, @default_minutes(offered), @history(:pump_minutes), minutes)
+}
+
+fn Known.default_minutes(self, offered: Minutes?) -> Text? {
+  // A new day has no minutes in brackets but the offer.
+  claim if @existing is none {
+    if offered is some(count) { result == "{count}" } else { result is none }
+  }
+
+  @default(:pump_minutes) else offered.map(count => "{count}")
 }
 
 fn Known.default(self, field: Field) -> Text? {
@@ -229,13 +213,7 @@ fn Known.default(self, field: Field) -> Text? {
     result is none
   }
 
-  // Nor does a new day offer any minutes but the plan's.
-  claim if @existing is none and field == :pump_minutes {
-    if @planned is some(count) { result == "{count}" } else { result is none }
-  }
-
   if @existing is some(record) and field.text_in(record) is some(saved) { return saved }
-  if field == :pump_minutes { return @planned.map(count => "{count}") }
   if field.carries_over {
     field.text_in(try @earlier.last_where(record => field.text_in(record) is not none))
   } else {

@@ -3,6 +3,14 @@
 import ./pump { Minutes, TimerStep }
 import ./readings { Positive, Pumping }
 
+// `planned` is what was accepted, at the day before's flow, and `minutes` is what's offered at
+// `flow`.
+pub data Offer { planned: Minutes, day_before: Pumping, flow: Positive, minutes: Minutes? }
+
+pub fn Offer.new(flow: Positive, planned: Minutes, day_before: Pumping, step: TimerStep) -> Offer {
+  Offer { planned, day_before, flow, minutes: minutes_at(flow, planned, day_before, step) }
+}
+
 // Returns the minutes that carry out a plan at this pump flow, or none if no minutes waste within
 // ten percent of the day before. They waste no more than the plan, unless that's too big a fall. At
 // a changed flow they're in the timer's steps, unless no step is within ten percent, or they'd be

@@ -6,6 +6,7 @@ import unicode
 import zone
 import ./basin { Basin, PumpDay, Source }
 import ./calendar { Today }
+import ./offer { Offer }
 import ./plan { Plan }
 import ./pump { Cap, Minutes, Setting, TimerStep, Unrounded }
 import ./readings { Amount, Entry, Positive, Pumping }
@@ -248,25 +249,21 @@ pub fn of_withdrawn(before: Basin, after: Basin, today: Today) -> Text {
 }
 
 // Says how long to run the pump at a flow that the plan wasn't made for, or why nothing is offered.
-pub fn of_changed_flow(
-  pump_flow: Positive,
-  planned: Minutes,
-  day_before: Pumping,
-  offered: Minutes?,
-) -> Text {
-  advice = if offered is some(count) {
+pub fn of_changed_flow(offer: Offer) -> Text {
+  day_before = offer.day_before
+  advice = if offer.minutes is some(count) {
     "run the pump for {minutes(count)}."
   } else {
     """
       no minutes are offered, since none would waste
       within 10% of the day before's {wasted(day_before)} m³.
-      {nearest_misses(pump_flow, day_before)}
+      {nearest_misses(offer.flow, day_before)}
       """
   }
 
   """
-    The accepted plan is {minutes(planned)} at {amount(day_before.flow)} m³ an hour.
-    At {amount(pump_flow)} m³ an hour, {advice}
+    The accepted plan is {minutes(offer.planned)} at {amount(day_before.flow)} m³ an hour.
+    At {amount(offer.flow)} m³ an hour, {advice}
 
     """
 }

@@ -1,4 +1,3 @@
-import ./offer
 import ./readings { Positive }
 import ./samples { days_ago, today, typical }
 
@@ -94,9 +93,8 @@ test "a changed flow is explained for any flow and any day" (
   day_before: Pumping,
   step: TimerStep,
 ) {
-  offered = offer.minutes_at(flow, planned, day_before, step)
-  expect of_changed_flow(flow, planned, day_before, offered).contains("no minutes are offered")
-    == (offered is none)
+  offer = Offer(flow, planned, day_before, step)
+  expect of_changed_flow(offer).contains("no minutes are offered") == (offer.minutes is none)
 }
 
 fn scheduled(

@@ -26,6 +26,14 @@ pub fn Basin.planned_dates(self) -> List<Date> {
   (single + @scheduled.keys()).sorted()
 }
 
+// Returns what to offer this date at this pump flow, or none unless it's a new day that has a plan.
+pub fn Basin.offer_for(self, date: Date, pump_flow: Positive) -> Offer? {
+  if @pumping_on(date) is not none { return none }
+  planned = try @planned_for(date)
+  day_before = @pumping_on_day_before(date) else panic("a plan is made from the day before")
+  Offer(pump_flow, planned, day_before, @timer_step)
+}
+
 pub fn Basin.plan_tomorrow(self, today: Today) -> Plan fails NoPlan {
   // The ten percent is measured from what was entered for today, and from no other day.
   claim if succeeds { @entry_on(today) == result.today }
