@@ -280,7 +280,8 @@ fn Session.set_timer_step(self, seen: Basin, today: Today) {
 
 // Ends a task that has set a day's readings, the target or the step.
 fn Session.finish_change(self, seen: Basin, take basin: Basin, source: Source, today: Today) {
-  proved require basin.follows(seen)
+  proved require basin.follows(seen) and basin.differs_only_in(source, seen)
+  claim before Session.save(_, was, changed) { changed.has_no_stale_plan(was, today) }
 
   // If every value was kept, the basin is still stored as it is, since another console may have
   // changed those values meanwhile, or an earlier save may not have reached the disk.

@@ -99,7 +99,13 @@ pub fn Basin.accept_schedule(edit self, today: Today, accepted: Schedule) {
     if 1 <= ahead <= accepted.days.size { @planned_for(date) == accepted.days[ahead - 1].minutes }
   }
 
+  prove readings.is_near(accepted.days[0].minutes, accepted.plan.today.pump_minutes)
+  prove every at in 1..accepted.days.size {
+    readings.is_near(accepted.days[at].minutes, accepted.days[at - 1].minutes)
+  }
+
   @withdraw_from(calendar.tomorrow(today))
+  proof all_unbroken(self)
   spec cleared = @scheduled
   for at, day in accepted.days {
     invariant every date: Date {
@@ -117,5 +123,24 @@ pub fn Basin.accept_schedule(edit self, today: Today, accepted: Schedule) {
     }
 
     @scheduled[calendar.shift(today, at + 1)] = Scheduled { minutes: day.minutes, made_on: today }
+  }
+
+  prove every date, day in @scheduled {
+    ahead = time.days_between(today, date)
+    date.plus_days(-1) is some(before)
+      and if 1 <= ahead <= accepted.days.size {
+        day.made_on == today
+          and not (@days.has(date) or @pump_only.has(date))
+          and if ahead == 1 {
+            before == today and readings.is_near(day.minutes, accepted.plan.today.pump_minutes)
+          } else {
+            not (@days.has(before) or @pump_only.has(before))
+              and @scheduled.get(before) is some(from)
+              and from.made_on == today
+              and readings.is_near(day.minutes, from.minutes)
+          }
+      } else {
+        cleared.get(date) == day and @scheduled.get(before) == cleared.get(before)
+      }
   }
 }

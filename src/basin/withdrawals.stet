@@ -18,6 +18,15 @@ pub fn Basin.differs_from(self, other: Basin, source: Source) -> Bool {
   }
 }
 
+// Whether this has the other's entries, target and step, apart from this source.
+pub spec fn Basin.differs_only_in(self, source: Source, other: Basin) -> Bool {
+  (source == :target or @target_age == other.target_age)
+    and (source == :timer_step or @timer_step == other.timer_step)
+    and every date: Date {
+      source == :entry(date) or @entry_on(date) == other.entry_on(date)
+    }
+}
+
 // Withdraws each plan that's still to be run after today, and that was made from this source. There
 // may be more than tomorrow's, since the operator can work on an older date.
 pub fn Basin.withdraw_stale(edit self, source: Source, today: Today) {
@@ -56,6 +65,13 @@ pub fn Basin.withdraw_stale(edit self, source: Source, today: Today) {
 
     if before.plus_days(1) is some(date) and was.is_stale(date, source, today) {
       @days[before].next_minutes = none
+    }
+  }
+
+  prove every date: Date {
+    if date.plus_days(-1) is some(before) {
+      @days.get(before)?.next_minutes
+        == if was.is_stale(date, source, today) { none } else { was.days.get(before)?.next_minutes }
     }
   }
 
@@ -160,6 +176,15 @@ fn remove_plans(edit days: Map<Date, Day>, edit scheduled: Map<Date, Scheduled>,
     is_withdrawn =
       first <= date and (old scheduled).get(date)?.made_on == (old scheduled).get(first)?.made_on
     scheduled.get(date) == if is_withdrawn { none } else { (old scheduled).get(date) }
+  }
+
+  claim every date: Date {
+    days.get(date)
+      == if date.plus_days(1) == first and (old days).get(date) is some(day) {
+        Day { entry: day.entry }
+      } else {
+        (old days).get(date)
+      }
   }
 
   if first.plus_days(-1) is some(before) and edit days.get(before) is some(day) {
