@@ -156,7 +156,6 @@ pub fn Basin.withdraw_unrecorded(edit self, date: Date) {
   claim @can_record(date)
 
   first = @unrecorded_before(date).first()?.date else return
-  proof all_unbroken(self)
   prove every day: Date {
     if @is_unrecorded(day, date) or (day == date and @scheduled.has(day)) {
       first <= day
