@@ -1,6 +1,6 @@
 import ./model { Age, Sample }
 import ./readings { Amount }
-import ./samples { days_ago, today, typical }
+import ./samples { days_ago, running, today, typical }
 
 test "the week is today and the six dates before it" {
   var basin = Basin("North", 12)
@@ -44,19 +44,14 @@ test "an accepted plan outlasts a correction, unless that's to the pump's minute
   basin.record(today, Entry { ..typical, mixed_liquor: 2900 })
   expect basin.planned_for(days_ago(-1)) == 132
 
-  basin.record(
-    today,
-    each(Entry { ..typical, pump_minutes: 12 }, Entry { ..typical, pump_flow: 6 }),
-  )
+  basin.record(today, each(running(12), Entry { ..typical, pump_flow: 6 }))
   expect basin.planned_for(days_ago(-1)) is none
 }
 
 // Returns a basin that has these minutes, each entered that many days ago.
 fn basin_with(days: [(Int, Minutes)]) -> Basin {
   var basin = Basin("North", 10)
-  for (ago, pump_minutes) in days {
-    basin.record(days_ago(ago), Entry { ..typical, pump_minutes })
-  }
+  for (ago, pump_minutes) in days { basin.record(days_ago(ago), running(pump_minutes)) }
 
   basin
 }
@@ -180,11 +175,11 @@ test "an entry from before a schedule's seven days leaves it alone" {
 test "other minutes than a schedule stepped from withdraw all its later days" {
   var basin = scheduled_basin()
   basin.record(days_ago(-1), Entry { ..typical, pump_flow: 90, pump_minutes: 132 })
-  basin.record(days_ago(-2), Entry { ..typical, pump_minutes: 145 })
+  basin.record(days_ago(-2), running(145))
   expect basin.plans() == [132, 145, 146, 146]
 
   ahead = each(0, 1, 2, 3)
-  basin.record(days_ago(-ahead), Entry { ..typical, pump_minutes: 125 })
+  basin.record(days_ago(-ahead), running(125))
   expect basin.plans() == scheduled_basin().plans()[..ahead]
   expect basin.entry_on(days_ago(-2)) is not none
 }
@@ -192,11 +187,11 @@ test "other minutes than a schedule stepped from withdraw all its later days" {
 test "withdrawing one schedule leaves the next one, which starts from its own entry" {
   var basin = scheduled_basin()
   next: Today = days_ago(-1)
-  basin.record(next, Entry { ..typical, pump_minutes: 132 })
+  basin.record(next, running(132))
   basin.accept_schedule(next, Schedule(basin.plan_tomorrow(next), 2))
   expect basin.plans() == [132, 145, 146]
 
-  basin.record(today, Entry { ..typical, pump_minutes: 125 })
+  basin.record(today, running(125))
   expect basin.planned_dates() == [days_ago(-2), days_ago(-3)]
 }
 
@@ -210,7 +205,7 @@ test "the unrecorded days are the scheduled ones between a new day and the entry
   expect basin.unrecorded(3) == [132, 145]
   expect basin.unrecorded(each(5, 400)) == [132, 145, 146, 146]
 
-  basin.record(days_ago(-1), Entry { ..typical, pump_minutes: 132 })
+  basin.record(days_ago(-1), running(132))
   expect basin.unrecorded(3) == [145]
 }
 

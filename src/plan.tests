@@ -1,13 +1,9 @@
 import ./readings { Amount }
-import ./samples { typical }
-
-fn plan_from(today: Entry, target_age: Positive) -> Plan {
-  for_tomorrow([today], today, target_age, 1) else panic("the day is complete")
-}
+import ./samples { plan_from, running, typical }
 
 test "the sludge age counts what's wasted and what's lost in the effluent" {
   expect plan_from(typical, 10).sludge_age() == 12.0
-  expect plan_from(Entry { ..typical, pump_minutes: 0 }, 10).sludge_age() == 120.0
+  expect plan_from(running(0), 10).sludge_age() == 120.0
   expect plan_from(Entry { ..typical, pump_minutes: 0, effluent_flow: 0 }, 10).sludge_age() is none
 }
 
@@ -53,7 +49,7 @@ test "a basin that's exactly on target keeps its minutes" {
 }
 
 test "following the plans brings the sludge age to its target" {
-  var today = Entry { ..typical, pump_minutes: each(10, 1440) }, week = List<Entry>()
+  var today = running(each(10, 1440)), week = List<Entry>()
   for _ in 0..60 {
     week.push(today)
     plan = for_tomorrow(week.last_items(7), today, 12, 1) else panic("the days are complete")

@@ -1,16 +1,12 @@
 import ./readings { Positive }
-import ./samples { days_ago, today, typical }
+import ./samples { days_ago, plan_from, running, schedule_from, today, typical }
+
+const friday: Today = Date { year: 2027, month: 1, day: 8 }
 
 const stuck = "Below 10 minutes a day, any change is over 10%, so no plan can move the pump.\n"
 
-fn shown(entry: Entry, target_age: Positive, step: TimerStep = 1) -> Text {
-  of_plan(plan.for_tomorrow([entry], entry, target_age, step) else panic("the day is complete"))
-}
-
-fn running(pump_minutes: pump.Minutes) -> Entry { Entry { ..typical, pump_minutes } }
-
 test "a plan that isn't capped gives no reason" {
-  expect shown(Entry { ..typical, pump_flow: 30, pump_minutes: 240 }, 12.5) == """
+  expect of_plan(plan_from(Entry { ..typical, pump_flow: 30, pump_minutes: 240 }, 12.5)) == """
       Sludge age    12.0 days, from 1 of the last 7 days
       Target age    12.5 days
       Target needs  229.3 minutes, 114.7 m³
@@ -21,16 +17,16 @@ test "a plan that isn't capped gives no reason" {
 }
 
 test "each cap has its reason" {
-  expect shown(running(95), 5)
+  expect of_plan(plan_from(running(95), 5))
     .ends_with("104.0 m³ (up 9.5%)\nCapped: 105 minutes would be more than 10% above today's 95.\n")
-  expect shown(running(95), 30)
+  expect of_plan(plan_from(running(95), 30))
     .ends_with("86.0 m³ (down 9.5%)\nCapped: 85 minutes would be more than 10% below today's 95.\n")
-  expect shown(running(1400), 1)
+  expect of_plan(plan_from(running(1400), 1))
     .ends_with("(up 2.9%)\nCapped: the pump can't run for more than 1440 minutes a day.\n")
 }
 
 test "a stopped pump stays stopped, and the plan says why" {
-  expect shown(Entry { ..running(0), effluent_flow: 0 }, 1) == """
+  expect of_plan(plan_from(Entry { ..running(0), effluent_flow: 0 }, 1)) == """
       Sludge age    unlimited, as no solids leave, from 1 of the last 7 days
       Target age    1 day
       Target needs  1600.0 minutes, 1600.0 m³
@@ -43,8 +39,8 @@ test "a stopped pump stays stopped, and the plan says why" {
 }
 
 test "only a pump under ten minutes is said to be stuck" {
-  expect shown(running(9), 12).contains("no plan can move the pump")
-  expect not shown(running(10), 12).contains("no plan can move the pump")
+  expect of_plan(plan_from(running(9), 12)).contains("no plan can move the pump")
+  expect not of_plan(plan_from(running(10), 12)).contains("no plan can move the pump")
 }
 
 test "today's accepted plan is listed beside tomorrow's" {
@@ -63,7 +59,7 @@ test "today's accepted plan is listed beside tomorrow's" {
 }
 
 test "a target that can't be reached is pointed out" {
-  expect shown(typical, 121).ends_with("to reach the target, even with no wasting.\n")
+  expect of_plan(plan_from(typical, 121)).ends_with("to reach the target, even with no wasting.\n")
 }
 
 test "the week shows which days are used" {
@@ -97,18 +93,8 @@ test "a changed flow is explained for any flow and any day" (
   expect of_changed_flow(offer).contains("no minutes are offered") == (offer.minutes is none)
 }
 
-fn scheduled(
-  entry: Entry,
-  target_age: Positive,
-  length: schedule.Length,
-  step: TimerStep = 1,
-) -> Text {
-  first = plan.for_tomorrow([entry], entry, target_age, step) else panic("the day is complete")
-  of_schedule(Schedule(first, length), Date { year: 2027, month: 1, day: 8 })
-}
-
 test "a schedule gives each day and its cap, and then the total" {
-  expect scheduled(typical, 10, 3) == """
+  expect of_schedule(schedule_from(typical, 10, 3), friday) == """
       Sludge age    12.0 days, from 1 of the last 7 days
       Target age    10 days
       Target needs  146.6 minutes, 146.6 m³
@@ -122,30 +108,34 @@ test "a schedule gives each day and its cap, and then the total" {
 }
 
 test "a schedule that ends capped says when it wouldn't be" {
-  expect scheduled(Entry { ..typical, pump_flow: 30, pump_minutes: 240 }, 20, 2).ends_with("""
+  falling = schedule_from(Entry { ..typical, pump_flow: 30, pump_minutes: 240 }, 20, 2)
+  expect of_schedule(falling, friday).ends_with("""
       Saturday  2027-01-09  216 minutes    108 m³  capped: at most 10% below 240
       Sunday    2027-01-10  195 minutes   97.5 m³  capped: at most 10% below 216
       Total                              205.5 m³
     Such steps would first be uncapped on 2027-01-14.
 
     """)
-  expect scheduled(typical, 20, 3).ends_with("first be uncapped on 2027-01-14.\n")
-  expect scheduled(typical, 20, 7).ends_with("581 m³\n")
+  expect of_schedule(schedule_from(typical, 20, 3), friday)
+    .ends_with("first be uncapped on 2027-01-14.\n")
+  expect of_schedule(schedule_from(typical, 20, 7), friday).ends_with("581 m³\n")
 }
 
 test "a schedule that would never be uncapped says so" {
-  expect scheduled(running(5), 10, 3).ends_with("never be uncapped.\n{stuck}")
-  expect scheduled(typical, 121, 3).ends_with("never be uncapped.\n{out_of_reach}")
-  whole_days = scheduled(running(1400), 1, 2)
+  expect of_schedule(schedule_from(running(5), 10, 3), friday)
+    .ends_with("never be uncapped.\n{stuck}")
+  expect of_schedule(schedule_from(typical, 121, 3), friday)
+    .ends_with("never be uncapped.\n{out_of_reach}")
+  whole_days = of_schedule(schedule_from(running(1400), 1, 2), friday)
   expect whole_days.count("capped: at most 1440 a day") == 2
   expect whole_days.ends_with("never be uncapped.\n")
 }
 
 test "the week shows pump-only days, and leaves them out of the average" {
-  friday: Today = days_ago(3)
+  start: Today = days_ago(3)
   var basin = Basin("North", 10)
-  basin.record(friday, typical)
-  basin.accept_schedule(friday, Schedule(basin.plan_tomorrow(friday), 3))
+  basin.record(start, typical)
+  basin.accept_schedule(start, Schedule(basin.plan_tomorrow(start), 3))
   basin.record_as_scheduled(today)
   basin.record(today, running(146))
   expect of_week(basin, today).ends_with("""
@@ -159,7 +149,7 @@ test "the week shows pump-only days, and leaves them out of the average" {
 }
 
 test "a plan shows the timer's step, and its cap names the next step" {
-  expect shown(typical, 10, step: 5) == """
+  expect of_plan(plan_from(typical, 10, step: 5)) == """
       Sludge age    12.0 days, from 1 of the last 7 days
       Target age    10 days
       Target needs  146.6 minutes, 146.6 m³
@@ -169,25 +159,28 @@ test "a plan shows the timer's step, and its cap names the next step" {
     Capped: 135 minutes would be more than 10% above today's 120.
 
     """
-  expect shown(running(160), 10, step: 10)
+  expect of_plan(plan_from(running(160), 10, step: 10))
     .ends_with("(down 6.3%)\nCapped: 140 minutes would be more than 10% below today's 160.\n")
-  expect shown(running(20), 10, step: 15).contains("Capped: 23 minutes would be more than 10%")
+  expect of_plan(plan_from(running(20), 10, step: 15))
+    .contains("Capped: 23 minutes would be more than 10%")
 }
 
 test "a pump under ten steps is said to be stuck" {
   why = "Below 150 minutes a day, a step of 15 is over 10%, so no plan can move the pump.\n"
-  expect shown(typical, 10, step: 15).ends_with("above today's 120.\n{why}")
-  expect scheduled(running(48), 10, 4, step: 15).contains("never be uncapped.\n{why}")
-  expect not shown(running(each(48, 125, 150)), 5, step: 15).contains("no plan can move the pump")
+  expect of_plan(plan_from(typical, 10, step: 15)).ends_with("above today's 120.\n{why}")
+  expect of_schedule(schedule_from(running(48), 10, 4, step: 15), friday)
+    .contains("never be uncapped.\n{why}")
+  expect not of_plan(plan_from(running(each(48, 125, 150)), 5, step: 15))
+    .contains("no plan can move the pump")
 }
 
 test "a pump that reaches a step from between two isn't said to be stuck" {
-  expect shown(running(131), 5, step: 15)
+  expect of_plan(plan_from(running(131), 5, step: 15))
     .ends_with("(up 3.1%)\nCapped: 150 minutes would be more than 10% above today's 131.\n")
 }
 
 test "a plan that the timer can't be set to says so, and why" {
-  expect shown(running(146), 10, step: 5).ends_with("""
+  expect of_plan(plan_from(running(146), 10, step: 5)).ends_with("""
       Tomorrow      146 minutes, 146.0 m³ (no change)
     The timer can't be set to 146 minutes, as its step is 5.
     Rounding to a step would change the wasting by over 10%, or move it away from the target.
@@ -196,12 +189,12 @@ test "a plan that the timer can't be set to says so, and why" {
 }
 
 test "a schedule names each number of minutes that the timer can't be set to, once" {
-  expect scheduled(running(48), 10, 4, step: 15).ends_with("""
+  expect of_schedule(schedule_from(running(48), 10, 4, step: 15), friday).ends_with("""
     no plan can move the pump.
     The timer can't be set to 52 minutes, as its step is 15.
     The timer can't be set to 57 minutes, as its step is 15.
     Rounding to a step would change the wasting by over 10%, or move it away from the target.
 
     """)
-  expect scheduled(running(146), 10, 3, step: 5).count("can't be set") == 1
+  expect of_schedule(schedule_from(running(146), 10, 3, step: 5), friday).count("can't be set") == 1
 }
