@@ -16,8 +16,11 @@ import ./schedule
 const on_monday = "--date 2027-01-04"
 const on_tuesday = "--date 2027-01-05"
 
-// The answers for a day whose sludge is 12 days old.
-const typical = "4000,3000,7500,10,10000,60,120"
+// Returns the answers for a day's readings, up to the pump's flow and minutes. With these defaults,
+// and a pump of "60,120", the sludge is 12 days old.
+fn lab(volume: Str = "4000", mixed_liquor: Str = "3000") -> Text {
+  "{volume},{mixed_liquor},7500,10,10000"
+}
 
 const save_anyway = "Save it anyway? [y/n]"
 const nothing_changed = "Nothing changed."
@@ -135,7 +138,7 @@ test "a file with two basins of the same name is reported and left alone" with s
 
 test "today's readings are entered, and the plan is printed" with scenarios {
   with_north(() => {
-    expect session("1,1,4000,2900,7500,10,10000,60,120").contains("""
+    expect session("1,1,{lab(mixed_liquor: "2900")},60,120").contains("""
       Readings for North on 2027-01-04
       A blank line keeps a value in brackets. Type - for a missing concentration.
       Aeration volume, m³:
@@ -177,7 +180,7 @@ test "a reading that's out of range is asked for again" with scenarios {
 
 test "a new day keeps the volume and the pump's flow, but no lab result" with scenarios {
   with_north(() => {
-    _ = session("1,1,{typical}")
+    _ = session("1,1,{lab()},60,120")
     printed = session("1,1,,{each("", "-", "0", "-3")},9000,10,10000,,125", on_tuesday)
     expect printed.contains("Aeration volume, m³ [4000]:\nMixed-liquor solids, mg/L:\n")
     expect printed.contains("Waste pump flow, m³ an hour [60]:")
@@ -189,8 +192,8 @@ test "a new day keeps the volume and the pump's flow, but no lab result" with sc
 
 test "yesterday's readings are recalled and corrected" with scenarios {
   with_north(() => {
-    _ = session("1,1,4000,-,7500,10,10000,60,120")
-    _ = session("1,1,{typical}", on_tuesday)
+    _ = session("1,1,{lab(mixed_liquor: "-")},60,120")
+    _ = session("1,1,{lab()},60,120", on_tuesday)
     printed = session("1,2,,2800,,,,,,4", on_tuesday)
     expect printed.contains("""
       Aeration volume, m³ [4000]:
@@ -225,13 +228,13 @@ test "blank lines keep every reading exactly" (entry: readings.Entry) with scena
 test "a day that's filled in late starts from the days before it" with scenarios {
   with_north(() => {
     // They're entered out of order, and Monday is skipped.
-    _ = session("1,1,4003,3000,7500,10,10000,60,120,y", "--date 2027-01-03")
-    _ = session("1,1,4001,3000,7500,10,10000,30,240,y", "--date 2027-01-01")
+    _ = session("1,1,{lab(volume: "4003")},60,120,y", "--date 2027-01-03")
+    _ = session("1,1,{lab(volume: "4001")},30,240,y", "--date 2027-01-01")
     _ = session("1,3", "--date 2027-01-03")  // The older day has withdrawn Monday's plan.
-    _ = session("1,1,4005,3000,7500,10,10000,90,50,y,n", on_tuesday)
-    _ = session("1,1,4006,3000,7500,10,10000,90,50,n", "--date 2027-01-06")
+    _ = session("1,1,{lab(volume: "4005")},90,50,y,n", on_tuesday)
+    _ = session("1,1,{lab(volume: "4006")},90,50,n", "--date 2027-01-06")
 
-    printed = session("1,2,,3000,7500,10,10000,,,y,n", on_tuesday)
+    printed = session("1,2,{lab(volume: "")},,,y,n", on_tuesday)
     expect printed.contains("Aeration volume, m³ [4003]:")
     expect printed.contains("an hour [60]:\nWaste pump minutes that day [120]:")
     expect printed.contains("from:\n  75 m³ on 2027-01-05\n{save_anyway}")
@@ -247,7 +250,7 @@ test "when there's no plan, it says why" with scenarios {
 }
 
 // The answers for a day whose sludge is 20 days old, so that its plan is capped at 132 minutes.
-const too_old = "4000,5000,7500,10,10000,60,120"
+const too_old = "{lab(mixed_liquor: "5000")},60,120"
 
 fn accepted_for_tuesday() -> Text? {
   (_, rest) = session("1,4").cut_text("The accepted plan for 2027-01-05 is ")
@@ -256,7 +259,7 @@ fn accepted_for_tuesday() -> Text? {
 
 test "a plan that isn't capped is accepted without a question" with scenarios {
   with_north(() => {
-    expect session("1,1,{typical}")
+    expect session("1,1,{lab()},60,120")
       .contains("(no change)\nAccepted: run the pump for 120 minutes on 2027-01-05.\n")
     expect accepted_for_tuesday() == "120 minutes"
   })
@@ -275,7 +278,7 @@ test "a capped plan needs a yes, and is the next day's default" with scenarios {
       """)
 
     // Correcting yesterday's lab result doesn't lose the plan that's running.
-    printed = session("1,2,,4900,,,,,,1,,5000,7500,10,10000,,,y", on_tuesday)
+    printed = session("1,2,,4900,,,,,,1,{lab(volume: "", mixed_liquor: "5000")},,,y", on_tuesday)
     expect printed.contains("Waste pump minutes that day [132]:")
     expect printed.contains("Accepted: run the pump for 145 minutes on 2027-01-06.")
   })
@@ -284,7 +287,7 @@ test "a capped plan needs a yes, and is the next day's default" with scenarios {
 test "a much larger pump is offered fewer minutes than the plan's" with scenarios {
   with_north(() => {
     _ = session("1,1,{too_old},y")
-    printed = session("1,1,,5000,7500,10,10000,90,,y", on_tuesday)
+    printed = session("1,1,{lab(volume: "", mixed_liquor: "5000")},90,,y", on_tuesday)
     expect printed.contains("""
       Waste pump flow, m³ an hour [60]:
       The accepted plan is 132 minutes at 60 m³ an hour.
@@ -331,7 +334,7 @@ test "a yes to one plan doesn't carry over to the next" with scenarios {
 
 test "a change withdraws tomorrow's plan, even if the new one is never answered" with scenarios {
   with_north(() => {
-    _ = session("1,1,{typical}")
+    _ = session("1,1,{lab()},60,120")
     change = each("1,1,{too_old}", "1,2,{too_old}", "1,5,3")
     expect run_command(on_monday, input: lines(change)).exit_code == 1
     expect accepted_for_tuesday() is none
@@ -342,7 +345,7 @@ test "correcting an older day doesn't replace the plan of a day that's been ente
     with scenarios {
   with_north(() => {
     _ = session("1,1,{too_old},y")
-    _ = session("1,1,4000,4000,7500,10,10000,60,132,y", on_tuesday)
+    _ = session("1,1,{lab(mixed_liquor: "4000")},60,132,y", on_tuesday)
 
     printed = session("1,1,,2500,,,,,,y")
     expect accepted_for_tuesday() == "132 minutes"
@@ -358,8 +361,8 @@ test "a change on an older date withdraws the later plan that came from it" with
   with_north(() => {
     // A slip of an extra 0 on Saturday makes Monday's plan waste more, when it should waste less.
     on_saturday = "--date 2027-01-02"
-    _ = session("1,1,4000,25000,7500,10,10000,60,120,n", on_saturday)
-    _ = session("1,1,4000,2500,7500,10,10000,60,120,y")
+    _ = session("1,1,{lab(mixed_liquor: "25000")},60,120,n", on_saturday)
+    _ = session("1,1,{lab(mixed_liquor: "2500")},60,120,y")
     expect accepted_for_tuesday() == "132 minutes"
 
     printed = session(each("1,1,,2500,,,,,,n", "1,5,100,n"), on_saturday)
@@ -371,8 +374,8 @@ test "a change on an older date withdraws the later plan that came from it" with
 
 test "a day that's more than ten percent from the one before is pointed out" with scenarios {
   with_north(() => {
-    _ = session("1,1,{typical}")
-    expect not session("1,1,,3000,7500,10,10000,30,264", on_tuesday).contains(save_anyway)
+    _ = session("1,1,{lab()},60,120")
+    expect not session("1,1,{lab(volume: "")},30,264", on_tuesday).contains(save_anyway)
     expect session("1,1,,,,,,60,12,y,n", on_tuesday).contains("""
       Waste pump minutes that day [264]:
       This entry wastes 12 m³. The wasting differs by more than 10% from:
@@ -383,9 +386,6 @@ test "a day that's more than ten percent from the one before is pointed out" wit
       """)
   })
 }
-
-// The answers for a typical day, up to the pump's flow and minutes.
-const up_to_pump = "1,1,4000,3000,7500,10,10000"
 
 // Runs a session on this day of January 2027.
 fn session_on(day: Int, answers: Str) -> Text {
@@ -401,7 +401,7 @@ fn saved_north() -> basin.Basin { plant.load("wasting.json").basins[0] }
 fn after_friday(scene: fn()) {
   with_north(() => {
     _ = session("1,5,10")
-    expect not session_on(8, "{up_to_pump},60,120,y").contains(save_anyway)
+    expect not session_on(8, "1,1,{lab()},60,120,y").contains(save_anyway)
     expect saved_north().planned_for(january(9)) == 132
     scene()
   })
@@ -409,7 +409,7 @@ fn after_friday(scene: fn()) {
 
 test "a no to a doubtful entry asks for just the pump again" with scenarios {
   after_friday(() => {
-    printed = session_on(11, "{up_to_pump},60,1200,n,60,120,y")
+    printed = session_on(11, "1,1,{lab()},60,1200,n,60,120,y")
     expect printed.contains("""
       This entry wastes 1200 m³. The wasting differs by more than 10% from:
         120 m³ on 2027-01-08
@@ -428,7 +428,7 @@ test "a no to a doubtful entry asks for just the pump again" with scenarios {
 test "a yes saves a doubtful entry, and doesn't accept its capped plan" with scenarios {
   after_friday(() => {
     accepts = each(true, false)
-    printed = session_on(11, "{up_to_pump},60,1200,,ok,y,{if accepts { "y" } else { "n" }}")
+    printed = session_on(11, "1,1,{lab()},60,1200,,ok,y,{if accepts { "y" } else { "n" }}")
     expect printed.count("Enter y or n.") == 2
     expect printed.contains("below today's 1200.\nAccept this capped plan? [y/n]")
     expect saved_north().entry_on(january(11))?.pump_minutes == 1200
@@ -439,7 +439,7 @@ test "a yes saves a doubtful entry, and doesn't accept its capped plan" with sce
 test "input that ends before a doubtful entry is settled saves nothing" with scenarios {
   after_friday(() => {
     before = read_file("wasting.json")
-    answers = "{up_to_pump},60,1200{each("", ",", ",n", ",n,60", ",n,60,1200")}"
+    answers = "1,1,{lab()},60,1200{each("", ",", ",n", ",n,60", ",n,60,1200")}"
     expect run_command("--date 2027-01-11", input: lines(answers)).exit_code == 1
     expect read_file("wasting.json") == before
   })
@@ -449,7 +449,7 @@ test "exactly ten percent from the last entry is saved unasked, and more isn't" 
   after_friday(() => {
     (pump, questions) =
       each(("60,108", 0), ("60,132", 0), ("60,107", 1), ("60,133", 1), ("6,120", 1))
-    printed = session_on(11, "{up_to_pump},{pump},y,y")
+    printed = session_on(11, "1,1,{lab()},{pump},y,y")
     expect printed.count(save_anyway) == questions and printed.contains("Saved the readings")
   })
 }
@@ -457,8 +457,8 @@ test "exactly ten percent from the last entry is saved unasked, and more isn't" 
 test "a day that's filled in is compared with both sides, in one question" with scenarios {
   with_north(() => {
     _ = session("1,5,10")
-    _ = session_on(4, "{up_to_pump},60,120,y")
-    expect session_on(6, "{up_to_pump},60,145,y,y").count(save_anyway) == 1
+    _ = session_on(4, "1,1,{lab()},60,120,y")
+    expect session_on(6, "1,1,{lab()},60,145,y,y").count(save_anyway) == 1
 
     (count, named) = each(
       (132, ""),
@@ -466,7 +466,7 @@ test "a day that's filled in is compared with both sides, in one question" with 
       (100, "  120 m³ on 2027-01-04\n  145 m³ on 2027-01-06\n"),
     )
 
-    printed = session_on(5, "{up_to_pump},60,{count},y")
+    printed = session_on(5, "1,1,{lab()},60,{count},y")
     expect printed.count(save_anyway) == if named == "" { 0 } else { 1 }
     expect named == "" or printed.contains("from:\n{named}{save_anyway}")
     expect saved_north().entry_on(january(5))?.pump_minutes == count
@@ -478,7 +478,7 @@ test "a day that's filled in is compared with both sides, in one question" with 
 
 test "after a no, a correction offers the saved pump again, and not the slip" with scenarios {
   after_friday(() => {
-    _ = session_on(11, "{up_to_pump},60,200,y,y")
+    _ = session_on(11, "1,1,{lab()},60,200,y,y")
     printed = session_on(11, "1,1,,3100,,,,6,2,n,600,,n,,,y")
     expect printed.count("an hour [60]:\nWaste pump minutes that day [200]:") == 3
     expect printed.count(save_anyway) == 2
@@ -490,9 +490,9 @@ test "after a no, a correction offers the saved pump again, and not the slip" wi
 test "an entry isn't saved beside a neighbor that another console added meanwhile" with scenarios {
   with_north(() => {
     slow = start_command(on_tuesday)
-    slow.type_text(lines("{up_to_pump},60"))
+    slow.type_text(lines("1,1,{lab()},60"))
     expect becomes_true(1s, () => slow.stdout().contains("Waste pump minutes"))
-    _ = session("1,1,{typical}")
+    _ = session("1,1,{lab()},60,120")
     saved = read_file("wasting.json")
 
     slow.type_text(lines("1200"))
@@ -506,7 +506,7 @@ test "an entry isn't saved beside a neighbor that another console added meanwhil
 test "the minutes offered for a changed flow are saved unasked, and the plan stays" with scenarios {
   after_friday(() => {
     (flow, offered) = each((90, 88), (61, 129), (50, 158), (60, 132), (5, 1440))
-    printed = session_on(9, "{up_to_pump},{flow},,y")
+    printed = session_on(9, "1,1,{lab()},{flow},,y")
     expect printed.contains("that day [{offered}]:\nSaved the readings for 2027-01-09.")
     expect printed.contains("The accepted plan is") == (flow != 60)
     expect saved_north().entry_on(january(9))?.pump_minutes == offered
@@ -517,14 +517,14 @@ test "the minutes offered for a changed flow are saved unasked, and the plan sta
 test "the minutes offered for a falling plan don't fall too far" with scenarios {
   with_north(() => {
     _ = session("1,5,20")
-    expect session("{up_to_pump},60,120,y").contains("Accepted: run the pump for 108 minutes")
-    expect session("{up_to_pump},70,,y", on_tuesday).contains("that day [93]:\nSaved the readings")
+    expect session("1,1,{lab()},60,120,y").contains("Accepted: run the pump for 108 minutes")
+    expect session("1,1,{lab()},70,,y", on_tuesday).contains("that day [93]:\nSaved the readings")
   })
 }
 
 test "a pump that's too slow is offered nothing, and told why" with scenarios {
   after_friday(() => {
-    expect session_on(9, "{up_to_pump},4,,1440,y,y").contains("""
+    expect session_on(9, "1,1,{lab()},4,,1440,y,y").contains("""
       The accepted plan is 132 minutes at 60 m³ an hour.
       At 4 m³ an hour, no minutes are offered, since none would waste
       within 10% of the day before's 120 m³.
@@ -540,8 +540,8 @@ test "a pump that's too slow is offered nothing, and told why" with scenarios {
 test "a pump that's too fast is offered nothing, and told why" with scenarios {
   with_north(() => {
     _ = session("1,5,10")
-    expect session("{up_to_pump},60,5,y").contains("Accepted: run the pump for 5 minutes")
-    expect session("{up_to_pump},120,3,y,y", on_tuesday).contains("""
+    expect session("1,1,{lab()},60,5,y").contains("Accepted: run the pump for 5 minutes")
+    expect session("1,1,{lab()},120,3,y,y", on_tuesday).contains("""
       At 120 m³ an hour, no minutes are offered, since none would waste
       within 10% of the day before's 5 m³.
       2 minutes would waste 4 m³, and 3 minutes would waste 6 m³.
@@ -552,7 +552,7 @@ test "a pump that's too fast is offered nothing, and told why" with scenarios {
 
 test "after a no, the minutes are worked out from the plan again" with scenarios {
   after_friday(() => {
-    printed = session_on(9, "{up_to_pump},4,120,n,90,880,n,50,15,n,,,y")
+    printed = session_on(9, "1,1,{lab()},4,120,n,90,880,n,50,15,n,,,y")
     expect printed.count("Waste pump flow, m³ an hour [60]:") == 4
     for offered in [88, 158, 132] { expect printed.count("that day [{offered}]:") == 1 }
     expect saved_north().entry_on(january(9))
@@ -562,8 +562,8 @@ test "after a no, the minutes are worked out from the plan again" with scenarios
 
 test "a day that's already entered offers its own minutes at any flow" with scenarios {
   after_friday(() => {
-    _ = session_on(9, "{up_to_pump},60,125,y")
-    printed = session_on(9, "{up_to_pump},90,,y,y")
+    _ = session_on(9, "1,1,{lab()},60,125,y")
+    printed = session_on(9, "1,1,{lab()},90,,y,y")
     expect printed.contains("an hour [60]:\nWaste pump minutes that day [125]:\nThis entry wastes")
   })
 }
@@ -639,7 +639,7 @@ test "a schedule is only asked about if one of its days is capped" with scenario
     )
 
     _ = session("1,5,{target}")
-    _ = session_on(8, "{up_to_pump},60,{today},n")
+    _ = session_on(8, "1,1,{lab()},60,{today},n")
     printed = session_on(8, "1,6,{length},y")
     expect printed.contains(ending)
     expect printed.count(accept_schedule) == if today == 146 { 0 } else { 1 }
@@ -656,7 +656,7 @@ test "when there's no plan, there's no schedule, and it says why" with scenarios
 
 test "a schedule isn't saved if any of its days has been entered" with scenarios {
   after_friday(() => {
-    _ = session_on(11, "{up_to_pump},60,120,y")
+    _ = session_on(11, "1,1,{lab()},60,120,y")
     before = read_file("wasting.json")
     expect session_on(8, "1,6,3")
       .contains("423 m³\n2027-01-11 has already been entered, so this schedule isn't saved.")
@@ -670,7 +670,7 @@ test "a schedule isn't saved if any of its days has been entered" with scenarios
 test "entering a scheduled day offers its minutes, and plans tomorrow afresh" with scenarios {
   after_weekend(() => {
     accepts = each(true, false)
-    printed = session_on(9, "{up_to_pump},60,,{if accepts { "y" } else { "n" }}")
+    printed = session_on(9, "1,1,{lab()},60,,{if accepts { "y" } else { "n" }}")
     expect printed.contains("that day [132]:\nSaved the readings") and withdrawn(printed) == [11]
     expect printed.contains("above today's 132.\nAccept this capped plan?")
     expect plans() == if accepts { [(9, 132), (10, 145)] } else { [(9, 132)] }
@@ -710,7 +710,7 @@ test "correcting the flow that a schedule started from withdraws today too" with
 // Runs a scene in which Friday has 180 minutes at flow 30, and its plan of 198 has been accepted.
 fn after_slow_friday(scene: fn()) {
   with_north(() => {
-    _ = session_on(8, "1,5,10,1,{lab},30,180,y")
+    _ = session_on(8, "1,5,10,1,{lab()},30,180,y")
     expect plans() == [(9, 198)]
     scene()
   })
@@ -720,13 +720,13 @@ test "correcting yesterday's flow or minutes withdraws today's plan, and says so
   after_slow_friday(() => {
     (pump, flow) = each(("60,", 60), (",181", 30))
     expect withdrawn(session_on(9, "1,2,,,,,,{pump}")) == [9] and plans() == []
-    expect session_on(9, "{up_to_pump},{flow},180,y").contains("Waste pump minutes that day:\n")
+    expect session_on(9, "1,1,{lab()},{flow},180,y").contains("Waste pump minutes that day:\n")
   })
 }
 
 test "the plan for today isn't named once today has been entered" with scenarios {
   after_slow_friday(() => {
-    _ = session_on(9, "{up_to_pump},30,,y")
+    _ = session_on(9, "1,1,{lab()},30,,y")
     expect withdrawn(session_on(9, "1,2,,,,,,31,,y")) == [] and plans() == [(10, 217)]
   })
 }
@@ -734,7 +734,7 @@ test "the plan for today isn't named once today has been entered" with scenarios
 test "correcting only yesterday's lab result keeps today's plan" with scenarios {
   after_slow_friday(() => {
     expect withdrawn(session_on(9, "1,2,,3100,,,,,")) == []
-    expect session_on(9, "{up_to_pump},30,,y").contains("Waste pump minutes that day [198]:")
+    expect session_on(9, "1,1,{lab()},30,,y").contains("Waste pump minutes that day [198]:")
   })
 }
 
@@ -756,11 +756,11 @@ test "a plan with other minutes doesn't keep the days that stepped from the old 
 
 test "keeping every value of a day, the target or the step keeps a schedule" with scenarios {
   with_north(() => {
-    _ = session_on(7, "1,5,10,1,{lab},60,120,y")
-    _ = session_on(8, "{up_to_pump},60,120,y,6,3,y")
+    _ = session_on(7, "1,5,10,1,{lab()},60,120,y")
+    _ = session_on(8, "1,1,{lab()},60,120,y,6,3,y")
     before = read_file("wasting.json")
 
-    for kept in ["2,,,,,,,", "1,,,,,,,", "1,4000.0,3000,7500,10,10000,60,120", "5,", "5,10", "7,"] {
+    for kept in ["2,,,,,,,", "1,,,,,,,", "1,{lab(volume: "4000.0")},60,120", "5,", "5,10", "7,"] {
       printed = session_on(8, "1,{kept},4")
       expect printed.contains("]:\n{nothing_changed}\nNorth\n  1. Enter")
       expect printed.count("The accepted plan for") == 4 and read_file("wasting.json") == before
@@ -779,9 +779,6 @@ test "a shorter schedule replaces all of the one that was made that day" with sc
 
 const did_it_run = "Did the pump run as scheduled? [y/n]"
 
-// The answers for a typical day, from the volume up to the pump's flow and minutes.
-const lab = "4000,3000,7500,10,10000"
-
 // Returns the days of January that North has as pump only, and their minutes.
 fn pump_only_days() -> List<(Int, Int)> {
   north = saved_north()
@@ -793,7 +790,7 @@ fn pump_only_days() -> List<(Int, Int)> {
 
 test "a yes on Monday records the weekend, and Monday is offered its minutes" with scenarios {
   after_weekend(() => {
-    printed = session_on(11, "1,1,,y,{lab},60,,4")
+    printed = session_on(11, "1,1,,y,{lab()},60,,4")
     expect printed.contains("""
       Scheduled since the last entry:
         Saturday  2027-01-09  132 minutes at 60 m³ an hour
@@ -814,14 +811,14 @@ test "a yes on Monday records the weekend, and Monday is offered its minutes" wi
 
 test "after a yes, another flow is offered the minutes for the scheduled volume" with scenarios {
   after_weekend(() => {
-    expect session_on(11, "1,1,y,{lab},90,").contains("that day [97]:\nSaved the readings")
+    expect session_on(11, "1,1,y,{lab()},90,").contains("that day [97]:\nSaved the readings")
   })
 }
 
 test "neither answer about the weekend is saved without the readings" with scenarios {
   after_weekend(() => {
     before = read_file("wasting.json")
-    answers = each("1,1", "1,1,{each("y", "n")}{each("", ",4000,3000", ",{lab},60,1200")}")
+    answers = each("1,1", "1,1,{each("y", "n")}{each("", ",4000,3000", ",{lab()},60,1200")}")
     expect run_command("--date 2027-01-11", input: lines(answers)).exit_code == 1
     expect read_file("wasting.json") == before
   })
@@ -829,12 +826,12 @@ test "neither answer about the weekend is saved without the readings" with scena
 
 test "a no on Monday records nothing, and withdraws the schedule" with scenarios {
   after_weekend(() => {
-    printed = session_on(11, "1,1,n,{lab},60,146,n,60,120,y")
+    printed = session_on(11, "1,1,n,{lab()},60,146,n,60,120,y")
     expect printed.count("Waste pump minutes that day:") == 2 and printed.count(save_anyway) == 1
     expect printed.contains("from:\n  120 m³ on 2027-01-08\n{save_anyway}")
     expect withdrawn(printed) == [9, 10, 11] and plans() == [(12, 132)]
     expect saved_north().record_on(january(each(9, 10))) is none
-    expect not session_on(11, "1,2,{lab},60,120,y").contains(did_it_run)
+    expect not session_on(11, "1,2,{lab()},60,120,y").contains(did_it_run)
   })
 }
 
@@ -842,22 +839,22 @@ test "entering Sunday first asks about Saturday alone, and keeps Monday if it ra
     with scenarios {
   after_weekend(() => {
     (sunday, named, offer) = each(("", 0, " [146]"), ("140", 1, ""))
-    printed = session_on(11, "1,2,y,{lab},60,{sunday}")
+    printed = session_on(11, "1,2,y,{lab()},60,{sunday}")
     expect printed.contains(
       "entry:\n  Saturday  2027-01-09  132 minutes at 60 m³ an hour\n{did_it_run}"
     )
     expect printed.contains("that day [145]:\nSaved the readings")
     expect withdrawn(printed) == List.filled(named, 11)
 
-    monday = session_on(11, "{up_to_pump},60,146")
+    monday = session_on(11, "1,1,{lab()},60,146")
     expect not monday.contains(did_it_run) and monday.contains("that day{offer}:\nSaved")
   })
 }
 
 test "a pump-only day offers its pump but no lab result, and becomes a full entry" with scenarios {
   after_weekend(() => {
-    _ = session_on(11, "1,1,y,{lab},60,")
-    printed = session_on(11, "1,2,,3000,7500,10,10000,,")
+    _ = session_on(11, "1,1,y,{lab()},60,")
+    printed = session_on(11, "1,2,{lab(volume: "")},,")
     expect printed.contains("""
       Aeration volume, m³ [4000]:
       Mixed-liquor solids, mg/L:
@@ -877,7 +874,7 @@ test "a pump-only day offers its pump but no lab result, and becomes a full entr
 
 test "nothing is planned from a pump-only day, or saved over one" with scenarios {
   after_weekend(() => {
-    _ = session_on(11, "1,1,y,{lab},60,")
+    _ = session_on(11, "1,1,y,{lab()},60,")
     before = read_file("wasting.json")
     expect session_on(9, "1,3,6").count("Today's readings haven't been entered.") == 2
     expect session_on(8, "1,3,6,").count("2027-01-09 has already been entered, so this") == 2
@@ -888,7 +885,7 @@ test "nothing is planned from a pump-only day, or saved over one" with scenarios
 test "correcting a schedule's start withdraws its recorded days, and keeps their records"
     with scenarios {
   after_weekend(() => {
-    _ = session_on(11, "1,1,y,{lab},60,")
+    _ = session_on(11, "1,1,y,{lab()},60,")
     printed = session_on(8, "1,1,,,,,,,100,y")
     expect printed.contains("from:\n  132 m³ on 2027-01-09\n{save_anyway}")
 
@@ -901,7 +898,7 @@ test "correcting a schedule's start withdraws its recorded days, and keeps their
 test "coming back after a schedule has ended records it, and leaves the gap blank" with scenarios {
   after_weekend(() => {
     (minutes, doubts) = each(("146", 0), ("120,y", 1))
-    printed = session_on(13, "1,1,y,{lab},60,{minutes},y")
+    printed = session_on(13, "1,1,y,{lab()},60,{minutes},y")
     expect printed.contains("Monday    2027-01-11  146 minutes at 60 m³ an hour\n{did_it_run}")
     expect printed.contains("Waste pump minutes that day:")
     expect printed.count(save_anyway) == doubts
@@ -914,7 +911,7 @@ test "coming back after a schedule has ended records it, and leaves the gap blan
 test "a schedule that's cut down to one day is still asked about" with scenarios {
   after_weekend(() => {
     _ = session_on(9, "1,5,20")
-    expect session_on(11, "1,1,y,{lab},60,132,y").contains(did_it_run)
+    expect session_on(11, "1,1,y,{lab()},60,132,y").contains(did_it_run)
     expect pump_only_days() == [(9, 132)]
   })
 }
@@ -927,7 +924,7 @@ const older_file = `{"basins":[{"name":"North","target_age":10.000,"days":{"2027
 test "an older file loads, and its plan for one day isn't asked about" with scenarios {
   with_north(() => {
     write_file("wasting.json", older_file)
-    printed = session_on(11, "{up_to_pump},60,120,y")
+    printed = session_on(11, "1,1,{lab()},60,120,y")
     expect not printed.contains(did_it_run) and printed.contains("that day:\nSaved the readings")
     expect plans() == [(9, 132), (12, 132)] and pump_only_days() == []
   })
@@ -983,7 +980,7 @@ test "a plan that's only rounded to the step is accepted unasked" with scenarios
   )
 
   with_step(step, () => {
-    printed = session_on(8, "{up_to_pump},{pump}")
+    printed = session_on(8, "1,1,{lab()},{pump}")
     expect printed.contains("Target needs  {needed} minutes")
     expect printed.contains("Timer step    {step} minutes\n")
     expect printed.contains("%)\nAccepted: run the pump for {planned} minutes on 2027-01-09.")
@@ -995,14 +992,14 @@ const why_not_rounded =
 
 test "a fall isn't rounded down to under ten steps, so the pump can rise again" with scenarios {
   with_step(15, () => {
-    expect session_on(8, "{up_to_pump},60,150").contains("""
+    expect session_on(8, "1,1,{lab()},60,150").contains("""
         Tomorrow      146 minutes, 146.0 m³ (down 2.7%)
       The timer can't be set to 146 minutes, as its step is 15.
       {why_not_rounded}
       Accepted: run the pump for 146 minutes on 2027-01-09.
       """)
 
-    saturday = session_on(9, "1,1,4000,3400,7500,10,10000,60,146")
+    saturday = session_on(9, "1,1,{lab(mixed_liquor: "3400")},60,146")
     expect saturday.contains("Target needs  157.3 minutes")
     expect saturday.contains("(up 2.7%)\nAccepted: run the pump for 150 minutes on 2027-01-10.")
   })
@@ -1010,7 +1007,7 @@ test "a fall isn't rounded down to under ten steps, so the pump can rise again" 
 
 test "a fall from exactly ten steps is planned in whole minutes" with scenarios {
   with_step(10, () => {
-    printed = session_on(8, "1,5,15,1,{lab},60,100")
+    printed = session_on(8, "1,5,15,1,{lab()},60,100")
     expect printed.contains("Target needs  93.3 minutes")
     expect printed.contains("""
       The timer can't be set to 93 minutes, as its step is 10.
@@ -1022,7 +1019,7 @@ test "a fall from exactly ten steps is planned in whole minutes" with scenarios 
 
 test "a scheduled day isn't rounded down to under ten steps" with scenarios {
   with_step(15, () => {
-    expect session_on(8, "{up_to_pump},60,165,y,6,3,y").contains("""
+    expect session_on(8, "1,1,{lab()},60,165,y,6,3,y").contains("""
         Saturday  2027-01-09  150 minutes  150 m³  capped: at most 10% below 165
         Sunday    2027-01-10  146 minutes  146 m³
         Monday    2027-01-11  146 minutes  146 m³
@@ -1037,7 +1034,7 @@ test "a scheduled day isn't rounded down to under ten steps" with scenarios {
 
 test "a schedule is in whole steps, and is recorded and offered so" with scenarios {
   with_step(5, () => {
-    printed = session_on(8, "{up_to_pump},60,120,y,6,3,y")
+    printed = session_on(8, "1,1,{lab()},60,120,y,6,3,y")
     expect printed.contains("capped plan? [y/n]\nAccepted: run the pump for 130 minutes")
     expect printed.contains("""
         Timer step    5 minutes
@@ -1049,7 +1046,7 @@ test "a schedule is in whole steps, and is recorded and offered so" with scenari
       {accept_schedule}
       """)
 
-    monday = session_on(11, "1,1,y,{lab},60,")
+    monday = session_on(11, "1,1,y,{lab()},60,")
     expect monday.contains("""
         Saturday  2027-01-09  130 minutes at 60 m³ an hour
         Sunday    2027-01-10  140 minutes at 60 m³ an hour
@@ -1061,9 +1058,9 @@ test "a schedule is in whole steps, and is recorded and offered so" with scenari
 
 test "the minutes offered for a changed flow are in whole steps" with scenarios {
   with_step(5, () => {
-    _ = session_on(8, "{up_to_pump},60,120,y")
+    _ = session_on(8, "1,1,{lab()},60,120,y")
     (flow, offered) = each((60, 130), (62, 125), (90, 85))
-    printed = session_on(9, "{up_to_pump},{flow},,y")
+    printed = session_on(9, "1,1,{lab()},{flow},,y")
     expect printed.contains("that day [{offered}]:\nSaved the readings")
     expect not printed.contains("can't be set")
   })
@@ -1071,8 +1068,8 @@ test "the minutes offered for a changed flow are in whole steps" with scenarios 
 
 test "if no step is within ten percent at a changed flow, the offer says so" with scenarios {
   with_step(15, () => {
-    _ = session_on(8, "{up_to_pump},60,120,y")
-    expect session_on(9, "{up_to_pump},200,,y").contains("""
+    _ = session_on(8, "1,1,{lab()},60,120,y")
+    expect session_on(9, "1,1,{lab()},200,,y").contains("""
       At 200 m³ an hour, run the pump for 36 minutes.
       The timer can't be set to 36 minutes, as its step is 15.
       Waste pump minutes that day [36]:
@@ -1091,10 +1088,10 @@ fn warned_of_offer(printed: Str, offered: Int, step: Int) -> Bool {
 
 test "a wobbling flow meter doesn't walk the pump down" with scenarios {
   with_step(15, () => {
-    _ = session_on(8, "1,5,9.5,1,{lab},60,150")
+    _ = session_on(8, "1,5,9.5,1,{lab()},60,150")
     week = [(61, 147), (60, 150), (61, 147), (59, 150), (62, 142), (59, 150), (62, 142)]
     for at, (flow, offered) in week {
-      printed = session_on(9 + at, "{up_to_pump},{flow},,y")
+      printed = session_on(9 + at, "1,1,{lab()},{flow},,y")
       expect printed.contains("that day [{offered}]:\nSaved the readings")
       expect warned_of_offer(printed, offered, step: 15) == (offered != 150)
       expect printed.contains("Accepted: run the pump for 150 minutes")
@@ -1112,9 +1109,9 @@ test "under ten steps, a changed flow is offered whole minutes for an accepted c
   )
 
   with_step(15, () => {
-    expect session_on(8, "1,5,{target},1,{lab},60,150,y")
+    expect session_on(8, "1,5,{target},1,{lab()},60,150,y")
       .contains("capped plan? [y/n]\nAccepted: run the pump for {planned} minutes")
-    printed = session_on(9, "{up_to_pump},{flow},,y")
+    printed = session_on(9, "1,1,{lab()},{flow},,y")
     expect printed.contains("that day [{offered}]:\nSaved the readings")
     expect warned_of_offer(printed, offered, step: 15) == is_warned
   })
@@ -1124,7 +1121,7 @@ test "a plan from before the step was set is still offered at the same flow" wit
   after_friday(() => {
     warning = "The timer can't be set to 132 minutes, as its step is 5."
     expect session_on(9, "1,7,5,4").contains("2027-01-09 is 132 minutes.\n{warning}\n")
-    printed = session_on(9, "{up_to_pump},60,,y")
+    printed = session_on(9, "1,1,{lab()},60,,y")
     expect printed.contains("{warning}\nWaste pump minutes that day [132]:\nSaved the readings")
     expect printed.contains("capped plan? [y/n]\nAccepted: run the pump for 145 minutes")
     expect plans() == [(9, 132), (10, 145)]
@@ -1141,7 +1138,7 @@ test "a new step withdraws a schedule, and tomorrow is planned again" with scena
 
 test "correcting Friday after Monday is entered keeps the weekend's record" with scenarios {
   after_weekend(() => {
-    expect session_on(11, "1,1,y,{lab},60,").contains("that day [146]:\nSaved the readings")
+    expect session_on(11, "1,1,y,{lab()},60,").contains("that day [146]:\nSaved the readings")
     friday = session_on(8, "1,1,,3100,,,,,")
     expect withdrawn(friday) == [12] and friday.contains("Plan for North on 2027-01-09")
     expect friday.contains("2027-01-09 has already been entered, so this plan isn't saved.")
@@ -1160,7 +1157,7 @@ test "correcting Friday before Monday is entered loses the weekend's record" wit
     expect friday.contains("capped plan? [y/n]\nAccepted: run the pump for 132 minutes")
     expect withdrawn(friday) == [10, 11]
 
-    monday = session_on(11, "{up_to_pump},60,146,y,4")
+    monday = session_on(11, "1,1,{lab()},60,146,y,4")
     expect not monday.contains(did_it_run)
     expect monday.contains("that day:\nThis entry wastes 146 m³.")
     expect monday.contains("from:\n  120 m³ on 2027-01-08\n{save_anyway}\nSaved the readings")
@@ -1170,9 +1167,9 @@ test "correcting Friday before Monday is entered loses the weekend's record" wit
 
 test "a scheduled day's first entry isn't a correction, even at another flow" with scenarios {
   after_weekend(() => {
-    saturday = session_on(10, "1,2,{lab},59,132")
+    saturday = session_on(10, "1,2,{lab()},59,132")
     expect saturday.contains("that day [134]:\nSaved the readings") and withdrawn(saturday) == [11]
-    expect session_on(10, "{up_to_pump},,")
+    expect session_on(10, "1,1,{lab()},,")
       .contains("an hour [59]:\nWaste pump minutes that day [145]:\nSaved the readings")
   })
 }
@@ -1180,11 +1177,11 @@ test "a scheduled day's first entry isn't a correction, even at another flow" wi
 test "whole minutes may leave the pump where no plan can move it, and a yes gets it out"
     with scenarios {
   with_step(15, () => {
-    friday = session_on(8, "1,1,4000,2790,7500,10,10000,60,150")
+    friday = session_on(8, "1,1,{lab(mixed_liquor: "2790")},60,150")
     expect friday.contains("Target needs  135.4 minutes")
     expect friday.contains("(down 10.0%)\nAccepted: run the pump for 135 minutes on 2027-01-09.")
 
-    saturday = session_on(9, "1,1,4000,3400,7500,10,10000,60,135,y")
+    saturday = session_on(9, "1,1,{lab(mixed_liquor: "3400")},60,135,y")
     expect saturday.contains("Target needs  151.7 minutes")
     expect saturday.contains("""
       so no plan can move the pump.
@@ -1192,7 +1189,7 @@ test "whole minutes may leave the pump where no plan can move it, and a yes gets
       Accepted: run the pump for 135 minutes on 2027-01-10.
       """)
 
-    sunday = session_on(10, "1,1,4000,3400,7500,10,10000,60,150,y")
+    sunday = session_on(10, "1,1,{lab(mixed_liquor: "3400")},60,150,y")
     expect sunday.contains("{save_anyway}\nSaved the readings")
     expect sunday.contains("Target needs  157.1 minutes")
     expect sunday.contains("(no change)\nAccepted: run the pump for 150 minutes on 2027-01-11.")
@@ -1201,15 +1198,15 @@ test "whole minutes may leave the pump where no plan can move it, and a yes gets
 
 test "under ten minutes, an offer may be a slight rise after a cut" with scenarios {
   with_north(() => {
-    expect session_on(8, "1,5,100,1,{lab},60,10,y")
+    expect session_on(8, "1,5,100,1,{lab()},60,10,y")
       .contains("capped plan? [y/n]\nAccepted: run the pump for 9 minutes")
-    expect session_on(9, "{up_to_pump},67,,y").contains("that day [9]:\nSaved the readings")
+    expect session_on(9, "1,1,{lab()},67,,y").contains("that day [9]:\nSaved the readings")
   })
 }
 
 test "a schedule gives each warning once, and then each reason for not rounding" with scenarios {
   with_step(15, () => {
-    printed = session_on(8, "1,5,13.3,1,{lab},60,119,y,6,3,y,4")
+    printed = session_on(8, "1,5,13.3,1,{lab()},60,119,y,6,3,y,4")
     expect printed.contains("Target needs  106.9 minutes")
     expect printed.contains("""
         Saturday  2027-01-09  108 minutes  108 m³  capped: at most 10% below 119
@@ -1235,13 +1232,13 @@ test "a schedule gives each warning once, and then each reason for not rounding"
 
 test "a schedule runs across a leap day" with scenarios {
   with_north(() => {
-    expect session("1,5,10,1,{lab},60,120,y,6,3,y", "--date 2028-02-28").contains("""
+    expect session("1,5,10,1,{lab()},60,120,y,6,3,y", "--date 2028-02-28").contains("""
         Tuesday    2028-02-29  132 minutes  132 m³  capped: at most 10% above 120
         Wednesday  2028-03-01  145 minutes  145 m³  capped: at most 10% above 132
         Thursday   2028-03-02  146 minutes  146 m³
       """)
 
-    thursday = session("1,1,y,{lab},60,", "--date 2028-03-02")
+    thursday = session("1,1,y,{lab()},60,", "--date 2028-03-02")
     expect thursday.contains("""
       Scheduled since the last entry:
         Tuesday    2028-02-29  132 minutes at 60 m³ an hour
@@ -1254,7 +1251,7 @@ test "a schedule runs across a leap day" with scenarios {
 
 test "a crash or a failing disk leaves the old readings or the new ones" with scenarios {
   with_north(() => {
-    _ = session("1,1,{typical}")
+    _ = session("1,1,{lab()},60,120")
     check_all_or_nothing(on_tuesday, input: lines("1,2,,0,,,,,"))
   })
 }
@@ -1262,7 +1259,7 @@ test "a crash or a failing disk leaves the old readings or the new ones" with sc
 test "a crash leaves all of a schedule or none, and the weekend only with its readings"
     with scenarios {
   after_weekend(() => {
-    (day, answers) = each(("08", "1,6,7,y"), ("11", "1,2,y,{lab},60,"))
+    (day, answers) = each(("08", "1,6,7,y"), ("11", "1,2,y,{lab()},60,"))
     check_all_or_nothing("--date 2027-01-{day}", input: lines(answers))
   })
 }
@@ -1275,7 +1272,7 @@ test "a change that the disk has no room for is reported, and never called saved
 
     (answers, success) = each(
       ("2,South,8", "Added"),
-      ("1,1,{typical}", "Saved"),
+      ("1,1,{lab()},60,120", "Saved"),
       ("1,3,y", "Accepted"),
       ("1,5,9", "The target for"),
       ("1,6,,y", "Accepted"),
@@ -1294,7 +1291,7 @@ test "two consoles at once lose nothing in different basins" with scenarios {
     check_concurrent(
       on_monday,
       on_monday,
-      first_input: lines("1,1,{typical}"),
+      first_input: lines("1,1,{lab()},60,120"),
       second_input: lines("2,1,{too_old},y"),
     )
   })
@@ -1328,7 +1325,7 @@ test "a console doesn't overwrite a change that it hasn't seen" with scenarios {
 test "a yes isn't saved for a schedule that another console changed meanwhile" with scenarios {
   after_weekend(() => {
     (day, start, question, rest) =
-      each(("08", "1,6,7", accept_schedule, "y"), ("11", "1,1", did_it_run, "y,{lab},60,"))
+      each(("08", "1,6,7", accept_schedule, "y"), ("11", "1,1", did_it_run, "y,{lab()},60,"))
 
     slow = start_command("--date 2027-01-{day}")
     slow.type_text(lines(start))
@@ -1389,7 +1386,7 @@ test "the minutes offered at any flow match a model, and keep the volume within 
 
     // The blank takes whatever is offered. These flows are close enough that something always is.
     flow = Sample { ..monday, pump }.entry().pump_flow
-    printed = session("1,1,,3000,7500,10,10000,{flow},,n", on_tuesday)
+    printed = session("1,1,{lab(volume: "")},{flow},,n", on_tuesday)
     expect not printed.contains(save_anyway)
     saved = plant.load("wasting.json").basins[0].entry_on(days_ago(-1)) else panic("it was saved")
     expect printed.contains("its step is {step}.\nWaste pump minutes")
@@ -1787,7 +1784,7 @@ test "on a terminal, Up recalls yesterday's reading, and a capped plan is confir
 test "on a terminal, Up recalls the day's own reading and then earlier ones" with scenarios {
   with_north(() => {
     for day in [4, 2, 5, 3] {
-      _ = session("1,1,400{day},3000,7500,10,10000,60,120", "--date 2027-01-0{day}")
+      _ = session("1,1,{lab(volume: "400{day}")},60,120", "--date 2027-01-0{day}")
     }
 
     (arguments, keys) = each((on_monday, "\r"), (on_tuesday, "{down}\r"))
