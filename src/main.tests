@@ -1,5 +1,5 @@
 // These tests run the real main on a simulated machine.
-import time
+import time { Date }
 import extra/tui
 import server/scenarios {
   HostProcess, becomes_true, start_command, wait, CommandResult, check_all_or_nothing,
@@ -13,9 +13,6 @@ import ./readings
 import ./samples { days_ago }
 import ./schedule
 
-const on_monday = "--date 2027-01-04"
-const on_tuesday = "--date 2027-01-05"
-
 // Returns the answers for a day's readings, up to the pump's flow and minutes. With these defaults,
 // and a pump of "60,120", the sludge is 12 days old.
 fn lab(volume: Str = "4000", mixed_liquor: Str = "3000") -> Text {
@@ -28,9 +25,17 @@ const nothing_changed = "Nothing changed."
 // Turns answers that are separated by commas into lines.
 fn lines(answers: Str) -> Text { "{answers.replace(",", "\n")}\n" }
 
+// Returns this day of January 2027. The 4th and the 11th are Mondays, and the 8th is a Friday.
+fn january(day: Int) -> Date { days_ago(4 - day) }
+
+// Returns the arguments that work as if today were this date.
+fn on(date: Date) -> Text { "--date {date}" }
+
+fn run(date: Date, answers: Str) -> CommandResult { run_command(on(date), input: lines(answers)) }
+
 // Runs a session that should end well, and returns what it printed.
-fn session(answers: Str, arguments: Str = on_monday) -> Text {
-  outcome = run_command(arguments, input: lines(answers))
+fn session(date: Date, answers: Str) -> Text {
+  outcome = run(date, answers)
   expect outcome.exit_code == 0 and outcome.stderr == ""
   outcome.stdout
 }
@@ -38,14 +43,14 @@ fn session(answers: Str, arguments: Str = on_monday) -> Text {
 // Runs a scene on a machine that has one basin, North, with a target of 12 days.
 fn with_north(scene: fn()) {
   scenarios.run(main, autostart: false, () => {
-    _ = session("1,North,12")
+    _ = session(january(4), "1,North,12")
     scene()
   })
 }
 
 test "a basin is added, after its mistakes are corrected" with scenarios {
   with_north(() => {
-    expect session("4,2,north,a\tb,South,0,ten,8.5,4") == """
+    expect session(january(4), "4,2,north,a\tb,South,0,ten,8.5,4") == """
       Basin
         1. North (target 12 days)
         2. Add a basin
@@ -74,8 +79,8 @@ test "a basin is added, after its mistakes are corrected" with scenarios {
 
 test "each basin is reached by its number, and left by Back" with scenarios {
   with_north(() => {
-    _ = session("2,South,8,3,East,9")
-    printed = session("0,3,5,7,8,2,5,6,8,4,")
+    _ = session(january(4), "2,South,8,3,East,9")
+    printed = session(january(4), "0,3,5,7,8,2,5,6,8,4,")
     expect printed.count("Enter a number from") == 1 and not printed.contains("control characters")
     expect printed.ends_with("""
       Name of the new basin:
@@ -92,9 +97,9 @@ test "each basin is reached by its number, and left by Back" with scenarios {
 
 test "the target is changed, or kept by a blank line" with scenarios {
   with_north(() => {
-    expect session("1,5,9")
+    expect session(january(4), "1,5,9")
       .contains("Target sludge age, days [12]:\nThe target for North is 9 days.")
-    expect session("1,5,").contains("Target sludge age, days [9]:\n{nothing_changed}")
+    expect session(january(4), "1,5,").contains("Target sludge age, days [9]:\n{nothing_changed}")
     expect saved_north().target_age == 9
   })
 }
@@ -120,14 +125,14 @@ test "a damaged file or a wrong option exits with 2" with scenarios {
 
 test "a file with two basins of the same name is reported and left alone" with scenarios {
   with_north(() => {
-    _ = session("2,South,8")
-    _ = session("3,East,9")
+    _ = session(january(4), "2,South,8")
+    _ = session(january(4), "3,East,9")
     saved = read_file("wasting.json") else panic("the basins were saved")
     name = each("North", "NORTH", "North ")
     namesakes = saved.replace(each("South", "East"), name)
     write_file("wasting.json", namesakes)
 
-    expect run_command(on_monday, input: lines("2,5,7")) == CommandResult {
+    expect run(january(4), "2,5,7") == CommandResult {
       exit_code: 2,
       stderr: "wasting: wasting.json can't be read: more than one basin is named {name}\n",
     }
@@ -138,7 +143,7 @@ test "a file with two basins of the same name is reported and left alone" with s
 
 test "today's readings are entered, and the plan is printed" with scenarios {
   with_north(() => {
-    expect session("1,1,{lab(mixed_liquor: "2900")},60,120").contains("""
+    expect session(january(4), "1,1,{lab(mixed_liquor: "2900")},60,120").contains("""
       Readings for North on 2027-01-04
       A blank line keeps a value in brackets. Type - for a missing concentration.
       Aeration volume, m³:
@@ -161,7 +166,8 @@ test "today's readings are entered, and the plan is printed" with scenarios {
 
 test "a mistyped effluent flow is asked for again" with scenarios {
   with_north(() => {
-    printed = session("1,1,4000,3000,7500,10,{each("", "-", "1O000", "0.0001")},10000,60,120")
+    printed =
+      session(january(4), "1,1,4000,3000,7500,10,{each("", "-", "1O000", "0.0001")},10000,60,120")
     expect printed.count("Enter a number that's 0 or more") == 1
     expect printed.contains("Sludge age    12.0 days")
   })
@@ -169,7 +175,8 @@ test "a mistyped effluent flow is asked for again" with scenarios {
 
 test "a reading that's out of range is asked for again" with scenarios {
   with_north(() => {
-    printed = session("1,1,,0,4000,lots,NaN,1e99,3000,7500,10,-1,10000,-60,60,1441,-1,1.5,120")
+    printed =
+      session(january(4), "1,1,,0,4000,lots,NaN,1e99,3000,7500,10,-1,10000,-60,60,1441,-1,1.5,120")
     expect printed.count("Enter a number above 0") == 3
     expect printed.count("or - if it's missing") == 3
     expect printed.count("Enter a number that's 0 or more") == 1
@@ -180,8 +187,8 @@ test "a reading that's out of range is asked for again" with scenarios {
 
 test "a new day keeps the volume and the pump's flow, but no lab result" with scenarios {
   with_north(() => {
-    _ = session("1,1,{lab()},60,120")
-    printed = session("1,1,,{each("", "-", "0", "-3")},9000,10,10000,,125", on_tuesday)
+    _ = session(january(4), "1,1,{lab()},60,120")
+    printed = session(january(5), "1,1,,{each("", "-", "0", "-3")},9000,10,10000,,125")
     expect printed.contains("Aeration volume, m³ [4000]:\nMixed-liquor solids, mg/L:\n")
     expect printed.contains("Waste pump flow, m³ an hour [60]:")
     expect printed.contains("That day is left out of the average")
@@ -192,9 +199,9 @@ test "a new day keeps the volume and the pump's flow, but no lab result" with sc
 
 test "yesterday's readings are recalled and corrected" with scenarios {
   with_north(() => {
-    _ = session("1,1,{lab(mixed_liquor: "-")},60,120")
-    _ = session("1,1,{lab()},60,120", on_tuesday)
-    printed = session("1,2,,2800,,,,,,4", on_tuesday)
+    _ = session(january(4), "1,1,{lab(mixed_liquor: "-")},60,120")
+    _ = session(january(5), "1,1,{lab()},60,120")
+    printed = session(january(5), "1,2,,2800,,,,,,4")
     expect printed.contains("""
       Aeration volume, m³ [4000]:
       Mixed-liquor solids, mg/L [-]:
@@ -220,7 +227,7 @@ test "blank lines keep every reading exactly" (entry: readings.Entry) with scena
       saved.replace(seen, north)
     })
 
-    expect session("1,2,,,,,,,", on_tuesday).contains(nothing_changed)
+    expect session(january(5), "1,2,,,,,,,").contains(nothing_changed)
     expect plant.load("wasting.json").basins[0].entry_on(days_ago(0)) == entry
   })
 }
@@ -228,24 +235,26 @@ test "blank lines keep every reading exactly" (entry: readings.Entry) with scena
 test "a day that's filled in late starts from the days before it" with scenarios {
   with_north(() => {
     // They're entered out of order, and Monday is skipped.
-    _ = session("1,1,{lab(volume: "4003")},60,120,y", "--date 2027-01-03")
-    _ = session("1,1,{lab(volume: "4001")},30,240,y", "--date 2027-01-01")
-    _ = session("1,3", "--date 2027-01-03")  // The older day has withdrawn Monday's plan.
-    _ = session("1,1,{lab(volume: "4005")},90,50,y,n", on_tuesday)
-    _ = session("1,1,{lab(volume: "4006")},90,50,n", "--date 2027-01-06")
+    _ = session(january(3), "1,1,{lab(volume: "4003")},60,120,y")
+    _ = session(january(1), "1,1,{lab(volume: "4001")},30,240,y")
+    _ = session(january(3), "1,3")  // The older day has withdrawn Monday's plan.
+    _ = session(january(5), "1,1,{lab(volume: "4005")},90,50,y,n")
+    _ = session(january(6), "1,1,{lab(volume: "4006")},90,50,n")
 
-    printed = session("1,2,{lab(volume: "")},,,y,n", on_tuesday)
+    printed = session(january(5), "1,2,{lab(volume: "")},,,y,n")
     expect printed.contains("Aeration volume, m³ [4003]:")
     expect printed.contains("an hour [60]:\nWaste pump minutes that day [120]:")
     expect printed.contains("from:\n  75 m³ on 2027-01-05\n{save_anyway}")
-    expect session("1,2,,,,,,,60,y,n", on_tuesday).contains("from:\n  120 m³ on 2027-01-03\n")
+    expect session(january(5), "1,2,,,,,,,60,y,n").contains("from:\n  120 m³ on 2027-01-03\n")
   })
 }
 
 test "when there's no plan, it says why" with scenarios {
   with_north(() => {
-    expect session("1,3").contains("no plan for 2027-01-05. Today's readings haven't been entered.")
-    expect session("1,1,4000,,,,10000,60,120").contains("no plan for 2027-01-05. None of the last")
+    expect session(january(4), "1,3")
+      .contains("no plan for 2027-01-05. Today's readings haven't been entered.")
+    expect session(january(4), "1,1,4000,,,,10000,60,120")
+      .contains("no plan for 2027-01-05. None of the last")
   })
 }
 
@@ -253,13 +262,13 @@ test "when there's no plan, it says why" with scenarios {
 const too_old = "{lab(mixed_liquor: "5000")},60,120"
 
 fn accepted_for_tuesday() -> Text? {
-  (_, rest) = session("1,4").cut_text("The accepted plan for 2027-01-05 is ")
+  (_, rest) = session(january(4), "1,4").cut_text("The accepted plan for 2027-01-05 is ")
   (try rest).cut('.').0
 }
 
 test "a plan that isn't capped is accepted without a question" with scenarios {
   with_north(() => {
-    expect session("1,1,{lab()},60,120")
+    expect session(january(4), "1,1,{lab()},60,120")
       .contains("(no change)\nAccepted: run the pump for 120 minutes on 2027-01-05.\n")
     expect accepted_for_tuesday() == "120 minutes"
   })
@@ -267,7 +276,7 @@ test "a plan that isn't capped is accepted without a question" with scenarios {
 
 test "a capped plan needs a yes, and is the next day's default" with scenarios {
   with_north(() => {
-    expect session("1,1,{too_old},,ok,Y").contains("""
+    expect session(january(4), "1,1,{too_old},,ok,Y").contains("""
       Capped: 133 minutes would be more than 10% above today's 120.
       Accept this capped plan? [y/n]
       Enter y or n.
@@ -278,7 +287,7 @@ test "a capped plan needs a yes, and is the next day's default" with scenarios {
       """)
 
     // Correcting yesterday's lab result doesn't lose the plan that's running.
-    printed = session("1,2,,4900,,,,,,1,{lab(volume: "", mixed_liquor: "5000")},,,y", on_tuesday)
+    printed = session(january(5), "1,2,,4900,,,,,,1,{lab(volume: "", mixed_liquor: "5000")},,,y")
     expect printed.contains("Waste pump minutes that day [132]:")
     expect printed.contains("Accepted: run the pump for 145 minutes on 2027-01-06.")
   })
@@ -286,8 +295,8 @@ test "a capped plan needs a yes, and is the next day's default" with scenarios {
 
 test "a much larger pump is offered fewer minutes than the plan's" with scenarios {
   with_north(() => {
-    _ = session("1,1,{too_old},y")
-    printed = session("1,1,{lab(volume: "", mixed_liquor: "5000")},90,,y", on_tuesday)
+    _ = session(january(4), "1,1,{too_old},y")
+    printed = session(january(5), "1,1,{lab(volume: "", mixed_liquor: "5000")},90,,y")
     expect printed.contains("""
       Waste pump flow, m³ an hour [60]:
       The accepted plan is 132 minutes at 60 m³ an hour.
@@ -301,10 +310,10 @@ test "a much larger pump is offered fewer minutes than the plan's" with scenario
 
 test "declining a capped plan keeps the readings, and leaves no plan" with scenarios {
   with_north(() => {
-    _ = session("1,1,{too_old},y")
-    expect session("1,3,n").contains("Declined: there's no plan for 2027-01-05.")
+    _ = session(january(4), "1,1,{too_old},y")
+    expect session(january(4), "1,3,n").contains("Declined: there's no plan for 2027-01-05.")
     expect accepted_for_tuesday() is none
-    _ = session("1,3,y")
+    _ = session(january(4), "1,3,y")
     expect accepted_for_tuesday() == "132 minutes"
   })
 }
@@ -318,7 +327,7 @@ fn each_answer() -> (Text, Text?) {
 test "on plain lines, only y or yes accepts a capped plan" with scenarios {
   with_north(() => {
     (answer, accepted) = each_answer()
-    printed = session("1,1,{too_old},, ,1,ok,yes please,nope, {answer} ")
+    printed = session(january(4), "1,1,{too_old},, ,1,ok,yes please,nope, {answer} ")
     expect printed.count("Enter y or n.") == 6
     expect accepted_for_tuesday() == accepted
   })
@@ -326,7 +335,7 @@ test "on plain lines, only y or yes accepts a capped plan" with scenarios {
 
 test "a yes to one plan doesn't carry over to the next" with scenarios {
   with_north(() => {
-    printed = session("1,1,{too_old},y,3,n")
+    printed = session(january(4), "1,1,{too_old},y,3,n")
     expect printed.count("Accept this capped plan?") == 2
     expect accepted_for_tuesday() is none
   })
@@ -334,9 +343,9 @@ test "a yes to one plan doesn't carry over to the next" with scenarios {
 
 test "a change withdraws tomorrow's plan, even if the new one is never answered" with scenarios {
   with_north(() => {
-    _ = session("1,1,{lab()},60,120")
+    _ = session(january(4), "1,1,{lab()},60,120")
     change = each("1,1,{too_old}", "1,2,{too_old}", "1,5,3")
-    expect run_command(on_monday, input: lines(change)).exit_code == 1
+    expect run(january(4), change).exit_code == 1
     expect accepted_for_tuesday() is none
   })
 }
@@ -344,10 +353,10 @@ test "a change withdraws tomorrow's plan, even if the new one is never answered"
 test "correcting an older day doesn't replace the plan of a day that's been entered"
     with scenarios {
   with_north(() => {
-    _ = session("1,1,{too_old},y")
-    _ = session("1,1,{lab(mixed_liquor: "4000")},60,132,y", on_tuesday)
+    _ = session(january(4), "1,1,{too_old},y")
+    _ = session(january(5), "1,1,{lab(mixed_liquor: "4000")},60,132,y")
 
-    printed = session("1,1,,2500,,,,,,y")
+    printed = session(january(4), "1,1,,2500,,,,,,y")
     expect accepted_for_tuesday() == "132 minutes"
     expect printed.contains("""
       Capped: 107 minutes would be more than 10% below today's 120.
@@ -360,23 +369,23 @@ test "correcting an older day doesn't replace the plan of a day that's been ente
 test "a change on an older date withdraws the later plan that came from it" with scenarios {
   with_north(() => {
     // A slip of an extra 0 on Saturday makes Monday's plan waste more, when it should waste less.
-    on_saturday = "--date 2027-01-02"
-    _ = session("1,1,{lab(mixed_liquor: "25000")},60,120,n", on_saturday)
-    _ = session("1,1,{lab(mixed_liquor: "2500")},60,120,y")
+    _ = session(january(2), "1,1,{lab(mixed_liquor: "25000")},60,120,n")
+    _ = session(january(4), "1,1,{lab(mixed_liquor: "2500")},60,120,y")
     expect accepted_for_tuesday() == "132 minutes"
 
-    printed = session(each("1,1,,2500,,,,,,n", "1,5,100,n"), on_saturday)
+    printed = session(january(2), each("1,1,,2500,,,,,,n", "1,5,100,n"))
     expect accepted_for_tuesday() is none
     expect printed.contains("The plan for 2027-01-05 is withdrawn, as it came from what")
-    expect session("1,3,y").contains("Accepted: run the pump for 108 minutes on 2027-01-05.")
+    expect session(january(4), "1,3,y")
+      .contains("Accepted: run the pump for 108 minutes on 2027-01-05.")
   })
 }
 
 test "a day that's more than ten percent from the one before is pointed out" with scenarios {
   with_north(() => {
-    _ = session("1,1,{lab()},60,120")
-    expect not session("1,1,{lab(volume: "")},30,264", on_tuesday).contains(save_anyway)
-    expect session("1,1,,,,,,60,12,y,n", on_tuesday).contains("""
+    _ = session(january(4), "1,1,{lab()},60,120")
+    expect not session(january(5), "1,1,{lab(volume: "")},30,264").contains(save_anyway)
+    expect session(january(5), "1,1,,,,,,60,12,y,n").contains("""
       Waste pump minutes that day [264]:
       This entry wastes 12 m³. The wasting differs by more than 10% from:
         120 m³ on 2027-01-04
@@ -387,21 +396,14 @@ test "a day that's more than ten percent from the one before is pointed out" wit
   })
 }
 
-// Runs a session on this day of January 2027.
-fn session_on(day: Int, answers: Str) -> Text {
-  session(answers, "--date 2027-01-{day.zero_pad(2)}")
-}
-
-fn january(day: Int) -> time.Date { days_ago(4 - day) }
-
 fn saved_north() -> basin.Basin { plant.load("wasting.json").basins[0] }
 
 // Runs a scene in which North's target is 10 days, Friday the 8th has 120 minutes, and its capped
 // plan of 132 has been accepted.
 fn after_friday(scene: fn()) {
   with_north(() => {
-    _ = session("1,5,10")
-    expect not session_on(8, "1,1,{lab()},60,120,y").contains(save_anyway)
+    _ = session(january(4), "1,5,10")
+    expect not session(january(8), "1,1,{lab()},60,120,y").contains(save_anyway)
     expect saved_north().planned_for(january(9)) == 132
     scene()
   })
@@ -409,7 +411,7 @@ fn after_friday(scene: fn()) {
 
 test "a no to a doubtful entry asks for just the pump again" with scenarios {
   after_friday(() => {
-    printed = session_on(11, "1,1,{lab()},60,1200,n,60,120,y")
+    printed = session(january(11), "1,1,{lab()},60,1200,n,60,120,y")
     expect printed.contains("""
       This entry wastes 1200 m³. The wasting differs by more than 10% from:
         120 m³ on 2027-01-08
@@ -428,7 +430,7 @@ test "a no to a doubtful entry asks for just the pump again" with scenarios {
 test "a yes saves a doubtful entry, and doesn't accept its capped plan" with scenarios {
   after_friday(() => {
     accepts = each(true, false)
-    printed = session_on(11, "1,1,{lab()},60,1200,,ok,y,{if accepts { "y" } else { "n" }}")
+    printed = session(january(11), "1,1,{lab()},60,1200,,ok,y,{if accepts { "y" } else { "n" }}")
     expect printed.count("Enter y or n.") == 2
     expect printed.contains("below today's 1200.\nAccept this capped plan? [y/n]")
     expect saved_north().entry_on(january(11))?.pump_minutes == 1200
@@ -440,7 +442,7 @@ test "input that ends before a doubtful entry is settled saves nothing" with sce
   after_friday(() => {
     before = read_file("wasting.json")
     answers = "1,1,{lab()},60,1200{each("", ",", ",n", ",n,60", ",n,60,1200")}"
-    expect run_command("--date 2027-01-11", input: lines(answers)).exit_code == 1
+    expect run(january(11), answers).exit_code == 1
     expect read_file("wasting.json") == before
   })
 }
@@ -449,16 +451,16 @@ test "exactly ten percent from the last entry is saved unasked, and more isn't" 
   after_friday(() => {
     (pump, questions) =
       each(("60,108", 0), ("60,132", 0), ("60,107", 1), ("60,133", 1), ("6,120", 1))
-    printed = session_on(11, "1,1,{lab()},{pump},y,y")
+    printed = session(january(11), "1,1,{lab()},{pump},y,y")
     expect printed.count(save_anyway) == questions and printed.contains("Saved the readings")
   })
 }
 
 test "a day that's filled in is compared with both sides, in one question" with scenarios {
   with_north(() => {
-    _ = session("1,5,10")
-    _ = session_on(4, "1,1,{lab()},60,120,y")
-    expect session_on(6, "1,1,{lab()},60,145,y,y").count(save_anyway) == 1
+    _ = session(january(4), "1,5,10")
+    _ = session(january(4), "1,1,{lab()},60,120,y")
+    expect session(january(6), "1,1,{lab()},60,145,y,y").count(save_anyway) == 1
 
     (count, named) = each(
       (132, ""),
@@ -466,20 +468,20 @@ test "a day that's filled in is compared with both sides, in one question" with 
       (100, "  120 m³ on 2027-01-04\n  145 m³ on 2027-01-06\n"),
     )
 
-    printed = session_on(5, "1,1,{lab()},60,{count},y")
+    printed = session(january(5), "1,1,{lab()},60,{count},y")
     expect printed.count(save_anyway) == if named == "" { 0 } else { 1 }
     expect named == "" or printed.contains("from:\n{named}{save_anyway}")
     expect saved_north().entry_on(january(5))?.pump_minutes == count
 
-    expect not session_on(5, "1,1,,3100,,,,,").contains(save_anyway)
+    expect not session(january(5), "1,1,,3100,,,,,").contains(save_anyway)
     expect saved_north().entry_on(january(5))?.mixed_liquor == 3100
   })
 }
 
 test "after a no, a correction offers the saved pump again, and not the slip" with scenarios {
   after_friday(() => {
-    _ = session_on(11, "1,1,{lab()},60,200,y,y")
-    printed = session_on(11, "1,1,,3100,,,,6,2,n,600,,n,,,y")
+    _ = session(january(11), "1,1,{lab()},60,200,y,y")
+    printed = session(january(11), "1,1,,3100,,,,6,2,n,600,,n,,,y")
     expect printed.count("an hour [60]:\nWaste pump minutes that day [200]:") == 3
     expect printed.count(save_anyway) == 2
     expect saved_north().entry_on(january(11))
@@ -489,10 +491,10 @@ test "after a no, a correction offers the saved pump again, and not the slip" wi
 
 test "an entry isn't saved beside a neighbor that another console added meanwhile" with scenarios {
   with_north(() => {
-    slow = start_command(on_tuesday)
+    slow = start_command(on(january(5)))
     slow.type_text(lines("1,1,{lab()},60"))
     expect becomes_true(1s, () => slow.stdout().contains("Waste pump minutes"))
-    _ = session("1,1,{lab()},60,120")
+    _ = session(january(4), "1,1,{lab()},60,120")
     saved = read_file("wasting.json")
 
     slow.type_text(lines("1200"))
@@ -506,7 +508,7 @@ test "an entry isn't saved beside a neighbor that another console added meanwhil
 test "the minutes offered for a changed flow are saved unasked, and the plan stays" with scenarios {
   after_friday(() => {
     (flow, offered) = each((90, 88), (61, 129), (50, 158), (60, 132), (5, 1440))
-    printed = session_on(9, "1,1,{lab()},{flow},,y")
+    printed = session(january(9), "1,1,{lab()},{flow},,y")
     expect printed.contains("that day [{offered}]:\nSaved the readings for 2027-01-09.")
     expect printed.contains("The accepted plan is") == (flow != 60)
     expect saved_north().entry_on(january(9))?.pump_minutes == offered
@@ -516,15 +518,16 @@ test "the minutes offered for a changed flow are saved unasked, and the plan sta
 
 test "the minutes offered for a falling plan don't fall too far" with scenarios {
   with_north(() => {
-    _ = session("1,5,20")
-    expect session("1,1,{lab()},60,120,y").contains("Accepted: run the pump for 108 minutes")
-    expect session("1,1,{lab()},70,,y", on_tuesday).contains("that day [93]:\nSaved the readings")
+    _ = session(january(4), "1,5,20")
+    expect session(january(4), "1,1,{lab()},60,120,y")
+      .contains("Accepted: run the pump for 108 minutes")
+    expect session(january(5), "1,1,{lab()},70,,y").contains("that day [93]:\nSaved the readings")
   })
 }
 
 test "a pump that's too slow is offered nothing, and told why" with scenarios {
   after_friday(() => {
-    expect session_on(9, "1,1,{lab()},4,,1440,y,y").contains("""
+    expect session(january(9), "1,1,{lab()},4,,1440,y,y").contains("""
       The accepted plan is 132 minutes at 60 m³ an hour.
       At 4 m³ an hour, no minutes are offered, since none would waste
       within 10% of the day before's 120 m³.
@@ -539,9 +542,10 @@ test "a pump that's too slow is offered nothing, and told why" with scenarios {
 
 test "a pump that's too fast is offered nothing, and told why" with scenarios {
   with_north(() => {
-    _ = session("1,5,10")
-    expect session("1,1,{lab()},60,5,y").contains("Accepted: run the pump for 5 minutes")
-    expect session("1,1,{lab()},120,3,y,y", on_tuesday).contains("""
+    _ = session(january(4), "1,5,10")
+    expect session(january(4), "1,1,{lab()},60,5,y")
+      .contains("Accepted: run the pump for 5 minutes")
+    expect session(january(5), "1,1,{lab()},120,3,y,y").contains("""
       At 120 m³ an hour, no minutes are offered, since none would waste
       within 10% of the day before's 5 m³.
       2 minutes would waste 4 m³, and 3 minutes would waste 6 m³.
@@ -552,7 +556,7 @@ test "a pump that's too fast is offered nothing, and told why" with scenarios {
 
 test "after a no, the minutes are worked out from the plan again" with scenarios {
   after_friday(() => {
-    printed = session_on(9, "1,1,{lab()},4,120,n,90,880,n,50,15,n,,,y")
+    printed = session(january(9), "1,1,{lab()},4,120,n,90,880,n,50,15,n,,,y")
     expect printed.count("Waste pump flow, m³ an hour [60]:") == 4
     for offered in [88, 158, 132] { expect printed.count("that day [{offered}]:") == 1 }
     expect saved_north().entry_on(january(9))
@@ -562,8 +566,8 @@ test "after a no, the minutes are worked out from the plan again" with scenarios
 
 test "a day that's already entered offers its own minutes at any flow" with scenarios {
   after_friday(() => {
-    _ = session_on(9, "1,1,{lab()},60,125,y")
-    printed = session_on(9, "1,1,{lab()},90,,y,y")
+    _ = session(january(9), "1,1,{lab()},60,125,y")
+    printed = session(january(9), "1,1,{lab()},90,,y,y")
     expect printed.contains("an hour [60]:\nWaste pump minutes that day [125]:\nThis entry wastes")
   })
 }
@@ -587,7 +591,7 @@ fn withdrawn(printed: Str) -> List<Int> {
 // Runs a scene in which Friday's schedule of 132, 145 and 146 minutes has been accepted.
 fn after_weekend(scene: fn()) {
   after_friday(() => {
-    _ = session_on(8, "1,6,,y")
+    _ = session(january(8), "1,6,,y")
     expect plans() == [(9, 132), (10, 145), (11, 146)]
     scene()
   })
@@ -596,7 +600,7 @@ fn after_weekend(scene: fn()) {
 test "a capped schedule is asked about once, and the week lists its days from today on"
     with scenarios {
   after_friday(() => {
-    printed = session_on(8, "1,6,1,8,2.5,3,,y")
+    printed = session(january(8), "1,6,1,8,2.5,3,,y")
     expect printed.contains("  6. Schedule several days ahead\n  7. Set the pump timer's step\n")
     expect printed.count("2 to 7 [3]:\nEnter a whole number from 2 to 7.") == 3
     expect printed.contains("""
@@ -610,21 +614,21 @@ test "a capped schedule is asked about once, and the week lists its days from to
       Accepted: run the pump as scheduled for 3 days.
       North
       """)
-    expect session_on(8, "1,4").contains("""
+    expect session(january(8), "1,4").contains("""
       The accepted plan for 2027-01-09 is 132 minutes.
       The accepted plan for 2027-01-10 is 145 minutes.
       The accepted plan for 2027-01-11 is 146 minutes.
       """)
-    expect session_on(10, "1,4").count("The accepted plan for") == 2
+    expect session(january(10), "1,4").count("The accepted plan for") == 2
   })
 }
 
 test "a no to a schedule, or no answer, changes nothing" with scenarios {
   after_friday(() => {
-    if each(true, false) { _ = session_on(8, "1,6,7,y") }
+    if each(true, false) { _ = session(january(8), "1,6,7,y") }
     before = read_file("wasting.json")
     (answers, exit_code) = each(("1,6,3,n", 0), ("1,6,3", 1), ("1,6", 1))
-    expect Int(run_command("--date 2027-01-08", input: lines(answers)).exit_code) == exit_code
+    expect Int(run(january(8), answers).exit_code) == exit_code
     expect read_file("wasting.json") == before and plans()[0] == (9, 132)
   })
 }
@@ -638,9 +642,9 @@ test "a schedule is only asked about if one of its days is capped" with scenario
       (10, 5, 3, "5 5 5", "never be uncapped.\nBelow 10 minutes"),
     )
 
-    _ = session("1,5,{target}")
-    _ = session_on(8, "1,1,{lab()},60,{today},n")
-    printed = session_on(8, "1,6,{length},y")
+    _ = session(january(4), "1,5,{target}")
+    _ = session(january(8), "1,1,{lab()},60,{today},n")
+    printed = session(january(8), "1,6,{length},y")
     expect printed.contains(ending)
     expect printed.count(accept_schedule) == if today == 146 { 0 } else { 1 }
     expect plans().map(plan => "{plan.1}").join(" ") == expected
@@ -649,20 +653,22 @@ test "a schedule is only asked about if one of its days is capped" with scenario
 
 test "when there's no plan, there's no schedule, and it says why" with scenarios {
   with_north(() => {
-    expect session("1,6").contains("so no schedule. Today's readings haven't been entered.\nNorth")
-    expect session("1,1,4000,,,,10000,60,120,6").contains("so no schedule. None of the last")
+    expect session(january(4), "1,6")
+      .contains("so no schedule. Today's readings haven't been entered.\nNorth")
+    expect session(january(4), "1,1,4000,,,,10000,60,120,6")
+      .contains("so no schedule. None of the last")
   })
 }
 
 test "a schedule isn't saved if any of its days has been entered" with scenarios {
   after_friday(() => {
-    _ = session_on(11, "1,1,{lab()},60,120,y")
+    _ = session(january(11), "1,1,{lab()},60,120,y")
     before = read_file("wasting.json")
-    expect session_on(8, "1,6,3")
+    expect session(january(8), "1,6,3")
       .contains("423 m³\n2027-01-11 has already been entered, so this schedule isn't saved.")
     expect read_file("wasting.json") == before
 
-    _ = session_on(8, "1,6,2,y")
+    _ = session(january(8), "1,6,2,y")
     expect plans() == [(9, 132), (10, 145), (12, 132)]
   })
 }
@@ -670,7 +676,7 @@ test "a schedule isn't saved if any of its days has been entered" with scenarios
 test "entering a scheduled day offers its minutes, and plans tomorrow afresh" with scenarios {
   after_weekend(() => {
     accepts = each(true, false)
-    printed = session_on(9, "1,1,{lab()},60,,{if accepts { "y" } else { "n" }}")
+    printed = session(january(9), "1,1,{lab()},60,,{if accepts { "y" } else { "n" }}")
     expect printed.contains("that day [132]:\nSaved the readings") and withdrawn(printed) == [11]
     expect printed.contains("above today's 132.\nAccept this capped plan?")
     expect plans() == if accepts { [(9, 132), (10, 145)] } else { [(9, 132)] }
@@ -679,7 +685,7 @@ test "entering a scheduled day offers its minutes, and plans tomorrow afresh" wi
 
 test "a new target withdraws a schedule, and tomorrow is planned again" with scenarios {
   after_weekend(() => {
-    printed = session_on(8, "1,5,20,y")
+    printed = session(january(8), "1,5,20,y")
     expect withdrawn(printed) == [10, 11]
     expect printed.contains("Accept this capped plan? [y/n]\nAccepted: run the pump for 108")
     expect plans() == [(9, 108)]
@@ -688,21 +694,21 @@ test "a new target withdraws a schedule, and tomorrow is planned again" with sce
 
 test "tomorrow is named as withdrawn if it can't be planned again" with scenarios {
   after_weekend(() => {
-    expect withdrawn(session_on(9, each("1,5,20", "1,7,5", "1,2,,3100,,,,,"))) == [10, 11]
+    expect withdrawn(session(january(9), each("1,5,20", "1,7,5", "1,2,,3100,,,,,"))) == [10, 11]
     expect plans() == [(9, 132)]
   })
 }
 
 test "correcting the minutes that a schedule started from withdraws today too" with scenarios {
   after_weekend(() => {
-    expect withdrawn(session_on(9, "1,2,,,,,,,121")) == [9, 10, 11]
+    expect withdrawn(session(january(9), "1,2,,,,,,,121")) == [9, 10, 11]
     expect plans() == []
   })
 }
 
 test "correcting the flow that a schedule started from withdraws today too" with scenarios {
   after_weekend(() => {
-    expect withdrawn(session_on(9, "1,2,,,,,,61,")) == [9, 10, 11]
+    expect withdrawn(session(january(9), "1,2,,,,,,61,")) == [9, 10, 11]
     expect plans() == []
   })
 }
@@ -710,7 +716,7 @@ test "correcting the flow that a schedule started from withdraws today too" with
 // Runs a scene in which Friday has 180 minutes at flow 30, and its plan of 198 has been accepted.
 fn after_slow_friday(scene: fn()) {
   with_north(() => {
-    _ = session_on(8, "1,5,10,1,{lab()},30,180,y")
+    _ = session(january(8), "1,5,10,1,{lab()},30,180,y")
     expect plans() == [(9, 198)]
     scene()
   })
@@ -719,61 +725,62 @@ fn after_slow_friday(scene: fn()) {
 test "correcting yesterday's flow or minutes withdraws today's plan, and says so" with scenarios {
   after_slow_friday(() => {
     (pump, flow) = each(("60,", 60), (",181", 30))
-    expect withdrawn(session_on(9, "1,2,,,,,,{pump}")) == [9] and plans() == []
-    expect session_on(9, "1,1,{lab()},{flow},180,y").contains("Waste pump minutes that day:\n")
+    expect withdrawn(session(january(9), "1,2,,,,,,{pump}")) == [9] and plans() == []
+    expect session(january(9), "1,1,{lab()},{flow},180,y")
+      .contains("Waste pump minutes that day:\n")
   })
 }
 
 test "the plan for today isn't named once today has been entered" with scenarios {
   after_slow_friday(() => {
-    _ = session_on(9, "1,1,{lab()},30,,y")
-    expect withdrawn(session_on(9, "1,2,,,,,,31,,y")) == [] and plans() == [(10, 217)]
+    _ = session(january(9), "1,1,{lab()},30,,y")
+    expect withdrawn(session(january(9), "1,2,,,,,,31,,y")) == [] and plans() == [(10, 217)]
   })
 }
 
 test "correcting only yesterday's lab result keeps today's plan" with scenarios {
   after_slow_friday(() => {
-    expect withdrawn(session_on(9, "1,2,,3100,,,,,")) == []
-    expect session_on(9, "1,1,{lab()},30,,y").contains("Waste pump minutes that day [198]:")
+    expect withdrawn(session(january(9), "1,2,,3100,,,,,")) == []
+    expect session(january(9), "1,1,{lab()},30,,y").contains("Waste pump minutes that day [198]:")
   })
 }
 
 test "planning tomorrow again keeps a schedule after a yes, and none after a no" with scenarios {
   after_weekend(() => {
     before = read_file("wasting.json")
-    expect withdrawn(session_on(8, "1,3,y")) == [] and read_file("wasting.json") == before
-    expect withdrawn(session_on(8, "1,3,n")) == [10, 11] and plans() == []
+    expect withdrawn(session(january(8), "1,3,y")) == [] and read_file("wasting.json") == before
+    expect withdrawn(session(january(8), "1,3,n")) == [10, 11] and plans() == []
   })
 }
 
 test "a plan with other minutes doesn't keep the days that stepped from the old ones"
     with scenarios {
   after_weekend(() => {
-    expect withdrawn(session_on(10, "1,5,20")) == [11]
-    expect withdrawn(session_on(8, "1,3,y")) == [10] and plans() == [(9, 108)]
+    expect withdrawn(session(january(10), "1,5,20")) == [11]
+    expect withdrawn(session(january(8), "1,3,y")) == [10] and plans() == [(9, 108)]
   })
 }
 
 test "keeping every value of a day, the target or the step keeps a schedule" with scenarios {
   with_north(() => {
-    _ = session_on(7, "1,5,10,1,{lab()},60,120,y")
-    _ = session_on(8, "1,1,{lab()},60,120,y,6,3,y")
+    _ = session(january(7), "1,5,10,1,{lab()},60,120,y")
+    _ = session(january(8), "1,1,{lab()},60,120,y,6,3,y")
     before = read_file("wasting.json")
 
     for kept in ["2,,,,,,,", "1,,,,,,,", "1,{lab(volume: "4000.0")},60,120", "5,", "5,10", "7,"] {
-      printed = session_on(8, "1,{kept},4")
+      printed = session(january(8), "1,{kept},4")
       expect printed.contains("]:\n{nothing_changed}\nNorth\n  1. Enter")
       expect printed.count("The accepted plan for") == 4 and read_file("wasting.json") == before
     }
 
     expect plans() == [(8, 132), (9, 132), (10, 145), (11, 146)]
-    expect withdrawn(session_on(8, "1,2,,3100,,,,,,y")) == [10, 11]
+    expect withdrawn(session(january(8), "1,2,,3100,,,,,,y")) == [10, 11]
   })
 }
 
 test "a shorter schedule replaces all of the one that was made that day" with scenarios {
   after_weekend(() => {
-    expect withdrawn(session_on(8, "1,6,2,y")) == [11] and plans() == [(9, 132), (10, 145)]
+    expect withdrawn(session(january(8), "1,6,2,y")) == [11] and plans() == [(9, 132), (10, 145)]
   })
 }
 
@@ -790,7 +797,7 @@ fn pump_only_days() -> List<(Int, Int)> {
 
 test "a yes on Monday records the weekend, and Monday is offered its minutes" with scenarios {
   after_weekend(() => {
-    printed = session_on(11, "1,1,,y,{lab()},60,,4")
+    printed = session(january(11), "1,1,,y,{lab()},60,,4")
     expect printed.contains("""
       Scheduled since the last entry:
         Saturday  2027-01-09  132 minutes at 60 m³ an hour
@@ -811,7 +818,7 @@ test "a yes on Monday records the weekend, and Monday is offered its minutes" wi
 
 test "after a yes, another flow is offered the minutes for the scheduled volume" with scenarios {
   after_weekend(() => {
-    expect session_on(11, "1,1,y,{lab()},90,").contains("that day [97]:\nSaved the readings")
+    expect session(january(11), "1,1,y,{lab()},90,").contains("that day [97]:\nSaved the readings")
   })
 }
 
@@ -819,19 +826,19 @@ test "neither answer about the weekend is saved without the readings" with scena
   after_weekend(() => {
     before = read_file("wasting.json")
     answers = each("1,1", "1,1,{each("y", "n")}{each("", ",4000,3000", ",{lab()},60,1200")}")
-    expect run_command("--date 2027-01-11", input: lines(answers)).exit_code == 1
+    expect run(january(11), answers).exit_code == 1
     expect read_file("wasting.json") == before
   })
 }
 
 test "a no on Monday records nothing, and withdraws the schedule" with scenarios {
   after_weekend(() => {
-    printed = session_on(11, "1,1,n,{lab()},60,146,n,60,120,y")
+    printed = session(january(11), "1,1,n,{lab()},60,146,n,60,120,y")
     expect printed.count("Waste pump minutes that day:") == 2 and printed.count(save_anyway) == 1
     expect printed.contains("from:\n  120 m³ on 2027-01-08\n{save_anyway}")
     expect withdrawn(printed) == [9, 10, 11] and plans() == [(12, 132)]
     expect saved_north().record_on(january(each(9, 10))) is none
-    expect not session_on(11, "1,2,{lab()},60,120,y").contains(did_it_run)
+    expect not session(january(11), "1,2,{lab()},60,120,y").contains(did_it_run)
   })
 }
 
@@ -839,22 +846,22 @@ test "entering Sunday first asks about Saturday alone, and keeps Monday if it ra
     with scenarios {
   after_weekend(() => {
     (sunday, named, offer) = each(("", 0, " [146]"), ("140", 1, ""))
-    printed = session_on(11, "1,2,y,{lab()},60,{sunday}")
+    printed = session(january(11), "1,2,y,{lab()},60,{sunday}")
     expect printed.contains(
       "entry:\n  Saturday  2027-01-09  132 minutes at 60 m³ an hour\n{did_it_run}"
     )
     expect printed.contains("that day [145]:\nSaved the readings")
     expect withdrawn(printed) == List.filled(named, 11)
 
-    monday = session_on(11, "1,1,{lab()},60,146")
+    monday = session(january(11), "1,1,{lab()},60,146")
     expect not monday.contains(did_it_run) and monday.contains("that day{offer}:\nSaved")
   })
 }
 
 test "a pump-only day offers its pump but no lab result, and becomes a full entry" with scenarios {
   after_weekend(() => {
-    _ = session_on(11, "1,1,y,{lab()},60,")
-    printed = session_on(11, "1,2,{lab(volume: "")},,")
+    _ = session(january(11), "1,1,y,{lab()},60,")
+    printed = session(january(11), "1,2,{lab(volume: "")},,")
     expect printed.contains("""
       Aeration volume, m³ [4000]:
       Mixed-liquor solids, mg/L:
@@ -874,10 +881,10 @@ test "a pump-only day offers its pump but no lab result, and becomes a full entr
 
 test "nothing is planned from a pump-only day, or saved over one" with scenarios {
   after_weekend(() => {
-    _ = session_on(11, "1,1,y,{lab()},60,")
+    _ = session(january(11), "1,1,y,{lab()},60,")
     before = read_file("wasting.json")
-    expect session_on(9, "1,3,6").count("Today's readings haven't been entered.") == 2
-    expect session_on(8, "1,3,6,").count("2027-01-09 has already been entered, so this") == 2
+    expect session(january(9), "1,3,6").count("Today's readings haven't been entered.") == 2
+    expect session(january(8), "1,3,6,").count("2027-01-09 has already been entered, so this") == 2
     expect read_file("wasting.json") == before
   })
 }
@@ -885,8 +892,8 @@ test "nothing is planned from a pump-only day, or saved over one" with scenarios
 test "correcting a schedule's start withdraws its recorded days, and keeps their records"
     with scenarios {
   after_weekend(() => {
-    _ = session_on(11, "1,1,y,{lab()},60,")
-    printed = session_on(8, "1,1,,,,,,,100,y")
+    _ = session(january(11), "1,1,y,{lab()},60,")
+    printed = session(january(8), "1,1,,,,,,,100,y")
     expect printed.contains("from:\n  132 m³ on 2027-01-09\n{save_anyway}")
 
     // Friday is also one of the seven days that Tuesday's plan came from.
@@ -898,7 +905,7 @@ test "correcting a schedule's start withdraws its recorded days, and keeps their
 test "coming back after a schedule has ended records it, and leaves the gap blank" with scenarios {
   after_weekend(() => {
     (minutes, doubts) = each(("146", 0), ("120,y", 1))
-    printed = session_on(13, "1,1,y,{lab()},60,{minutes},y")
+    printed = session(january(13), "1,1,y,{lab()},60,{minutes},y")
     expect printed.contains("Monday    2027-01-11  146 minutes at 60 m³ an hour\n{did_it_run}")
     expect printed.contains("Waste pump minutes that day:")
     expect printed.count(save_anyway) == doubts
@@ -910,8 +917,8 @@ test "coming back after a schedule has ended records it, and leaves the gap blan
 
 test "a schedule that's cut down to one day is still asked about" with scenarios {
   after_weekend(() => {
-    _ = session_on(9, "1,5,20")
-    expect session_on(11, "1,1,y,{lab()},60,132,y").contains(did_it_run)
+    _ = session(january(9), "1,5,20")
+    expect session(january(11), "1,1,y,{lab()},60,132,y").contains(did_it_run)
     expect pump_only_days() == [(9, 132)]
   })
 }
@@ -924,7 +931,7 @@ const older_file = `{"basins":[{"name":"North","target_age":10.000,"days":{"2027
 test "an older file loads, and its plan for one day isn't asked about" with scenarios {
   with_north(() => {
     write_file("wasting.json", older_file)
-    printed = session_on(11, "1,1,{lab()},60,120,y")
+    printed = session(january(11), "1,1,{lab()},60,120,y")
     expect not printed.contains(did_it_run) and printed.contains("that day:\nSaved the readings")
     expect plans() == [(9, 132), (12, 132)] and pump_only_days() == []
   })
@@ -932,23 +939,24 @@ test "an older file loads, and its plan for one day isn't asked about" with scen
 
 test "each basin keeps its own step, which is 1, 5, 10 or 15" with scenarios {
   with_north(() => {
-    _ = session("2,South,8")
-    printed = session("1,7,0,7,2.5,-5,20,five,5")
+    _ = session(january(4), "2,South,8")
+    printed = session(january(4), "1,7,0,7,2.5,-5,20,five,5")
     expect printed.contains("  7. Set the pump timer's step\n  8. Back to the basins\n")
     expect printed.count("Pump timer's step, minutes [1]:\nEnter 1, 5, 10 or 15.") == 6
     expect printed.contains("The timer's step for North is 5 minutes.")
-    expect session("1,7,").contains("[5]:\n{nothing_changed}")
-    expect session("2,7,").contains("[1]:\n{nothing_changed}")
+    expect session(january(4), "1,7,").contains("[5]:\n{nothing_changed}")
+    expect session(january(4), "2,7,").contains("[1]:\n{nothing_changed}")
 
     step = each(1, 10, 15)
-    expect session("1,7,{step}").contains("North is {step.with_noun("minute", "minutes")}.")
+    expect session(january(4), "1,7,{step}")
+      .contains("North is {step.with_noun("minute", "minutes")}.")
     expect saved_north().timer_step == step
   })
 }
 
 test "a new step withdraws plans, even if the new plan is never answered" with scenarios {
   after_weekend(() => {
-    outcome = run_command("--date 2027-01-08", input: lines("1,7,{each(5, 10)}"))
+    outcome = run(january(8), "1,7,{each(5, 10)}")
     expect outcome.exit_code == 1 and withdrawn(outcome.stdout) == [10, 11] and plans() == []
   })
 }
@@ -957,7 +965,7 @@ test "a file from before there were steps has a step of 1, and shows none" with 
   with_north(() => {
     write_file("wasting.json", older_file)
     expect saved_north().timer_step == 1
-    printed = session_on(8, "1,3,y,6,3,y")
+    printed = session(january(8), "1,3,y,6,3,y")
     expect printed.contains("Accepted: run the pump for 132 minutes")
     expect plans() == [(9, 132), (10, 145), (11, 146)]
     expect not printed.contains("Timer step") and not printed.contains("can't be set")
@@ -967,7 +975,7 @@ test "a file from before there were steps has a step of 1, and shows none" with 
 // Runs a scene in which North's target is 10 days, and its timer has this step.
 fn with_step(step: Int, scene: fn()) {
   with_north(() => {
-    _ = session("1,5,10,7,{step}")
+    _ = session(january(4), "1,5,10,7,{step}")
     scene()
   })
 }
@@ -980,7 +988,7 @@ test "a plan that's only rounded to the step is accepted unasked" with scenarios
   )
 
   with_step(step, () => {
-    printed = session_on(8, "1,1,{lab()},{pump}")
+    printed = session(january(8), "1,1,{lab()},{pump}")
     expect printed.contains("Target needs  {needed} minutes")
     expect printed.contains("Timer step    {step} minutes\n")
     expect printed.contains("%)\nAccepted: run the pump for {planned} minutes on 2027-01-09.")
@@ -992,14 +1000,14 @@ const why_not_rounded =
 
 test "a fall isn't rounded down to under ten steps, so the pump can rise again" with scenarios {
   with_step(15, () => {
-    expect session_on(8, "1,1,{lab()},60,150").contains("""
+    expect session(january(8), "1,1,{lab()},60,150").contains("""
         Tomorrow      146 minutes, 146.0 m³ (down 2.7%)
       The timer can't be set to 146 minutes, as its step is 15.
       {why_not_rounded}
       Accepted: run the pump for 146 minutes on 2027-01-09.
       """)
 
-    saturday = session_on(9, "1,1,{lab(mixed_liquor: "3400")},60,146")
+    saturday = session(january(9), "1,1,{lab(mixed_liquor: "3400")},60,146")
     expect saturday.contains("Target needs  157.3 minutes")
     expect saturday.contains("(up 2.7%)\nAccepted: run the pump for 150 minutes on 2027-01-10.")
   })
@@ -1007,7 +1015,7 @@ test "a fall isn't rounded down to under ten steps, so the pump can rise again" 
 
 test "a fall from exactly ten steps is planned in whole minutes" with scenarios {
   with_step(10, () => {
-    printed = session_on(8, "1,5,15,1,{lab()},60,100")
+    printed = session(january(8), "1,5,15,1,{lab()},60,100")
     expect printed.contains("Target needs  93.3 minutes")
     expect printed.contains("""
       The timer can't be set to 93 minutes, as its step is 10.
@@ -1019,7 +1027,7 @@ test "a fall from exactly ten steps is planned in whole minutes" with scenarios 
 
 test "a scheduled day isn't rounded down to under ten steps" with scenarios {
   with_step(15, () => {
-    expect session_on(8, "1,1,{lab()},60,165,y,6,3,y").contains("""
+    expect session(january(8), "1,1,{lab()},60,165,y,6,3,y").contains("""
         Saturday  2027-01-09  150 minutes  150 m³  capped: at most 10% below 165
         Sunday    2027-01-10  146 minutes  146 m³
         Monday    2027-01-11  146 minutes  146 m³
@@ -1034,7 +1042,7 @@ test "a scheduled day isn't rounded down to under ten steps" with scenarios {
 
 test "a schedule is in whole steps, and is recorded and offered so" with scenarios {
   with_step(5, () => {
-    printed = session_on(8, "1,1,{lab()},60,120,y,6,3,y")
+    printed = session(january(8), "1,1,{lab()},60,120,y,6,3,y")
     expect printed.contains("capped plan? [y/n]\nAccepted: run the pump for 130 minutes")
     expect printed.contains("""
         Timer step    5 minutes
@@ -1046,7 +1054,7 @@ test "a schedule is in whole steps, and is recorded and offered so" with scenari
       {accept_schedule}
       """)
 
-    monday = session_on(11, "1,1,y,{lab()},60,")
+    monday = session(january(11), "1,1,y,{lab()},60,")
     expect monday.contains("""
         Saturday  2027-01-09  130 minutes at 60 m³ an hour
         Sunday    2027-01-10  140 minutes at 60 m³ an hour
@@ -1058,9 +1066,9 @@ test "a schedule is in whole steps, and is recorded and offered so" with scenari
 
 test "the minutes offered for a changed flow are in whole steps" with scenarios {
   with_step(5, () => {
-    _ = session_on(8, "1,1,{lab()},60,120,y")
+    _ = session(january(8), "1,1,{lab()},60,120,y")
     (flow, offered) = each((60, 130), (62, 125), (90, 85))
-    printed = session_on(9, "1,1,{lab()},{flow},,y")
+    printed = session(january(9), "1,1,{lab()},{flow},,y")
     expect printed.contains("that day [{offered}]:\nSaved the readings")
     expect not printed.contains("can't be set")
   })
@@ -1068,8 +1076,8 @@ test "the minutes offered for a changed flow are in whole steps" with scenarios 
 
 test "if no step is within ten percent at a changed flow, the offer says so" with scenarios {
   with_step(15, () => {
-    _ = session_on(8, "1,1,{lab()},60,120,y")
-    expect session_on(9, "1,1,{lab()},200,,y").contains("""
+    _ = session(january(8), "1,1,{lab()},60,120,y")
+    expect session(january(9), "1,1,{lab()},200,,y").contains("""
       At 200 m³ an hour, run the pump for 36 minutes.
       The timer can't be set to 36 minutes, as its step is 15.
       Waste pump minutes that day [36]:
@@ -1088,10 +1096,10 @@ fn warned_of_offer(printed: Str, offered: Int, step: Int) -> Bool {
 
 test "a wobbling flow meter doesn't walk the pump down" with scenarios {
   with_step(15, () => {
-    _ = session_on(8, "1,5,9.5,1,{lab()},60,150")
+    _ = session(january(8), "1,5,9.5,1,{lab()},60,150")
     week = [(61, 147), (60, 150), (61, 147), (59, 150), (62, 142), (59, 150), (62, 142)]
     for at, (flow, offered) in week {
-      printed = session_on(9 + at, "1,1,{lab()},{flow},,y")
+      printed = session(january(9 + at), "1,1,{lab()},{flow},,y")
       expect printed.contains("that day [{offered}]:\nSaved the readings")
       expect warned_of_offer(printed, offered, step: 15) == (offered != 150)
       expect printed.contains("Accepted: run the pump for 150 minutes")
@@ -1109,9 +1117,9 @@ test "under ten steps, a changed flow is offered whole minutes for an accepted c
   )
 
   with_step(15, () => {
-    expect session_on(8, "1,5,{target},1,{lab()},60,150,y")
+    expect session(january(8), "1,5,{target},1,{lab()},60,150,y")
       .contains("capped plan? [y/n]\nAccepted: run the pump for {planned} minutes")
-    printed = session_on(9, "1,1,{lab()},{flow},,y")
+    printed = session(january(9), "1,1,{lab()},{flow},,y")
     expect printed.contains("that day [{offered}]:\nSaved the readings")
     expect warned_of_offer(printed, offered, step: 15) == is_warned
   })
@@ -1120,8 +1128,8 @@ test "under ten steps, a changed flow is offered whole minutes for an accepted c
 test "a plan from before the step was set is still offered at the same flow" with scenarios {
   after_friday(() => {
     warning = "The timer can't be set to 132 minutes, as its step is 5."
-    expect session_on(9, "1,7,5,4").contains("2027-01-09 is 132 minutes.\n{warning}\n")
-    printed = session_on(9, "1,1,{lab()},60,,y")
+    expect session(january(9), "1,7,5,4").contains("2027-01-09 is 132 minutes.\n{warning}\n")
+    printed = session(january(9), "1,1,{lab()},60,,y")
     expect printed.contains("{warning}\nWaste pump minutes that day [132]:\nSaved the readings")
     expect printed.contains("capped plan? [y/n]\nAccepted: run the pump for 145 minutes")
     expect plans() == [(9, 132), (10, 145)]
@@ -1130,7 +1138,7 @@ test "a plan from before the step was set is still offered at the same flow" wit
 
 test "a new step withdraws a schedule, and tomorrow is planned again" with scenarios {
   after_weekend(() => {
-    printed = session_on(8, "1,7,5,y")
+    printed = session(january(8), "1,7,5,y")
     expect withdrawn(printed) == [10, 11] and plans() == [(9, 130)]
     expect printed.contains("Accept this capped plan? [y/n]\nAccepted: run the pump for 130")
   })
@@ -1138,12 +1146,12 @@ test "a new step withdraws a schedule, and tomorrow is planned again" with scena
 
 test "correcting Friday after Monday is entered keeps the weekend's record" with scenarios {
   after_weekend(() => {
-    expect session_on(11, "1,1,y,{lab()},60,").contains("that day [146]:\nSaved the readings")
-    friday = session_on(8, "1,1,,3100,,,,,")
+    expect session(january(11), "1,1,y,{lab()},60,").contains("that day [146]:\nSaved the readings")
+    friday = session(january(8), "1,1,,3100,,,,,")
     expect withdrawn(friday) == [12] and friday.contains("Plan for North on 2027-01-09")
     expect friday.contains("2027-01-09 has already been entered, so this plan isn't saved.")
 
-    monday = session_on(11, "1,4,3")
+    monday = session(january(11), "1,4,3")
     expect monday.contains("132  pump only\n") and monday.contains("145  pump only\n")
     expect pump_only_days() == [(9, 132), (10, 145)]
     expect monday.contains("Target needs  149.3 minutes")
@@ -1153,11 +1161,11 @@ test "correcting Friday after Monday is entered keeps the weekend's record" with
 
 test "correcting Friday before Monday is entered loses the weekend's record" with scenarios {
   after_weekend(() => {
-    friday = session_on(8, "1,1,,3100,,,,,,y")
+    friday = session(january(8), "1,1,,3100,,,,,,y")
     expect friday.contains("capped plan? [y/n]\nAccepted: run the pump for 132 minutes")
     expect withdrawn(friday) == [10, 11]
 
-    monday = session_on(11, "1,1,{lab()},60,146,y,4")
+    monday = session(january(11), "1,1,{lab()},60,146,y,4")
     expect not monday.contains(did_it_run)
     expect monday.contains("that day:\nThis entry wastes 146 m³.")
     expect monday.contains("from:\n  120 m³ on 2027-01-08\n{save_anyway}\nSaved the readings")
@@ -1167,9 +1175,9 @@ test "correcting Friday before Monday is entered loses the weekend's record" wit
 
 test "a scheduled day's first entry isn't a correction, even at another flow" with scenarios {
   after_weekend(() => {
-    saturday = session_on(10, "1,2,{lab()},59,132")
+    saturday = session(january(10), "1,2,{lab()},59,132")
     expect saturday.contains("that day [134]:\nSaved the readings") and withdrawn(saturday) == [11]
-    expect session_on(10, "1,1,{lab()},,")
+    expect session(january(10), "1,1,{lab()},,")
       .contains("an hour [59]:\nWaste pump minutes that day [145]:\nSaved the readings")
   })
 }
@@ -1177,11 +1185,11 @@ test "a scheduled day's first entry isn't a correction, even at another flow" wi
 test "whole minutes may leave the pump where no plan can move it, and a yes gets it out"
     with scenarios {
   with_step(15, () => {
-    friday = session_on(8, "1,1,{lab(mixed_liquor: "2790")},60,150")
+    friday = session(january(8), "1,1,{lab(mixed_liquor: "2790")},60,150")
     expect friday.contains("Target needs  135.4 minutes")
     expect friday.contains("(down 10.0%)\nAccepted: run the pump for 135 minutes on 2027-01-09.")
 
-    saturday = session_on(9, "1,1,{lab(mixed_liquor: "3400")},60,135,y")
+    saturday = session(january(9), "1,1,{lab(mixed_liquor: "3400")},60,135,y")
     expect saturday.contains("Target needs  151.7 minutes")
     expect saturday.contains("""
       so no plan can move the pump.
@@ -1189,7 +1197,7 @@ test "whole minutes may leave the pump where no plan can move it, and a yes gets
       Accepted: run the pump for 135 minutes on 2027-01-10.
       """)
 
-    sunday = session_on(10, "1,1,{lab(mixed_liquor: "3400")},60,150,y")
+    sunday = session(january(10), "1,1,{lab(mixed_liquor: "3400")},60,150,y")
     expect sunday.contains("{save_anyway}\nSaved the readings")
     expect sunday.contains("Target needs  157.1 minutes")
     expect sunday.contains("(no change)\nAccepted: run the pump for 150 minutes on 2027-01-11.")
@@ -1198,15 +1206,15 @@ test "whole minutes may leave the pump where no plan can move it, and a yes gets
 
 test "under ten minutes, an offer may be a slight rise after a cut" with scenarios {
   with_north(() => {
-    expect session_on(8, "1,5,100,1,{lab()},60,10,y")
+    expect session(january(8), "1,5,100,1,{lab()},60,10,y")
       .contains("capped plan? [y/n]\nAccepted: run the pump for 9 minutes")
-    expect session_on(9, "1,1,{lab()},67,,y").contains("that day [9]:\nSaved the readings")
+    expect session(january(9), "1,1,{lab()},67,,y").contains("that day [9]:\nSaved the readings")
   })
 }
 
 test "a schedule gives each warning once, and then each reason for not rounding" with scenarios {
   with_step(15, () => {
-    printed = session_on(8, "1,5,13.3,1,{lab()},60,119,y,6,3,y,4")
+    printed = session(january(8), "1,5,13.3,1,{lab()},60,119,y,6,3,y,4")
     expect printed.contains("Target needs  106.9 minutes")
     expect printed.contains("""
         Saturday  2027-01-09  108 minutes  108 m³  capped: at most 10% below 119
@@ -1232,13 +1240,14 @@ test "a schedule gives each warning once, and then each reason for not rounding"
 
 test "a schedule runs across a leap day" with scenarios {
   with_north(() => {
-    expect session("1,5,10,1,{lab()},60,120,y,6,3,y", "--date 2028-02-28").contains("""
-        Tuesday    2028-02-29  132 minutes  132 m³  capped: at most 10% above 120
-        Wednesday  2028-03-01  145 minutes  145 m³  capped: at most 10% above 132
-        Thursday   2028-03-02  146 minutes  146 m³
-      """)
+    expect session(Date { year: 2028, month: 2, day: 28 }, "1,5,10,1,{lab()},60,120,y,6,3,y")
+      .contains("""
+          Tuesday    2028-02-29  132 minutes  132 m³  capped: at most 10% above 120
+          Wednesday  2028-03-01  145 minutes  145 m³  capped: at most 10% above 132
+          Thursday   2028-03-02  146 minutes  146 m³
+        """)
 
-    thursday = session("1,1,y,{lab()},60,", "--date 2028-03-02")
+    thursday = session(Date { year: 2028, month: 3, day: 2 }, "1,1,y,{lab()},60,")
     expect thursday.contains("""
       Scheduled since the last entry:
         Tuesday    2028-02-29  132 minutes at 60 m³ an hour
@@ -1251,22 +1260,22 @@ test "a schedule runs across a leap day" with scenarios {
 
 test "a crash or a failing disk leaves the old readings or the new ones" with scenarios {
   with_north(() => {
-    _ = session("1,1,{lab()},60,120")
-    check_all_or_nothing(on_tuesday, input: lines("1,2,,0,,,,,"))
+    _ = session(january(4), "1,1,{lab()},60,120")
+    check_all_or_nothing(on(january(5)), input: lines("1,2,,0,,,,,"))
   })
 }
 
 test "a crash leaves all of a schedule or none, and the weekend only with its readings"
     with scenarios {
   after_weekend(() => {
-    (day, answers) = each(("08", "1,6,7,y"), ("11", "1,2,y,{lab()},60,"))
-    check_all_or_nothing("--date 2027-01-{day}", input: lines(answers))
+    (day, answers) = each((8, "1,6,7,y"), (11, "1,2,y,{lab()},60,"))
+    check_all_or_nothing(on(january(day)), input: lines(answers))
   })
 }
 
 test "a change that the disk has no room for is reported, and never called saved" with scenarios {
   with_north(() => {
-    _ = session("1,1,{too_old},n")
+    _ = session(january(4), "1,1,{too_old},n")
     before = read_file("wasting.json")
     scenarios.main_host().edit_disk((edit disk) => disk.free_bytes = 0)
 
@@ -1279,7 +1288,7 @@ test "a change that the disk has no room for is reported, and never called saved
       ("1,7,5", "The timer's step for"),
     )
 
-    outcome = run_command(on_monday, input: lines(answers))
+    outcome = run(january(4), answers)
     expect outcome.exit_code == 2 and not outcome.stdout.contains(success)
     expect read_file("wasting.json") == before
   })
@@ -1287,10 +1296,10 @@ test "a change that the disk has no room for is reported, and never called saved
 
 test "two consoles at once lose nothing in different basins" with scenarios {
   with_north(() => {
-    _ = session("2,South,12")
+    _ = session(january(4), "2,South,12")
     check_concurrent(
-      on_monday,
-      on_monday,
+      on(january(4)),
+      on(january(4)),
       first_input: lines("1,1,{lab()},60,120"),
       second_input: lines("2,1,{too_old},y"),
     )
@@ -1299,7 +1308,7 @@ test "two consoles at once lose nothing in different basins" with scenarios {
 
 test "a console doesn't overwrite a change that it hasn't seen" with scenarios {
   with_north(() => {
-    _ = session("1,1,{too_old},n")
+    _ = session(january(4), "1,1,{too_old},n")
     (start, question, rest) = each(
       ("1,1,9000", "Mixed-liquor", ",,,,,"),
       ("1,3", "Accept this capped plan?", "y"),
@@ -1308,10 +1317,10 @@ test "a console doesn't overwrite a change that it hasn't seen" with scenarios {
       ("1,1,4000", "Mixed-liquor", "5000,,,,,"),
     )
 
-    slow = start_command(on_monday)
+    slow = start_command(on(january(4)))
     slow.type_text(lines(start))
     expect becomes_true(1s, () => slow.stdout().contains(question))
-    _ = session("1,1,,3000,,,,,")
+    _ = session(january(4), "1,1,,3000,,,,,")
     saved = read_file("wasting.json")
 
     slow.type_text(lines(rest))
@@ -1325,12 +1334,12 @@ test "a console doesn't overwrite a change that it hasn't seen" with scenarios {
 test "a yes isn't saved for a schedule that another console changed meanwhile" with scenarios {
   after_weekend(() => {
     (day, start, question, rest) =
-      each(("08", "1,6,7", accept_schedule, "y"), ("11", "1,1", did_it_run, "y,{lab()},60,"))
+      each((8, "1,6,7", accept_schedule, "y"), (11, "1,1", did_it_run, "y,{lab()},60,"))
 
-    slow = start_command("--date 2027-01-{day}")
+    slow = start_command(on(january(day)))
     slow.type_text(lines(start))
     expect becomes_true(1s, () => slow.stdout().contains(question))
-    _ = session_on(9, "1,5,20")
+    _ = session(january(9), "1,5,20")
     saved = read_file("wasting.json")
 
     slow.type_text(lines(rest))
@@ -1343,10 +1352,10 @@ test "a yes isn't saved for a schedule that another console changed meanwhile" w
 
 test "two consoles can't add the same name" with scenarios {
   with_north(() => {
-    slow = start_command(on_monday)
+    slow = start_command(on(january(4)))
     slow.type_text(lines("2,south"))
     expect becomes_true(1s, () => slow.stdout().contains("Target sludge age"))
-    _ = session("2,South,8")
+    _ = session(january(4), "2,South,8")
     saved = read_file("wasting.json")
 
     slow.type_text(lines("9"))
@@ -1381,12 +1390,12 @@ test "the minutes offered at any flow match a model, and keep the volume within 
 ) with scenarios {
   with_north(() => {
     complete = Sample { ..monday, effluent: 10 }
-    _ = session("1,7,{step},1,{answers_for(complete)},y")
+    _ = session(january(4), "1,7,{step},1,{answers_for(complete)},y")
     planned = model.plan([complete], complete, 12, step).minutes
 
     // The blank takes whatever is offered. These flows are close enough that something always is.
     flow = Sample { ..monday, pump }.entry().pump_flow
-    printed = session("1,1,{lab(volume: "")},{flow},,n", on_tuesday)
+    printed = session(january(5), "1,1,{lab(volume: "")},{flow},,n")
     expect not printed.contains(save_anyway)
     saved = plant.load("wasting.json").basins[0].entry_on(days_ago(-1)) else panic("it was saved")
     expect printed.contains("its step is {step}.\nWaste pump minutes")
@@ -1637,7 +1646,7 @@ fn expect_saved(books: [Logbook], today: Int) {
 
 // Makes these visits to two basins, and compares what's printed and saved with their logbooks.
 fn follow_logbooks(visits: [Visit]) {
-  _ = session("2,South,10")
+  _ = session(january(4), "2,South,10")
   var books = [Logbook { target: 12 }, Logbook { target: 10 }], today = 0
   for visit in visits {
     today += visit.days_later else 0
@@ -1650,7 +1659,7 @@ fn follow_logbooks(visits: [Visit]) {
 
     // If the plan isn't asked about, the last answer goes to the menu, which ignores it.
     accepts = if visit.says_yes { "y" } else { "n" }
-    printed = session("{site + 1},{answers},{accepts}", "--date {days_ago(-day)}")
+    printed = session(days_ago(-day), "{site + 1},{answers},{accepts}")
     expect printed.count(save_anyway) == answers.count(",N") + answers.count(",Y")
     expect printed.count(did_it_run) == answers.count("yes") + answers.count("no")
     expect printed.contains(nothing_changed) == is_unchanged
@@ -1759,8 +1768,8 @@ fn press(app: HostProcess, keys: Str, expected: Str) {
   expect screen(app).contains(expected)
 }
 
-fn open_north(arguments: Str) -> HostProcess {
-  app = start_command(arguments, has_terminal: true)
+fn open_north(date: Date) -> HostProcess {
+  app = start_command(on(date), has_terminal: true)
   press(app, "", "Add a basin")
   press(app, "\r", "Back to the basins")
   app
@@ -1769,8 +1778,8 @@ fn open_north(arguments: Str) -> HostProcess {
 test "on a terminal, Up recalls yesterday's reading, and a capped plan is confirmed"
     with scenarios {
   with_north(() => {
-    _ = session("1,1,{too_old},y")
-    app = open_north(on_tuesday)
+    _ = session(january(4), "1,1,{too_old},y")
+    app = open_north(january(5))
     press(app, "\r", "Aeration volume, m³ [4000]:")
     press(app, "\r{up}", "Mixed-liquor solids, mg/L: 5000")
     press(app, "\r{up}\r{up}\r{up}\r\r\r", "Accept this capped plan?")
@@ -1784,11 +1793,11 @@ test "on a terminal, Up recalls yesterday's reading, and a capped plan is confir
 test "on a terminal, Up recalls the day's own reading and then earlier ones" with scenarios {
   with_north(() => {
     for day in [4, 2, 5, 3] {
-      _ = session("1,1,{lab(volume: "400{day}")},60,120", "--date 2027-01-0{day}")
+      _ = session(january(day), "1,1,{lab(volume: "400{day}")},60,120")
     }
 
-    (arguments, keys) = each((on_monday, "\r"), (on_tuesday, "{down}\r"))
-    app = open_north(arguments)
+    (today, keys) = each((4, "\r"), (5, "{down}\r"))
+    app = open_north(january(today))
     press(app, keys, "Aeration volume, m³ [4004]:")
     for day in [4, 3, 2] { press(app, up, "[4004]: 400{day}") }
 
@@ -1799,8 +1808,8 @@ test "on a terminal, Up recalls the day's own reading and then earlier ones" wit
 
 test "on a terminal, only y or yes accepts a capped plan" with scenarios {
   with_north(() => {
-    _ = session("1,1,{too_old},n")
-    app = open_north(on_monday)
+    _ = session(january(4), "1,1,{too_old},n")
+    app = open_north(january(4))
     press(app, "{down}{down}\r", "Accept this capped plan?")
 
     // Enter by itself answers nothing, even once the question has been up for a while.
@@ -1817,9 +1826,9 @@ test "on a terminal, only y or yes accepts a capped plan" with scenarios {
 
 test "on a terminal, Ctrl-D or a signal at a question saves nothing" with scenarios {
   with_north(() => {
-    _ = session("1,1,{too_old},n")
+    _ = session(january(4), "1,1,{too_old},n")
     before = read_file("wasting.json")
-    app = open_north(on_monday)
+    app = open_north(january(4))
     (keys, question) = each(("\r9000\r", "Mixed-liquor"), ("{down}{down}\r", "Accept this capped"))
     press(app, keys, question)
     if each(true, false) {
@@ -1838,9 +1847,9 @@ test "on a terminal, Ctrl-D or a signal at a question saves nothing" with scenar
 
 test "Ctrl-C cancels a question, and quits at a menu" with scenarios {
   with_north(() => {
-    _ = session("1,1,{too_old},n")
+    _ = session(january(4), "1,1,{too_old},n")
     before = read_file("wasting.json")
-    app = open_north(on_monday)
+    app = open_north(january(4))
     (keys, question) = each(("\r9000\r", "Mixed-liquor"), ("{down}{down}\r", "Accept this capped"))
     press(app, keys, question)
     press(app, ctrl_c, "Canceled.")
@@ -1854,7 +1863,7 @@ test "on a terminal, a doubtful entry is saved by a yes, and not by Enter or Ctr
     with scenarios {
   after_friday(() => {
     before = read_file("wasting.json")
-    app = open_north("--date 2027-01-11")
+    app = open_north(january(11))
     press(app, "\r", "Aeration volume")
     press(app, "\r3000\r7500\r10\r10000\r\r1200\r", "Save it anyway?")
     wait(1s)
@@ -1877,17 +1886,17 @@ test "on a terminal, Enter or Ctrl-C doesn't accept a schedule, or say that one 
   after_weekend(() => {
     before = read_file("wasting.json")
     (day, keys, question) = each(
-      ("08", "{down.repeat(5)}\r7\r", "Accept this capped schedule?"),
-      ("11", "\r", "Did the pump run"),
+      (8, "{down.repeat(5)}\r7\r", "Accept this capped schedule?"),
+      (11, "\r", "Did the pump run"),
     )
-    app = open_north("--date 2027-01-{day}")
+    app = open_north(january(day))
     press(app, keys, question)
     wait(1s)
     app.type_text("\r")
     wait(1s)
     expect not screen(app).contains("Aeration volume")
 
-    if day == "11" and each(true, false) { press(app, "y\r", "Aeration volume") }
+    if day == 11 and each(true, false) { press(app, "y\r", "Aeration volume") }
     press(app, ctrl_c, "Canceled.")
     expect read_file("wasting.json") == before
   })
@@ -1896,7 +1905,7 @@ test "on a terminal, Enter or Ctrl-C doesn't accept a schedule, or say that one 
 test "on a terminal, Up recalls a pump-only day's minutes, and skips it for a lab result"
     with scenarios {
   after_weekend(() => {
-    app = open_north("--date 2027-01-11")
+    app = open_north(january(11))
     press(app, "\r", "Did the pump run")
     press(app, "y\r", "Aeration volume, m³ [4000]:")
     press(app, "\r{up}", "Mixed-liquor solids, mg/L: 3000")
@@ -1907,7 +1916,7 @@ test "on a terminal, Up recalls a pump-only day's minutes, and skips it for a la
 
 test "a dumb terminal gets numbered menus" with scenarios {
   with_north(() => {
-    app = start_command("TERM=dumb {on_monday}", has_terminal: true)
+    app = start_command("TERM=dumb {on(january(4))}", has_terminal: true)
     press(app, "", "3. Quit")
     press(app, "1\r1\r{too_old.replace(",", "\r")}\ry\r", "Accepted: run the pump for 132")
   })
