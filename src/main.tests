@@ -491,17 +491,11 @@ test "after a no, a correction offers the saved pump again, and not the slip" wi
 
 test "an entry isn't saved beside a neighbor that another console added meanwhile" with scenarios {
   with_north(() => {
-    slow = start_command(on(january(5)))
-    slow.type_text(lines("1,1,{lab()},60"))
-    expect becomes_true(1s, () => slow.stdout().contains("Waste pump minutes"))
-    _ = session(january(4), "1,1,{lab()},60,120")
-    saved = read_file("wasting.json")
+    printed = overtaken(january(5), "1,1,{lab()},60", "Waste pump minutes", rest: "1200", () => {
+      _ = session(january(4), "1,1,{lab()},60,120")
+    })
 
-    slow.type_text(lines("1200"))
-    slow.close_input()
-    expect slow.wait_for_exit(1s) == 0
-    expect slow.stdout().contains("Not saved. This basin was changed at another console")
-    expect read_file("wasting.json") == saved
+    expect printed.contains(changed_meanwhile)
   })
 }
 
@@ -1294,6 +1288,25 @@ test "a change that the disk has no room for is reported, and never called saved
   })
 }
 
+const changed_meanwhile = "Not saved. This basin was changed at another console"
+
+// Runs a slow console, which waits at the question while another does something `meanwhile`, and is
+// then given the rest of its answers. It has to leave the file as the other did. Returns what it
+// printed.
+fn overtaken(date: Date, start: Str, question: Str, rest: Str, meanwhile: fn()) -> Text {
+  slow = start_command(on(date))
+  slow.type_text(lines(start))
+  expect becomes_true(1s, () => slow.stdout().contains(question))
+  meanwhile()
+  saved = read_file("wasting.json")
+
+  slow.type_text(lines(rest))
+  slow.close_input()
+  expect slow.wait_for_exit(1s) == 0
+  expect read_file("wasting.json") == saved
+  slow.stdout()
+}
+
 test "two consoles at once lose nothing in different basins" with scenarios {
   with_north(() => {
     _ = session(january(4), "2,South,12")
@@ -1317,17 +1330,11 @@ test "a console doesn't overwrite a change that it hasn't seen" with scenarios {
       ("1,1,4000", "Mixed-liquor", "5000,,,,,"),
     )
 
-    slow = start_command(on(january(4)))
-    slow.type_text(lines(start))
-    expect becomes_true(1s, () => slow.stdout().contains(question))
-    _ = session(january(4), "1,1,,3000,,,,,")
-    saved = read_file("wasting.json")
+    printed = overtaken(january(4), start, question, rest, () => {
+      _ = session(january(4), "1,1,,3000,,,,,")
+    })
 
-    slow.type_text(lines(rest))
-    slow.close_input()
-    expect slow.wait_for_exit(1s) == 0
-    expect slow.stdout().contains("Not saved. This basin was changed at another console")
-    expect read_file("wasting.json") == saved
+    expect printed.contains(changed_meanwhile)
   })
 }
 
@@ -1336,33 +1343,20 @@ test "a yes isn't saved for a schedule that another console changed meanwhile" w
     (day, start, question, rest) =
       each((8, "1,6,7", accept_schedule, "y"), (11, "1,1", did_it_run, "y,{lab()},60,"))
 
-    slow = start_command(on(january(day)))
-    slow.type_text(lines(start))
-    expect becomes_true(1s, () => slow.stdout().contains(question))
-    _ = session(january(9), "1,5,20")
-    saved = read_file("wasting.json")
+    printed =
+      overtaken(january(day), start, question, rest, () => { _ = session(january(9), "1,5,20") })
 
-    slow.type_text(lines(rest))
-    slow.close_input()
-    expect slow.wait_for_exit(1s) == 0
-    expect slow.stdout().contains("Not saved. This basin was changed at another console")
-    expect read_file("wasting.json") == saved
+    expect printed.contains(changed_meanwhile)
   })
 }
 
 test "two consoles can't add the same name" with scenarios {
   with_north(() => {
-    slow = start_command(on(january(4)))
-    slow.type_text(lines("2,south"))
-    expect becomes_true(1s, () => slow.stdout().contains("Target sludge age"))
-    _ = session(january(4), "2,South,8")
-    saved = read_file("wasting.json")
+    printed = overtaken(january(4), "2,south", "Target sludge age", rest: "9", () => {
+      _ = session(january(4), "2,South,8")
+    })
 
-    slow.type_text(lines("9"))
-    slow.close_input()
-    expect slow.wait_for_exit(1s) == 0
-    expect slow.stdout().contains("Not saved. There's already a basin with that name.")
-    expect read_file("wasting.json") == saved
+    expect printed.contains("Not saved. There's already a basin with that name.")
   })
 }
 
