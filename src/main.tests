@@ -1430,6 +1430,17 @@ type Correction = nothing | lab_result | flow | minutes
 
 type Visits = List<Visit> where it.size <= 14
 
+// What a visit types from the basin's menu on, and the yes-or-no questions that it should be asked
+// before any plan.
+data Script { answers: List<Text> = [], questions: List<Text> = [] }
+
+fn Script.add(edit self, answers: Str) { @answers.push(answers) }
+
+fn Script.reply(edit self, question: Str, answer: Str) {
+  @questions.push(question)
+  @answers.push(answer)
+}
+
 // What a basin should hold, by NOTES.md. Days are counted from Monday, and a plan is kept under the
 // day that it's for. `pumps` has the flow and minutes of every entry, in full or pump only.
 data Logbook {
@@ -1471,23 +1482,29 @@ fn Logbook.unrecorded(self, day: Int) -> List<Int> {
   @scheduled().filter(at => at < day and not @pumps.any((entered, _) => at <= entered < day))
 }
 
-// Settles those days, and returns the answer that it takes, if any.
-fn Logbook.come_back(edit self, day: Int, ran_as_scheduled: Bool) -> Text {
+// Settles those days, if there are any.
+fn Logbook.come_back(edit self, day: Int, ran_as_scheduled: Bool, edit script: Script) {
   unrecorded = @unrecorded(day)
-  first = unrecorded.first() else return ""
+  first = unrecorded.first() else return
+  script.reply(did_it_run, if ran_as_scheduled { "yes" } else { "no" })
   if ran_as_scheduled {
     flow = @pumps[first - 1].0
     for at in unrecorded { @pumps[at] = (flow, @plans[at]) }
-    return "yes,"
+  } else {
+    @withdraw_schedule_from(first)
   }
-
-  @withdraw_schedule_from(first)
-  "no,"
 }
 
-// Enters a day, and returns the answers that it takes.
-fn Logbook.enter(edit self, day: Int, typed: Sample, visit: Visit, today: Int) -> Text {
-  var sample = typed, answers = @come_back(day, visit.ran_as_scheduled)
+fn Logbook.enter(
+  edit self,
+  day: Int,
+  typed: Sample,
+  visit: Visit,
+  today: Int,
+  edit script: Script,
+) {
+  @come_back(day, visit.ran_as_scheduled, edit script)
+  var sample = typed
   if visit.types_planned_minutes and @plans.get(day) is some(planned) {
     sample.minutes = model.Running.of(planned) else typed.minutes
   }
@@ -1501,14 +1518,15 @@ fn Logbook.enter(edit self, day: Int, typed: Sample, visit: Visit, today: Int) -
     }
   }
 
-  answers.add(answers_for(sample))
+  script.add(answers_for(sample))
   if @is_doubtful(day, sample) and visit.retyped is some(minutes) {
     sample.minutes = minutes
-    answers.add(",N,{sample.entry().pump_flow},{minutes}")
+    script.reply(save_anyway, "N")
+    script.add("{sample.entry().pump_flow},{minutes}")
   }
 
-  if @is_doubtful(day, sample) { answers.add(",Y") }
-  if @days.get(day) == sample { return answers }
+  if @is_doubtful(day, sample) { script.reply(save_anyway, "Y") }
+  if @days.get(day) == sample { return }
   is_pump_corrected = @pumps.get(day) is some(was) and was != (sample.pump, sample.minutes)
   if is_pump_corrected { @withdraw_schedule_from(day + 1) }
   @days[day] = sample
@@ -1522,8 +1540,6 @@ fn Logbook.enter(edit self, day: Int, typed: Sample, visit: Visit, today: Int) -
       if (is_other and at > day) or (is_source and at > today and not @pumps.has(at)) { @drop(at) }
     }
   }
-
-  answers
 }
 
 fn Logbook.drop(edit self, day: Int) {
@@ -1544,28 +1560,36 @@ fn Logbook.withdraw_schedule_from(edit self, first: Int) {
   for day in days.filter(at => at >= first) { @drop(day) }
 }
 
-// Does the visit's task, and returns the answers that it takes.
-fn Logbook.visit(edit self, visit: Visit, today: Int) -> Text {
+// Does the visit's task, and returns the script that has the console do the same.
+fn Logbook.visit(edit self, visit: Visit, today: Int) -> Script {
+  var script = Script {}
   match visit.task {
-    :enter_today(sample) => "1,{@enter(today, sample, visit, today)}"
-    :correct_yesterday(sample) => "2,{@enter(today - 1, sample, visit, today)}"
-    :plan => "3"
+    :enter_today(sample) => {
+      script.add("1")
+      @enter(today, sample, visit, today, edit script)
+    }
+    :correct_yesterday(sample) => {
+      script.add("2")
+      @enter(today - 1, sample, visit, today, edit script)
+    }
+    :plan => script.add("3")
     :set_target(age) => {
+      script.add("5,{age}")
       if age != @target { @withdraw(today + 1, @plans.keys().max() else today) }
       @target = age
-      "5,{age}"
     }
     :set_step(step) => {
+      script.add("7,{step}")
       if step != @step { @withdraw(today + 1, @plans.keys().max() else today) }
       @step = step
-      "7,{step}"
     }
-    :schedule(length) => if @days.has(today) and not @used(today).is_empty() {
-      "6,{length}"
-    } else {
-      "6"
+    :schedule(length) => {
+      script.add("6")
+      if @days.has(today) and not @used(today).is_empty() { script.add("{length}") }
     }
   }
+
+  script
 }
 
 fn Logbook.used(self, today: Int) -> List<Sample> {
@@ -1648,14 +1672,16 @@ fn follow_logbooks(visits: [Visit]) {
     site = Int(visit.site)
     was = books[site]
     scheduled = was.scheduled()
-    answers = books[site].visit(visit, day)
+    script = books[site].visit(visit, day)
     is_unchanged = visit.task is not :plan | :schedule(_) and books[site] == was
 
     // If the plan isn't asked about, the last answer goes to the menu, which ignores it.
     accepts = if visit.says_yes { "y" } else { "n" }
-    printed = session(days_ago(-day), "{site + 1},{answers},{accepts}")
-    expect printed.count(save_anyway) == answers.count(",N") + answers.count(",Y")
-    expect printed.count(did_it_run) == answers.count("yes") + answers.count("no")
+    printed = session(days_ago(-day), "{site + 1},{script.answers.join(",")},{accepts}")
+    for question in [save_anyway, did_it_run] {
+      expect printed.count(question) == script.questions.count(asked => asked == question)
+    }
+
     expect printed.contains(nothing_changed) == is_unchanged
     outcome = if is_unchanged { nothing_changed } else { books[site].plan(visit, day) }
     expect printed.contains(outcome)
