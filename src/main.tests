@@ -1,51 +1,127 @@
-// These tests run the real main on a simulated machine.
+// These tests run the real main on a simulated machine. Those in sessions/ share the helpers.
 import time { Date }
 import extra/tui
 import server/scenarios {
-  HostProcess, becomes_true, start_command, wait, CommandResult, check_all_or_nothing,
-  check_concurrent, read_file, run_command, write_file,
+  CommandResult, HostProcess, becomes_true, check_all_or_nothing, check_concurrent, read_file,
+  run_command, start_command, wait, write_file,
 }
 import ./basin
-import ./model { Age, Sample }
+import ./model { Sample }
 import ./plant
 import ./pump { TimerStep }
 import ./readings
 import ./samples { days_ago }
-import ./schedule
+
+pub const save_anyway = "Save it anyway? [y/n]"
+pub const accept_schedule = "Accept this capped schedule? [y/n]"
+pub const did_it_run = "Did the pump run as scheduled? [y/n]"
+pub const nothing_changed = "Nothing changed."
 
 // Returns the answers for a day's readings, up to the pump's flow and minutes. With these defaults,
 // and a pump of "60,120", the sludge is 12 days old.
-fn lab(volume: Str = "4000", mixed_liquor: Str = "3000") -> Text {
+pub fn lab(volume: Str = "4000", mixed_liquor: Str = "3000") -> Text {
   "{volume},{mixed_liquor},7500,10,10000"
 }
 
-const save_anyway = "Save it anyway? [y/n]"
-const nothing_changed = "Nothing changed."
+// The answers for a day whose sludge is 20 days old, so that its plan is capped at 132 minutes.
+pub const too_old = "{lab(mixed_liquor: "5000")},60,120"
+
+// Each of these answers, and the minutes that are then accepted.
+pub fn each_answer() -> (Text, Text?) {
+  is_yes = each(true, false)
+  if is_yes { (each("y", "yes", "YES"), "132 minutes") } else { (each("n", "no", "No"), none) }
+}
 
 // Turns answers that are separated by commas into lines.
-fn lines(answers: Str) -> Text { "{answers.replace(",", "\n")}\n" }
+pub fn lines(answers: Str) -> Text { "{answers.replace(",", "\n")}\n" }
 
 // Returns this day of January 2027. The 4th and the 11th are Mondays, and the 8th is a Friday.
-fn january(day: Int) -> Date { days_ago(4 - day) }
+pub fn january(day: Int) -> Date { days_ago(4 - day) }
 
 // Returns the arguments that work as if today were this date.
-fn on(date: Date) -> Text { "--date {date}" }
+pub fn on(date: Date) -> Text { "--date {date}" }
 
-fn run(date: Date, answers: Str) -> CommandResult { run_command(on(date), input: lines(answers)) }
+pub fn run(date: Date, answers: Str) -> CommandResult {
+  run_command(on(date), input: lines(answers))
+}
 
 // Runs a session that should end well, and returns what it printed.
-fn session(date: Date, answers: Str) -> Text {
+pub fn session(date: Date, answers: Str) -> Text {
   outcome = run(date, answers)
   expect outcome.exit_code == 0 and outcome.stderr == ""
   outcome.stdout
 }
 
 // Runs a scene on a machine that has one basin, North, with a target of 12 days.
-fn with_north(scene: fn()) {
+pub fn with_north(scene: fn()) {
   scenarios.run(main, autostart: false, () => {
     _ = session(january(4), "1,North,12")
     scene()
   })
+}
+
+// Runs a scene in which North's target is 10 days, and its timer has this step.
+pub fn with_step(step: Int, scene: fn()) {
+  with_north(() => {
+    _ = session(january(4), "1,5,10,7,{step}")
+    scene()
+  })
+}
+
+// Runs a scene in which North's target is 10 days, Friday the 8th has 120 minutes, and its capped
+// plan of 132 has been accepted.
+pub fn after_friday(scene: fn()) {
+  with_north(() => {
+    _ = session(january(4), "1,5,10")
+    expect not session(january(8), "1,1,{lab()},60,120,y").contains(save_anyway)
+    expect saved_north().planned_for(january(9)) == 132
+    scene()
+  })
+}
+
+// Runs a scene in which Friday's schedule of 132, 145 and 146 minutes has been accepted.
+pub fn after_weekend(scene: fn()) {
+  after_friday(() => {
+    _ = session(january(8), "1,6,,y")
+    expect plans() == [(9, 132), (10, 145), (11, 146)]
+    scene()
+  })
+}
+
+pub fn saved_north() -> basin.Basin { plant.load("wasting.json").basins[0] }
+
+// Returns the days of January that North has plans for, and their minutes.
+pub fn plans() -> List<(Int, Int)> {
+  north = saved_north()
+  north.planned_dates().filter_map(date => (Int(date.day), Int(try north.planned_for(date))))
+}
+
+// Returns the days of January that North has as pump only, and their minutes.
+pub fn pump_only_days() -> List<(Int, Int)> {
+  north = saved_north()
+  january(1).through(january(31)).filter_map(date => {
+    :pump_only(pumping) = try north.record_on(date) else return none
+    (Int(date.day), Int(pumping.minutes))
+  })
+}
+
+pub fn accepted_for_tuesday() -> Text? {
+  (_, rest) = session(january(4), "1,4").cut_text("The accepted plan for 2027-01-05 is ")
+  (try rest).cut('.').0
+}
+
+// Returns the days of January that a session named as withdrawn.
+pub fn withdrawn(printed: Str) -> List<Int> {
+  printed.lines().filter_map(line => {
+    (day, rest) = (try line.strip_prefix("The plan for 2027-01-")).cut(' ')
+    if (try rest).starts_with("is withdrawn") { day.to_int() } else { none }
+  })
+}
+
+pub fn answers_for(sample: Sample) -> Text {
+  entry = sample.entry()
+  solids = "{30 * sample.mixed},{75 * sample.returned},{sample.effluent}"
+  "{entry.volume},{solids},{entry.effluent_flow},{entry.pump_flow},{entry.pump_minutes}"
 }
 
 test "a basin is added, after its mistakes are corrected" with scenarios {
@@ -258,14 +334,6 @@ test "when there's no plan, it says why" with scenarios {
   })
 }
 
-// The answers for a day whose sludge is 20 days old, so that its plan is capped at 132 minutes.
-const too_old = "{lab(mixed_liquor: "5000")},60,120"
-
-fn accepted_for_tuesday() -> Text? {
-  (_, rest) = session(january(4), "1,4").cut_text("The accepted plan for 2027-01-05 is ")
-  (try rest).cut('.').0
-}
-
 test "a plan that isn't capped is accepted without a question" with scenarios {
   with_north(() => {
     expect session(january(4), "1,1,{lab()},60,120")
@@ -316,12 +384,6 @@ test "declining a capped plan keeps the readings, and leaves no plan" with scena
     _ = session(january(4), "1,3,y")
     expect accepted_for_tuesday() == "132 minutes"
   })
-}
-
-// Each of these answers, and the minutes that are then accepted.
-fn each_answer() -> (Text, Text?) {
-  is_yes = each(true, false)
-  if is_yes { (each("y", "yes", "YES"), "132 minutes") } else { (each("n", "no", "No"), none) }
 }
 
 test "on plain lines, only y or yes accepts a capped plan" with scenarios {
@@ -393,19 +455,6 @@ test "a day that's more than ten percent from the one before is pointed out" wit
       Saved the readings for 2027-01-05.
       Plan for North on 2027-01-06
       """)
-  })
-}
-
-fn saved_north() -> basin.Basin { plant.load("wasting.json").basins[0] }
-
-// Runs a scene in which North's target is 10 days, Friday the 8th has 120 minutes, and its capped
-// plan of 132 has been accepted.
-fn after_friday(scene: fn()) {
-  with_north(() => {
-    _ = session(january(4), "1,5,10")
-    expect not session(january(8), "1,1,{lab()},60,120,y").contains(save_anyway)
-    expect saved_north().planned_for(january(9)) == 132
-    scene()
   })
 }
 
@@ -563,31 +612,6 @@ test "a day that's already entered offers its own minutes at any flow" with scen
     _ = session(january(9), "1,1,{lab()},60,125,y")
     printed = session(january(9), "1,1,{lab()},90,,y,y")
     expect printed.contains("an hour [60]:\nWaste pump minutes that day [125]:\nThis entry wastes")
-  })
-}
-
-const accept_schedule = "Accept this capped schedule? [y/n]"
-
-// Returns the days of January that North has plans for, and their minutes.
-fn plans() -> List<(Int, Int)> {
-  north = saved_north()
-  north.planned_dates().filter_map(date => (Int(date.day), Int(try north.planned_for(date))))
-}
-
-// Returns the days of January that a session named as withdrawn.
-fn withdrawn(printed: Str) -> List<Int> {
-  printed.lines().filter_map(line => {
-    (day, rest) = (try line.strip_prefix("The plan for 2027-01-")).cut(' ')
-    if (try rest).starts_with("is withdrawn") { day.to_int() } else { none }
-  })
-}
-
-// Runs a scene in which Friday's schedule of 132, 145 and 146 minutes has been accepted.
-fn after_weekend(scene: fn()) {
-  after_friday(() => {
-    _ = session(january(8), "1,6,,y")
-    expect plans() == [(9, 132), (10, 145), (11, 146)]
-    scene()
   })
 }
 
@@ -778,17 +802,6 @@ test "a shorter schedule replaces all of the one that was made that day" with sc
   })
 }
 
-const did_it_run = "Did the pump run as scheduled? [y/n]"
-
-// Returns the days of January that North has as pump only, and their minutes.
-fn pump_only_days() -> List<(Int, Int)> {
-  north = saved_north()
-  january(1).through(january(31)).filter_map(date => {
-    :pump_only(pumping) = try north.record_on(date) else return none
-    (Int(date.day), Int(pumping.minutes))
-  })
-}
-
 test "a yes on Monday records the weekend, and Monday is offered its minutes" with scenarios {
   after_weekend(() => {
     printed = session(january(11), "1,1,,y,{lab()},60,,4")
@@ -963,14 +976,6 @@ test "a file from before there were steps has a step of 1, and shows none" with 
     expect printed.contains("Accepted: run the pump for 132 minutes")
     expect plans() == [(9, 132), (10, 145), (11, 146)]
     expect not printed.contains("Timer step") and not printed.contains("can't be set")
-  })
-}
-
-// Runs a scene in which North's target is 10 days, and its timer has this step.
-fn with_step(step: Int, scene: fn()) {
-  with_north(() => {
-    _ = session(january(4), "1,5,10,7,{step}")
-    scene()
   })
 }
 
@@ -1397,375 +1402,6 @@ test "the minutes offered at any flow match a model, and keep the volume within 
 
     expect model.offer(flow, planned, monday.entry().pumping(), step) == Int(saved.pump_minutes)
     expect 90 * monday.wasted() <= 100 * pump * saved.pump_minutes <= 110 * monday.wasted()
-  })
-}
-
-type Site = north | south
-type Gap = Int where 1 <= it <= 7
-
-type Task =
-  | enter_today(Sample)
-  | correct_yesterday(Sample)
-  | plan
-  | set_target(Age)
-  | schedule(schedule.Length)
-  | set_step(TimerStep)
-
-// One visit to the console, which may come some days after the last, and may work on an older date.
-// If an entry is questioned, `retyped` is the minutes to give after a no. Then the answer is yes.
-data Visit {
-  days_later: Gap?,
-  days_back: Gap?,
-  site: Site,
-  task: Task,
-  retyped: model.Running?,
-  says_yes: Bool,
-  ran_as_scheduled: Bool,
-  types_planned_minutes: Bool,
-  corrects: Correction?,
-}
-
-// All that a visit changes, if its day already has readings.
-type Correction = nothing | lab_result | flow | minutes
-
-type Visits = List<Visit> where it.size <= 14
-
-// What a visit types from the basin's menu on, and the yes-or-no questions that it should be asked
-// before any plan.
-data Script { answers: List<Text> = [], questions: List<Text> = [] }
-
-fn Script.add(edit self, answers: Str) { @answers.push(answers) }
-
-fn Script.reply(edit self, question: Str, answer: Str) {
-  @questions.push(question)
-  @answers.push(answer)
-}
-
-// What a basin should hold, by NOTES.md. Days are counted from Monday, and a plan is kept under the
-// day that it's for. `pumps` has the flow and minutes of every entry, in full or pump only.
-data Logbook {
-  target: Int,
-  step: Int = 1,
-  days: Map<Int, Sample> = Map(),
-  pumps: Map<Int, (Int, Int)> = Map(),
-  plans: Map<Int, Int> = Map(),
-  schedules: Map<Int, Booking> = Map(),
-}
-
-// A schedule, under the day that it was made. `minutes` starts with that day's and never changes,
-// and `days` are those that haven't been withdrawn.
-data Booking { minutes: List<Int>, days: List<Int> }
-
-fn Logbook.scheduled(self) -> List<Int> { @schedules.values().flat_map(each => each.days).sorted() }
-
-fn Logbook.is_doubtful(self, day: Int, sample: Sample) -> Bool {
-  if @pumps.get(day) == (sample.pump, sample.minutes) { return false }
-
-  var volumes =
-    @pumps.filter_map((at, pump) => if at == day { none } else { (at, pump.0 * pump.1) })
-  volumes.push((day, sample.wasted()))
-  volumes.sort()
-  for at in 1..volumes.size {
-    (first_day, first) = volumes[at - 1]
-    (second_day, second) = volumes[at]
-    if (day == first_day or day == second_day) and 10 * (second - first).abs() > first {
-      return true
-    }
-  }
-
-  false
-}
-
-// Returns the scheduled days that entering this day asks about.
-fn Logbook.unrecorded(self, day: Int) -> List<Int> {
-  if @pumps.has(day) { return [] }
-  @scheduled().filter(at => at < day and not @pumps.any((entered, _) => at <= entered < day))
-}
-
-// Settles those days, if there are any.
-fn Logbook.come_back(edit self, day: Int, ran_as_scheduled: Bool, edit script: Script) {
-  unrecorded = @unrecorded(day)
-  first = unrecorded.first() else return
-  script.reply(did_it_run, if ran_as_scheduled { "yes" } else { "no" })
-  if ran_as_scheduled {
-    flow = @pumps[first - 1].0
-    for at in unrecorded { @pumps[at] = (flow, @plans[at]) }
-  } else {
-    @withdraw_schedule_from(first)
-  }
-}
-
-fn Logbook.enter(
-  edit self,
-  day: Int,
-  typed: Sample,
-  visit: Visit,
-  today: Int,
-  edit script: Script,
-) {
-  @come_back(day, visit.ran_as_scheduled, edit script)
-  var sample = typed
-  if visit.types_planned_minutes and @plans.get(day) is some(planned) {
-    sample.minutes = model.Running.of(planned) else typed.minutes
-  }
-
-  if @days.get(day) is some(saved) and visit.corrects is some(correction) {
-    sample = match correction {
-      :nothing => saved
-      :lab_result => Sample { ..saved, mixed: sample.mixed }
-      :flow => Sample { ..saved, pump: sample.pump }
-      :minutes => Sample { ..saved, minutes: sample.minutes }
-    }
-  }
-
-  script.add(answers_for(sample))
-  if @is_doubtful(day, sample) and visit.retyped is some(minutes) {
-    sample.minutes = minutes
-    script.reply(save_anyway, "N")
-    script.add("{sample.entry().pump_flow},{minutes}")
-  }
-
-  if @is_doubtful(day, sample) { script.reply(save_anyway, "Y") }
-  if @days.get(day) == sample { return }
-  is_pump_corrected = @pumps.get(day) is some(was) and was != (sample.pump, sample.minutes)
-  if is_pump_corrected { @withdraw_schedule_from(day + 1) }
-  @days[day] = sample
-  @pumps[day] = (sample.pump, sample.minutes)
-
-  @withdraw(today + 1, day + 7)
-  for made, booking in copy @schedules {
-    is_other = booking.minutes.get(day - made) is some(start) and start != sample.minutes
-    is_source = made - 6 <= day < made + booking.minutes.size
-    for at in booking.days {
-      if (is_other and at > day) or (is_source and at > today and not @pumps.has(at)) { @drop(at) }
-    }
-  }
-}
-
-fn Logbook.drop(edit self, day: Int) {
-  _ = @plans.swap_remove(day)
-  for _, edit booking in @schedules { booking.days.retain(at => at != day) }
-}
-
-// Withdraws the plans for these days, apart from days that have been entered.
-fn Logbook.withdraw(edit self, first: Int, last: Int) {
-  for day in first..=last {
-    if not @pumps.has(day) { @drop(day) }
-  }
-}
-
-// Withdraws this day's plan, and the rest of any schedule that it's in.
-fn Logbook.withdraw_schedule_from(edit self, first: Int) {
-  days = @schedules.values().first_where(booking => booking.days.has(first))?.days else [first]
-  for day in days.filter(at => at >= first) { @drop(day) }
-}
-
-// Does the visit's task, and returns the script that has the console do the same.
-fn Logbook.visit(edit self, visit: Visit, today: Int) -> Script {
-  var script = Script {}
-  match visit.task {
-    :enter_today(sample) => {
-      script.add("1")
-      @enter(today, sample, visit, today, edit script)
-    }
-    :correct_yesterday(sample) => {
-      script.add("2")
-      @enter(today - 1, sample, visit, today, edit script)
-    }
-    :plan => script.add("3")
-    :set_target(age) => {
-      script.add("5,{age}")
-      if age != @target { @withdraw(today + 1, @plans.keys().max() else today) }
-      @target = age
-    }
-    :set_step(step) => {
-      script.add("7,{step}")
-      if step != @step { @withdraw(today + 1, @plans.keys().max() else today) }
-      @step = step
-    }
-    :schedule(length) => {
-      script.add("6")
-      if @days.has(today) and not @used(today).is_empty() { script.add("{length}") }
-    }
-  }
-
-  script
-}
-
-fn Logbook.used(self, today: Int) -> List<Sample> {
-  @days.filter_map((day, sample) => if today - 7 < day <= today and sample.effluent > 0 {
-    sample
-  } else {
-    none
-  })
-}
-
-// Makes the plan or the schedule that ends a visit, and returns words from the line that tells its
-// outcome.
-fn Logbook.plan(edit self, visit: Visit, today: Int) -> Text {
-  tomorrow = days_ago(-today - 1)
-  no_plan = "There's no plan for {tomorrow}{if visit.task is :schedule(_) { ", so no schedule" } else { "" }}."
-  used = @used(today)
-  now = @days.get(today) else return "{no_plan} Today's"
-  if used.is_empty() { return "{no_plan} None" }
-  if visit.task is :schedule(length) {
-    return @schedule(model.steps(used, now, @target, @step, length), visit.says_yes, today)
-  }
-
-  if @pumps.has(today + 1) { return "{tomorrow} has already been entered" }
-
-  outcome = model.plan(used, now, @target, @step)
-  is_accepted = visit.says_yes or not outcome.is_capped
-  is_kept =
-    is_accepted and @schedules.get(today) is some(booking) and booking.minutes[1] == outcome.minutes
-  if not is_kept or not @schedules[today].days.has(today + 1) { @withdraw_schedule_from(today + 1) }
-  if not is_accepted { return "Declined: there's no plan for {tomorrow}." }
-  @plans[today + 1] = outcome.minutes
-  "Accepted: run the pump for {outcome.minutes} minutes on {tomorrow}."
-}
-
-fn Logbook.schedule(edit self, steps: [model.Outcome], says_yes: Bool, today: Int) -> Text {
-  days = List.filled_by(steps.size, at => today + 1 + at)
-  if days.first_where(day => @pumps.has(day)) is some(day) {
-    return "{days_ago(-day)} has already been entered, so this schedule isn't saved."
-  }
-
-  if steps.any(step => step.is_capped) and not says_yes { return "Declined: nothing has changed." }
-  @withdraw_schedule_from(today + 1)
-  for at, day in days { @plans[day] = steps[at].minutes }
-  start: List<Int> = [@days[today].minutes]
-  @schedules[today] = Booking { minutes: start + steps.map(step => step.minutes), days }
-  "Accepted: run the pump as scheduled for {steps.size} days."
-}
-
-fn answers_for(sample: Sample) -> Text {
-  entry = sample.entry()
-  solids = "{30 * sample.mixed},{75 * sample.returned},{sample.effluent}"
-  "{entry.volume},{solids},{entry.effluent_flow},{entry.pump_flow},{entry.pump_minutes}"
-}
-
-fn expect_saved(books: [Logbook], today: Int) {
-  saved = plant.load("wasting.json").basins
-  expect saved.size == books.size
-  for at, book in books {
-    expect saved[at].target_age == readings.Amount(book.target)
-      and saved[at].timer_step == book.step
-    scheduled = book.scheduled()
-    for day in -9..=today + 8 {
-      date = days_ago(-day)
-      expect saved[at].entry_on(date) == book.days.get(day)?.entry()
-      expect saved[at].pumping_on(date).map(pump => (pump.flow.units / 600, Int(pump.minutes)))
-        == book.pumps.get(day)
-      expect saved[at].planned_for(date).map(minutes => Int(minutes)) == book.plans.get(day)
-      expect saved[at].is_scheduled(date) == scheduled.has(day)
-    }
-  }
-}
-
-// Makes these visits to two basins, and compares what's printed and saved with their logbooks.
-fn follow_logbooks(visits: [Visit]) {
-  _ = session(january(4), "2,South,10")
-  var books = [Logbook { target: 12 }, Logbook { target: 10 }], today = 0
-  for visit in visits {
-    today += visit.days_later else 0
-    day = today - (visit.days_back else 0)
-    site = Int(visit.site)
-    was = books[site]
-    scheduled = was.scheduled()
-    script = books[site].visit(visit, day)
-    is_unchanged = visit.task is not :plan | :schedule(_) and books[site] == was
-
-    // If the plan isn't asked about, the last answer goes to the menu, which ignores it.
-    accepts = if visit.says_yes { "y" } else { "n" }
-    printed = session(days_ago(-day), "{site + 1},{script.answers.join(",")},{accepts}")
-    for question in [save_anyway, did_it_run] {
-      expect printed.count(question) == script.questions.count(asked => asked == question)
-    }
-
-    expect printed.contains(nothing_changed) == is_unchanged
-    outcome = if is_unchanged { nothing_changed } else { books[site].plan(visit, day) }
-    expect printed.contains(outcome)
-    expect_saved(books, today)
-
-    // The timer can be set to each plan that was just accepted, or else the operator was told.
-    if outcome.starts_with("Accepted") {
-      length = if visit.task is :schedule(days) { days } else { 1 }
-      for ahead in 1..=length {
-        minutes = books[site].plans[day + ahead]
-        expect minutes % books[site].step == 0 or printed.contains("can't be set to {minutes} ")
-      }
-    }
-
-    is_planned_again = outcome.starts_with("Accepted") or outcome.starts_with("Declined")
-    named = scheduled.filter(
-      at => not books[site].plans.has(at) and not (at == day + 1 and is_planned_again)
-    )
-    expect printed.lines().filter(line => line.ends_with("from the schedule.")).join("")
-      == named.map(at => "The plan for {days_ago(-at)} is withdrawn from the schedule.").join("")
-
-    // No plan for one day goes without a word if it's still to be run, unless it's tomorrow's.
-    lost = was.plans.keys().filter(
-      at => not books[site].plans.has(at)
-        and not books[site].pumps.has(at)
-        and not scheduled.has(at)
-    )
-    for at in lost.filter(at => at >= day and at != day + 1) {
-      expect printed.contains("The plan for {days_ago(-at)} is withdrawn, as")
-    }
-  }
-}
-
-test "over many days, two basins' plans and file agree with a logbook" (visits: Visits)
-    with scenarios {
-  with_north(() => follow_logbooks(visits))
-}
-
-type Near = Int where -1 <= it <= 5
-type VisitsNear = List<(Near, Visit)> where it.size <= 8
-
-// Visits at random seldom meet a schedule, so these start with one, and stay within days of it.
-test "whatever follows a schedule agrees with a logbook" (
-  first: Visit,
-  monday: Sample,
-  length: schedule.Length,
-  step: TimerStep,
-  later: VisitsNear,
-) with scenarios {
-  with_north(() => {
-    start = Visit { ..first, days_later: none, days_back: none, site: :north, says_yes: true }
-    var visits: List<Visit> = [
-      Visit { ..start, task: :set_step(step) },
-      Visit { ..start, task: :enter_today(Sample { ..monday, effluent: 10 }) },
-      Visit { ..start, task: :schedule(length) },
-    ]
-
-    // Today moves on six days, once, and each visit goes back from there.
-    for at, (day, visit) in later {
-      days_later: Gap? = if at == 0 { 6 } else { none }
-      visits.push(Visit { ..visit, site: :north, days_later, days_back: 6 - day })
-    }
-
-    follow_logbooks(visits)
-  })
-}
-
-// Nor do they often correct the day that a plan starts from, so these do, that day or the next.
-test "a correction to a planned day agrees with a logbook" (
-  visit: Visit,
-  monday: Sample,
-  typed: Sample,
-  length: schedule.Length?,
-) with scenarios {
-  with_north(() => {
-    start = Visit { ..visit, days_later: none, days_back: none, says_yes: true }
-    follow_logbooks([
-      Visit { ..start, task: :enter_today(Sample { ..monday, effluent: 10 }) },
-      Visit { ..start, task: if length is some(days) { :schedule(days) } else { :plan } },
-      each(
-        Visit { ..start, task: :enter_today(typed) },
-        Visit { ..start, task: :correct_yesterday(typed), days_later: 1 },
-      ),
-    ])
   })
 }
 
