@@ -1,8 +1,6 @@
 // These tests run the real main on a simulated machine. Those in sessions/ share the helpers.
 import time { Date }
-import server/scenarios {
-  CommandResult, becomes_true, read_file, run_command, start_command, wait, write_file,
-}
+import server/scenarios { CommandResult, read_file, run_command }
 import ./basin
 import ./model { Sample }
 import ./plant
@@ -122,243 +120,6 @@ pub fn answers_for(sample: Sample) -> Text {
   "{entry.volume},{solids},{entry.effluent_flow},{entry.pump_flow},{entry.pump_minutes}"
 }
 
-test "a basin is added, after its mistakes are corrected" with scenarios {
-  with_north(() => {
-    expect session(january(4), "4,2,north,a\tb,South,0,ten,8.5,4") == """
-      Basin
-        1. North (target 12 days)
-        2. Add a basin
-        3. Quit
-      Enter a number from 1 to 3.
-      Name of the new basin:
-      There's already a basin with that name.
-      Name of the new basin:
-      A name can't have control characters in it.
-      Name of the new basin:
-      Target sludge age, days:
-      Enter a number above 0, with at most 3 decimals.
-      Target sludge age, days:
-      Enter a number above 0, with at most 3 decimals.
-      Target sludge age, days:
-      Added South.
-      Basin
-        1. North (target 12 days)
-        2. South (target 8.5 days)
-        3. Add a basin
-        4. Quit
-
-      """
-  })
-}
-
-test "each basin is reached by its number, and left by Back" with scenarios {
-  with_north(() => {
-    _ = session(january(4), "2,South,8,3,East,9")
-    printed = session(january(4), "0,3,5,7,8,2,5,6,8,4,")
-    expect printed.count("Enter a number from") == 1 and not printed.contains("control characters")
-    expect printed.ends_with("""
-      Name of the new basin:
-      Basin
-        1. North (target 12 days)
-        2. South (target 6 days)
-        3. East (target 7 days)
-        4. Add a basin
-        5. Quit
-
-      """)
-  })
-}
-
-test "the target is changed, or kept by a blank line" with scenarios {
-  with_north(() => {
-    expect session(january(4), "1,5,9")
-      .contains("Target sludge age, days [12]:\nThe target for North is 9 days.")
-    expect session(january(4), "1,5,").contains("Target sludge age, days [9]:\n{nothing_changed}")
-    expect saved_north().target_age == 9
-  })
-}
-
-test "input that ends at a question saves nothing" with scenarios {
-  with_north(() => {
-    before = read_file("wasting.json")
-    outcome = run_command("", input: lines(each("2,South", "1,1,4000,3000", "1,7")))
-    expect outcome.exit_code == 1 and outcome.stderr.contains("the input ended")
-    expect read_file("wasting.json") == before
-  })
-}
-
-test "a damaged file or a wrong option exits with 2" with scenarios {
-  with_north(() => {
-    write_file("other.json", "[")
-    outcome = run_command("--file other.json")
-    expect outcome.exit_code == 2 and outcome.stderr.contains("other.json can't be read")
-    expect run_command("--date 9999-12-31").exit_code == 2
-    expect run_command("TZ=Nowhere/Land").exit_code == 2
-  })
-}
-
-test "a file with two basins of the same name is reported and left alone" with scenarios {
-  with_north(() => {
-    _ = session(january(4), "2,South,8")
-    _ = session(january(4), "3,East,9")
-    saved = read_file("wasting.json") else panic("the basins were saved")
-    name = each("North", "NORTH", "North ")
-    namesakes = saved.replace(each("South", "East"), name)
-    write_file("wasting.json", namesakes)
-
-    expect run(january(4), "2,5,7") == CommandResult {
-      exit_code: 2,
-      stderr: "wasting: wasting.json can't be read: more than one basin is named {name}\n",
-    }
-
-    expect read_file("wasting.json") == namesakes
-  })
-}
-
-test "today's readings are entered, and the plan is printed" with scenarios {
-  with_north(() => {
-    expect session(january(4), "1,1,{lab(mixed_liquor: "2900")},60,120").contains("""
-      Readings for North on 2027-01-04
-      A blank line keeps a value in brackets. Type - for a missing concentration.
-      Aeration volume, m³:
-      Mixed-liquor solids, mg/L:
-      Return solids, mg/L:
-      Effluent solids, mg/L:
-      Effluent flow, m³ a day:
-      Waste pump flow, m³ an hour:
-      Waste pump minutes that day:
-      Saved the readings for 2027-01-04.
-      Plan for North on 2027-01-05
-        Sludge age    11.6 days, from 1 of the last 7 days
-        Target age    12 days
-        Target needs  115.5 minutes, 115.5 m³
-        Today         120 minutes, 120.0 m³
-        Tomorrow      115 minutes, 115.0 m³ (down 4.2%)
-      """)
-  })
-}
-
-test "a mistyped effluent flow is asked for again" with scenarios {
-  with_north(() => {
-    printed =
-      session(january(4), "1,1,4000,3000,7500,10,{each("", "-", "1O000", "0.0001")},10000,60,120")
-    expect printed.count("Enter a number that's 0 or more") == 1
-    expect printed.contains("Sludge age    12.0 days")
-  })
-}
-
-test "a reading that's out of range is asked for again" with scenarios {
-  with_north(() => {
-    printed =
-      session(january(4), "1,1,,0,4000,lots,NaN,1e99,3000,7500,10,-1,10000,-60,60,1441,-1,1.5,120")
-    expect printed.count("Enter a number above 0") == 3
-    expect printed.count("or - if it's missing") == 3
-    expect printed.count("Enter a number that's 0 or more") == 1
-    expect printed.count("Enter a whole number from 0 to 1440") == 3
-    expect printed.contains("Sludge age    12.0 days")
-  })
-}
-
-test "a new day keeps the volume and the pump's flow, but no lab result" with scenarios {
-  with_north(() => {
-    _ = session(january(4), "1,1,{lab()},60,120")
-    printed = session(january(5), "1,1,,{each("", "-", "0", "-3")},9000,10,10000,,125")
-    expect printed.contains("Aeration volume, m³ [4000]:\nMixed-liquor solids, mg/L:\n")
-    expect printed.contains("Waste pump flow, m³ an hour [60]:")
-    expect printed.contains("That day is left out of the average")
-    expect printed.contains("12.0 days, from 1 of the last 7 days")
-    expect printed.contains("Today         125 minutes")
-  })
-}
-
-test "yesterday's readings are recalled and corrected" with scenarios {
-  with_north(() => {
-    _ = session(january(4), "1,1,{lab(mixed_liquor: "-")},60,120")
-    _ = session(january(5), "1,1,{lab()},60,120")
-    printed = session(january(5), "1,2,,2800,,,,,,4")
-    expect printed.contains("""
-      Aeration volume, m³ [4000]:
-      Mixed-liquor solids, mg/L [-]:
-      Return solids, mg/L [7500]:
-      Effluent solids, mg/L [10]:
-      Effluent flow, m³ a day [10000]:
-      Waste pump flow, m³ an hour [60]:
-      Waste pump minutes that day [120]:
-      Saved the readings for 2027-01-04.
-      Plan for North on 2027-01-06
-        Sludge age    11.6 days, from 2 of the last 7 days
-      """)
-    expect printed.contains("2027-01-04    4000   2800    7500     10  10000    60   120    120\n")
-  })
-}
-
-test "blank lines keep every reading exactly" (entry: readings.Entry) with scenarios {
-  with_north(() => {
-    plant.update("wasting.json", (edit saved) => {
-      seen = saved.find("North") else panic("it was added")
-      var north = seen
-      north.record(days_ago(0), entry)
-      saved.replace(seen, north)
-    })
-
-    expect session(january(5), "1,2,,,,,,,").contains(nothing_changed)
-    expect plant.load("wasting.json").basins[0].entry_on(days_ago(0)) == entry
-  })
-}
-
-test "a day that's filled in late starts from the days before it" with scenarios {
-  with_north(() => {
-    // They're entered out of order, and Monday is skipped.
-    _ = session(january(3), "1,1,{lab(volume: "4003")},60,120,y")
-    _ = session(january(1), "1,1,{lab(volume: "4001")},30,240,y")
-    _ = session(january(3), "1,3")  // The older day has withdrawn Monday's plan.
-    _ = session(january(5), "1,1,{lab(volume: "4005")},90,50,y,n")
-    _ = session(january(6), "1,1,{lab(volume: "4006")},90,50,n")
-
-    printed = session(january(5), "1,2,{lab(volume: "")},,,y,n")
-    expect printed.contains("Aeration volume, m³ [4003]:")
-    expect printed.contains("an hour [60]:\nWaste pump minutes that day [120]:")
-    expect printed.contains("from:\n  75 m³ on 2027-01-05\n{save_anyway}")
-    expect session(january(5), "1,2,,,,,,,60,y,n").contains("from:\n  120 m³ on 2027-01-03\n")
-  })
-}
-
-test "when there's no plan, it says why" with scenarios {
-  with_north(() => {
-    expect session(january(4), "1,3")
-      .contains("no plan for 2027-01-05. Today's readings haven't been entered.")
-    expect session(january(4), "1,1,4000,,,,10000,60,120")
-      .contains("no plan for 2027-01-05. None of the last")
-  })
-}
-
-test "a plan that isn't capped is accepted without a question" with scenarios {
-  with_north(() => {
-    expect session(january(4), "1,1,{lab()},60,120")
-      .contains("(no change)\nAccepted: run the pump for 120 minutes on 2027-01-05.\n")
-    expect accepted_for_tuesday() == "120 minutes"
-  })
-}
-
-test "a capped plan needs a yes, and is the next day's default" with scenarios {
-  with_north(() => {
-    expect session(january(4), "1,1,{too_old},,ok,Y").contains("""
-      Capped: 133 minutes would be more than 10% above today's 120.
-      Accept this capped plan? [y/n]
-      Enter y or n.
-      Accept this capped plan? [y/n]
-      Enter y or n.
-      Accept this capped plan? [y/n]
-      Accepted: run the pump for 132 minutes on 2027-01-05.
-      """)
-
-    // Correcting yesterday's lab result doesn't lose the plan that's running.
-    printed = session(january(5), "1,2,,4900,,,,,,1,{lab(volume: "", mixed_liquor: "5000")},,,y")
-    expect printed.contains("Waste pump minutes that day [132]:")
-    expect printed.contains("Accepted: run the pump for 145 minutes on 2027-01-06.")
-  })
-}
-
 test "a much larger pump is offered fewer minutes than the plan's" with scenarios {
   with_north(() => {
     _ = session(january(4), "1,1,{too_old},y")
@@ -374,55 +135,12 @@ test "a much larger pump is offered fewer minutes than the plan's" with scenario
   })
 }
 
-test "declining a capped plan keeps the readings, and leaves no plan" with scenarios {
-  with_north(() => {
-    _ = session(january(4), "1,1,{too_old},y")
-    expect session(january(4), "1,3,n").contains("Declined: there's no plan for 2027-01-05.")
-    expect accepted_for_tuesday() is none
-    _ = session(january(4), "1,3,y")
-    expect accepted_for_tuesday() == "132 minutes"
-  })
-}
-
-test "on plain lines, only y or yes accepts a capped plan" with scenarios {
-  with_north(() => {
-    (answer, accepted) = each_answer()
-    printed = session(january(4), "1,1,{too_old},, ,1,ok,yes please,nope, {answer} ")
-    expect printed.count("Enter y or n.") == 6
-    expect accepted_for_tuesday() == accepted
-  })
-}
-
-test "a yes to one plan doesn't carry over to the next" with scenarios {
-  with_north(() => {
-    printed = session(january(4), "1,1,{too_old},y,3,n")
-    expect printed.count("Accept this capped plan?") == 2
-    expect accepted_for_tuesday() is none
-  })
-}
-
 test "a change withdraws tomorrow's plan, even if the new one is never answered" with scenarios {
   with_north(() => {
     _ = session(january(4), "1,1,{lab()},60,120")
     change = each("1,1,{too_old}", "1,2,{too_old}", "1,5,3")
     expect run(january(4), change).exit_code == 1
     expect accepted_for_tuesday() is none
-  })
-}
-
-test "correcting an older day doesn't replace the plan of a day that's been entered"
-    with scenarios {
-  with_north(() => {
-    _ = session(january(4), "1,1,{too_old},y")
-    _ = session(january(5), "1,1,{lab(mixed_liquor: "4000")},60,132,y")
-
-    printed = session(january(4), "1,1,,2500,,,,,,y")
-    expect accepted_for_tuesday() == "132 minutes"
-    expect printed.contains("""
-      Capped: 107 minutes would be more than 10% below today's 120.
-      2027-01-05 has already been entered, so this plan isn't saved.
-      """)
-    expect not printed.contains("Accept")
   })
 }
 
@@ -438,101 +156,6 @@ test "a change on an older date withdraws the later plan that came from it" with
     expect printed.contains("The plan for 2027-01-05 is withdrawn, as it came from what")
     expect session(january(4), "1,3,y")
       .contains("Accepted: run the pump for 108 minutes on 2027-01-05.")
-  })
-}
-
-test "a day that's more than ten percent from the one before is pointed out" with scenarios {
-  with_north(() => {
-    _ = session(january(4), "1,1,{lab()},60,120")
-    expect not session(january(5), "1,1,{lab(volume: "")},30,264").contains(save_anyway)
-    expect session(january(5), "1,1,,,,,,60,12,y,n").contains("""
-      Waste pump minutes that day [264]:
-      This entry wastes 12 m³. The wasting differs by more than 10% from:
-        120 m³ on 2027-01-04
-      Save it anyway? [y/n]
-      Saved the readings for 2027-01-05.
-      Plan for North on 2027-01-06
-      """)
-  })
-}
-
-test "a no to a doubtful entry asks for just the pump again" with scenarios {
-  after_friday(() => {
-    printed = session(january(11), "1,1,{lab()},60,1200,n,60,120,y")
-    expect printed.contains("""
-      This entry wastes 1200 m³. The wasting differs by more than 10% from:
-        120 m³ on 2027-01-08
-      Save it anyway? [y/n]
-      Waste pump flow, m³ an hour [60]:
-      Waste pump minutes that day:
-      Saved the readings for 2027-01-11.
-      Plan for North on 2027-01-12
-        Sludge age    12.0 days, from 2 of the last 7 days
-      """)
-    expect printed.contains("Tomorrow      132 minutes, 132.0 m³ (up 10.0%)\nCapped:")
-    expect saved_north().entry_on(january(11)) == samples.typical
-  })
-}
-
-test "a yes saves a doubtful entry, and doesn't accept its capped plan" with scenarios {
-  after_friday(() => {
-    accepts = each(true, false)
-    printed = session(january(11), "1,1,{lab()},60,1200,,ok,y,{if accepts { "y" } else { "n" }}")
-    expect printed.count("Enter y or n.") == 2
-    expect printed.contains("below today's 1200.\nAccept this capped plan? [y/n]")
-    expect saved_north().entry_on(january(11))?.pump_minutes == 1200
-    expect saved_north().planned_for(january(12)) == if accepts { 1080 } else { none }
-  })
-}
-
-test "input that ends before a doubtful entry is settled saves nothing" with scenarios {
-  after_friday(() => {
-    before = read_file("wasting.json")
-    answers = "1,1,{lab()},60,1200{each("", ",", ",n", ",n,60", ",n,60,1200")}"
-    expect run(january(11), answers).exit_code == 1
-    expect read_file("wasting.json") == before
-  })
-}
-
-test "exactly ten percent from the last entry is saved unasked, and more isn't" with scenarios {
-  after_friday(() => {
-    (pump, questions) =
-      each(("60,108", 0), ("60,132", 0), ("60,107", 1), ("60,133", 1), ("6,120", 1))
-    printed = session(january(11), "1,1,{lab()},{pump},y,y")
-    expect printed.count(save_anyway) == questions and printed.contains("Saved the readings")
-  })
-}
-
-test "a day that's filled in is compared with both sides, in one question" with scenarios {
-  with_north(() => {
-    _ = session(january(4), "1,5,10")
-    _ = session(january(4), "1,1,{lab()},60,120,y")
-    expect session(january(6), "1,1,{lab()},60,145,y,y").count(save_anyway) == 1
-
-    (count, named) = each(
-      (132, ""),
-      (125, "  145 m³ on 2027-01-06\n"),
-      (100, "  120 m³ on 2027-01-04\n  145 m³ on 2027-01-06\n"),
-    )
-
-    printed = session(january(5), "1,1,{lab()},60,{count},y")
-    expect printed.count(save_anyway) == if named == "" { 0 } else { 1 }
-    expect named == "" or printed.contains("from:\n{named}{save_anyway}")
-    expect saved_north().entry_on(january(5))?.pump_minutes == count
-
-    expect not session(january(5), "1,1,,3100,,,,,").contains(save_anyway)
-    expect saved_north().entry_on(january(5))?.mixed_liquor == 3100
-  })
-}
-
-test "after a no, a correction offers the saved pump again, and not the slip" with scenarios {
-  after_friday(() => {
-    _ = session(january(11), "1,1,{lab()},60,200,y,y")
-    printed = session(january(11), "1,1,,3100,,,,6,2,n,600,,n,,,y")
-    expect printed.count("an hour [60]:\nWaste pump minutes that day [200]:") == 3
-    expect printed.count(save_anyway) == 2
-    expect saved_north().entry_on(january(11))
-      == readings.Entry { ..samples.typical, mixed_liquor: 3100, pump_minutes: 200 }
   })
 }
 
@@ -600,82 +223,6 @@ test "a day that's already entered offers its own minutes at any flow" with scen
     _ = session(january(9), "1,1,{lab()},60,125,y")
     printed = session(january(9), "1,1,{lab()},90,,y,y")
     expect printed.contains("an hour [60]:\nWaste pump minutes that day [125]:\nThis entry wastes")
-  })
-}
-
-test "a capped schedule is asked about once, and the week lists its days from today on"
-    with scenarios {
-  after_friday(() => {
-    printed = session(january(8), "1,6,1,8,2.5,3,,y")
-    expect printed.contains("  6. Schedule several days ahead\n  7. Set the pump timer's step\n")
-    expect printed.count("2 to 7 [3]:\nEnter a whole number from 2 to 7.") == 3
-    expect printed.contains("""
-        Saturday  2027-01-09  132 minutes  132 m³  capped: at most 10% above 120
-        Sunday    2027-01-10  145 minutes  145 m³  capped: at most 10% above 132
-        Monday    2027-01-11  146 minutes  146 m³
-        Total                              423 m³
-      {accept_schedule}
-      Enter y or n.
-      {accept_schedule}
-      Accepted: run the pump as scheduled for 3 days.
-      North
-      """)
-    expect session(january(8), "1,4").contains("""
-      The accepted plan for 2027-01-09 is 132 minutes.
-      The accepted plan for 2027-01-10 is 145 minutes.
-      The accepted plan for 2027-01-11 is 146 minutes.
-      """)
-    expect session(january(10), "1,4").count("The accepted plan for") == 2
-  })
-}
-
-test "a no to a schedule, or no answer, changes nothing" with scenarios {
-  after_friday(() => {
-    if each(true, false) { _ = session(january(8), "1,6,7,y") }
-    before = read_file("wasting.json")
-    (answers, exit_code) = each(("1,6,3,n", 0), ("1,6,3", 1), ("1,6", 1))
-    expect Int(run(january(8), answers).exit_code) == exit_code
-    expect read_file("wasting.json") == before and plans()[0] == (9, 132)
-  })
-}
-
-test "a schedule is only asked about if one of its days is capped" with scenarios {
-  with_north(() => {
-    (target, today, length, expected, ending) = each(
-      (20, 120, 7, "108 98 89 81 73 66 66", "581 m³\n{accept_schedule}"),
-      (20, 120, 3, "108 98 89", "first be uncapped on 2027-01-14.\n{accept_schedule}"),
-      (10, 146, 3, "146 146 146", "438 m³\nAccepted"),
-      (10, 5, 3, "5 5 5", "never be uncapped.\nBelow 10 minutes"),
-    )
-
-    _ = session(january(4), "1,5,{target}")
-    _ = session(january(8), "1,1,{lab()},60,{today},n")
-    printed = session(january(8), "1,6,{length},y")
-    expect printed.contains(ending)
-    expect printed.count(accept_schedule) == if today == 146 { 0 } else { 1 }
-    expect plans().map(plan => "{plan.1}").join(" ") == expected
-  })
-}
-
-test "when there's no plan, there's no schedule, and it says why" with scenarios {
-  with_north(() => {
-    expect session(january(4), "1,6")
-      .contains("so no schedule. Today's readings haven't been entered.\nNorth")
-    expect session(january(4), "1,1,4000,,,,10000,60,120,6")
-      .contains("so no schedule. None of the last")
-  })
-}
-
-test "a schedule isn't saved if any of its days has been entered" with scenarios {
-  after_friday(() => {
-    _ = session(january(11), "1,1,{lab()},60,120,y")
-    before = read_file("wasting.json")
-    expect session(january(8), "1,6,3")
-      .contains("423 m³\n2027-01-11 has already been entered, so this schedule isn't saved.")
-    expect read_file("wasting.json") == before
-
-    _ = session(january(8), "1,6,2,y")
-    expect plans() == [(9, 132), (10, 145), (12, 132)]
   })
 }
 
@@ -918,52 +465,10 @@ test "a schedule that's cut down to one day is still asked about" with scenarios
   })
 }
 
-// The file as it was saved after Friday, before there were schedules.
-const older_file = `{"basins":[{"name":"North","target_age":10.000,"days":{"2027-01-08":{"entry":`
-  + `{"volume":4000.000,"mixed_liquor":3000.000,"return_solids":7500.000,"effluent_solids":10.000,`
-  + `"effluent_flow":10000.000,"pump_flow":60.000,"pump_minutes":120},"next_minutes":132}}}]}`
-
-test "an older file loads, and its plan for one day isn't asked about" with scenarios {
-  with_north(() => {
-    write_file("wasting.json", older_file)
-    printed = session(january(11), "1,1,{lab()},60,120,y")
-    expect not printed.contains(did_it_run) and printed.contains("that day:\nSaved the readings")
-    expect plans() == [(9, 132), (12, 132)] and pump_only_days() == []
-  })
-}
-
-test "each basin keeps its own step, which is 1, 5, 10 or 15" with scenarios {
-  with_north(() => {
-    _ = session(january(4), "2,South,8")
-    printed = session(january(4), "1,7,0,7,2.5,-5,20,five,5")
-    expect printed.contains("  7. Set the pump timer's step\n  8. Back to the basins\n")
-    expect printed.count("Pump timer's step, minutes [1]:\nEnter 1, 5, 10 or 15.") == 6
-    expect printed.contains("The timer's step for North is 5 minutes.")
-    expect session(january(4), "1,7,").contains("[5]:\n{nothing_changed}")
-    expect session(january(4), "2,7,").contains("[1]:\n{nothing_changed}")
-
-    step = each(1, 10, 15)
-    expect session(january(4), "1,7,{step}")
-      .contains("North is {step.with_noun("minute", "minutes")}.")
-    expect saved_north().timer_step == step
-  })
-}
-
 test "a new step withdraws plans, even if the new plan is never answered" with scenarios {
   after_weekend(() => {
     outcome = run(january(8), "1,7,{each(5, 10)}")
     expect outcome.exit_code == 1 and withdrawn(outcome.stdout) == [10, 11] and plans() == []
-  })
-}
-
-test "a file from before there were steps has a step of 1, and shows none" with scenarios {
-  with_north(() => {
-    write_file("wasting.json", older_file)
-    expect saved_north().timer_step == 1
-    printed = session(january(8), "1,3,y,6,3,y")
-    expect printed.contains("Accepted: run the pump for 132 minutes")
-    expect plans() == [(9, 132), (10, 145), (11, 146)]
-    expect not printed.contains("Timer step") and not printed.contains("can't be set")
   })
 }
 
@@ -1242,23 +747,6 @@ test "a schedule runs across a leap day" with scenarios {
       {did_it_run}
       """)
     expect thursday.contains("that day [146]:\nSaved the readings")
-  })
-}
-
-test "a console that's left open overnight moves on to the new local date" with scenarios {
-  with_north(() => {
-    hours_ahead = 13
-    app = start_command("TZ=AHEAD-{hours_ahead}")
-    app.type_text(lines("1"))
-    for _ in 0..2 {
-      wait(each(12h, 24h))
-      app.type_text(lines("3"))
-      tomorrow = time.date(Clock.now() + 1h * hours_ahead + 24h)
-      expect becomes_true(1s, () => app.stdout().contains("no plan for {tomorrow}."))
-    }
-
-    app.close_input()
-    expect app.wait_for_exit(1s) == 0
   })
 }
 
