@@ -1,4 +1,8 @@
 // What the tests in sessions/ share. They run the real main on a simulated machine.
+//
+// A session's answers are separated by commas, and an empty one is a blank line. The first picks a
+// basin. From its menu, 1 enters today, 2 corrects yesterday, 3 plans, 4 shows the week, 5 sets the
+// target, 6 schedules and 7 sets the step.
 import time { Date }
 import server/scenarios { CommandResult, run_command }
 import ./basin
@@ -99,6 +103,7 @@ pub fn pump_only_days() -> List<(Int, Int)> {
   })
 }
 
+// Returns the plan for the 5th, as the week's view gives it on the 4th.
 pub fn accepted_for_tuesday() -> Text? {
   (_, rest) = session(january(4), "1,4").cut_text("The accepted plan for 2027-01-05 is ")
   (try rest).cut('.').0
@@ -112,6 +117,7 @@ pub fn withdrawn(printed: Str) -> List<Int> {
   })
 }
 
+// Returns the answers for all of a model's day, with its pump.
 pub fn answers_for(sample: Sample) -> Text {
   entry = sample.entry()
   solids = "{30 * sample.mixed},{75 * sample.returned},{sample.effluent}"
