@@ -3,14 +3,9 @@
 # for 30 years. Then it changes the target on the first of those Fridays, and another basin's step.
 # Last, it keeps a third basin's values, and corrects the flow that its schedule started from.
 import datetime
-import json
-import os
-import subprocess
 
-entry = {
-    "volume": 4000, "mixed_liquor": 3000, "return_solids": 7500, "effluent_solids": 10,
-    "effluent_flow": 10000, "pump_flow": 60, "pump_minutes": 120,
-}
+from large_plant import ENTRY, save_basins, saved_basins, session
+
 friday = datetime.date(2027, 1, 8)
 first_friday = friday - datetime.timedelta(weeks=30 * 52)
 days, pump_only, scheduled = {}, {}, {}
@@ -19,21 +14,11 @@ for count in range((friday - first_friday).days + 1):
     if count % 7 in (1, 2):
         pump_only[str(date)] = {"flow": 60, "minutes": 120}
     else:
-        days[str(date)] = {"entry": entry}
+        days[str(date)] = {"entry": ENTRY}
     if count % 7 in (1, 2, 3):
         scheduled[str(date)] = {"minutes": 120, "made_on": str(date - datetime.timedelta(count % 7))}
 
-basin = {"target_age": 10, "days": days, "pump_only": pump_only, "scheduled": scheduled}
-with open("wasting.json", "w") as file:
-    json.dump({"basins": [{"name": f"B{n}", **basin} for n in range(20)]}, file)
-
-
-def session(today, answers):
-    return subprocess.run(
-        [os.environ["PROGRAM"], "--date", str(today)],
-        input=answers.replace(",", "\n") + "\n", capture_output=True, encoding="utf-8", check=True,
-    ).stdout
-
+save_basins(days=days, pump_only=pump_only, scheduled=scheduled)
 
 printed = session(friday, "20,6,7,y,4")
 assert "12.0 days, from 5 of the last 7 days" in printed, printed
@@ -60,7 +45,6 @@ assert printed.count("The accepted plan for") == 7, printed
 printed = session("2027-01-09", "18,2,,,,,,61,")
 assert printed.count("withdrawn") == 7 and "2027-01-09 is withdrawn" in printed, printed
 
-with open("wasting.json") as file:
-    sizes = [(len(each["pump_only"]), len(each["scheduled"])) for each in json.load(file)["basins"]]
+sizes = [(len(each["pump_only"]), len(each["scheduled"])) for each in saved_basins()]
 before = (len(pump_only), len(scheduled))
 assert sizes == [before] * 18 + [(before[0] + 5, before[1] + 6)] * 2, sizes
