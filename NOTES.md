@@ -24,7 +24,7 @@
 - A new day offers the last volume and pump flow. It never offers an old concentration or effluent flow, and a blank concentration is then missing.
 - A doubtful entry is found by its exact wasted volume, which is shown to a tenth of a m³. Its neighbors count however far away they are, even if they're left out of the average. Ten percent is measured from the earlier day of each pair, and exactly ten percent is fine. A correction that leaves the pump's flow and minutes as they were isn't doubtful.
 - The console shows a doubtful entry's volume and each entry that it's far from, and asks once. A no keeps the other five readings, makes the same offers and checks again. A yes doesn't accept a capped plan.
-- No yes-or-no question has a default, and canceling an entry saves nothing.
+- A yes is `y` or `yes`, in any case, and no yes-or-no question has a default. Canceling an entry saves nothing.
 - Typing the same numbers keeps them, as blank lines do. If that changes nothing, the console returns to the menu without planning. Giving a pump-only day its readings is a change.
 
 ### Plans
